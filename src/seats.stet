@@ -1,0 +1,33 @@
+// Which device plays each role in one session.
+import net
+import ./protocol { Role }
+
+// A device that has been silent for this long is taken to have left.
+const silence_limit = 5s
+
+type Seat { device: net.Peer, heard_at: MonotonicTime }
+
+pub type Seats { by_role: Map<Role, Seat> = Map() }
+
+pub fn Seats.new() -> Seats { Seats {} }
+
+pub fn Seats.holder(self, role: Role) -> net.Peer? { @by_role.get(role)?.device }
+
+fn Seats.is_present(self, role: Role, now: MonotonicTime) -> Bool {
+  @by_role.get(role) is some(seat) and now - seat.heard_at < silence_limit
+}
+
+pub fn Seats.is_anyone_present(self, now: MonotonicTime) -> Bool {
+  Role.all.any(role => @is_present(role, now))
+}
+
+// Gives the device the seat, or renews its hold. Returns false if another device is still there.
+pub fn Seats.sit(edit self, role: Role, device: net.Peer, now: MonotonicTime) -> Bool {
+  if @is_present(role, now) and @holder(role) != device { return false }
+  @by_role[role] = Seat { device, heard_at: now }
+  true
+}
+
+pub fn Seats.vacate(edit self, role: Role, device: net.Peer) {
+  if @holder(role) == device { @by_role.swap_remove(role) }
+}

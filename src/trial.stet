@@ -1,0 +1,84 @@
+// One trial: it holds each touch back for its target delay, and measures how long each really took.
+
+// This bounds a session's memory. It's over two seconds of a sensor that reports at 4 kHz.
+const max_touches = 10_000
+
+// Why a trial didn't deliver its target delay.
+pub type Miss =
+  | no_touch
+  | too_many_touches
+  | out_of_sequence       // a touch was lost or reordered on its way from the sensor
+  | unconfirmed           // the feedback device never said that it got a touch
+  | off_target(Duration)  // the first touch to miss did so by this much
+
+pub data Touch { number: u32, arrived_at: MonotonicTime, bytes: List<u8> }
+
+// `measured` runs from a touch's arrival to its confirmation's, so it covers any lateness in the
+// relay, and the trip to the feedback device and back.
+type Delivery { number: u32, arrived_at: MonotonicTime, measured: Duration? = none }
+
+pub type Trial {
+  pub readonly target: Duration,
+  held: Deque<Touch> = Deque(),
+  sent: List<Delivery> = [],
+  fault: Miss? = none,
+}
+
+pub fn Trial.new(target: Duration) -> Trial { Trial { target } }
+
+pub fn Trial.hold(edit self, take touch: Touch) {
+  if @held.size + @sent.size >= max_touches { return @spoil(:too_many_touches) }
+  @held.push_back(touch)
+}
+
+pub fn Trial.spoil(edit self, reason: Miss) { @fault = @fault else reason }
+
+pub fn Trial.next_release(self) -> MonotonicTime? { (try @held.first()).arrived_at + @target }
+
+// Returns the next touch to send to the feedback device, if it's due.
+pub fn Trial.release(edit self, now: MonotonicTime) -> List<u8>? {
+  // A touch leaves once its delay is over and no sooner, with the bytes that it came with.
+  claim match (old @held).first() {
+    some(touch) if now >= touch.arrived_at + @target => result == touch.bytes
+    else => result is none
+  }
+
+  if now < try @next_release() { return none }
+  Touch { number, arrived_at, bytes } = try @held.pop_front()
+  @sent.push(Delivery { number, arrived_at })
+  bytes
+}
+
+// Ignores a number that this trial hasn't sent, and any copy of a confirmation.
+pub fn Trial.confirm(edit self, number: u32, arrived_at: MonotonicTime) {
+  // The numbers are consecutive, or else the trial is already spoiled.
+  first = @sent.first()?.number else return
+  edit delivery = @sent.get(Int(number -% first)) else return
+  if delivery.number == number and delivery.measured is none {
+    delivery.measured = arrived_at - delivery.arrived_at
+  }
+}
+
+// The volunteer touched the sensor, and every touch was measured to have the target delay.
+pub spec fn Trial.hit_target(self, tolerance: Duration) -> Bool {
+  @fault is none and @held.size == 0 and @sent.size > 0 and every delivery in @sent {
+    delivery.measured is some(delay) and @target <= delay <= @target + tolerance
+  }
+}
+
+pub fn Trial.miss(self, tolerance: Duration) -> Miss? {
+  claim (result is none) == @hit_target(tolerance)
+
+  if @fault is some(reason) { return reason }
+  if @held.size > 0 { return :unconfirmed }
+  if @sent.is_empty() { return :no_touch }
+
+  for delivery in @sent {
+    measured = delivery.measured else return :unconfirmed
+    if measured < @target or measured > @target + tolerance {
+      return :off_target(measured - @target)
+    }
+  }
+
+  none
+}

@@ -1,6 +1,14 @@
 import ./plan { Plan }
 
-pub const usual_plan: Plan = Plan { min_delay: 5ms, max_delay: 400ms, pairs: 40 }
+// A rest lasts 700 ms.
+pub const usual_plan: Plan = Plan {
+  min_delay: 5ms,
+  max_delay: 400ms,
+  tolerance: 4ms,
+  pairs: 40,
+  trial_time: 1500ms,
+  gap: 296ms,
+}
 
 // A time on the monotonic clock, counted from the start of a test.
 pub fn at(elapsed: Duration) -> MonotonicTime { MonotonicTime.distant_past() + elapsed }

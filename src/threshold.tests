@@ -57,7 +57,7 @@ test "a volunteer who only guesses seldom gets a threshold" {
 }
 
 test "staircases that haven't met give no threshold" {
-  wide = Plan { min_delay: 1ms, max_delay: 60s, pairs: 20 }
+  wide = Plan { ..usual_plan, tolerance: 1ms, min_delay: 2ms, max_delay: 60s, pairs: 20 }
   truth = each(20ms, 60ms)
   expect thresholds(findings(wide, delay => typical(delay, truth))).size == 0
 }

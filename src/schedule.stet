@@ -1,0 +1,73 @@
+// What the volunteer is told to do, and when. This is all of a session that the devices can see,
+// apart from the touches themselves. It must never be given a delay, the seed or the volunteer's
+// choice, and then its cues can't give any of them away.
+import ./experiment { Position }
+import ./plan { Plan }
+
+pub type Phase =
+  | waiting  // for a device that's missing
+  | ready    // a pair is about to begin
+  | trial(Position)
+  | rest(Position)  // after that trial, while its last touches are delivered
+  | asking
+  | done
+
+pub type Schedule {
+  pub readonly plan: Plan,
+  pub readonly phase: Phase = :waiting,
+  pub readonly since: MonotonicTime,
+  pub readonly pair_number: Size = 0,  // A repeat gets a new one, so no two questions share it.
+  pub readonly answer_count: Size = 0,
+}
+
+pub fn Schedule.new(plan: Plan, now: MonotonicTime) -> Schedule { Schedule { plan, since: now } }
+
+// The message that tells the button what to show.
+pub fn Schedule.cue(self) -> Text {
+  match @phase {
+    :waiting => "wait\n"
+    :ready => "ready {@pair_number}\n"
+    :trial(position) => "trial {@pair_number} {position.number}\n"
+    :rest(position) => "rest {@pair_number} {position.number}\n"
+    :asking => "ask {@pair_number}\n"
+    :done => "done\n"
+  }
+}
+
+// When this phase ends, if it ends by itself. A phase that began late still gets all of its time.
+pub fn Schedule.deadline(self) -> MonotonicTime? {
+  match @phase {
+    :ready | :rest(_) => @since + @plan.rest_time()
+    :trial(_) => @since + @plan.trial_time
+    :waiting | :asking | :done => none
+  }
+}
+
+pub fn Schedule.is_due(self, now: MonotonicTime) -> Bool { @deadline() is some(end) and now >= end }
+
+// Moves on from a phase whose time is up. A pair that missed is followed by no question.
+pub fn Schedule.next_phase(self, now: MonotonicTime, has_missed: Bool) -> Schedule {
+  phase: Phase = match @phase {
+    :ready => :trial(:first)
+    :trial(position) => :rest(position)
+    :rest(:first) => :trial(:second)
+    :rest(:second) => if has_missed { :waiting } else { :asking }
+    :waiting | :asking | :done => return self
+  }
+
+  Schedule { ..self, phase, since: now }
+}
+
+pub fn Schedule.next_pair(self, now: MonotonicTime) -> Schedule {
+  Schedule { ..self, phase: :ready, since: now, pair_number: @pair_number + 1 }
+}
+
+pub fn Schedule.is_asking(self, pair_number: Int) -> Bool {
+  @phase is :asking and pair_number == @pair_number
+}
+
+pub fn Schedule.answered(self, now: MonotonicTime) -> Schedule {
+  answer_count = @answer_count + 1
+  phase: Phase = if answer_count >= @plan.total_pairs() { :done } else { :waiting }
+  Schedule { ..self, phase, since: now, answer_count }
+}

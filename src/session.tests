@@ -1,0 +1,160 @@
+import ./helpers { at, usual_plan }
+
+// How the network treats the one touch of a trial.
+type Luck = clean | duplicated | untouched | lost_before | unconfirmed | late
+
+fn Luck.is_miss(self) -> Bool { self is not :clean | :duplicated }
+
+// A session and its devices, with a clock. It notes what the devices are sent.
+type Rig {
+  session: Session,
+  now: MonotonicTime = at(0s),
+  touch_number: u32 = 0,
+  cues: List<(MonotonicTime, Text)> = [],
+  feedback: List<List<u8>> = [],
+}
+
+fn Rig.new(seed: Seed) -> Rig {
+  var rig = Rig { session: Session.new(usual_plan, seed, at(0s)) }
+  rig.session.touch(rig.new_touch())
+  rig
+}
+
+fn Rig.new_touch(edit self) -> Touch {
+  @touch_number += 1
+  Touch { number: @touch_number, arrived_at: @now, bytes: copy "touch {@touch_number}".bytes }
+}
+
+fn Rig.end_phase(edit self) -> MissedTrial? {
+  @now = @session.schedule.deadline() else panic("this phase has no end")
+  missed = @session.advance(@now)
+  @cues.push((@now, @session.schedule.cue()))
+  missed
+}
+
+// Touches the sensor once, and returns how long the touch was held.
+fn Rig.tap(edit self, luck: Luck) -> Duration? {
+  if luck == :untouched { return none }
+  if luck == :lost_before { @touch_number += 1 }
+  touch = @new_touch()
+  @session.touch(touch)
+  if luck == :duplicated { @session.touch(touch) }
+
+  @now = @session.next_event() else panic("the touch isn't due")
+  while @session.release(@now) is some(bytes) { @feedback.push(bytes) }
+  if luck != :unconfirmed {
+    @session.confirm(touch.number, @now + if luck == :late { 5ms } else { 1ms })
+  }
+
+  @now - touch.arrived_at
+}
+
+data Presented { first: Duration?, second: Duration?, missed: MissedTrial? }
+
+fn Rig.present(edit self, first_luck: Luck = :clean, second_luck: Luck = :clean) -> Presented {
+  @session.begin_pair(@now)
+  expect @end_phase() is none
+  first = @tap(first_luck)
+  expect @end_phase() is none and @end_phase() is none
+  second = @tap(second_luck)
+  expect @end_phase() is none
+  Presented { first, second, missed: @end_phase() }
+}
+
+fn Rig.answer(edit self, choice: Position) -> Bool {
+  @session.answer(@session.schedule.pair_number, choice, @now) is not none
+}
+
+test "one trial of a pair is delayed, and naming it shortens the delay" {
+  var rig = Rig.new(7)
+  expect rig.present() == Presented { first: 0s, second: 5ms, missed: none }
+  expect rig.answer(:second)
+  expect rig.present() == Presented { first: 0s, second: 400ms, missed: none }
+  expect rig.answer(:second)
+  expect rig.session.experiment.descending.delay == 285_714us
+}
+
+test "a miss says which trial it was in, and why" {
+  (luck, miss): (Luck, Miss) = each(
+    (:untouched, :no_touch),
+    (:lost_before, :out_of_sequence),
+    (:unconfirmed, :unconfirmed),
+    (:late, :off_target(5ms)),
+  )
+  var rig = Rig.new(7)
+  expect rig.present(luck, :clean).missed == MissedTrial { pair_number: 1, position: :first, miss }
+  expect rig.present(:clean, luck).missed == MissedTrial { pair_number: 2, position: :second, miss }
+}
+
+test "only the first answer to the question that's being asked counts" {
+  var rig = Rig.new(7)
+  _ = rig.present()
+  expect rig.session.answer(each(0, 2), :first, rig.now) is none
+  expect rig.answer(:first) and not rig.answer(:second)
+  rig.session.begin_pair(rig.now)
+  expect not rig.answer(:second)
+  expect rig.session.experiment.answer_count() == 1
+}
+
+test "a touch outside a trial is dropped" {
+  var rig = Rig.new(7)
+  rig.session.begin_pair(rig.now)
+  for _ in 0..3 {
+    rig.session.touch(rig.new_touch())
+    expect rig.session.release(rig.now + 1h) is none
+    _ = rig.end_phase()
+    if rig.session.schedule.phase is :trial(_) { _ = rig.end_phase() }
+  }
+}
+
+test "a touch that's read after its trial is over is still carried, and is late" {
+  var rig = Rig.new(7)
+  rig.session.begin_pair(rig.now)
+  _ = rig.end_phase()
+  _ = rig.tap(:clean)
+  stuck = rig.new_touch()
+  _ = rig.end_phase()
+  rig.session.touch(stuck)
+  expect rig.session.release(rig.now) == stuck.bytes
+  rig.session.confirm(stuck.number, rig.now)
+  expect rig.session.missed_trial()?.miss == :off_target(1500ms)
+}
+
+data Round { first: Luck, second: Luck, choice: Position }
+
+test "misses are repeated, and leave the sequence of delays as it was" (
+  seed: Seed,
+  rounds: List<Round>,
+) {
+  var rough = Rig.new(seed), smooth = Rig.new(seed)
+  for round in rounds.first_items(80) {
+    expected = smooth.present()
+    var shown = rough.present(round.first, round.second)
+    expect (shown.missed is not none) == (round.first.is_miss() or round.second.is_miss())
+    if shown.missed is not none {
+      expect not rough.answer(round.choice)
+      shown = rough.present()
+    }
+
+    expect shown == expected
+    expect rough.answer(round.choice) and smooth.answer(round.choice)
+  }
+
+  expect rough.session.experiment == smooth.session.experiment
+}
+
+test "whatever the seed, the devices get the same bytes, and the cues come at the same times" (
+  seed: Seed,
+  other_seed: Seed,
+  rounds: [Round; 80],
+) {
+  var one = Rig.new(seed), other = Rig.new(other_seed)
+  for round in rounds {
+    if one.present(round.first, round.second).missed is not none { _ = one.present() }
+    if other.present(round.first, round.second).missed is not none { _ = other.present() }
+    expect one.answer(round.choice) and other.answer(round.choice)
+  }
+
+  expect one.cues == other.cues and one.feedback == other.feedback
+  expect one.session.schedule.phase == :done and other.session.schedule.phase == :done
+}

@@ -68,7 +68,7 @@ pub fn Experiment.pair(self) -> Pair {
 }
 
 // Returns the experiment as it is once the volunteer has said which trial of `pair()` lagged.
-pub fn Experiment.after(self, choice: Position) -> Experiment {
+pub fn Experiment.after(take self, choice: Position) -> Experiment {
   claim result.plan == @plan and result.seed == @seed
   claim result.answer_count() == @answer_count() + 1
 

@@ -1,27 +1,62 @@
 // A UDP relay that finds the smallest delay between a touch and its feedback that a volunteer can
 // notice. This file has all of its contact with the network and the clock.
 import cli
+import clock { Timer }
 import net
 import serving
 import tasks
+import ./bench { Datagram, Output }
+import ./experiment { Seed }
+import ./plan { Delay, PairCount, Plan }
 import ./protocol
-import ./relay { Datagram, Output, Relay }
+import ./relay { Relay }
 
 // Finds the smallest delay between a touch and its feedback that a volunteer can notice.
 data Options is cli.Cli {
-  listen: net.Address,  // where the devices dial in
+  listen: net.Address,         // where the devices dial in
+  seed: Seed?,                 // for every session; without it, each gets a fresh one
+  min_delay: Delay = 5ms,      // the shortest delay to add
+  max_delay: Delay = 400ms,    // the longest delay to add
+  tolerance: Delay = 4ms,      // how far past its target a measured delay may be
+  pairs: PairCount = 40,       // how many pairs each of the two staircases gets
+  trial_time: Delay = 1500ms,  // how long a trial lasts
+  gap: Delay = 300ms,          // the least quiet time between trials
+}
+  where min_delay < max_delay, "--min-delay must be less than --max-delay",
+    tolerance < min_delay, "--tolerance must be less than --min-delay"
+
+fn Options.plan(self) -> Plan {
+  Plan {
+    min_delay: @min_delay,
+    max_delay: @max_delay,
+    tolerance: @tolerance,
+    pairs: @pairs,
+    trial_time: @trial_time,
+    gap: @gap,
+  }
+}
+
+// This uses Timer, since other waits may be rounded up by a millisecond.
+fn sleep_until(time: MonotonicTime?) {
+  _ = Timer.sleep(if time is some(end) { max(end - Clock.monotonic(), 0s) } else { forever })
 }
 
 // Returns when it's canceled, or if the socket fails.
-fn serve(socket: net.Socket) {
-  var relay = Relay.new()
-  loop {
+fn serve(socket: net.Socket, edit relay: Relay) {
+  while not tasks.is_canceled() {
     var bytes = List<u8>(), output = Output {}
-    match Udp.receive(socket, edit bytes, protocol.max_datagram_size) {
+    next_event = relay.next_event()
+    (received, _) = tasks.race(
+      () => Udp.receive(socket, edit bytes, protocol.max_datagram_size),
+      () => sleep_until(next_event),
+    )
+    match received {
       :ok(_, device) => relay.receive(Datagram { device, bytes }, Clock.monotonic(), edit output)
-      :refused | :timed_out => {}
-      :closed | :canceled | :malformed => return
+      :refused | :timed_out | :canceled => {}
+      :closed | :malformed => return
     }
+
+    relay.advance(Clock.monotonic(), edit output)
 
     // A datagram that can't be sent is no different from one that the network loses.
     for datagram in output.datagrams { _ = Udp.reply(socket, datagram.device, datagram.bytes) }
@@ -40,9 +75,10 @@ fn main() {
   _serving = serving.begin()
   socket = net.listen_udp(options.listen.host, options.listen.port)
   Log.line("listening on {options.listen}")
+  var relay = Relay.new(options.plan(), options.seed)
   tasks.cancel_when(
     () => {
-      serve(socket)
+      serve(socket, edit relay)
       if not tasks.is_canceled() { fail SocketFailed {} }
     },
     () => { _ = Signal.wait_for_term() },

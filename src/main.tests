@@ -1,11 +1,14 @@
 // These tests run the real main on a simulated network and clock.
 import tasks
-import server/scenarios { checkpoint, send_sigterm, udp_connect_to, wait, write_bytes }
+import server/scenarios { checkpoint, run_command, send_sigterm, udp_connect_to, wait, write_bytes }
+import ./devices { Device, Devices }
 
 with scenarios
 
+// With this seed, the first pair adds 5 ms to its second trial, and the next adds 400 ms to its
+// second. A trial lasts 1.5 s, and a rest 704 ms.
 fn with_server(scenario: fn()) {
-  scenarios.run(main, settings: ["--listen", "127.0.0.1:8090"], scenario)
+  scenarios.run(main, settings: ["--listen", "127.0.0.1:8090", "--seed", "7"], scenario)
 }
 
 // Sends a datagram from the named device, unless it's empty, and returns the next that it gets.
@@ -66,5 +69,67 @@ test "a shutdown is prompt" {
     since = checkpoint()
     send_sigterm()
     expect since.exit_codes() == [0] and checkpoint().at - since.at < 1000
+  })
+}
+
+test "the button is told to wait until all three devices are there" {
+  with_server(() => {
+    (button, sensor, feedback) = (Device.new(), Device.new(), Device.new())
+    expect button.ask("join ann button") == "joined\n" and button.next() == "wait\n"
+    expect sensor.ask("join ann sensor") == "joined\n" and button.next() == ""
+    expect feedback.ask("join ann feedback") == "joined\n" and button.next() == "ready 1\n"
+  })
+}
+
+test "one trial of each pair is delayed, and then the button is asked which" {
+  with_server(() => {
+    var ann = Devices.join("ann")
+    expect ann.play(1) == [0ms, 5ms] and ann.button.next() == "ask 1\n"
+    ann.button.tell("answer 1 2")
+    expect ann.play(2) == [0ms, 400ms] and ann.button.next() == "ask 2\n"
+  })
+}
+
+test "a pair with a late confirmation is repeated, and can't be answered" {
+  with_server(() => {
+    var ann = Devices.join("ann")
+    expect ann.play(1, confirm_after: 5ms) == [0ms, 5ms]
+    expect ann.play(2, confirm_after: 4ms) == [0ms, 5ms] and ann.button.next() == "ask 2\n"
+    expect ann.button.ask("answer 1 2") == ""
+  })
+}
+
+test "a stranger, or a device in another role or session, can't touch, confirm or answer" {
+  with_server(() => {
+    var ann = Devices.join("ann")
+    (stranger, bob) = (Device.new(), Devices.join("bob"))
+    expect ann.button.next() == "ready 1\n" and ann.button.next() == "trial 1 1\n"
+    stranger.tell("touch 1")
+    bob.sensor.tell("touch 1")
+    ann.button.tell("touch 1")
+    expect ann.feedback.next(500ms) == ""
+
+    // If any of these confirmations counted, the pair wouldn't be repeated.
+    ann.sensor.tell("touch 0")
+    expect ann.feedback.next() == "touch 0"
+    stranger.tell("got 0")
+    bob.feedback.tell("got 0")
+    ann.sensor.tell("got 0")
+    expect ann.button.next() == "rest 1 1\n" and ann.button.next() == "trial 1 2\n"
+    expect ann.tap() == 5ms and ann.button.ask("join ann button") == "joined\n"
+    expect ann.button.next() == "trial 1 2\n" and ann.button.next() == "rest 1 2\n"
+
+    expect ann.play(2) == [0ms, 5ms] and ann.button.next() == "ask 2\n"
+    stranger.tell("answer 2 1")
+    bob.button.tell("answer 2 1")
+    ann.sensor.tell("answer 2 1")
+    expect ann.button.next() == "" and stranger.next() == ""
+  })
+}
+
+test "limits that contradict each other are refused" {
+  scenarios.run(main, autostart: false, () => {
+    bad = each("--min-delay 400ms", "--tolerance 5ms", "--pairs 19", "--seed -1", "--gap 0s")
+    expect run_command("--listen 127.0.0.1:8090 {bad}").exit_code == 2
   })
 }

@@ -7,3 +7,20 @@ test "a malformed join isn't a message" {
   expect parse(each("", "join", "join ann", "join ann judge", "join ann button 2")) is none
   expect parse("join {each("a".repeat(33), "a/b", "é")} button") is none
 }
+
+test "any bytes may follow a touch's number" (payload: List<u8>, number: u32) {
+  expect parse(concat(["touch {number} ", payload])) == :act(:touch(number))
+  expect parse("touch {number}{each("", "\n", "\r\n")}") == :act(:touch(number))
+}
+
+test "a confirmation and an answer" {
+  expect parse("got 4294967295\n") == :act(:got(4_294_967_295))
+  expect parse("answer 12 1") == :act(:answer(12, :first))
+  expect parse("answer 12 2\n") == :act(:answer(12, :second))
+}
+
+test "a number that's malformed or out of range isn't accepted" {
+  bad = each("", "-1", "x", "1x", "4294967296", "9".repeat(30))
+  expect parse(each("touch {bad}", "got {bad}", "answer {bad} 1", "answer 1 {bad}")) is none
+  expect parse(each("answer 1 0", "answer 1 3")) is none
+}

@@ -1,22 +1,17 @@
-// All of the sessions, and the routing of datagrams between them and their devices.
+// All of the sessions, and the routing of datagrams to them.
 import net
+import ./bench { Bench, Datagram, Output }
+import ./experiment { Seed, seed_count }
+import ./plan { Plan }
 import ./protocol { JoinReply, Role }
-import ./seats { Seats }
+import ./session { Session }
 
 const max_sessions = 64
 
-pub data Datagram { device: net.Peer, bytes: List<u8> }
+pub type Relay { plan: Plan, seed: Seed?, benches: Map<Text, Bench> = Map() }
 
-// What the relay wants done, which main does after each call.
-pub data Output { datagrams: List<Datagram> = [] }
-
-fn Output.send(edit self, device: net.Peer, bytes: [u8]) {
-  @datagrams.push(Datagram { device, bytes })
-}
-
-pub type Relay { benches: Map<Text, Seats> = Map() }
-
-pub fn Relay.new() -> Relay { Relay {} }
+// Without a seed, each session gets a fresh one.
+pub fn Relay.new(plan: Plan, seed: Seed?) -> Relay { Relay { plan, seed } }
 
 pub fn Relay.receive(
   edit self,
@@ -27,15 +22,20 @@ pub fn Relay.receive(
   match protocol.parse(datagram.bytes) else return {
     :join(name, role) => {
       reply = @join(name, role, datagram.device, arrived_at)
-      output.send(datagram.device, reply.text)
+      output.send(datagram.device, reply.text.bytes)
     }
+    :act(action) => for _, edit bench in @benches { bench.act(action, datagram, arrived_at) }
   }
 }
 
 fn Relay.join(edit self, name: Str, role: Role, device: net.Peer, now: MonotonicTime) -> JoinReply {
-  @benches.retain((_, seats) => seats.is_anyone_present(now))
+  @benches.retain((_, bench) => bench.seats.is_anyone_present(now))
   if not @benches.has(name) and @benches.size >= max_sessions { return :too_many_sessions }
-  if not @benches.get_or_insert(name, Seats.new()).sit(role, device, now) { return :seat_taken }
+  edit bench = @benches.get_or_insert_by(name, () => {
+    Bench.new(Session.new(@plan, @seed else Random.below(seed_count), now))
+  })
+
+  if not bench.join(role, device, now) { return :seat_taken }
 
   // Only a join names its session, so a device can play a role in just one at a time.
   for other_name, edit other in @benches {
@@ -43,4 +43,13 @@ fn Relay.join(edit self, name: Str, role: Role, device: net.Peer, now: Monotonic
   }
 
   :joined
+}
+
+// Does whatever is due. Call it after each `receive`, and at `next_event`.
+pub fn Relay.advance(edit self, now: MonotonicTime, edit output: Output) {
+  for _, edit bench in @benches { bench.advance(now, edit output) }
+}
+
+pub fn Relay.next_event(self) -> MonotonicTime? {
+  @benches.filter_map((_, bench) => bench.session.next_event()).min()
 }

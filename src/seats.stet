@@ -21,6 +21,10 @@ pub fn Seats.is_anyone_present(self, now: MonotonicTime) -> Bool {
   Role.all.any(role => @is_present(role, now))
 }
 
+pub fn Seats.is_everyone_present(self, now: MonotonicTime) -> Bool {
+  Role.all.all(role => @is_present(role, now))
+}
+
 // Gives the device the seat, or renews its hold. Returns false if another device is still there.
 pub fn Seats.sit(edit self, role: Role, device: net.Peer, now: MonotonicTime) -> Bool {
   if @is_present(role, now) and @holder(role) != device { return false }

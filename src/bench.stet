@@ -1,0 +1,59 @@
+// One session together with its devices.
+import net
+import ./protocol { Action, Role }
+import ./seats { Seats }
+import ./session { Session }
+import ./trial { Touch }
+
+pub data Datagram { device: net.Peer, bytes: List<u8> }
+
+// What the relay wants done, which main does after each call.
+pub data Output { datagrams: List<Datagram> = [] }
+
+pub fn Output.send(edit self, device: net.Peer, take bytes: List<u8>) {
+  @datagrams.push(Datagram { device, bytes })
+}
+
+pub type Bench {
+  pub readonly session: Session,
+  pub readonly seats: Seats = Seats.new(),
+  sent_cue: Text? = none,
+}
+
+pub fn Bench.new(take session: Session) -> Bench { Bench { session } }
+
+// Returns false if another device has the seat.
+pub fn Bench.join(edit self, role: Role, device: net.Peer, now: MonotonicTime) -> Bool {
+  if not @seats.sit(role, device, now) { return false }
+  if role == :button { @sent_cue = none }  // The last one may have been lost, so send it again.
+  true
+}
+
+pub fn Bench.vacate(edit self, role: Role, device: net.Peer) { @seats.vacate(role, device) }
+
+// Does nothing unless the sender has the seat for this action.
+pub fn Bench.act(edit self, action: Action, datagram: Datagram, arrived_at: MonotonicTime) {
+  if @seats.holder(action.role()) != datagram.device { return }
+  _ = @seats.sit(action.role(), datagram.device, arrived_at)
+  match action {
+    :touch(number) => @session.touch(Touch { number, arrived_at, bytes: datagram.bytes })
+    :got(number) => @session.confirm(number, arrived_at)
+    :answer(pair_number, choice) => _ = @session.answer(pair_number, choice, arrived_at)
+  }
+}
+
+// Does whatever is due.
+pub fn Bench.advance(edit self, now: MonotonicTime, edit output: Output) {
+  while @session.release(now) is some(touch) {
+    if @seats.holder(:feedback) is some(device) { output.send(device, touch) }
+  }
+
+  _ = @session.advance(now)
+  if @seats.is_everyone_present(now) { @session.begin_pair(now) }
+
+  cue = @session.schedule.cue()
+  if cue != @sent_cue and @seats.holder(:button) is some(device) {
+    output.send(device, cue.bytes)
+    @sent_cue = cue
+  }
+}

@@ -1,0 +1,71 @@
+// Devices for the tests in main.tests. They use plain sockets, because the scene's own steps take
+// tens of milliseconds, and these tests time single ones.
+import net
+import tasks
+
+pub type Device { socket: net.Socket }
+
+pub fn Device.new() -> Device {
+  :ok(socket) = Udp.connect("127.0.0.1", 8090) else panic("there's no socket")
+  Device { socket }
+}
+
+pub fn Device.tell(self, text: Str) { expect Udp.write(@socket, text) is :sent }
+
+// Returns the next datagram, or "" if none comes in time.
+pub fn Device.next(self, limit: Duration = 2s) -> Text {
+  var bytes = List<u8>()
+  _ = tasks.limit_waits(limit, () => Udp.receive(@socket, edit bytes, 2000))
+  bytes.utf8_lossy()
+}
+
+pub fn Device.ask(self, text: Str) -> Text {
+  @tell(text)
+  @next(10ms)
+}
+
+pub data Devices {
+  session: Text,
+  sensor: Device,
+  feedback: Device,
+  button: Device,
+  touch_number: Int = 0,
+}
+
+pub fn Devices.join(session: Str) -> Devices {
+  devices = Devices { session, sensor: Device.new(), feedback: Device.new(), button: Device.new() }
+  expect devices.sensor.ask("join {session} sensor") == "joined\n"
+  expect devices.feedback.ask("join {session} feedback") == "joined\n"
+  expect devices.button.ask("join {session} button") == "joined\n"
+  devices
+}
+
+// Touches the sensor, and returns how long that took to reach the feedback device.
+pub fn Devices.tap(edit self, confirm_after: Duration = 0s) -> Duration {
+  @touch_number += 1
+  touch = "touch {@touch_number} firm"
+  start = Clock.monotonic()
+  @sensor.tell(touch)
+  expect @feedback.next() == touch
+  elapsed = Clock.monotonic() - start
+  _ = tasks.sleep(confirm_after)
+  @feedback.tell("got {@touch_number}")
+  elapsed
+}
+
+// Plays a pair from its first cue to its last rest, and returns the delay of each trial.
+pub fn Devices.play(edit self, pair: Int, confirm_after: Duration = 0s) -> List<Duration> {
+  var delays = List<Duration>()
+  expect @button.next() == "ready {pair}\n"
+  for position in 1..=2 {
+    expect @button.next() == "trial {pair} {position}\n"
+    delays.push(@tap(confirm_after))
+    expect @button.next() == "rest {pair} {position}\n"
+
+    // The button is otherwise silent for long enough to be taken for gone.
+    expect @button.ask("join {@session} button") == "joined\n"
+    expect @button.next() == "rest {pair} {position}\n"
+  }
+
+  delays
+}

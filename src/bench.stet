@@ -1,6 +1,8 @@
 // One session together with its devices.
 import net
+import ./experiment { Position }
 import ./protocol { Action, Role }
+import ./report { Report }
 import ./seats { Seats }
 import ./session { Session }
 import ./trial { Touch }
@@ -8,19 +10,20 @@ import ./trial { Touch }
 pub data Datagram { device: net.Peer, bytes: List<u8> }
 
 // What the relay wants done, which main does after each call.
-pub data Output { datagrams: List<Datagram> = [] }
+pub data Output { datagrams: List<Datagram> = [], reports: List<Report> = [] }
 
 pub fn Output.send(edit self, device: net.Peer, take bytes: List<u8>) {
   @datagrams.push(Datagram { device, bytes })
 }
 
 pub type Bench {
+  name: Text,
   pub readonly session: Session,
   pub readonly seats: Seats = Seats.new(),
   sent_cue: Text? = none,
 }
 
-pub fn Bench.new(take session: Session) -> Bench { Bench { session } }
+pub fn Bench.new(name: Str, take session: Session) -> Bench { Bench { name, session } }
 
 // Returns false if another device has the seat.
 pub fn Bench.join(edit self, role: Role, device: net.Peer, now: MonotonicTime) -> Bool {
@@ -32,15 +35,37 @@ pub fn Bench.join(edit self, role: Role, device: net.Peer, now: MonotonicTime) -
 pub fn Bench.vacate(edit self, role: Role, device: net.Peer) { @seats.vacate(role, device) }
 
 // Does nothing unless the sender has the seat for this action.
-pub fn Bench.act(edit self, action: Action, datagram: Datagram, arrived_at: MonotonicTime) {
+pub fn Bench.act(
+  edit self,
+  action: Action,
+  datagram: Datagram,
+  arrived_at: MonotonicTime,
+  edit output: Output,
+) {
   if @seats.holder(action.role()) != datagram.device { return }
   _ = @seats.sit(action.role(), datagram.device, arrived_at)
   match action {
     :touch(number) => @session.touch(Touch { number, arrived_at, bytes: datagram.bytes })
     :got(number) => @session.confirm(number, arrived_at)
-    :answer(pair_number, choice) => _ = @session.answer(pair_number, choice, arrived_at)
+    :answer(pair_number, choice) => @answer(pair_number, choice, arrived_at, edit output)
   }
 }
+
+fn Bench.answer(
+  edit self,
+  pair_number: Int,
+  choice: Position,
+  now: MonotonicTime,
+  edit output: Output,
+) {
+  pair = @session.answer(pair_number, choice, now) else return
+  output.reports.push(report.answered(@name, pair_number, pair, choice))
+  if @session.experiment.is_finished() {
+    output.reports.push(report.finished(@name, @session.experiment))
+  }
+}
+
+fn Bench.has_started(self) -> Bool { @session.schedule.pair_number > 0 }
 
 // Does whatever is due.
 pub fn Bench.advance(edit self, now: MonotonicTime, edit output: Output) {
@@ -48,8 +73,14 @@ pub fn Bench.advance(edit self, now: MonotonicTime, edit output: Output) {
     if @seats.holder(:feedback) is some(device) { output.send(device, touch) }
   }
 
-  _ = @session.advance(now)
-  if @seats.is_everyone_present(now) { @session.begin_pair(now) }
+  if @session.advance(now) is some(missed) { output.reports.push(report.missed(@name, missed)) }
+  if @seats.is_everyone_present(now) {
+    if not @has_started() {
+      output.reports.push(report.started(@name, @session.experiment))
+    }
+
+    @session.begin_pair(now)
+  }
 
   cue = @session.schedule.cue()
   if cue != @sent_cue and @seats.holder(:button) is some(device) {

@@ -69,3 +69,23 @@ pub fn Devices.play(edit self, pair: Int, confirm_after: Duration = 0s) -> List<
 
   delays
 }
+
+// Plays a whole session as a volunteer who notices any delay of at least `threshold`, and otherwise
+// names each trial in turn. Returns the delays of each pair.
+pub fn Devices.play_session(
+  edit self,
+  pair_count: Int,
+  threshold: Duration,
+) -> List<List<Duration>> {
+  var pairs = List<List<Duration>>()
+  for pair in 1..=pair_count {
+    delays = @play(pair)
+    expect @button.next() == "ask {pair}\n"
+    choice = delays.find_where(delay => delay >= threshold) else (pair % 2)
+    @button.tell("answer {pair} {choice + 1}")
+    pairs.push(delays)
+  }
+
+  expect @button.next() == "done\n"
+  pairs
+}

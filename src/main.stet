@@ -2,6 +2,7 @@
 // notice. This file has all of its contact with the network and the clock.
 import cli
 import clock { Timer }
+import json
 import net
 import serving
 import tasks
@@ -60,6 +61,7 @@ fn serve(socket: net.Socket, edit relay: Relay) {
 
     // A datagram that can't be sent is no different from one that the network loses.
     for datagram in output.datagrams { _ = Udp.reply(socket, datagram.device, datagram.bytes) }
+    for report in output.reports { Console.print(json.encode(report)) }
   }
 }
 

@@ -1,4 +1,5 @@
 // These tests run the real main on a simulated network and clock.
+import json
 import tasks
 import server/scenarios { checkpoint, run_command, send_sigterm, udp_connect_to, wait, write_bytes }
 import ./devices { Device, Devices }
@@ -124,6 +125,64 @@ test "a stranger, or a device in another role or session, can't touch, confirm o
     bob.button.tell("answer 2 1")
     ann.sensor.tell("answer 2 1")
     expect ann.button.next() == "" and stranger.next() == ""
+  })
+}
+
+test "the operator is told of the seed, each miss and each answer" {
+  with_server(() => {
+    since = checkpoint()
+    var ann = Devices.join("ann")
+    _ = ann.play(1, confirm_after: 6ms)
+    _ = ann.play(2)
+    expect ann.button.next() == "ask 2\n" and not since.output().contains(`"delayed"`)
+    expect ann.button.ask("answer 2 1") == "ready 3\n"
+    expect since.output().lines() == [
+      `{"event":"started","session":"ann","seed":7,"min_delay_ms":5.000,"max_delay_ms":400.000,"pairs":40}`,
+      `{"event":"missed","session":"ann","pair":1,"trial":1,"reason":"off_target","error_ms":6.000}`,
+      `{"event":"answered","session":"ann","pair":2,"staircase":"ascending","delay_ms":5.000,"delayed":2,"choice":1}`,
+    ]
+  })
+}
+
+// Returns the one report of this kind for the session.
+fn report_of(output: Str, event: Str, session: Str) -> json.Doc {
+  start = `{"event":` + "\"{event}\",\"session\":\"{session}\""
+  [line] = output.lines().filter(line => line.starts_with(start))[..] else panic("not one report")
+  json.parse(line)
+}
+
+test "volunteers who take part at once each get their own result" {
+  with_server(() => {
+    since = checkpoint()
+    _ = tasks.map(
+      [("ann", 30ms), ("bob", 120ms), ("cat", 1ms), ("dan", 1s)],
+      ((name, threshold)) => {
+        var devices = Devices.join(name)
+        devices.play_session(80, threshold)
+      },
+    )
+
+    output = since.output()
+    expect 24.0 <= report_of(output, "finished", "ann").at("threshold_ms").float() <= 36.0
+    expect 96.0 <= report_of(output, "finished", "bob").at("threshold_ms").float() <= 144.0
+    expect report_of(output, "finished", "cat").at("finding").text() == "too_easy"
+    expect report_of(output, "finished", "dan").at("finding").text() == "too_hard"
+  })
+}
+
+test "a session gets a fresh seed unless one is given, and its reported seed replays it" {
+  scenarios.run(main, settings: ["--listen", "127.0.0.1:8090", "--pairs", "20"], () => {
+    since = checkpoint()
+    var ann = Devices.join("ann")
+    _ = Devices.join("bob")
+    delays = ann.play_session(40, 50ms)
+    seed = report_of(since.output(), "started", "ann").at("seed").int()
+    expect seed != report_of(since.output(), "started", "bob").at("seed").int()
+
+    send_sigterm()
+    scenarios.start(["--listen", "127.0.0.1:8090", "--pairs", "20", "--seed", "{seed}"])
+    var again = Devices.join("again")
+    expect again.play_session(40, 50ms) == delays
   })
 }
 

@@ -24,7 +24,9 @@ pub fn Relay.receive(
       reply = @join(name, role, datagram.device, arrived_at)
       output.send(datagram.device, reply.text.bytes)
     }
-    :act(action) => for _, edit bench in @benches { bench.act(action, datagram, arrived_at) }
+    :act(action) => for _, edit bench in @benches {
+      bench.act(action, datagram, arrived_at, edit output)
+    }
   }
 }
 
@@ -32,7 +34,7 @@ fn Relay.join(edit self, name: Str, role: Role, device: net.Peer, now: Monotonic
   @benches.retain((_, bench) => bench.seats.is_anyone_present(now))
   if not @benches.has(name) and @benches.size >= max_sessions { return :too_many_sessions }
   edit bench = @benches.get_or_insert_by(name, () => {
-    Bench.new(Session.new(@plan, @seed else Random.below(seed_count), now))
+    Bench.new(name, Session.new(@plan, @seed else Random.below(seed_count), now))
   })
 
   if not bench.join(role, device, now) { return :seat_taken }

@@ -1,0 +1,88 @@
+// What the operator is told, as one line of JSON for each event. None of it is sent to a device,
+// and a pair's delays appear only after it's answered, so that whoever watches can't give them
+// away.
+import json { Json }
+import ./experiment { Experiment, Pair, Position }
+import ./session { MissedTrial }
+import ./staircase { Direction }
+import ./threshold
+
+type Milliseconds = Decimal(3)
+
+fn in_ms(time: Duration) -> Milliseconds { Milliseconds.units(time.micros()) }
+
+pub type Report = started(Started) | missed(Missed) | answered(Answered) | finished(Finished)
+
+pub Report is Json { tag = :member("event") }
+
+// This has all that the sequence of delays depends on, apart from the answers.
+pub data Started {
+  session: Text,
+  seed: Int,
+  min_delay_ms: Milliseconds,
+  max_delay_ms: Milliseconds,
+  pairs: Int,
+}
+
+pub fn started(session: Str, experiment: Experiment) -> Report {
+  plan = experiment.plan
+  :started(Started {
+    session,
+    seed: experiment.seed,
+    min_delay_ms: in_ms(plan.min_delay),
+    max_delay_ms: in_ms(plan.max_delay),
+    pairs: plan.pairs,
+  })
+}
+
+pub data Missed { session: Text, pair: Int, trial: Int, reason: Text, error_ms: Milliseconds? }
+
+pub fn missed(session: Str, trial: MissedTrial) -> Report {
+  reason = match trial.miss {
+    :no_touch => "no_touch"
+    :too_many_touches => "too_many_touches"
+    :out_of_sequence => "out_of_sequence"
+    :unconfirmed => "unconfirmed"
+    :off_target(_) => "off_target"
+  }
+
+  error_ms = if trial.miss is :off_target(error) { in_ms(error) } else { none }
+  :missed(Missed {
+    session,
+    pair: trial.pair_number,
+    trial: trial.position.number,
+    reason,
+    error_ms,
+  })
+}
+
+pub data Answered {
+  session: Text,
+  pair: Int,
+  staircase: Direction,
+  delay_ms: Milliseconds,
+  delayed: Int,
+  choice: Int,
+}
+
+pub fn answered(session: Str, pair_number: Int, pair: Pair, choice: Position) -> Report {
+  :answered(Answered {
+    session,
+    pair: pair_number,
+    staircase: pair.staircase,
+    delay_ms: in_ms(pair.delay),
+    delayed: pair.delayed.number,
+    choice: choice.number,
+  })
+}
+
+pub data Finished { session: Text, finding: Text, threshold_ms: Milliseconds? = none }
+
+pub fn finished(session: Str, experiment: Experiment) -> Report {
+  :finished(match threshold.of(experiment) {
+    :threshold(delay) => Finished { session, finding: "threshold", threshold_ms: in_ms(delay) }
+    :too_hard => Finished { session, finding: "too_hard" }
+    :too_easy => Finished { session, finding: "too_easy" }
+    :unsettled => Finished { session, finding: "unsettled" }
+  })
+}

@@ -7,6 +7,10 @@ import ./seats { Seats }
 import ./session { Session }
 import ./trial { Touch }
 
+// How long a volunteer's answers are kept when all of the devices go silent, as in a change of
+// batteries.
+const longest_break = 10m
+
 pub data Datagram { device: net.Peer, bytes: List<u8> }
 
 // What the relay wants done, which main does after each call.
@@ -19,15 +23,19 @@ pub fn Output.send(edit self, device: net.Peer, take bytes: List<u8>) {
 pub type Bench {
   name: Text,
   pub readonly session: Session,
-  pub readonly seats: Seats = Seats.new(),
+  seats: Seats = Seats.new(),
+  heard_at: MonotonicTime,  // from any of its devices
   sent_cue: Text? = none,
 }
 
-pub fn Bench.new(name: Str, take session: Session) -> Bench { Bench { name, session } }
+pub fn Bench.new(name: Str, take session: Session, now: MonotonicTime) -> Bench {
+  Bench { name, session, heard_at: now }
+}
 
 // Returns false if another device has the seat.
 pub fn Bench.join(edit self, role: Role, device: net.Peer, now: MonotonicTime) -> Bool {
   if not @seats.sit(role, device, now) { return false }
+  @heard_at = now
   if role == :button { @sent_cue = none }  // The last one may have been lost, so send it again.
   true
 }
@@ -44,6 +52,7 @@ pub fn Bench.act(
 ) {
   if @seats.holder(action.role()) != datagram.device { return }
   _ = @seats.sit(action.role(), datagram.device, arrived_at)
+  @heard_at = arrived_at
   match action {
     :touch(number) => @session.touch(Touch { number, arrived_at, bytes: datagram.bytes })
     :got(number) => @session.confirm(number, arrived_at)
@@ -86,5 +95,23 @@ pub fn Bench.advance(edit self, now: MonotonicTime, edit output: Output) {
   if cue != @sent_cue and @seats.holder(:button) is some(device) {
     output.send(device, cue.bytes)
     @sent_cue = cue
+  }
+}
+
+// When the session is forgotten, unless one of its devices is heard from first.
+pub fn Bench.expiry(self) -> MonotonicTime {
+  experiment = @session.experiment
+  has_answers_to_lose = experiment.answer_count() > 0 and not experiment.is_finished()
+  @heard_at + if has_answers_to_lose { longest_break } else { seats.silence_limit }
+}
+
+pub fn Bench.next_event(self) -> MonotonicTime {
+  min(@session.next_event() else @expiry(), @expiry())
+}
+
+// Call this before the session is forgotten.
+pub fn Bench.close(self, edit output: Output) {
+  if @has_started() and not @session.experiment.is_finished() {
+    output.reports.push(report.abandoned(@name, @session.experiment))
   }
 }

@@ -59,10 +59,14 @@ fn serve(socket: net.Socket, edit relay: Relay) {
 
     relay.advance(Clock.monotonic(), edit output)
 
-    // A datagram that can't be sent is no different from one that the network loses.
-    for datagram in output.datagrams { _ = Udp.reply(socket, datagram.device, datagram.bytes) }
-    for report in output.reports { Console.print(json.encode(report)) }
+    carry_out(socket, output)
   }
+}
+
+fn carry_out(socket: net.Socket, output: Output) {
+  // A datagram that can't be sent is no different from one that the network loses.
+  for datagram in output.datagrams { _ = Udp.reply(socket, datagram.device, datagram.bytes) }
+  for report in output.reports { Console.print(json.encode(report)) }
 }
 
 data SocketFailed {}
@@ -78,11 +82,16 @@ fn main() {
   socket = net.listen_udp(options.listen.host, options.listen.port)
   Log.line("listening on {options.listen}")
   var relay = Relay.new(options.plan(), options.seed)
-  tasks.cancel_when(
+  was_told_to_stop = tasks.cancel_when(
     () => {
       serve(socket, edit relay)
-      if not tasks.is_canceled() { fail SocketFailed {} }
+      tasks.is_canceled()
     },
     () => { _ = Signal.wait_for_term() },
   )
+
+  var output = Output {}
+  relay.close(edit output)
+  carry_out(socket, output)
+  if not was_told_to_stop { fail SocketFailed {} }
 }

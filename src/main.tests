@@ -186,6 +186,60 @@ test "a session gets a fresh seed unless one is given, and its reported seed rep
   })
 }
 
+// Returns the devices once they've answered one pair, and the next is about to begin.
+fn with_one_answer(session: Str) -> Devices {
+  var devices = Devices.join(session)
+  _ = devices.play(1)
+  expect devices.button.next() == "ask 1\n"
+  expect devices.button.ask("answer 1 2") == "ready 2\n"
+  devices
+}
+
+test "a session waits through a break, and goes on with new devices where it left off" {
+  with_server(() => {
+    _ = with_one_answer("ann")
+    wait(9m)
+    _ = Devices.join("bob")
+    var ann = Devices.join("ann")
+    expect ann.play(3) == [0ms, 400ms]
+  })
+}
+
+test "a session that's deserted for ten minutes is abandoned, and its name starts afresh" {
+  with_server(() => {
+    since = checkpoint()
+    _ = with_one_answer("ann")
+    wait(10m)
+    wait(1s)
+    expect report_of(since.output(), "abandoned", "ann").at("answers").int() == 1
+    var ann = Devices.join("ann")
+    expect ann.play(1) == [0ms, 5ms]
+  })
+}
+
+test "a shutdown reports the sessions that it cuts short, with no threshold" {
+  with_server(() => {
+    _ = with_one_answer("ann")
+    expect Device.new().ask("join bob sensor") == "joined\n"
+    since = checkpoint()
+    send_sigterm()
+    expect since.output().lines() == [`{"event":"abandoned","session":"ann","answers":1}`]
+  })
+}
+
+test "a finished session takes no more answers, and is forgotten once its devices leave" {
+  with_server(() => {
+    var ann = Devices.join("ann")
+    _ = ann.play_session(80, 50ms)
+    since = checkpoint()
+    expect ann.button.ask("answer 80 1") == ""
+    expect ann.button.ask("join ann button") == "joined\n" and ann.button.next() == "done\n"
+    wait(6s)
+    expect since.output() == ""
+    expect Devices.join("ann").button.next() == "ready 1\n"
+  })
+}
+
 test "limits that contradict each other are refused" {
   scenarios.run(main, autostart: false, () => {
     bad = each("--min-delay 400ms", "--tolerance 5ms", "--pairs 19", "--seed -1", "--gap 0s")

@@ -31,10 +31,9 @@ pub fn Relay.receive(
 }
 
 fn Relay.join(edit self, name: Str, role: Role, device: net.Peer, now: MonotonicTime) -> JoinReply {
-  @benches.retain((_, bench) => bench.seats.is_anyone_present(now))
   if not @benches.has(name) and @benches.size >= max_sessions { return :too_many_sessions }
   edit bench = @benches.get_or_insert_by(name, () => {
-    Bench.new(name, Session.new(@plan, @seed else Random.below(seed_count), now))
+    Bench.new(name, Session.new(@plan, @seed else Random.below(seed_count), now), now)
   })
 
   if not bench.join(role, device, now) { return :seat_taken }
@@ -49,9 +48,17 @@ fn Relay.join(edit self, name: Str, role: Role, device: net.Peer, now: Monotonic
 
 // Does whatever is due. Call it after each `receive`, and at `next_event`.
 pub fn Relay.advance(edit self, now: MonotonicTime, edit output: Output) {
-  for _, edit bench in @benches { bench.advance(now, edit output) }
+  for _, edit bench in @benches {
+    if now < bench.expiry() { bench.advance(now, edit output) } else { bench.close(edit output) }
+  }
+
+  @benches.retain((_, bench) => now < bench.expiry())
 }
 
 pub fn Relay.next_event(self) -> MonotonicTime? {
-  @benches.filter_map((_, bench) => bench.session.next_event()).min()
+  @benches.map((_, bench) => bench.next_event()).min()
+}
+
+pub fn Relay.close(self, edit output: Output) {
+  for _, bench in @benches { bench.close(edit output) }
 }

@@ -11,7 +11,12 @@ type Milliseconds = Decimal(3)
 
 fn in_ms(time: Duration) -> Milliseconds { Milliseconds.units(time.micros()) }
 
-pub type Report = started(Started) | missed(Missed) | answered(Answered) | finished(Finished)
+pub type Report =
+  | started(Started)
+  | missed(Missed)
+  | answered(Answered)
+  | finished(Finished)
+  | abandoned(Abandoned)
 
 pub Report is Json { tag = :member("event") }
 
@@ -85,4 +90,10 @@ pub fn finished(session: Str, experiment: Experiment) -> Report {
     :too_easy => Finished { session, finding: "too_easy" }
     :unsettled => Finished { session, finding: "unsettled" }
   })
+}
+
+pub data Abandoned { session: Text, answers: Int }
+
+pub fn abandoned(session: Str, experiment: Experiment) -> Report {
+  :abandoned(Abandoned { session, answers: experiment.answer_count() })
 }

@@ -3,7 +3,7 @@ import net
 import ./protocol { Role }
 
 // A device that has been silent for this long is taken to have left.
-const silence_limit = 5s
+pub const silence_limit = 5s
 
 type Seat { device: net.Peer, heard_at: MonotonicTime }
 
@@ -15,10 +15,6 @@ pub fn Seats.holder(self, role: Role) -> net.Peer? { @by_role.get(role)?.device 
 
 fn Seats.is_present(self, role: Role, now: MonotonicTime) -> Bool {
   @by_role.get(role) is some(seat) and now - seat.heard_at < silence_limit
-}
-
-pub fn Seats.is_anyone_present(self, now: MonotonicTime) -> Bool {
-  Role.all.any(role => @is_present(role, now))
 }
 
 pub fn Seats.is_everyone_present(self, now: MonotonicTime) -> Bool {

@@ -11,13 +11,16 @@ import ./trial { Touch }
 // batteries.
 const longest_break = 10m
 
-pub data Datagram { device: net.Peer, bytes: List<u8> }
+// `arrived_at` is when it reached this machine, which may be well before the relay read it.
+pub data Incoming { device: net.Peer, bytes: List<u8>, arrived_at: MonotonicTime }
+
+pub data Outgoing { device: net.Peer, bytes: List<u8> }
 
 // What the relay wants done, which main does after each call.
-pub data Output { datagrams: List<Datagram> = [], reports: List<Report> = [] }
+pub data Output { datagrams: List<Outgoing> = [], reports: List<Report> = [] }
 
 pub fn Output.send(edit self, device: net.Peer, take bytes: List<u8>) {
-  @datagrams.push(Datagram { device, bytes })
+  @datagrams.push(Outgoing { device, bytes })
 }
 
 pub type Bench {
@@ -46,17 +49,19 @@ pub fn Bench.vacate(edit self, role: Role, device: net.Peer) { @seats.vacate(rol
 pub fn Bench.act(
   edit self,
   action: Action,
-  datagram: Datagram,
-  arrived_at: MonotonicTime,
+  datagram: Incoming,
+  now: MonotonicTime,
   edit output: Output,
 ) {
   if @seats.holder(action.role()) != datagram.device { return }
-  _ = @seats.sit(action.role(), datagram.device, arrived_at)
-  @heard_at = arrived_at
+  _ = @seats.sit(action.role(), datagram.device, now)
+  @heard_at = now
+
+  arrived_at = datagram.arrived_at
   match action {
     :touch(number) => @session.touch(Touch { number, arrived_at, bytes: datagram.bytes })
     :got(number) => @session.confirm(number, arrived_at)
-    :answer(pair_number, choice) => @answer(pair_number, choice, arrived_at, edit output)
+    :answer(pair_number, choice) => @answer(pair_number, choice, now, edit output)
   }
 }
 

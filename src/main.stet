@@ -5,8 +5,9 @@ import clock { Timer }
 import json
 import net
 import serving
+import sockets { Datagrams }
 import tasks
-import ./bench { Datagram, Output }
+import ./bench { Incoming, Output }
 import ./experiment { Seed }
 import ./plan { Delay, PairCount, Plan }
 import ./protocol
@@ -42,19 +43,29 @@ fn sleep_until(time: MonotonicTime?) {
   _ = Timer.sleep(if time is some(end) { max(end - Clock.monotonic(), 0s) } else { forever })
 }
 
+// Without the kernel's timestamp, a touch that sat in the socket while the relay was stalled would
+// seem to be on time. The stamp is from the wall clock, which may just have been set back.
+fn arrival_time(header: sockets.Received) -> MonotonicTime {
+  waited = if header.time is some(stamp) { max(Clock.now() - stamp, 0s) } else { 0s }
+  Clock.monotonic() - waited
+}
+
 // Returns when it's canceled, or if the socket fails.
 fn serve(socket: net.Socket, edit relay: Relay) {
   while not tasks.is_canceled() {
     var bytes = List<u8>(), output = Output {}
     next_event = relay.next_event()
     (received, _) = tasks.race(
-      () => Udp.receive(socket, edit bytes, protocol.max_datagram_size),
+      () => Datagrams.receive(socket, edit bytes, protocol.max_datagram_size),
       () => sleep_until(next_event),
     )
     match received {
-      :ok(_, device) => relay.receive(Datagram { device, bytes }, Clock.monotonic(), edit output)
-      :refused | :timed_out | :canceled => {}
-      :closed | :malformed => return
+      :ok(header) => {
+        datagram = Incoming { device: header.sender, bytes, arrived_at: arrival_time(header) }
+        relay.receive(datagram, Clock.monotonic(), edit output)
+      }
+      :timed_out | :canceled | :failed(:refused | :unreachable | :reset) => {}
+      :failed(_) | :malformed => return
     }
 
     relay.advance(Clock.monotonic(), edit output)
@@ -80,6 +91,10 @@ fn main() {
   options = cli.read<Options>("delay-relay")
   _serving = serving.begin()
   socket = net.listen_udp(options.listen.host, options.listen.port)
+  if Datagrams.set_option(socket, :timestamps, :on) is not :done {
+    Log.line("this system doesn't timestamp datagrams, so time spent in the socket isn't measured")
+  }
+
   Log.line("listening on {options.listen}")
   var relay = Relay.new(options.plan(), options.seed)
   was_told_to_stop = tasks.cancel_when(

@@ -1,6 +1,6 @@
 // All of the sessions, and the routing of datagrams to them.
 import net
-import ./bench { Bench, Datagram, Output }
+import ./bench { Bench, Incoming, Output }
 import ./experiment { Seed, seed_count }
 import ./plan { Plan }
 import ./protocol { JoinReply, Role }
@@ -13,20 +13,13 @@ pub type Relay { plan: Plan, seed: Seed?, benches: Map<Text, Bench> = Map() }
 // Without a seed, each session gets a fresh one.
 pub fn Relay.new(plan: Plan, seed: Seed?) -> Relay { Relay { plan, seed } }
 
-pub fn Relay.receive(
-  edit self,
-  datagram: Datagram,
-  arrived_at: MonotonicTime,
-  edit output: Output,
-) {
+pub fn Relay.receive(edit self, datagram: Incoming, now: MonotonicTime, edit output: Output) {
   match protocol.parse(datagram.bytes) else return {
     :join(name, role) => {
-      reply = @join(name, role, datagram.device, arrived_at)
+      reply = @join(name, role, datagram.device, now)
       output.send(datagram.device, reply.text.bytes)
     }
-    :act(action) => for _, edit bench in @benches {
-      bench.act(action, datagram, arrived_at, edit output)
-    }
+    :act(action) => for _, edit bench in @benches { bench.act(action, datagram, now, edit output) }
   }
 }
 

@@ -29,6 +29,7 @@ pub type Bench {
   seats: Seats = Seats.new(),
   heard_at: MonotonicTime,  // from any of its devices
   sent_cue: Text? = none,
+  has_started: Bool = false,
 }
 
 pub fn Bench.new(name: Str, take session: Session, now: MonotonicTime) -> Bench {
@@ -53,6 +54,10 @@ pub fn Bench.act(
   now: MonotonicTime,
   edit output: Output,
 ) {
+  claim if (old @seats).holder(action.role()) != datagram.device {
+    identical(self, old self) and identical(output, old output)
+  }
+
   if @seats.holder(action.role()) != datagram.device { return }
   _ = @seats.sit(action.role(), datagram.device, now)
   @heard_at = now
@@ -67,7 +72,7 @@ pub fn Bench.act(
 
 fn Bench.answer(
   edit self,
-  pair_number: Int,
+  pair_number: u32,
   choice: Position,
   now: MonotonicTime,
   edit output: Output,
@@ -79,8 +84,6 @@ fn Bench.answer(
   }
 }
 
-fn Bench.has_started(self) -> Bool { @session.schedule.pair_number > 0 }
-
 // Does whatever is due.
 pub fn Bench.advance(edit self, now: MonotonicTime, edit output: Output) {
   while @session.release(now) is some(touch) {
@@ -89,10 +92,11 @@ pub fn Bench.advance(edit self, now: MonotonicTime, edit output: Output) {
 
   if @session.advance(now) is some(missed) { output.reports.push(report.missed(@name, missed)) }
   if @seats.is_everyone_present(now) {
-    if not @has_started() {
+    if not @has_started {
       output.reports.push(report.started(@name, @session.experiment))
     }
 
+    @has_started = true
     @session.begin_pair(now)
   }
 
@@ -116,7 +120,7 @@ pub fn Bench.next_event(self) -> MonotonicTime {
 
 // Call this before the session is forgotten.
 pub fn Bench.close(self, edit output: Output) {
-  if @has_started() and not @session.experiment.is_finished() {
+  if @has_started and not @session.experiment.is_finished() {
     output.reports.push(report.abandoned(@name, @session.experiment))
   }
 }

@@ -29,8 +29,9 @@ pub type Experiment {
   pub readonly ascending: Staircase,
 }
   claim @descending.plan == @plan and @ascending.plan == @plan
+  claim @descending.responses.size <= @plan.pairs and @ascending.responses.size <= @plan.pairs
 
-pub fn Experiment.new(plan: Plan, seed: Seed) -> Experiment {
+pub fn Experiment.new(plan: Plan, seed: Seed) -> Experiment uses nothing {
   Experiment {
     plan,
     seed,
@@ -56,7 +57,7 @@ pub fn Experiment.is_finished(self) -> Bool {
 
 // The pair to present until it's answered. Each pair has a random stream of its own, so asking for
 // it again after a miss uses nothing up.
-pub fn Experiment.pair(self) -> Pair {
+pub fn Experiment.pair(self) -> Pair uses nothing {
   claim @plan.min_delay <= result.delay <= @plan.max_delay
 
   var rng = random.stream(@seed, @answer_count())
@@ -68,7 +69,9 @@ pub fn Experiment.pair(self) -> Pair {
 }
 
 // Returns the experiment as it is once the volunteer has said which trial of `pair()` lagged.
-pub fn Experiment.after(take self, choice: Position) -> Experiment {
+pub fn Experiment.after(take self, choice: Position) -> Experiment uses nothing {
+  require not @is_finished()
+
   claim result.plan == @plan and result.seed == @seed
   claim result.answer_count() == @answer_count() + 1
 

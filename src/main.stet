@@ -1,5 +1,7 @@
 // A UDP relay that finds the smallest delay between a touch and its feedback that a volunteer can
 // notice. This file has all of its contact with the network and the clock.
+must not panic
+
 import cli
 import clock { Timer }
 import json

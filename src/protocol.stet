@@ -10,7 +10,7 @@ pub type Role = sensor | feedback | button
 pub type Message = join(session: Text, role: Role) | act(Action)
 
 // What a device does once it has a seat.
-pub type Action = touch(number: u32) | got(number: u32) | answer(pair_number: Int, choice: Position)
+pub type Action = touch(number: u32) | got(number: u32) | answer(pair_number: u32, choice: Position)
 
 // The only role that may do this.
 pub fn Action.role(self) -> Role {

@@ -70,7 +70,7 @@ pub data Answered {
   choice: Int,
 }
 
-pub fn answered(session: Str, pair_number: Int, pair: Pair, choice: Position) -> Report {
+pub fn answered(session: Str, pair_number: u32, pair: Pair, choice: Position) -> Report {
   :answered(Answered {
     session,
     pair: pair_number,

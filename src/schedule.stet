@@ -16,7 +16,7 @@ pub type Schedule {
   pub readonly plan: Plan,
   pub readonly phase: Phase = :waiting,
   pub readonly since: MonotonicTime,
-  pub readonly pair_number: Size = 0,  // A repeat gets a new one, so no two questions share it.
+  pub readonly pair_number: u32 = 0,  // A repeat gets a new one. Like a touch's number, it wraps.
   pub readonly answer_count: Size = 0,
 }
 
@@ -59,14 +59,16 @@ pub fn Schedule.next_phase(self, now: MonotonicTime, has_missed: Bool) -> Schedu
 }
 
 pub fn Schedule.next_pair(self, now: MonotonicTime) -> Schedule {
-  Schedule { ..self, phase: :ready, since: now, pair_number: @pair_number + 1 }
+  Schedule { ..self, phase: :ready, since: now, pair_number: @pair_number +% 1 }
 }
 
-pub fn Schedule.is_asking(self, pair_number: Int) -> Bool {
+pub fn Schedule.is_asking(self, pair_number: u32) -> Bool {
   @phase is :asking and pair_number == @pair_number
 }
 
 pub fn Schedule.answered(self, now: MonotonicTime) -> Schedule {
+  require @answer_count < @plan.total_pairs()
+
   answer_count = @answer_count + 1
   phase: Phase = if answer_count >= @plan.total_pairs() { :done } else { :waiting }
   Schedule { ..self, phase, since: now, answer_count }

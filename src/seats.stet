@@ -23,6 +23,13 @@ pub fn Seats.is_everyone_present(self, now: MonotonicTime) -> Bool {
 
 // Gives the device the seat, or renews its hold. Returns false if another device is still there.
 pub fn Seats.sit(edit self, role: Role, device: net.Peer, now: MonotonicTime) -> Bool {
+  // A device that was heard from lately can't be put out of its seat.
+  claim every seated: Role {
+    if (old self).is_present(seated, now) { @holder(seated) == (old self).holder(seated) }
+  }
+
+  claim result == (@holder(role) == device)
+
   if @is_present(role, now) and @holder(role) != device { return false }
   @by_role[role] = Seat { device, heard_at: now }
   true

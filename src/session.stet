@@ -12,6 +12,38 @@ pub type Session {
   second: Trial = Trial.new(0s),
   last_touch: u32? = none,
 }
+  claim @schedule.plan == @experiment.plan and @schedule.answer_count == @experiment.answer_count()
+  claim (@schedule.phase is :done) == @experiment.is_finished()
+
+  // The trials under way, whether new or repeated, are the pair that the experiment is waiting on.
+  claim if @schedule.phase is not :waiting | :done {
+    @first.target == @experiment.pair().target(:first)
+      and @second.target == @experiment.pair().target(:second)
+  }
+
+  // One of them has no added delay, and the other's is within the operator's limits.
+  claim if @schedule.phase is not :waiting | :done {
+    min(@first.target, @second.target) == 0s
+      and @experiment.plan.min_delay
+        <= max(@first.target, @second.target)
+        <= @experiment.plan.max_delay
+  }
+
+  // The volunteer is only asked about trials that hit their targets.
+  claim if @schedule.phase is :asking { @both_hit() }
+
+  // Nothing but an answer about such trials moves a staircase. So timing, losses and repeats have
+  // no effect on the sequence of delays.
+  claim every method except [trial] {
+    @experiment == old @experiment
+      or ((old self).both_hit()
+        and (old @schedule).phase is :asking
+        and any choice: Position { @experiment == (old @experiment).after(choice) })
+  }
+
+spec fn Session.both_hit(self) -> Bool {
+  @first.hit_target(@experiment.plan.tolerance) and @second.hit_target(@experiment.plan.tolerance)
+}
 
 pub fn Session.new(plan: Plan, seed: Seed, now: MonotonicTime) -> Session {
   Session { experiment: Experiment.new(plan, seed), schedule: Schedule.new(plan, now) }
@@ -26,6 +58,8 @@ fn Session.trial(self, position: Position) -> edit Trial {
 
 // Takes a touch from the sensor. One that's outside both trials is dropped.
 pub fn Session.touch(edit self, take touch: Touch) {
+  claim @schedule == old @schedule
+
   if touch.number == @last_touch { return }
   is_in_sequence = @last_touch is not some(last) or touch.number == last +% 1
   @last_touch = touch.number
@@ -41,11 +75,15 @@ pub fn Session.touch(edit self, take touch: Touch) {
 
 // Returns the next touch to send to the feedback device, if one is due.
 pub fn Session.release(edit self, now: MonotonicTime) -> List<u8>? {
+  claim @schedule == old @schedule
+
   @first.release(now) else @second.release(now)
 }
 
 // Takes the feedback device's word that it got a touch.
 pub fn Session.confirm(edit self, number: u32, arrived_at: MonotonicTime) {
+  claim @schedule == old @schedule
+
   (:trial(position) | :rest(position)) = @schedule.phase else return
   @trial(position).confirm(number, arrived_at)
 }
@@ -55,7 +93,7 @@ pub fn Session.next_event(self) -> MonotonicTime? {
   [@first.next_release(), @second.next_release(), @schedule.deadline()].filter_map(t => t).min()
 }
 
-pub data MissedTrial { pair_number: Int, position: Position, miss: Miss }
+pub data MissedTrial { pair_number: u32, position: Position, miss: Miss }
 
 fn Session.missed_trial(self) -> MissedTrial? {
   pair_number = @schedule.pair_number
@@ -69,6 +107,14 @@ fn Session.missed_trial(self) -> MissedTrial? {
 
 // Ends the phase if its time is up. If that ends a pair that has to be repeated, it returns why.
 pub fn Session.advance(edit self, now: MonotonicTime) -> MissedTrial? {
+  // All that the schedule learns of a pair is whether it missed.
+  claim @schedule
+    == if (old @schedule).is_due(now) {
+      (old @schedule).next_phase(now, has_missed: not (old self).both_hit())
+    } else {
+      old @schedule
+    }
+
   if not @schedule.is_due(now) { return none }
   missed = if @schedule.phase is :rest(:second) { @missed_trial() } else { none }
   @schedule = @schedule.next_phase(now, has_missed: missed is not none)
@@ -77,6 +123,13 @@ pub fn Session.advance(edit self, now: MonotonicTime) -> MissedTrial? {
 
 // Begins the pair that the experiment is waiting on, unless one is under way or it's all done.
 pub fn Session.begin_pair(edit self, now: MonotonicTime) {
+  claim @schedule
+    == if (old @schedule).phase is :waiting {
+      (old @schedule).next_pair(now)
+    } else {
+      old @schedule
+    }
+
   if @schedule.phase is not :waiting { return }
   pair = @experiment.pair()
   @first = Trial.new(pair.target(:first))
@@ -85,7 +138,19 @@ pub fn Session.begin_pair(edit self, now: MonotonicTime) {
 }
 
 // Returns the pair that was answered, or none if the session isn't asking about that number.
-pub fn Session.answer(edit self, pair_number: Int, choice: Position, now: MonotonicTime) -> Pair? {
+pub fn Session.answer(edit self, pair_number: u32, choice: Position, now: MonotonicTime) -> Pair? {
+  // An answer counts just if it's to the open question, and the schedule doesn't learn the choice.
+  claim if (old @schedule).phase is :asking and pair_number == (old @schedule).pair_number {
+    result == (old @experiment).pair()
+      and @experiment == (old @experiment).after(choice)
+      and @schedule == (old @schedule).answered(now)
+  } else {
+    result is none and identical(self, old self)
+  }
+
+  // It can't count twice.
+  claim not @schedule.is_asking(pair_number)
+
   if not @schedule.is_asking(pair_number) { return none }
   pair = @experiment.pair()
   @experiment = @experiment.after(choice)

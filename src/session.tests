@@ -89,7 +89,7 @@ test "a miss says which trial it was in, and why" {
 test "only the first answer to the question that's being asked counts" {
   var rig = Rig.new(7)
   _ = rig.present()
-  expect rig.session.answer(each(0, 2), :first, rig.now) is none
+  expect rig.session.answer(each(u32(0), u32(2)), :first, rig.now) is none
   expect rig.answer(:first) and not rig.answer(:second)
   rig.session.begin_pair(rig.now)
   expect not rig.answer(:second)

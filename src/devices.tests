@@ -30,6 +30,7 @@ pub data Devices {
   feedback: Device,
   button: Device,
   touch_number: Int = 0,
+  cues: List<(MonotonicTime, Text)> = [],
 }
 
 pub fn Devices.join(session: Str) -> Devices {
@@ -38,6 +39,11 @@ pub fn Devices.join(session: Str) -> Devices {
   expect devices.feedback.ask("join {session} feedback") == "joined\n"
   expect devices.button.ask("join {session} button") == "joined\n"
   devices
+}
+
+pub fn Devices.expect_cue(edit self, cue: Str) {
+  expect @button.next() == cue
+  @cues.push((Clock.monotonic(), cue))
 }
 
 // Touches the sensor, and returns how long that took to reach the feedback device.
@@ -56,15 +62,15 @@ pub fn Devices.tap(edit self, confirm_after: Duration = 0s) -> Duration {
 // Plays a pair from its first cue to its last rest, and returns the delay of each trial.
 pub fn Devices.play(edit self, pair: Int, confirm_after: Duration = 0s) -> List<Duration> {
   var delays = List<Duration>()
-  expect @button.next() == "ready {pair}\n"
+  @expect_cue("ready {pair}\n")
   for position in 1..=2 {
-    expect @button.next() == "trial {pair} {position}\n"
+    @expect_cue("trial {pair} {position}\n")
     delays.push(@tap(confirm_after))
-    expect @button.next() == "rest {pair} {position}\n"
+    @expect_cue("rest {pair} {position}\n")
 
     // The button is otherwise silent for long enough to be taken for gone.
     expect @button.ask("join {@session} button") == "joined\n"
-    expect @button.next() == "rest {pair} {position}\n"
+    @expect_cue("rest {pair} {position}\n")
   }
 
   delays
@@ -80,12 +86,12 @@ pub fn Devices.play_session(
   var pairs = List<List<Duration>>()
   for pair in 1..=pair_count {
     delays = @play(pair)
-    expect @button.next() == "ask {pair}\n"
+    @expect_cue("ask {pair}\n")
     choice = delays.find_where(delay => delay >= threshold) else (pair % 2)
     @button.tell("answer {pair} {choice + 1}")
     pairs.push(delays)
   }
 
-  expect @button.next() == "done\n"
+  @expect_cue("done\n")
   pairs
 }

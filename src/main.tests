@@ -186,6 +186,19 @@ test "a session gets a fresh seed unless one is given, and its reported seed rep
   })
 }
 
+// `play_session` expects each byte that the feedback device gets, so only the cues are compared.
+test "sessions with different delays and answers get the same cues at the same times" {
+  scenarios.run(main, settings: ["--listen", "127.0.0.1:8090", "--pairs", "20"], () => {
+    [keen, dull] = tasks.map([("keen", 10ms), ("dull", 300ms)], ((name, threshold)) => {
+      var devices = Devices.join(name)
+      delays = devices.play_session(40, threshold)
+      (delays, devices.cues.map(((time, cue)) => (time - devices.cues[0].0, copy cue)))
+    })[..] else panic("there are two")
+
+    expect keen.0 != dull.0 and keen.1 == dull.1
+  })
+}
+
 // Returns the devices once they've answered one pair, and the next is about to begin.
 fn with_one_answer(session: Str) -> Devices {
   var devices = Devices.join(session)

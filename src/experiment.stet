@@ -19,6 +19,9 @@ pub data Pair { staircase: Direction, delay: Delay, delayed: Position }
 
 // The delay to add in one of the pair's trials.
 pub fn Pair.target(self, position: Position) -> Duration {
+  // The trial that counts as the right answer is the one that really lags.
+  claim (result > 0s) == (position == @delayed)
+
   if position == @delayed { @delay } else { 0s }
 }
 
@@ -59,6 +62,7 @@ pub fn Experiment.is_finished(self) -> Bool {
 // it again after a miss uses nothing up.
 pub fn Experiment.pair(self) -> Pair uses nothing {
   claim @plan.min_delay <= result.delay <= @plan.max_delay
+  claim result.delay == @staircase(result.staircase).delay
 
   var rng = random.stream(@seed, @answer_count())
   delayed: Position = if rng.below(2) == 0 { :first } else { :second }

@@ -27,6 +27,9 @@ pub type Trial {
 pub fn Trial.new(target: Duration) -> Trial { Trial { target } }
 
 pub fn Trial.hold(edit self, take touch: Touch) {
+  // A touch is held just as it came, or else the trial can't hit its target.
+  claim @fault is not none or (@held.size == (old @held).size + 1 and @held.last() == touch)
+
   if @held.size + @sent.size >= max_touches { return @spoil(:too_many_touches) }
   @held.push_back(touch)
 }

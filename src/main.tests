@@ -3,6 +3,7 @@ import json
 import tasks
 import server/scenarios { checkpoint, run_command, send_sigterm, udp_connect_to, wait, write_bytes }
 import ./devices { Device, Devices }
+import ./transcript
 
 with scenarios
 
@@ -196,6 +197,16 @@ test "sessions with different delays and answers get the same cues at the same t
     })[..] else panic("there are two")
 
     expect keen.0 != dull.0 and keen.1 == dull.1
+  })
+}
+
+test "whatever the seed and the answers, each device is sent just what the protocol says" (
+  seed: Seed,
+  script_seed: Int,
+) {
+  settings = "--listen 127.0.0.1:8090 --seed {seed} {transcript.options}"
+  scenarios.run(main, settings: settings.words().list(), () => {
+    transcript.expect_just_the_protocol(script_seed)
   })
 }
 

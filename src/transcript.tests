@@ -1,0 +1,161 @@
+// Plays a whole session by the clock, and notes every datagram that each device is sent. What they
+// should be sent is worked out from the protocol alone. That never looks at the seed, the delays or
+// which answers were right, so a datagram that depends on any of them shows up as a difference.
+import random
+import tasks
+import ./devices { Device }
+
+// With these options, a trial and a rest both last `phase_time`.
+pub const options = "--pairs 20 --trial-time 500ms --gap 96ms"
+const phase_time = 500ms
+const answer_count = 40
+
+// The times are from the start of the session.
+type Heard = List<(Duration, Text)>
+
+// The feedback device's times are left out, since they have the lag that it's meant to pass on.
+data Transcript {
+  sensor: Heard = [],
+  feedback: List<Text> = [],
+  button: Heard = [],
+  stranger: Heard = [],
+  touches: List<Text> = [],
+}
+
+data Cast { sensor: Device, feedback: Device, button: Device, stranger: Device }
+
+// What becomes of a touch. It carries this after its number, for the feedback device to act on.
+type Fate = clean | after_a_gap | late | unconfirmed
+
+// The devices' side of a session, and what it should get from the relay.
+type Script {
+  cast: read Cast,
+  start: MonotonicTime,
+  luck: random.Rng,
+  pair: Int = 0,
+  touch_number: Int = 0,
+  has_missed: Bool = false,
+  expected: Transcript = Transcript {},
+}
+
+fn Script.elapsed(self) -> Duration { Clock.monotonic() - @start }
+
+fn Script.join(edit self, cue: Str) {
+  @cast.sensor.tell("join ann sensor")
+  @expected.sensor.push((@elapsed(), "joined\n"))
+  @cast.feedback.tell("join ann feedback")
+  @expected.feedback.push("joined\n")
+  @cast.button.tell("join ann button")
+  @expected.button.extend([(@elapsed(), "joined\n"), (@elapsed(), "{cue}\n")])
+}
+
+// Tries to learn something from the relay by asking out of turn.
+fn Script.pry(edit self) {
+  @cast.stranger.tell("join ann {["sensor", "feedback", "button"][@luck.below(3)]}")
+  @expected.stranger.push((@elapsed(), "refused taken\n"))
+  for text in ["touch {@touch_number + 1}", "got {@touch_number}", "answer {@pair} 1", "hello"] {
+    @cast.stranger.tell(text)
+  }
+
+  for choice in 1..=2 { @cast.button.tell("answer {@pair - 1} {choice}") }
+  @cast.feedback.tell("got {@touch_number + 1}")
+}
+
+fn Script.touch(edit self, is_trial: Bool) {
+  is_unlucky = is_trial and @luck.chance(0.1)
+  fate: Fate = if is_unlucky { Fate.all[@luck.between(1, 3)] } else { :clean }
+  @touch_number += if fate == :after_a_gap { 2 } else { 1 }
+  touch = "touch {@touch_number} {fate}"
+  @cast.sensor.tell(touch)
+  if is_trial { @expected.touches.push(touch) }
+  if is_unlucky { @has_missed = true }
+}
+
+// Acts at two random moments of a phase, and returns as that ends.
+fn Script.phase(edit self, cue: Str) {
+  end = Clock.monotonic() + phase_time
+  for _ in 0..2 {
+    _ = tasks.sleep(Duration.from_ms(1 + @luck.below(249)))
+    @join(cue)
+    @pry()
+    @touch(is_trial: cue.starts_with("trial"))
+  }
+
+  _ = tasks.sleep(end - Clock.monotonic())
+}
+
+fn Script.next_phase(edit self, cue: Str) {
+  @expected.button.push((@elapsed(), "{cue}\n"))
+  @phase(cue)
+}
+
+// Returns whether the pair was asked about.
+fn Script.play_pair(edit self) -> Bool {
+  @pair += 1
+  @has_missed = false
+  if @pair == 1 { @join("ready 1") } else { @expected.button.push((@elapsed(), "ready {@pair}\n")) }
+  @phase("ready {@pair}")
+  for position in 1..=2 {
+    @next_phase("trial {@pair} {position}")
+    @next_phase("rest {@pair} {position}")
+  }
+
+  if @has_missed { return false }
+  @next_phase("ask {@pair}")
+  @cast.button.tell("answer {@pair} {1 + @luck.below(2)}")
+  true
+}
+
+fn Script.play(edit self) {
+  for _ in 0..answer_count {
+    while not @play_pair() {}
+  }
+
+  @next_phase("done")
+
+  // Nothing more comes, even when the session is forgotten.
+  _ = tasks.sleep(10s)
+}
+
+// Confirms any touches until the task is canceled, and returns all that the device was sent.
+fn listen(device: Device, start: MonotonicTime) -> Heard {
+  var heard: Heard = []
+  loop {
+    text = device.next(forever)
+    if tasks.is_canceled() { return heard }
+    heard.push((Clock.monotonic() - start, text))
+    if text.words().list() is ["touch", number, fate] and fate != "unconfirmed" {
+      if fate == "late" { _ = tasks.sleep(5ms) }
+      device.tell("got {number}")
+    }
+  }
+}
+
+// Plays the session, with its timing, losses and answers drawn from `script_seed`.
+pub fn expect_just_the_protocol(script_seed: Int) {
+  cast = Cast {
+    sensor: Device.new(),
+    feedback: Device.new(),
+    button: Device.new(),
+    stranger: Device.new(),
+  }
+
+  start = Clock.monotonic()
+  var script = Script { cast, start, luck: random.new(script_seed) }
+  (_, sensor, feedback, button, stranger) = tasks.race(
+    () => script.play(),
+    () => listen(cast.sensor, start),
+    () => listen(cast.feedback, start),
+    () => listen(cast.button, start),
+    () => listen(cast.stranger, start),
+  )
+
+  expected = script.expected
+  expect sensor == expected.sensor
+  expect button == expected.button
+  expect stranger == expected.stranger
+
+  texts = feedback.map(((_, text)) => copy text)
+  expect texts.filter(text => text.starts_with("touch ")) == expected.touches
+  expect texts.filter(text => not text.starts_with("touch ")) == expected.feedback
+}

@@ -1,4 +1,6 @@
 // One session together with its devices.
+part secrecy
+
 import net
 import ./experiment { Position }
 import ./protocol { Action, Role }
@@ -25,7 +27,7 @@ pub fn Output.send(edit self, device: net.Peer, take bytes: List<u8>) {
 
 pub type Bench {
   name: Text,
-  pub readonly session: Session,
+  session: Session,
   seats: Seats = Seats.new(),
   heard_at: MonotonicTime,  // from any of its devices
   sent_cue: Text? = none,
@@ -84,12 +86,37 @@ fn Bench.answer(
   }
 }
 
+spec fn addressed_to(holder: net.Peer?, touches: [List<u8>]) -> [Outgoing] {
+  device = holder else return []
+  touches.map(bytes => Outgoing { device, bytes })
+}
+
+fn release_touches(
+  edit session: Session,
+  feedback: net.Peer?,
+  now: MonotonicTime,
+  edit output: Output,
+) {
+  claim output.datagrams == (old output).datagrams + addressed_to(feedback, (old session).due(now))
+  claim session.schedule == (old session).schedule
+    and session.both_hit() == (old session).both_hit()
+
+  while session.release(now) is some(touch) {
+    invariant output.datagrams + addressed_to(feedback, session.due(now))
+      == (old output).datagrams + addressed_to(feedback, (old session).due(now))
+
+    if feedback is some(device) { output.send(device, touch) }
+  }
+}
+
 // Does whatever is due.
 pub fn Bench.advance(edit self, now: MonotonicTime, edit output: Output) {
-  while @session.release(now) is some(touch) {
-    if @seats.holder(:feedback) is some(device) { output.send(device, touch) }
-  }
+  // It sends the touches that are due to the feedback device, then any new cue to the button, and
+  // nothing else.
+  claim output.datagrams
+    == (old output).datagrams + (old self).touches_due(now) + @cue_after((old self).sent_cue)
 
+  release_touches(edit @session, @seats.holder(:feedback), now, edit output)
   if @session.advance(now) is some(missed) { output.reports.push(report.missed(@name, missed)) }
   if @seats.is_everyone_present(now) {
     if not @has_started {
@@ -105,6 +132,16 @@ pub fn Bench.advance(edit self, now: MonotonicTime, edit output: Output) {
     output.send(device, cue.bytes)
     @sent_cue = cue
   }
+}
+
+spec fn Bench.touches_due(self, now: MonotonicTime) -> [Outgoing] {
+  addressed_to(@seats.holder(:feedback), @session.due(now))
+}
+
+spec fn Bench.cue_after(self, sent_cue: Text?) -> [Outgoing] {
+  device = @seats.holder(:button) else return []
+  cue = @session.schedule.cue()
+  if cue == sent_cue { [] } else { [Outgoing { device, bytes: cue.bytes }] }
 }
 
 // When the session is forgotten, unless one of its devices is heard from first.

@@ -41,7 +41,7 @@ pub type Session {
         and any choice: Position { @experiment == (old @experiment).after(choice) })
   }
 
-spec fn Session.both_hit(self) -> Bool {
+pub spec fn Session.both_hit(self) -> Bool {
   @first.hit_target(@experiment.plan.tolerance) and @second.hit_target(@experiment.plan.tolerance)
 }
 
@@ -73,9 +73,17 @@ pub fn Session.touch(edit self, take touch: Touch) {
   }
 }
 
+pub spec fn Session.due(self, now: MonotonicTime) -> [List<u8>] {
+  @first.due(now) + @second.due(now)
+}
+
 // Returns the next touch to send to the feedback device, if one is due.
 pub fn Session.release(edit self, now: MonotonicTime) -> List<u8>? {
-  claim @schedule == old @schedule
+  claim @schedule == old @schedule and @both_hit() == (old self).both_hit()
+  claim match result {
+    some(bytes) => (old self).due(now) == [bytes] + @due(now)
+    none => (old self).due(now).size == 0 and @due(now).size == 0
+  }
 
   @first.release(now) else @second.release(now)
 }

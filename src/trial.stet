@@ -38,12 +38,27 @@ pub fn Trial.spoil(edit self, reason: Miss) { @fault = @fault else reason }
 
 pub fn Trial.next_release(self) -> MonotonicTime? { (try @held.first()).arrived_at + @target }
 
+// The touches that have waited out their delay, from the front of the queue.
+pub spec fn Trial.due(self, now: MonotonicTime) -> [List<u8>] {
+  due_among(@held.items(), @target, now)
+}
+
+spec fn due_among(held: [Touch], delay: Duration, now: MonotonicTime) -> [List<u8>] {
+  touch = held.first() else return []
+  if now < touch.arrived_at + delay { [] } else { [touch.bytes] + due_among(held[1..], delay, now) }
+}
+
 // Returns the next touch to send to the feedback device, if it's due.
 pub fn Trial.release(edit self, now: MonotonicTime) -> List<u8>? {
   // A touch leaves once its delay is over and no sooner, with the bytes that it came with.
   claim match (old @held).first() {
     some(touch) if now >= touch.arrived_at + @target => result == touch.bytes
     else => result is none
+  }
+
+  claim match result {
+    some(bytes) => (old self).due(now) == [bytes] + @due(now)
+    none => (old self).due(now).size == 0 and identical(self, old self)
   }
 
   if now < try @next_release() { return none }

@@ -18,8 +18,14 @@ pub data Incoming { device: net.Peer, bytes: List<u8>, arrived_at: MonotonicTime
 
 pub data Outgoing { device: net.Peer, bytes: List<u8> }
 
-// What the relay wants done, which main does after each call.
-pub data Output { datagrams: List<Outgoing> = [], reports: List<Report> = [] }
+// What the relay wants done, which main does after each call. Other modules can add a datagram only
+// by `send`, whose callers main limits.
+pub type Output {
+  pub readonly datagrams: List<Outgoing> = [],
+  pub readonly reports: List<Report> = [],
+}
+
+pub fn Output.new() -> Output { Output {} }
 
 pub fn Output.send(edit self, device: net.Peer, take bytes: List<u8>) {
   @datagrams.push(Outgoing { device, bytes })
@@ -38,8 +44,14 @@ pub fn Bench.new(name: Str, take session: Session, now: MonotonicTime) -> Bench 
   Bench { name, session, heard_at: now }
 }
 
+pub spec fn Bench.has_room_for(self, role: Role, device: net.Peer, now: MonotonicTime) -> Bool {
+  @seats.has_room_for(role, device, now)
+}
+
 // Returns false if another device has the seat.
 pub fn Bench.join(edit self, role: Role, device: net.Peer, now: MonotonicTime) -> Bool {
+  claim result == (old self).has_room_for(role, device, now)
+
   if not @seats.sit(role, device, now) { return false }
   @heard_at = now
   if role == :button { @sent_cue = none }  // The last one may have been lost, so send it again.
@@ -59,6 +71,9 @@ pub fn Bench.act(
   claim if (old @seats).holder(action.role()) != datagram.device {
     identical(self, old self) and identical(output, old output)
   }
+
+  // No touch, confirmation or answer gets a reply.
+  claim output.datagrams == (old output).datagrams
 
   if @seats.holder(action.role()) != datagram.device { return }
   _ = @seats.sit(action.role(), datagram.device, now)

@@ -9,11 +9,15 @@ import net
 import serving
 import sockets { Datagrams }
 import tasks
-import ./bench { Incoming, Output }
+import ./bench { Bench, Incoming, Output }
 import ./experiment { Seed }
 import ./plan { Delay, PairCount, Plan }
 import ./protocol
 import ./relay { Relay }
+
+// Every datagram comes from one of these two, whose claims say all that they send.
+claim never uses Output.send except [Relay.receive, Bench.advance]
+claim never uses network except [net.listen_udp, Datagrams.set_option, Datagrams.receive, carry_out]
 
 // Finds the smallest delay between a touch and its feedback that a volunteer can notice.
 data Options is cli.Cli {
@@ -55,7 +59,7 @@ fn arrival_time(header: sockets.Received) -> MonotonicTime {
 // Returns when it's canceled, or if the socket fails.
 fn serve(socket: net.Socket, edit relay: Relay) {
   while not tasks.is_canceled() {
-    var bytes = List<u8>(), output = Output {}
+    var bytes = List<u8>(), output = Output.new()
     next_event = relay.next_event()
     (received, _) = tasks.race(
       () => Datagrams.receive(socket, edit bytes, protocol.max_datagram_size),
@@ -77,6 +81,10 @@ fn serve(socket: net.Socket, edit relay: Relay) {
 }
 
 fn carry_out(socket: net.Socket, output: Output) {
+  // It sends just what it's given, once and in order.
+  claim Udp.reply.calls.map(call => (call.args.to, call.args.bytes))
+    == output.datagrams.map(datagram => (datagram.device, datagram.bytes))
+
   // A datagram that can't be sent is no different from one that the network loses.
   for datagram in output.datagrams { _ = Udp.reply(socket, datagram.device, datagram.bytes) }
   for report in output.reports { Console.print(json.encode(report)) }
@@ -107,7 +115,7 @@ fn main() {
     () => { _ = Signal.wait_for_term() },
   )
 
-  var output = Output {}
+  var output = Output.new()
   relay.close(edit output)
   carry_out(socket, output)
   if not was_told_to_stop { fail SocketFailed {} }

@@ -1,6 +1,6 @@
 // All of the sessions, and the routing of datagrams to them.
 import net
-import ./bench { Bench, Incoming, Output }
+import ./bench { Bench, Incoming, Outgoing, Output }
 import ./experiment { Seed, seed_count }
 import ./plan { Plan }
 import ./protocol { JoinReply, Role }
@@ -14,6 +14,15 @@ pub type Relay { plan: Plan, seed: Seed?, benches: Map<Text, Bench> = Map() }
 pub fn Relay.new(plan: Plan, seed: Seed?) -> Relay { Relay { plan, seed } }
 
 pub fn Relay.receive(edit self, datagram: Incoming, now: MonotonicTime, edit output: Output) {
+  // A join gets one reply, which goes to its sender. Nothing else gets any.
+  claim if protocol.parse(datagram.bytes) is some(:join(name, role)) {
+    reply = (old self).reply_to_join(name, role, datagram.device, now)
+    output.datagrams
+      == (old output).datagrams + [Outgoing { device: datagram.device, bytes: reply.text.bytes }]
+  } else {
+    output.datagrams == (old output).datagrams
+  }
+
   match protocol.parse(datagram.bytes) else return {
     :join(name, role) => {
       reply = @join(name, role, datagram.device, now)
@@ -23,7 +32,23 @@ pub fn Relay.receive(edit self, datagram: Incoming, now: MonotonicTime, edit out
   }
 }
 
+// This depends on just the seats and the number of sessions.
+spec fn Relay.reply_to_join(
+  self,
+  name: Str,
+  role: Role,
+  device: net.Peer,
+  now: MonotonicTime,
+) -> JoinReply {
+  match @benches.get(name) {
+    some(bench) => if bench.has_room_for(role, device, now) { :joined } else { :seat_taken }
+    none => if @benches.size < 64 { :joined } else { :too_many_sessions }
+  }
+}
+
 fn Relay.join(edit self, name: Str, role: Role, device: net.Peer, now: MonotonicTime) -> JoinReply {
+  claim result == (old self).reply_to_join(name, role, device, now)
+
   if not @benches.has(name) and @benches.size >= max_sessions { return :too_many_sessions }
   edit bench = @benches.get_or_insert_by(name, () => {
     Bench.new(name, Session.new(@plan, @seed else Random.below(seed_count), now), now)

@@ -21,6 +21,11 @@ pub fn Seats.is_everyone_present(self, now: MonotonicTime) -> Bool {
   Role.all.all(role => @is_present(role, now))
 }
 
+// The seat is empty, or it's this device's, or its holder has been silent for five seconds.
+pub spec fn Seats.has_room_for(self, role: Role, device: net.Peer, now: MonotonicTime) -> Bool {
+  @by_role.get(role) is not some(seat) or seat.device == device or now - seat.heard_at >= 5s
+}
+
 // Gives the device the seat, or renews its hold. Returns false if another device is still there.
 pub fn Seats.sit(edit self, role: Role, device: net.Peer, now: MonotonicTime) -> Bool {
   // A device that was heard from lately can't be put out of its seat.
@@ -29,6 +34,7 @@ pub fn Seats.sit(edit self, role: Role, device: net.Peer, now: MonotonicTime) ->
   }
 
   claim result == (@holder(role) == device)
+  claim result == (old self).has_room_for(role, device, now)
 
   if @is_present(role, now) and @holder(role) != device { return false }
   @by_role[role] = Seat { device, heard_at: now }

@@ -2,7 +2,8 @@
 part secrecy
 
 import net
-import ./experiment { Position }
+import ./experiment { Position, Seed }
+import ./plan { Plan }
 import ./protocol { Action, Role }
 import ./report { Report }
 import ./seats { Seats }
@@ -39,6 +40,12 @@ pub type Bench {
   sent_cue: Text? = none,
   has_started: Bool = false,
 }
+  claim every method {
+    @plan() == (old self).plan() and @seed() == (old self).seed()
+  }
+
+pub spec fn Bench.plan(self) -> Plan { @session.experiment.plan }
+pub spec fn Bench.seed(self) -> Seed { @session.experiment.seed }
 
 pub fn Bench.new(name: Str, take session: Session, now: MonotonicTime) -> Bench {
   Bench { name, session, heard_at: now }
@@ -113,6 +120,7 @@ fn release_touches(
   edit output: Output,
 ) {
   claim output.datagrams == (old output).datagrams + addressed_to(feedback, (old session).due(now))
+  claim session.experiment == (old session).experiment
   claim session.schedule == (old session).schedule
     and session.both_hit() == (old session).both_hit()
 

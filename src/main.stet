@@ -19,6 +19,19 @@ import ./relay { Relay }
 claim never uses Output.send except [Relay.receive, Bench.advance]
 claim never uses network except [net.listen_udp, Datagrams.set_option, Datagrams.receive, carry_out]
 
+// The relay is given just what the operator chose.
+claim before Relay.new(plan, seed) {
+  any cli.read<Options>(_, _, _, _, _) returned options {
+    seed == options.seed
+      and plan.min_delay == options.min_delay
+      and plan.max_delay == options.max_delay
+      and plan.tolerance == options.tolerance
+      and plan.pairs == options.pairs
+      and plan.trial_time == options.trial_time
+      and plan.gap == options.gap
+  }
+}
+
 // Finds the smallest delay between a touch and its feedback that a volunteer can notice.
 data Options is cli.Cli {
   listen: net.Address,         // where the devices dial in

@@ -101,6 +101,30 @@ test "a pair with a late confirmation is repeated, and can't be answered" {
   })
 }
 
+test "a trial may be as late as --tolerance, and no later" {
+  tolerance = each(1ms, 10ms, 49ms)
+  settings = "--listen 127.0.0.1:8090 --seed 7 --min-delay 50ms --tolerance {tolerance}"
+  scenarios.run(main, settings: settings.words().list(), () => {
+    var ann = Devices.join("ann")
+    expect ann.play(1, confirm_after: tolerance + 1ms) == [0ms, 50ms]
+    expect ann.play(2, confirm_after: tolerance) == [0ms, 50ms] and ann.button.next() == "ask 2\n"
+  })
+}
+
+test "the staircases start at the limits that the operator chose, and the phases last as asked" {
+  limits = "--min-delay 30ms --max-delay 70ms --tolerance 10ms"
+  settings = "--listen 127.0.0.1:8090 --seed 7 {limits} --trial-time 300ms --gap 20ms"
+  scenarios.run(main, settings: settings.words().list(), () => {
+    var ann = Devices.join("ann")
+    expect ann.play(1) == [0ms, 30ms]
+    ann.expect_cue("ask 1\n")
+    [_, _, (rest, _), .., (ask, _)] = ann.cues[..] else panic("cues are missing")
+    expect rest - ann.cues[0].0 == 400ms and ask - rest == 500ms
+    ann.button.tell("answer 1 2")
+    expect ann.play(2) == [0ms, 70ms]
+  })
+}
+
 test "a stranger, or a device in another role or session, can't touch, confirm or answer" {
   with_server(() => {
     var ann = Devices.join("ann")

@@ -9,9 +9,19 @@ import ./session { Session }
 const max_sessions = 64
 
 pub type Relay { plan: Plan, seed: Seed?, benches: Map<Text, Bench> = Map() }
+  // Every session follows the operator's plan, with its limits and its tolerance, and any seed.
+  claim every _, bench in @benches {
+    bench.plan() == @plan and (@seed is none or bench.seed() == @seed)
+  }
+
+  claim every method { @plan == old @plan and @seed == old @seed }
 
 // Without a seed, each session gets a fresh one.
-pub fn Relay.new(plan: Plan, seed: Seed?) -> Relay { Relay { plan, seed } }
+pub fn Relay.new(plan: Plan, seed: Seed?) -> Relay {
+  claim result.plan == plan and result.seed == seed
+
+  Relay { plan, seed }
+}
 
 pub fn Relay.receive(edit self, datagram: Incoming, now: MonotonicTime, edit output: Output) {
   // A join gets one reply, which goes to its sender. Nothing else gets any.

@@ -95,3 +95,16 @@ pub fn Devices.play_session(
   @expect_cue("done\n")
   pairs
 }
+
+// Returns the addresses of new devices, for a test that calls the relay's functions itself. Only a
+// socket can make one, so this needs a scene in which the relay isn't running.
+pub fn new_peers(count: Size) -> List<net.Peer> {
+  socket = net.listen_udp("127.0.0.1", 8090)
+  devices = List.filled_by(count, _ => Device.new())
+  devices.map(device => {
+    var bytes = List<u8>()
+    device.tell("hello")
+    :ok(_, peer) = Udp.receive(socket, edit bytes, 2000) else panic("nothing came")
+    peer
+  })
+}

@@ -71,6 +71,12 @@ fn arrival_time(header: sockets.Received) -> MonotonicTime {
 
 // Returns when it's canceled, or if the socket fails.
 fn serve(socket: net.Socket, edit relay: Relay) {
+  claim before Relay.receive(_, datagram, _, _) {
+    last arrival_time(header) returned arrived_at
+      and datagram.arrived_at == arrived_at
+      and datagram.device == header.sender
+  }
+
   while not tasks.is_canceled() {
     var bytes = List<u8>(), output = Output.new()
     next_event = relay.next_event()

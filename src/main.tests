@@ -2,7 +2,7 @@
 import json
 import tasks
 import server/scenarios { checkpoint, run_command, send_sigterm, udp_connect_to, wait, write_bytes }
-import ./devices { Device, Devices }
+import ./devices { Device, Devices, new_peers }
 import ./transcript
 
 with scenarios
@@ -292,5 +292,16 @@ test "limits that contradict each other are refused" {
   scenarios.run(main, autostart: false, () => {
     bad = each("--min-delay 400ms", "--tolerance 5ms", "--pairs 19", "--seed -1", "--gap 0s")
     expect run_command("--listen 127.0.0.1:8090 {bad}").exit_code == 2
+  })
+}
+
+test "a datagram arrived when the kernel stamped it, but not in the future" {
+  scenarios.run(main, autostart: false, () => {
+    peer = new_peers(1)[0]
+    header = sockets.Received { size: 0, sender: peer, sent_to: peer }
+    now = Clock.monotonic()
+    expect arrival_time(sockets.Received { ..header, time: Clock.now() - 30ms }) == now - 30ms
+    expect arrival_time(sockets.Received { ..header, time: Clock.now() + 1h }) == now
+    expect arrival_time(header) == now
   })
 }

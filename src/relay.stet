@@ -5,6 +5,7 @@ import ./experiment { Seed, seed_count }
 import ./plan { Plan }
 import ./protocol { JoinReply, Role }
 import ./session { Session }
+import ./trial { Trial }
 
 const max_sessions = 64
 
@@ -31,6 +32,22 @@ pub fn Relay.receive(edit self, datagram: Incoming, now: MonotonicTime, edit out
       == (old output).datagrams + [Outgoing { device: datagram.device, bytes: reply.text.bytes }]
   } else {
     output.datagrams == (old output).datagrams
+  }
+
+  // A touch or a confirmation is timed by when it arrived, however long it then waited to be read.
+  claim before Trial.hold(_, touch) {
+    protocol.parse(datagram.bytes) == :act(:touch(touch.number))
+      and touch.bytes == datagram.bytes
+      and touch.arrived_at == datagram.arrived_at
+  }
+
+  claim before Trial.confirm(_, number, arrived_at) {
+    protocol.parse(datagram.bytes) == :act(:got(number)) and arrived_at == datagram.arrived_at
+  }
+
+  // A staircase is given the choice that the button sent.
+  claim before Session.answer(_, pair_number, choice, _) {
+    protocol.parse(datagram.bytes) == :act(:answer(pair_number, choice))
   }
 
   match protocol.parse(datagram.bytes) else return {

@@ -23,12 +23,17 @@ pub type Trial {
   sent: List<Delivery> = [],
   fault: Miss? = none,
 }
+  // A trial that's spoiled stays spoiled, and none changes its target.
+  claim every method {
+    @target == old @target and (old @fault is none or @fault == old @fault)
+  }
 
 pub fn Trial.new(target: Duration) -> Trial { Trial { target } }
 
 pub fn Trial.hold(edit self, take touch: Touch) {
   // A touch is held just as it came, or else the trial can't hit its target.
-  claim @fault is not none or (@held.size == (old @held).size + 1 and @held.last() == touch)
+  claim @fault is not none or @held.items() == (old @held).items() + [touch]
+  claim @sent == old @sent
 
   if @held.size + @sent.size >= max_touches { return @spoil(:too_many_touches) }
   @held.push_back(touch)
@@ -61,6 +66,12 @@ pub fn Trial.release(edit self, now: MonotonicTime) -> List<u8>? {
     none => (old self).due(now).size == 0 and identical(self, old self)
   }
 
+  // Its delay is timed from its arrival, and has yet to be measured.
+  claim if result is not none and (old @held).first() is some(touch) {
+    @held.items() == (old @held).items()[1..]
+      and @sent == old @sent + [Delivery { number: touch.number, arrived_at: touch.arrived_at }]
+  }
+
   if now < try @next_release() { return none }
   Touch { number, arrived_at, bytes } = try @held.pop_front()
   @sent.push(Delivery { number, arrived_at })
@@ -69,6 +80,14 @@ pub fn Trial.release(edit self, now: MonotonicTime) -> List<u8>? {
 
 // Ignores a number that this trial hasn't sent, and any copy of a confirmation.
 pub fn Trial.confirm(edit self, number: u32, arrived_at: MonotonicTime) {
+  // A touch is measured by the first confirmation of its own number, from arrival to arrival.
+  claim @sent.size == (old @sent).size and identical(@held, old @held)
+  claim every i, was in old @sent {
+    is_awaited = was.number == number and was.measured is none
+    @sent[i] == was
+      or (is_awaited and @sent[i] == Delivery { ..was, measured: arrived_at - was.arrived_at })
+  }
+
   // The numbers are consecutive, or else the trial is already spoiled.
   first = @sent.first()?.number else return
   edit delivery = @sent.get(Int(number -% first)) else return

@@ -105,6 +105,27 @@ fn check_a_stall_is_measured() {
   check(miss.at("error_ms").float() >= 300.0, "the whole stall was measured")
 }
 
+// The relay is frozen while a confirmation arrives, for longer than the tolerance.
+fn check_a_confirmation_is_timed_by_its_arrival() {
+  options = "--min-delay 501ms --max-delay 502ms --tolerance 500ms --trial-time 2s"
+  _ = with_relay(options, relay => with_devices(ann => {
+    ann.button.wait_for("trial 1 1\n")
+    ann.sensor.tell("touch 1")
+    ann.feedback.wait_for("touch 1")
+    check(Exec.signal(relay, :stop, false) is :done, "the relay is frozen")
+    _ = Timer.sleep(50ms)
+    ann.feedback.tell("got 1")
+    _ = Timer.sleep(700ms)
+    check(Exec.signal(relay, :cont, false) is :done, "the relay is thawed")
+    ann.button.wait_for("trial 1 2\n")
+    ann.sensor.tell("touch 2")
+    ann.feedback.wait_for("touch 2")
+    ann.feedback.tell("got 2")
+    ann.button.wait_for("rest 1 2\n")
+    check(ann.button.next() == "ask 1\n", "the pair counts")
+  }))
+}
+
 // The largest datagram that the relay accepts.
 fn full_touch(number: Int) -> Text { "touch {number} ".pad_end(512, 'x') }
 
@@ -215,6 +236,7 @@ fn check_the_busiest_trial() {
 
 fn main() {
   check_a_stall_is_measured()
+  check_a_confirmation_is_timed_by_its_arrival()
   check_a_full_house()
   check_the_busiest_trial()
 }

@@ -1,0 +1,75 @@
+// These tests call the relay as main does, but choose when each datagram arrives and when it's
+// read.
+import json
+import net
+import server/scenarios
+import ./devices
+import ./helpers { at, usual_plan }
+import ./report { Report }
+
+with scenarios
+
+// One session on a relay with seed 7, whose first pair adds 5 ms to its second trial.
+type Rig {
+  relay: Relay,
+  peers: List<net.Peer>,  // one for each role
+  now: MonotonicTime = at(0s),
+  output: Output = Output.new(),
+}
+
+fn with_rig(test_body: fn(edit Rig)) {
+  scenarios.run(() => 0, autostart: false, () => {
+    var rig = Rig { relay: Relay.new(usual_plan, 7), peers: devices.new_peers(3) }
+    for role in Role.all { rig.tell(role, "join ann {role}") }
+    test_body(edit rig)
+  })
+}
+
+// The datagram arrives now, and the relay reads it after `stall`.
+fn Rig.tell(edit self, role: Role, text: Str, stall: Duration = 0s) {
+  datagram = Incoming { device: @peers[Int(role)], bytes: text.bytes, arrived_at: @now }
+  @now += stall
+  @relay.receive(datagram, @now, edit @output)
+  @relay.advance(@now, edit @output)
+}
+
+// Lets time pass until the relay sends this.
+fn Rig.wait_for(edit self, text: Str) {
+  while @output.datagrams.last()?.bytes != copy text.bytes {
+    @now = @relay.next_event() else panic("never sent {text}")
+    @relay.advance(@now, edit @output)
+  }
+}
+
+// Plays the first pair, in which each touch and each confirmation is read after a stall. Returns
+// the report of any miss.
+fn Rig.play(edit self, touch_stall: Duration, got_stall: Duration) -> Report? {
+  for trial in 1..=2 {
+    @wait_for("trial 1 {trial}\n")
+    @tell(:sensor, "touch {trial}", touch_stall)
+    @wait_for("touch {trial}")
+    @tell(:feedback, "got {trial}", got_stall)
+  }
+
+  @wait_for("rest 1 2\n")
+  @relay.advance(@now + usual_plan.rest_time(), edit @output)
+  @output.reports.first_where(report => report is :missed(_))
+}
+
+test "a confirmation that came in time counts, however long it waited to be read" {
+  with_rig((edit rig) => {
+    expect rig.play(touch_stall: 0s, got_stall: each(0s, 5ms, 1s)) is none
+    expect rig.output.datagrams.last()?.bytes == copy "ask 1\n".bytes
+  })
+}
+
+test "a touch may wait to be read for as long as the tolerance" {
+  with_rig((edit rig) => { expect rig.play(touch_stall: 4ms, got_stall: 0s) is none })
+}
+
+test "a touch that waits any longer to be read is late" {
+  with_rig((edit rig) => {
+    expect rig.play(touch_stall: 4001us, got_stall: 0s) is some(miss)
+      and json.encode(miss).contains(`"trial":1,"reason":"off_target","error_ms":4.001`)
+  })
+}

@@ -56,9 +56,33 @@ fn Session.trial(self, position: Position) -> edit Trial {
   }
 }
 
+spec fn Session.trial_at(self, position: Position) -> Trial {
+  if position == :first { @first } else { @second }
+}
+
 // Takes a touch from the sensor. One that's outside both trials is dropped.
 pub fn Session.touch(edit self, take touch: Touch) {
   claim @schedule == old @schedule
+  claim @last_touch == touch.number
+
+  // A copy of the latest touch changes nothing.
+  claim if touch.number == old @last_touch { identical(self, old self) }
+
+  // Any other spoils the latest trial if it's out of sequence. After the highest number comes 0.
+  claim if touch.number != old @last_touch
+      and @schedule.phase is :trial(position) | :rest(position) {
+    (was, now) = ((old self).trial_at(position), @trial_at(position))
+    if old @last_touch is some(last) and touch.number != (last + 1) % (1 << 32) {
+      now.is_spoiled()
+    } else {
+      now.is_spoiled() == was.is_spoiled() or was.is_full()
+    }
+  }
+
+  // A trial that can still count has left none of them out.
+  claim if touch.number != old @last_touch and @schedule.phase is :trial(position) {
+    @trial_at(position).is_spoiled() or @trial_at(position).last_held() == touch
+  }
 
   if touch.number == @last_touch { return }
   is_in_sequence = @last_touch is not some(last) or touch.number == last +% 1

@@ -14,14 +14,15 @@ type Rig {
   feedback: List<List<u8>> = [],
 }
 
-fn Rig.new(seed: Seed) -> Rig {
-  var rig = Rig { session: Session.new(usual_plan, seed, at(0s)) }
+// The sensor has sent one touch already, which has the number after `touch_number`.
+fn Rig.new(seed: Seed, touch_number: u32 = 0) -> Rig {
+  var rig = Rig { session: Session.new(usual_plan, seed, at(0s)), touch_number }
   rig.session.touch(rig.new_touch())
   rig
 }
 
 fn Rig.new_touch(edit self) -> Touch {
-  @touch_number += 1
+  @touch_number +%= 1
   Touch { number: @touch_number, arrived_at: @now, bytes: copy "touch {@touch_number}".bytes }
 }
 
@@ -35,7 +36,7 @@ fn Rig.end_phase(edit self) -> MissedTrial? {
 // Touches the sensor once, and returns how long the touch was held.
 fn Rig.tap(edit self, luck: Luck) -> Duration? {
   if luck == :untouched { return none }
-  if luck == :lost_before { @touch_number += 1 }
+  if luck == :lost_before { @touch_number +%= 1 }
   touch = @new_touch()
   @session.touch(touch)
   if luck == :duplicated { @session.touch(touch) }
@@ -84,6 +85,32 @@ test "a miss says which trial it was in, and why" {
   var rig = Rig.new(7)
   expect rig.present(luck, :clean).missed == MissedTrial { pair_number: 1, position: :first, miss }
   expect rig.present(:clean, luck).missed == MissedTrial { pair_number: 2, position: :second, miss }
+}
+
+test "a touch's number wraps to 0, before either trial" {
+  var rig = Rig.new(7, touch_number: u32.max_value() - each(u32(1), u32(2)))
+  expect rig.present() == Presented { first: 0s, second: 5ms, missed: none }
+  expect rig.feedback.has(copy "touch 0".bytes)
+}
+
+test "a touch that's lost as the number wraps is still noticed" {
+  var rig = Rig.new(7, touch_number: u32.max_value() - each(u32(1), u32(2)))
+  expect rig.present(:lost_before).missed?.miss == :out_of_sequence
+}
+
+test "a touch that's older than the latest spoils its trial, even in the rest after it" {
+  var rig = Rig.new(7)
+  rig.session.begin_pair(rig.now)
+  _ = rig.end_phase()
+  older = rig.new_touch()
+  rig.session.touch(older)
+  expect rig.session.release(rig.now) == older.bytes
+  rig.session.confirm(older.number, rig.now)
+  _ = rig.tap(:clean)
+  if each(false, true) { _ = rig.end_phase() }
+  rig.session.touch(Touch { ..older, arrived_at: rig.now })
+  expect rig.session.missed_trial()
+    == MissedTrial { pair_number: 1, position: :first, miss: :out_of_sequence }
 }
 
 test "only the first answer to the question that's being asked counts" {

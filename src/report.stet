@@ -84,6 +84,14 @@ pub fn answered(session: Str, pair_number: u32, pair: Pair, choice: Position) ->
 pub data Finished { session: Text, finding: Text, threshold_ms: Milliseconds? = none }
 
 pub fn finished(session: Str, experiment: Experiment) -> Report {
+  require experiment.is_finished()
+
+  // It has a number just if the answers show a threshold, and then it has that one.
+  claim result is :finished(report) and match threshold.of(experiment) {
+    :threshold(delay) => report.finding == "threshold" and report.threshold_ms == in_ms(delay)
+    else => report.finding != "threshold" and report.threshold_ms is none
+  }
+
   :finished(match threshold.of(experiment) {
     :threshold(delay) => Finished { session, finding: "threshold", threshold_ms: in_ms(delay) }
     :too_hard => Finished { session, finding: "too_hard" }

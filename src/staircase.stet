@@ -34,6 +34,8 @@ pub type Staircase {
   claim @plan.min_delay <= @delay <= @plan.max_delay
   claim every response in @responses { @plan.min_delay <= response.delay <= @plan.max_delay }
 
+  claim every i, response in @responses { (response.stage == :fine) == (i >= @plan.pairs / 2) }
+
 pub fn Staircase.new(plan: Plan, direction: Direction) -> Staircase {
   delay = match direction {
     :descending => plan.max_delay
@@ -60,7 +62,9 @@ pub fn Staircase.record(edit self, was_right: Bool) {
     @delay > old @delay or @delay == old @delay == @plan.max_delay
   }
 
-  claim @responses.size == (old @responses).size + 1
+  // The answer is added to the earlier ones, with the delay that it was about.
+  claim @responses.size == (old @responses).size + 1 and (old @responses).is_prefix_of(@responses)
+  claim @responses.last() is some(last) and last.delay == old @delay and last.was_right == was_right
 
   response = Response { delay: @delay, stage: @stage(), was_right }
   @responses.push(response)

@@ -1,6 +1,6 @@
 // What a finished experiment shows. Only the answers from the staircases' fine stage count.
 import ./experiment { Experiment }
-import ./plan { Delay }
+import ./plan { Delay, Plan }
 import ./staircase { Response, Staircase }
 
 // A staircase that has settled gets about 75% right, and one that keeps pressing against a limit
@@ -23,9 +23,44 @@ pub fn of(experiment: Experiment) -> Finding {
     experiment.plan.min_delay <= delay <= experiment.plan.max_delay
   }
 
-  plan = experiment.plan
+  // It's judged on the second half of both staircases.
+  spec half = experiment.plan.pairs / 2
+  claim if experiment.is_finished() {
+    result == judge(
+      experiment.plan,
+      experiment.descending.responses[half..],
+      experiment.ascending.responses[half..],
+    )
+  }
+
   descending = fine_responses(experiment.descending)
   ascending = fine_responses(experiment.ascending)
+  judge(experiment.plan, descending, ascending)
+}
+
+// The claims spell out their own numbers, so that a slip in a constant above can't change both.
+fn judge(plan: Plan, descending: [Response], ascending: [Response]) -> Finding {
+  spec all = descending + ascending
+  spec has_both = descending.size > 0 and ascending.size > 0
+  spec is_too_hard = all.count(r => r.unlimited_next_delay() > plan.max_delay) * 10 >= all.size
+  spec is_too_easy = all.count(r => r.unlimited_next_delay() < plan.min_delay) * 10 >= all.size
+
+  // A limit is to blame if a tenth of the answers pushed past it.
+  claim (result is :too_hard) == (has_both and is_too_hard)
+  claim (result is :too_easy) == (has_both and is_too_easy and not is_too_hard)
+
+  // Otherwise there's a threshold just if 60% to 90% were right, and neither staircase's median is
+  // over three times the other's.
+  claim (result is :threshold(_))
+    == (has_both
+      and not is_too_hard
+      and not is_too_easy
+      and all.size * 6 <= all.count(r => r.was_right) * 10 <= all.size * 9
+      and median_delay(descending) <= median_delay(ascending) * 3
+      and median_delay(ascending) <= median_delay(descending) * 3)
+
+  claim if result is :threshold(delay) { is_median(delay, all) }
+
   if descending.is_empty() or ascending.is_empty() { return :unsettled }
 
   responses = descending + ascending
@@ -42,6 +77,8 @@ pub fn of(experiment: Experiment) -> Finding {
 }
 
 fn fine_responses(staircase: Staircase) -> List<Response> {
+  claim if staircase.is_finished() { result == staircase.responses[staircase.plan.pairs / 2..] }
+
   staircase.responses.filter(r => r.stage == :fine)
 }
 
@@ -52,9 +89,18 @@ fn have_met(descending: [Response], ascending: [Response]) -> Bool {
   max(a, b) <= min(a, b) * max_ratio_apart
 }
 
+// It's one of the delays, with under half of them below it, and at most half above.
+spec fn is_median(delay: Duration, responses: [Response]) -> Bool {
+  responses.any(r => r.delay == delay)
+    and responses.count(r => r.delay < delay) * 2 < responses.size
+    and responses.count(r => r.delay > delay) * 2 <= responses.size
+}
+
 // Of two middle delays, this takes the shorter.
 fn median_delay(responses: [Response]) -> Delay {
   require not responses.is_empty()
+
+  claim is_median(result, responses)
 
   responses.sorted_by(r => r.delay)[(responses.size - 1) / 2].delay
 }

@@ -1,7 +1,6 @@
 import random
 import ./experiment { Position, Seed }
 import ./helpers { usual_plan }
-import ./plan { Plan }
 
 // Runs an experiment on a volunteer who is right with the given probability at each delay.
 fn finding(plan: Plan, seed: Seed, chance_right: fn(Duration) -> F64) -> Finding {
@@ -64,4 +63,46 @@ test "staircases that haven't met give no threshold" {
 
 test "an experiment with no answers has no threshold" {
   expect of(Experiment.new(usual_plan, 0)) == :unsettled
+}
+
+fn answers(delay: Delay, right: Size, wrong: Size) -> List<Response> {
+  List.filled_by(right + wrong, i => Response { delay, stage: :fine, was_right: i < right })
+}
+
+// Fifty answers of a staircase that has settled at this delay.
+fn settled(delay: Delay) -> List<Response> { answers(delay, right: 38, wrong: 12) }
+
+test "from 60% to 90% of the answers have to be right" {
+  (percent, expected): (Size, Finding) =
+    each((59, :unsettled), (60, :threshold(50ms)), (90, :threshold(50ms)), (91, :unsettled))
+  all = answers(50ms, right: percent, wrong: 100 - percent)
+  expect judge(usual_plan, all[..50], all[50..]) == expected
+}
+
+test "one staircase's median may be three times the other's, and no more" {
+  (higher, expected): (Delay, Finding) = each((150ms, :threshold(50ms)), (150_001us, :unsettled))
+  expect judge(usual_plan, settled(higher), settled(50ms)) == expected
+  expect judge(usual_plan, settled(50ms), settled(higher)) == expected
+}
+
+test "a limit is to blame once a tenth of the answers push past it" {
+  (pushing, is_to_blame): (Size, Bool) = each((9, false), (10, true))
+  others = answers(50ms, right: 38 - pushing, wrong: 12)
+  expect judge(usual_plan, others + answers(400ms, right: 0, wrong: pushing), settled(50ms))
+    == if is_to_blame { :too_hard } else { :threshold(50ms) }
+  expect judge(usual_plan, settled(50ms), others + answers(5ms, right: pushing, wrong: 0))
+    == if is_to_blame { :too_easy } else { :threshold(50ms) }
+}
+
+test "an answer that leads just as far as a limit doesn't push past it" {
+  plan = Plan { ..usual_plan, min_delay: 100ms, max_delay: 146_410us }
+  expect judge(plan, settled(110ms), settled(110ms)) == :threshold(110ms)
+}
+
+test "the threshold is the median of both staircases' delays, in whatever order they came" {
+  descending = answers(90ms, right: 1, wrong: 1) + answers(40ms, right: 2, wrong: 0)
+  ascending = answers(30ms, right: 0, wrong: 1) + answers(60ms, right: 2, wrong: 0)
+  expect judge(usual_plan, descending, ascending + answers(50ms, right: 1, wrong: 0))
+    == :threshold(50ms)
+  expect judge(usual_plan, descending, ascending) == :threshold(60ms)
 }

@@ -44,8 +44,14 @@ pub type Bench {
     @plan() == (old self).plan() and @seed() == (old self).seed()
   }
 
+  // A seat changes hands only by a join.
+  claim every pub method except [join, vacate] {
+    every role: Role { @holder(role) == (old self).holder(role) }
+  }
+
 pub spec fn Bench.plan(self) -> Plan { @session.experiment.plan }
 pub spec fn Bench.seed(self) -> Seed { @session.experiment.seed }
+pub spec fn Bench.holder(self, role: Role) -> net.Peer? { @seats.holder(role) }
 
 pub fn Bench.new(name: Str, take session: Session, now: MonotonicTime) -> Bench {
   Bench { name, session, heard_at: now }
@@ -58,6 +64,9 @@ pub spec fn Bench.has_room_for(self, role: Role, device: net.Peer, now: Monotoni
 // Returns false if another device has the seat.
 pub fn Bench.join(edit self, role: Role, device: net.Peer, now: MonotonicTime) -> Bool {
   claim result == (old self).has_room_for(role, device, now)
+  claim result or identical(self, old self)
+  claim every other: Role { other == role or @holder(other) == (old self).holder(other) }
+  claim result == (@holder(role) == device)
 
   if not @seats.sit(role, device, now) { return false }
   @heard_at = now
@@ -65,7 +74,18 @@ pub fn Bench.join(edit self, role: Role, device: net.Peer, now: MonotonicTime) -
   true
 }
 
-pub fn Bench.vacate(edit self, role: Role, device: net.Peer) { @seats.vacate(role, device) }
+pub fn Bench.vacate(edit self, role: Role, device: net.Peer) {
+  // A device gives up its own seat, and no other.
+  claim if (old self).holder(role) == device {
+    @holder(role) is none
+  } else {
+    identical(self, old self)
+  }
+
+  claim every other: Role { other == role or @holder(other) == (old self).holder(other) }
+
+  @seats.vacate(role, device)
+}
 
 // Does nothing unless the sender has the seat for this action.
 pub fn Bench.act(

@@ -15,6 +15,15 @@ pub type Relay { plan: Plan, seed: Seed?, benches: Map<Text, Bench> = Map() }
     bench.plan() == @plan and (@seed is none or bench.seed() == @seed)
   }
 
+  // A device plays each role in at most one session, so what it sends can't count in two.
+  claim every name, bench in @benches {
+    every other_name, other in @benches {
+      every role: Role {
+        name == other_name or bench.holder(role) is none or bench.holder(role) != other.holder(role)
+      }
+    }
+  }
+
   claim every method { @plan == old @plan and @seed == old @seed }
 
 // Without a seed, each session gets a fresh one.
@@ -32,6 +41,14 @@ pub fn Relay.receive(edit self, datagram: Incoming, now: MonotonicTime, edit out
       == (old output).datagrams + [Outgoing { device: datagram.device, bytes: reply.text.bytes }]
   } else {
     output.datagrams == (old output).datagrams
+  }
+
+  // No datagram changes a session in which its sender had no seat, unless it gets one by that.
+  claim every name, was in old @benches {
+    @benches.get(name) is some(bench)
+      and (identical(bench, was) or any role: Role {
+        was.holder(role) == datagram.device or bench.holder(role) == datagram.device
+      })
   }
 
   // A touch or a confirmation is timed by when it arrived, however long it then waited to be read.
@@ -84,7 +101,16 @@ fn Relay.join(edit self, name: Str, role: Role, device: net.Peer, now: Monotonic
   if not bench.join(role, device, now) { return :seat_taken }
 
   // Only a join names its session, so a device can play a role in just one at a time.
+  spec seated = @benches
   for other_name, edit other in @benches {
+    invariant every key, now_there in @benches {
+      seated.get(key) is some(was) and every each_role: Role {
+        is_vacated =
+          key != name and not _rest.has(key) and each_role == role and was.holder(role) == device
+        now_there.holder(each_role) == if is_vacated { none } else { was.holder(each_role) }
+      }
+    }
+
     if other_name != name { other.vacate(role, device) }
   }
 

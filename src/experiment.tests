@@ -35,6 +35,18 @@ test "a seed's first pairs" {
   ]
 }
 
+// Each pair is its staircase's initial and its delayed trial. These must never change either.
+test "a seed's whole sequence" {
+  choices = List.filled_by(80, i => if i % 3 == 0 { Position.first } else { :second })
+  pairs = pairs_of(seed_count - 1, choices)
+  order = pairs.map(p => "{p.staircase.name[..1]}{p.delayed.number}")
+  expect order[..40].join("")
+    == "d1a2d2a1a1d2d1d2a2a1a1a2a2a1a2a2d1a1d1d2a2a1d1d1d1d1a1a2d1a1d2a1a1a1d2d2a1d1a1a1"
+  expect order[40..].join("")
+    == "d1a1a1a2d2a2d1d1a1d2a2d1d1a2a2a2d1d2a1a1d2a2a1d1d2d2d2a2a1a1a2d2d1d2d2d1d1d2d1d1"
+  expect pairs.sum(p => p.delay.micros()) == 22_083_514
+}
+
 test "neither the last pair nor the staircase helps to guess the delayed trial" {
   var firsts = 0, repeats = 0, matches = 0, switches = 0
   for seed in 0..100 {

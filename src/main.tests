@@ -211,6 +211,19 @@ test "a session gets a fresh seed unless one is given, and its reported seed rep
   })
 }
 
+// A device that could try every seed would know each pair's delayed trial after the first few.
+test "fresh seeds are drawn from the whole range" {
+  scenarios.run(main, settings: ["--listen", "127.0.0.1:8090"], () => {
+    since = checkpoint()
+    for i in 0..64 { _ = Devices.join("s{i}") }
+    output = since.output()
+    seeds = List.filled_by(64, i => report_of(output, "started", "s{i}").at("seed").int())
+    for bit in 0..53 {
+      expect 0 < seeds.count(seed => ((seed >> bit) & 1) == 1) < 64
+    }
+  })
+}
+
 // `play_session` expects each byte that the feedback device gets, so only the cues are compared.
 test "sessions with different delays and answers get the same cues at the same times" {
   scenarios.run(main, settings: ["--listen", "127.0.0.1:8090", "--pairs", "20"], () => {

@@ -1,4 +1,5 @@
 import ./helpers { usual_plan }
+import ./plan { PairCount }
 
 fn after(direction: Direction, answers: [Bool]) -> Staircase {
   var staircase = Staircase.new(usual_plan, direction)
@@ -22,6 +23,14 @@ test "the steps shrink after a fifth of the pairs, and again after half" {
   expect after(:ascending, List.filled(8, true) + [false]).delay == 8640us
   expect after(:ascending, List.filled(19, true) + [false]).delay == 8640us
   expect after(:ascending, List.filled(20, true) + [false]).delay == 6655us
+}
+
+test "the stages are the same shares of a staircase of any length" (pairs: PairCount) {
+  var staircase = Staircase.new(Plan { ..usual_plan, pairs }, :descending)
+  while not staircase.is_finished() { staircase.record(true) }
+  expect staircase.responses.size == pairs
+  expect staircase.responses.find_where(r => r.stage != :coarse) == pairs / 5
+  expect staircase.responses.find_where(r => r.stage == :fine) == pairs / 2
 }
 
 test "a staircase's length doesn't depend on the answers" (answers: [Bool; 40]) {

@@ -288,6 +288,15 @@ test "a shutdown reports the sessions that it cuts short, with no threshold" {
   })
 }
 
+test "a session that began is reported as abandoned even if it has no answers" {
+  with_server(() => {
+    _ = Devices.join("ann")
+    since = checkpoint()
+    send_sigterm()
+    expect since.output().lines() == [`{"event":"abandoned","session":"ann","answers":0}`]
+  })
+}
+
 test "a finished session takes no more answers, and is forgotten once its devices leave" {
   with_server(() => {
     var ann = Devices.join("ann")

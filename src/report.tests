@@ -1,0 +1,41 @@
+import ./helpers { usual_plan }
+import ./plan { Plan }
+import ./trial { Miss }
+
+test "a start has all that's needed to replay the session" {
+  plan = Plan { ..usual_plan, min_delay: 4001us, max_delay: 60s, pairs: 21 }
+  expect json.encode(started("ann", Experiment.new(plan, (1 << 53) - 1)))
+    == `{"event":"started","session":"ann","seed":9007199254740991,"min_delay_ms":4.001,"max_delay_ms":60000.000,"pairs":21}`
+}
+
+test "a miss says which trial it was in, and why" {
+  (miss, ending): (Miss, Str) = each(
+    (:no_touch, `"reason":"no_touch"}`),
+    (:too_many_touches, `"reason":"too_many_touches"}`),
+    (:out_of_sequence, `"reason":"out_of_sequence"}`),
+    (:unconfirmed, `"reason":"unconfirmed"}`),
+    (:off_target(-1us), `"reason":"off_target","error_ms":-0.001}`),
+  )
+  expect json.encode(missed("ann", MissedTrial { pair_number: 9, position: :second, miss }))
+    == `{"event":"missed","session":"ann","pair":9,"trial":2,` + ending
+}
+
+test "an answer has the delayed trial and the one that was chosen" {
+  (delayed, choice) = (each(Position.all), each(Position.all))
+  pair = Pair { staircase: :descending, delay: 285_714us, delayed }
+  expect json.encode(answered("ann", 9, pair, choice))
+    == `{"event":"answered","session":"ann","pair":9,"staircase":"descending","delay_ms":285.714,`
+      + "\"delayed\":{delayed.number},\"choice\":{choice.number}\}"
+}
+
+// The limits are too far apart for these staircases to meet.
+test "an unsettled session has no threshold" {
+  var experiment = Experiment.new(Plan { ..usual_plan, max_delay: 60s, pairs: 20 }, 7)
+  while not experiment.is_finished() {
+    pair = experiment.pair()
+    experiment = experiment.after(if pair.delay > 50ms { pair.delayed } else { :first })
+  }
+
+  expect json.encode(finished("ann", experiment))
+    == `{"event":"finished","session":"ann","finding":"unsettled"}`
+}

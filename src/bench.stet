@@ -195,6 +195,8 @@ pub fn Bench.expiry(self) -> MonotonicTime {
 }
 
 pub fn Bench.next_event(self) -> MonotonicTime {
+  claim result <= @expiry()
+
   min(@session.next_event() else @expiry(), @expiry())
 }
 

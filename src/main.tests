@@ -59,10 +59,23 @@ test "there is room for 64 sessions, and one that's deserted makes way" {
   })
 }
 
+test "a datagram may have 512 bytes, and no more" {
+  with_server(() => {
+    expect send("sensor", "join ann sensor".pad_end(513)) == ""
+    expect send("sensor", "join ann sensor".pad_end(512)) == "joined\n"
+  })
+}
+
 test "a datagram that isn't a message gets no reply" {
   with_server(() => {
     expect send("stranger", each("joined\n", "refused full\n", "join", "\0\0")) == ""
   })
+}
+
+// Some systems report a datagram that couldn't be delivered as an error from the next receive.
+test "a device that has gone doesn't stop the relay" {
+  Datagrams.receive.answer_next(:failed(each(:refused, :unreachable, :reset)))
+  with_server(() => { expect send("sensor", "join ann sensor") == "joined\n" })
 }
 
 test "a shutdown is prompt" {
@@ -314,6 +327,28 @@ test "limits that contradict each other are refused" {
   scenarios.run(main, autostart: false, () => {
     bad = each("--min-delay 400ms", "--tolerance 5ms", "--pairs 19", "--seed -1", "--gap 0s")
     expect run_command("--listen 127.0.0.1:8090 {bad}").exit_code == 2
+  })
+}
+
+test "an option past the end of its range is refused" {
+  scenarios.run(main, autostart: false, () => {
+    bad = each("--pairs 1001", "--seed {1 << 53}", "--max-delay 60001ms", "--tolerance 999us")
+    expect run_command("--listen 127.0.0.1:8090 {bad}").exit_code == 2
+  })
+}
+
+test "an option at the end of its range is accepted" {
+  limits = "--pairs 1000 --seed {(1 << 53) - 1} --max-delay 60s --tolerance 1ms"
+  scenarios.run(main, settings: "--listen 127.0.0.1:8090 {limits}".words().list(), () => {
+    expect send("sensor", "join ann sensor") == "joined\n"
+  })
+}
+
+test "by default a trial lasts 1.5 s, and a rest 704 ms" {
+  with_server(() => {
+    var ann = Devices.join("ann")
+    for cue in ["ready 1\n", "trial 1 1\n", "rest 1 1\n"] { ann.expect_cue(cue) }
+    expect ann.cues.map(((time, _)) => time - ann.cues[0].0) == [0ms, 704ms, 2204ms]
   })
 }
 

@@ -1,5 +1,6 @@
 test "a join names a session and a role, with or without a line ending" {
   expect parse("join ann-1 sensor{each("", "\n", "\r\n")}") == :join("ann-1", :sensor)
+  expect parse("join AZ_az-09 feedback") == :join("AZ_az-09", :feedback)
   expect parse("join {"a".repeat(32)} button") == :join("a".repeat(32), :button)
 }
 

@@ -52,7 +52,8 @@ fn Rig.play(edit self, touch_stall: Duration, got_stall: Duration) -> Report? {
   }
 
   @wait_for("rest 1 2\n")
-  @relay.advance(@now + usual_plan.rest_time(), edit @output)
+  @now += usual_plan.rest_time()
+  @relay.advance(@now, edit @output)
   @output.reports.first_where(report => report is :missed(_))
 }
 
@@ -71,5 +72,38 @@ test "a touch that waits any longer to be read is late" {
   with_rig((edit rig) => {
     expect rig.play(touch_stall: 4001us, got_stall: 0s) is some(miss)
       and json.encode(miss).contains(`"trial":1,"reason":"off_target","error_ms":4.001`)
+  })
+}
+
+// The devices other than `away` repeat their joins, for the given number of seconds.
+fn Rig.stay(edit self, away: Role, seconds: Int) {
+  for _ in 0..seconds {
+    @now += 1s
+    for role in Role.all {
+      if role != away { @tell(role, "join ann {role}") }
+    }
+  }
+}
+
+fn Rig.has_sent(self, text: Str) -> Bool { @output.datagrams.any(sent => sent.bytes == text.bytes) }
+
+test "no pair begins while any one device is away" {
+  away = each(Role.all)
+  with_rig((edit rig) => {
+    rig.stay(away, seconds: 20)
+    expect rig.has_sent("wait\n") and not rig.has_sent("ready 2\n")
+    rig.tell(away, "join ann {away}")
+    expect rig.has_sent("ready 2\n")
+  })
+}
+
+test "a session with answers is kept for just ten minutes of silence" {
+  with_rig((edit rig) => {
+    expect rig.play(touch_stall: 0s, got_stall: 0s) is none
+    rig.tell(:button, "answer 1 2")
+    rig.relay.advance(rig.now + 10m - 1us, edit rig.output)
+    expect not rig.output.reports.any(report => report is :abandoned(_))
+    rig.relay.advance(rig.now + 10m, edit rig.output)
+    expect rig.output.reports.last() is some(:abandoned(_)) and rig.relay.next_event() is none
   })
 }

@@ -23,6 +23,8 @@ pub type Trial {
   sent: List<Delivery> = [],
   fault: Miss? = none,
 }
+  claim @held.size + @sent.size <= 10_000
+
   // A trial that's spoiled stays spoiled, and none changes its target.
   claim every method {
     @target == old @target and (old @fault is none or @fault == old @fault)

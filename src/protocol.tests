@@ -20,6 +20,10 @@ test "a confirmation and an answer" {
   expect parse("answer 12 2\n") == :act(:answer(12, :second))
 }
 
+test "nothing may follow a confirmation or an answer" {
+  expect parse(each("got 1 2", "answer 12 1 2", "answer 12 2 1")) is none
+}
+
 test "a number that's malformed or out of range isn't accepted" {
   bad = each("", "-1", "x", "1x", "4294967296", "9".repeat(30))
   expect parse(each("touch {bad}", "got {bad}", "answer {bad} 1", "answer 1 {bad}")) is none

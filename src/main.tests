@@ -250,6 +250,33 @@ test "sessions with different delays and answers get the same cues at the same t
   })
 }
 
+// Plays a pair, and then asks for the feedback device's seat until it falls free. Returns how long
+// that took, and each trial's delay.
+fn pry_at_the_feedback_seat(seed: Seed) -> (Duration, List<Duration>) {
+  scenarios.start(["--listen", "127.0.0.1:8090", "--min-delay", "200ms", "--seed", "{seed}"])
+  var ann = Devices.join("ann"), delays = List<Duration>()
+  ann.expect_cue("ready 1\n")
+  for position in 1..=2 {
+    ann.expect_cue("trial 1 {position}\n")
+    delays.push(ann.tap())
+    ann.expect_cue("rest 1 {position}\n")
+  }
+
+  (stranger, start) = (Device.new(), Clock.monotonic())
+  while stranger.ask("join ann feedback") == "refused taken\n" { _ = tasks.sleep(10ms) }
+  waited = Clock.monotonic() - start
+  send_sigterm()
+  (waited, delays)
+}
+
+test "the moment at which a seat falls free doesn't show which trial was delayed" {
+  scenarios.run(main, autostart: false, () => {
+    (one, other) = (pry_at_the_feedback_seat(7), pry_at_the_feedback_seat(2))
+    expect one.1[0] == 0ms and other.1[1] == 0ms
+    expect one.0 == other.0
+  })
+}
+
 test "whatever the seed and the answers, each device is sent just what the protocol says" (
   seed: Seed,
   script_seed: Int,

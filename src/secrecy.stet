@@ -1,7 +1,8 @@
 // Proves that what the devices are sent, apart from the touches, can't show which trial was
 // delayed. It takes any two benches that look alike from outside, whatever their seeds, delays and
 // past answers, and does the same thing to both. They send the same datagrams and still look alike,
-// so that holds for a whole session too. Nothing calls this code.
+// so that holds for a whole session too. Their touches leave and are confirmed at different times,
+// so the second proof shows that those steps can't be seen at all. Nothing calls this code.
 part of bench
 
 // All that the relay can do to a bench. Add a case for each new method that edits one, or sends.
@@ -58,4 +59,27 @@ pub fn secrets_change_nothing_but_the_touches(
       and one.looks_like(other)
       and one.expiry() == other.expiry()
   )
+}
+
+// Nothing but a touch is due. Of two benches that look alike, both are idle or neither is.
+spec fn Bench.is_idle(self, now: MonotonicTime) -> Bool {
+  not @session.schedule.is_due(now)
+    and not (@session.schedule.phase is :waiting and @seats.is_everyone_present(now))
+    and @cue_after(@sent_cue).size == 0
+}
+
+// A delay decides when the relay wakes to pass a touch on, and when the confirmation comes back.
+pub fn carrying_a_touch_leaves_no_trace(
+  edit bench: Bench,
+  event: Event,
+  now: MonotonicTime,
+) -> ProofOnly<Bool> fails nothing {
+  proved require event is :act(:got(_), _) or (event is :advance and bench.is_idle(now))
+
+  claim result and bench.looks_like(old bench) and bench.expiry() == (old bench).expiry()
+
+  spec touches = if event is :advance { bench.touches_due(now).size } else { 0 }
+  var output = Output {}
+  _ = bench.undergo(event, now, edit output)
+  proof_only(output.datagrams.size == touches)
 }

@@ -103,8 +103,12 @@ pub fn Bench.act(
   claim output.datagrams == (old output).datagrams
 
   if @seats.holder(action.role()) != datagram.device { return }
-  _ = @seats.sit(action.role(), datagram.device, now)
-  @heard_at = now
+
+  // A confirmation is as late as its touch, and anyone can find out when a seat falls free.
+  if action is not :got(_) {
+    _ = @seats.sit(action.role(), datagram.device, now)
+    @heard_at = now
+  }
 
   arrived_at = datagram.arrived_at
   match action {

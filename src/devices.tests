@@ -68,7 +68,8 @@ pub fn Devices.play(edit self, pair: Int, confirm_after: Duration = 0s) -> List<
     delays.push(@tap(confirm_after))
     @expect_cue("rest {pair} {position}\n")
 
-    // The button is otherwise silent for long enough to be taken for gone.
+    // These two would otherwise be taken for gone.
+    expect @feedback.ask("join {@session} feedback") == "joined\n"
     expect @button.ask("join {@session} button") == "joined\n"
     @expect_cue("rest {pair} {position}\n")
   }

@@ -156,6 +156,7 @@ test "a stranger, or a device in another role or session, can't touch, confirm o
     ann.sensor.tell("got 0")
     expect ann.button.next() == "rest 1 1\n" and ann.button.next() == "trial 1 2\n"
     expect ann.tap() == 5ms and ann.button.ask("join ann button") == "joined\n"
+    expect ann.feedback.ask("join ann feedback") == "joined\n"
     expect ann.button.next() == "trial 1 2\n" and ann.button.next() == "rest 1 2\n"
 
     expect ann.play(2) == [0ms, 5ms] and ann.button.next() == "ask 2\n"

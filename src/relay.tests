@@ -97,6 +97,19 @@ test "no pair begins while any one device is away" {
   })
 }
 
+test "a touch or an answer keeps its device's seat, but a confirmation doesn't" {
+  (role, text): (Role, Str) =
+    each((:sensor, "touch 1"), (:button, "answer 1 1"), (:feedback, "got 1"))
+  with_rig((edit rig) => {
+    for _ in 0..20 {
+      rig.stay(away: role, seconds: 1)
+      rig.tell(role, text)
+    }
+
+    expect rig.has_sent("ready 2\n") == (role != :feedback)
+  })
+}
+
 test "a session with answers is kept for just ten minutes of silence" {
   with_rig((edit rig) => {
     expect rig.play(touch_stall: 0s, got_stall: 0s) is none

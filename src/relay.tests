@@ -75,6 +75,24 @@ test "a touch that waits any longer to be read is late" {
   })
 }
 
+test "a confirmation that came before its touch was sent doesn't hide that the touch was late" {
+  with_rig((edit rig) => {
+    rig.wait_for("trial 1 1\n")
+    too_soon = Incoming {
+      device: rig.peers[Int(Role.feedback)],
+      bytes: "got 1".bytes,
+      arrived_at: rig.now + 1ms,
+    }
+
+    rig.tell(:sensor, "touch 1", stall: 400ms)
+    rig.relay.receive(too_soon, rig.now, edit rig.output)
+    rig.tell(:feedback, "got 1")
+    rig.wait_for("wait\n")
+    expect rig.output.reports.last() is some(miss)
+      and json.encode(miss).contains(`"trial":1,"reason":"off_target","error_ms":400.000`)
+  })
+}
+
 // The devices other than `away` repeat their joins, for the given number of seconds.
 fn Rig.stay(edit self, away: Role, seconds: Int) {
   for _ in 0..seconds {

@@ -15,7 +15,12 @@ pub data Touch { number: u32, arrived_at: MonotonicTime, bytes: List<u8> }
 
 // `measured` runs from a touch's arrival to its confirmation's, so it covers any lateness in the
 // relay, and the trip to the feedback device and back.
-type Delivery { number: u32, arrived_at: MonotonicTime, measured: Duration? = none }
+type Delivery {
+  number: u32,
+  arrived_at: MonotonicTime,
+  held_for: Duration,
+  measured: Duration? = none,
+}
 
 pub type Trial {
   pub readonly target: Duration,
@@ -74,13 +79,15 @@ pub fn Trial.release(edit self, now: MonotonicTime) -> List<u8>? {
 
   // Its delay is timed from its arrival, and has yet to be measured.
   claim if result is not none and (old @held).first() is some(touch) {
+    held_for = now - touch.arrived_at
     @held.items() == (old @held).items()[1..]
-      and @sent == old @sent + [Delivery { number: touch.number, arrived_at: touch.arrived_at }]
+      and @sent
+        == old @sent + [Delivery { number: touch.number, arrived_at: touch.arrived_at, held_for }]
   }
 
   if now < try @next_release() { return none }
   Touch { number, arrived_at, bytes } = try @held.pop_front()
-  @sent.push(Delivery { number, arrived_at })
+  @sent.push(Delivery { number, arrived_at, held_for: now - arrived_at })
   bytes
 }
 
@@ -102,10 +109,13 @@ pub fn Trial.confirm(edit self, number: u32, arrived_at: MonotonicTime) {
   }
 }
 
-// The volunteer touched the sensor, and every touch was measured to have the target delay.
+// The volunteer touched the sensor, and every touch was measured to have the target delay. Whatever
+// the feedback device says, the relay held none for longer than it should.
 pub spec fn Trial.hit_target(self, tolerance: Duration) -> Bool {
   @fault is none and @held.size == 0 and @sent.size > 0 and every delivery in @sent {
-    delivery.measured is some(delay) and @target <= delay <= @target + tolerance
+    delivery.measured is some(delay)
+      and @target <= delay <= @target + tolerance
+      and delivery.held_for <= @target + tolerance
   }
 }
 

@@ -131,6 +131,9 @@ pub fn Trial.miss(self, tolerance: Duration) -> Miss? {
     if measured < @target or measured > @target + tolerance {
       return :off_target(measured - @target)
     }
+
+    // A confirmation may have been sent too soon, and waited in the socket along with its touch.
+    if delivery.held_for > @target + tolerance { return :off_target(delivery.held_for - @target) }
   }
 
   none

@@ -1,130 +1,7 @@
-// Checks the built relay for what a simulation can't show: real timers and sockets, the kernel's
-// timestamps, and the largest loads. It gets the program's path in PROGRAM and a free port in PORT.
-import clock { Timer }
-import exec
-import io
-import json
-import net
-import settings
+// Checks the built relay for what a simulation can't show: real timers and sockets, and the largest
+// loads.
 import tasks
-
-const reports_file = "reports.jsonl"
-
-fn check(holds: Bool, what: Str) {
-  if not holds { panic("expected that {what}") }
-}
-
-// Runs the relay while `work` does, and returns its reports.
-fn with_relay<E>(options: Str, work: fn(exec.Child) fails E) -> List<json.Doc> {
-  program = Env.get("PROGRAM") else panic("PROGRAM isn't set")
-  arguments = "--listen 127.0.0.1:{relay_port()} --seed 7 {options}"
-  command = exec.any_program(program, arguments.words().map(word => copy word))
-  start = exec.Start { output: :file(reports_file, :truncate), error: :pipe }
-  :started(relay) = exec.start(command, start) else panic("the relay didn't start")
-  first_line = Exec.stream(relay, :error)?.next() else []
-  check(first_line.contains("listening"), "the relay listens")
-
-  work(relay)
-  check(exec.stop(relay, :term, 10s) is :exited(0), "the relay stops cleanly")
-  io.read(reports_file).utf8_lossy().lines().map(line => json.parse(line))
-}
-
-fn relay_port() -> net.Port { settings.port("PORT") else panic("PORT isn't set") }
-
-fn is_report(report: json.Doc, event: Str, session: Str) -> Bool {
-  report.at("event").text() == event and report.at("session").text() == session
-}
-
-type Device { socket: net.Socket }
-
-fn Device.join(session: Str, role: Str) -> Device {
-  :ok(socket) = Udp.connect("127.0.0.1", relay_port()) else panic("there's no socket")
-  device = Device { socket }
-  device.tell("join {session} {role}")
-  device.wait_for("joined\n")
-  device
-}
-
-fn Device.tell(self, text: Str) {
-  check(Udp.write(@socket, text) is :sent, "a datagram is sent")
-}
-
-fn Device.next(self, limit: Duration = 10s) -> Text? {
-  var bytes = List<u8>()
-  :ok(_, _) =
-    tasks.limit_waits(limit, () => Udp.receive(@socket, edit bytes, 2000)) else return none
-  bytes.utf8_lossy()
-}
-
-fn Device.wait_for(self, text: Str) {
-  while (@next() else panic("never got {text}")) != text {}
-}
-
-type Devices { session: Text, sensor: Device, feedback: Device, button: Device }
-
-fn Devices.join(session: Str) -> Devices {
-  Devices {
-    session,
-    sensor: Device.join(session, "sensor"),
-    feedback: Device.join(session, "feedback"),
-    button: Device.join(session, "button"),
-  }
-}
-
-// Joins as "ann", and runs `work` while the sensor repeats its join, which keeps the session alive.
-fn with_devices(work: fn(Devices)) {
-  ann = Devices.join("ann")
-  tasks.cancel_when(
-    () => work(ann),
-    () => {
-      while tasks.sleep(1s) is :woke { _ = Udp.write(ann.sensor.socket, "join ann sensor") }
-    },
-  )
-}
-
-// The relay is frozen while a touch arrives. Once it has read the touch, it passes it on at once.
-fn check_a_stall_is_measured() {
-  reports = with_relay("--min-delay 150ms --tolerance 100ms", relay => with_devices(ann => {
-    ann.button.wait_for("trial 1 1\n")
-    check(Exec.signal(relay, :stop, false) is :done, "the relay is frozen")
-    _ = Timer.sleep(100ms)
-    ann.sensor.tell("touch 1")
-    _ = Timer.sleep(300ms)
-    check(Exec.signal(relay, :cont, false) is :done, "the relay is thawed")
-    ann.feedback.wait_for("touch 1")
-    ann.feedback.tell("got 1")
-    ann.button.wait_for("rest 1 2\n")
-    check(
-      ann.button.next() is some(cue) and not cue.starts_with("ask"),
-      "the pair ends with no question",
-    )
-  }))
-
-  miss = reports.first_where(r => is_report(r, "missed", "ann")) else panic("nothing missed")
-  check(miss.at("trial").int() == 1, "the stalled trial missed")
-  check(miss.at("error_ms").float() >= 300.0, "the whole stall was measured")
-}
-
-// The relay is frozen while a confirmation arrives, for longer than the tolerance.
-fn check_a_confirmation_is_timed_by_its_arrival() {
-  options = "--min-delay 501ms --max-delay 502ms --tolerance 500ms --trial-time 2s"
-  _ = with_relay(options, relay => with_devices(ann => {
-    ann.button.wait_for("trial 1 1\n")
-    ann.sensor.tell("touch 1")
-    ann.feedback.wait_for("touch 1")
-    check(Exec.signal(relay, :stop, false) is :done, "the relay is frozen")
-    _ = Timer.sleep(50ms)
-    ann.feedback.tell("got 1")
-    _ = Timer.sleep(700ms)
-    check(Exec.signal(relay, :cont, false) is :done, "the relay is thawed")
-    ann.button.wait_for("trial 1 2\n")
-    ann.sensor.tell("touch 2")
-    ann.feedback.wait_for("touch 2")
-    ann.feedback.tell("got 2")
-    ann.button.wait_for("rest 1 2\n")
-    check(ann.button.next() == "ask 1\n", "the pair counts")
-  }))
-}
+import ./harness { Devices, check, is_report, with_devices, with_relay }
 
 // The largest datagram that the relay accepts.
 fn full_touch(number: Int) -> Text { "touch {number} ".pad_end(512, 'x') }
@@ -133,39 +10,39 @@ fn full_touch(number: Int) -> Text { "touch {number} ".pad_end(512, 'x') }
 data Timing { at_least: Duration, at_most: Duration }
 
 // Returns none if the touch isn't carried, as when this script is too slow for the trial.
-fn Devices.tap(self, number: Int, confirms: Bool) -> Timing? {
+fn tap(devices: Devices, number: Int, confirms: Bool) -> Timing? {
   touch = full_touch(number)
   before = Clock.monotonic()
-  @sensor.tell(touch)
+  devices.sensor.tell(touch)
   after = Clock.monotonic()
-  while try @feedback.next(200ms) != touch {}
+  while try devices.feedback.next(200ms) != touch {}
   felt = Clock.monotonic()
-  if confirms { @feedback.tell("got {number}") }
+  if confirms { devices.feedback.tell("got {number}") }
   Timing { at_least: felt - after, at_most: felt - before }
 }
 
 // Plays a whole session, and returns the timing of each pair's trials. The answers are the same
 // for every caller. A lossy feedback device doesn't confirm every ninth touch.
-fn Devices.play(self, is_lossy: Bool) -> Map<(Int, Int), Timing> {
+fn play(devices: Devices, is_lossy: Bool) -> Map<(Int, Int), Timing> {
   var timings = Map<(Int, Int), Timing>(), last_cue = "", touches = 0, answers = 0
   loop {
-    cue = @button.next() else panic("the cues stopped")
+    cue = devices.button.next() else panic("the cues stopped")
     if cue == last_cue or cue == "joined\n" { continue }
     last_cue = cue
     match cue.words().list() {
       ["trial", pair, trial] => {
         touches += 1
-        timing = @tap(touches, confirms: not is_lossy or touches % 9 != 0) else continue
+        timing = tap(devices, touches, confirms: not is_lossy or touches % 9 != 0) else continue
         timings[(number_in(pair), number_in(trial))] = timing
       }
       ["ask", pair] => {
         answers += 1
-        @button.tell("answer {pair} {if answers % 3 == 0 { 1 } else { 2 }}")
+        devices.button.tell("answer {pair} {if answers % 3 == 0 { 1 } else { 2 }}")
       }
       ["wait"] => {
-        @sensor.tell("join {@session} sensor")
-        @feedback.tell("join {@session} feedback")
-        @button.tell("join {@session} button")
+        devices.sensor.tell("join {devices.session} sensor")
+        devices.feedback.tell("join {devices.session} feedback")
+        devices.button.tell("join {devices.session} button")
       }
       ["done"] => return timings
       else => {}
@@ -182,7 +59,7 @@ fn check_a_full_house() {
   options =
     "--pairs 20 --min-delay 21ms --max-delay 60ms --tolerance 20ms --trial-time 60ms --gap 1ms"
   reports = with_relay(options, _ => {
-    timings = tasks.map_index(64, i => Devices.join("s{i}").play(is_lossy: i == 0))
+    timings = tasks.map_index(64, i => play(Devices.join("s{i}"), is_lossy: i == 0))
   })
 
   var sequences = Set<Text>()
@@ -235,8 +112,6 @@ fn check_the_busiest_trial() {
 }
 
 fn main() {
-  check_a_stall_is_measured()
-  check_a_confirmation_is_timed_by_its_arrival()
   check_a_full_house()
   check_the_busiest_trial()
 }

@@ -1,0 +1,53 @@
+// Freezes the built relay while datagrams arrive. A simulation can't show what follows, since its
+// network stamps a datagram when that's read, and the kernel does when it arrives.
+import clock { Timer }
+import ./harness { check, is_report, with_devices, with_relay }
+
+// The relay is frozen while a touch arrives. Once it has read the touch, it passes it on at once.
+fn check_a_stall_is_measured() {
+  reports = with_relay("--min-delay 150ms --tolerance 100ms", relay => with_devices(ann => {
+    ann.button.wait_for("trial 1 1\n")
+    check(Exec.signal(relay, :stop, false) is :done, "the relay is frozen")
+    _ = Timer.sleep(100ms)
+    ann.sensor.tell("touch 1")
+    _ = Timer.sleep(300ms)
+    check(Exec.signal(relay, :cont, false) is :done, "the relay is thawed")
+    ann.feedback.wait_for("touch 1")
+    ann.feedback.tell("got 1")
+    ann.button.wait_for("rest 1 2\n")
+    check(
+      ann.button.next() is some(cue) and not cue.starts_with("ask"),
+      "the pair ends with no question",
+    )
+  }))
+
+  miss = reports.first_where(r => is_report(r, "missed", "ann")) else panic("nothing missed")
+  check(miss.at("trial").int() == 1, "the stalled trial missed")
+  check(miss.at("error_ms").float() >= 300.0, "the whole stall was measured")
+}
+
+// The relay is frozen while a confirmation arrives, for longer than the tolerance.
+fn check_a_confirmation_is_timed_by_its_arrival() {
+  options = "--min-delay 501ms --max-delay 502ms --tolerance 500ms --trial-time 2s"
+  _ = with_relay(options, relay => with_devices(ann => {
+    ann.button.wait_for("trial 1 1\n")
+    ann.sensor.tell("touch 1")
+    ann.feedback.wait_for("touch 1")
+    check(Exec.signal(relay, :stop, false) is :done, "the relay is frozen")
+    _ = Timer.sleep(50ms)
+    ann.feedback.tell("got 1")
+    _ = Timer.sleep(700ms)
+    check(Exec.signal(relay, :cont, false) is :done, "the relay is thawed")
+    ann.button.wait_for("trial 1 2\n")
+    ann.sensor.tell("touch 2")
+    ann.feedback.wait_for("touch 2")
+    ann.feedback.tell("got 2")
+    ann.button.wait_for("rest 1 2\n")
+    check(ann.button.next() == "ask 1\n", "the pair counts")
+  }))
+}
+
+fn main() {
+  check_a_stall_is_measured()
+  check_a_confirmation_is_timed_by_its_arrival()
+}

@@ -288,6 +288,18 @@ test "whatever the seed and the answers, each device is sent just what the proto
   })
 }
 
+test "a touch from before a trial isn't carried in it by a relay that was stalled" {
+  with_server(() => {
+    var ann = Devices.join("ann")
+    ann.expect_cue("ready 1\n")
+    scenarios.main_host().pause(1s)
+    ann.sensor.tell("join ann sensor")
+    ann.sensor.tell("touch 1")
+    ann.expect_cue("trial 1 1\n")
+    expect ann.feedback.next() == ""
+  })
+}
+
 // Returns the devices once they've answered one pair, and the next is about to begin.
 fn with_one_answer(session: Str) -> Devices {
   var devices = Devices.join(session)

@@ -36,9 +36,13 @@ pub fn is_report(report: json.Doc, event: Str, session: Str) -> Bool {
 
 pub type Device { socket: net.Socket }
 
-pub fn Device.join(session: Str, role: Str) -> Device {
+pub fn Device.new() -> Device {
   :ok(socket) = Udp.connect("127.0.0.1", relay_port()) else panic("there's no socket")
-  device = Device { socket }
+  Device { socket }
+}
+
+fn Device.join(session: Str, role: Str) -> Device {
+  device = Device.new()
   device.tell("join {session} {role}")
   device.wait_for("joined\n")
   device
@@ -71,7 +75,7 @@ pub fn Devices.join(session: Str) -> Devices {
 }
 
 // Joins as "ann", and runs `work` while the sensor repeats its join, which keeps the session alive.
-pub fn with_devices(work: fn(Devices)) {
+pub fn with_devices<E>(work: fn(Devices) fails E) {
   ann = Devices.join("ann")
   tasks.cancel_when(
     () => work(ann),

@@ -1,7 +1,8 @@
 // Freezes the built relay while datagrams arrive. A simulation can't show what follows, since its
 // network stamps a datagram when that's read, and the kernel does when it arrives.
 import clock { Timer }
-import ./harness { check, is_report, with_devices, with_relay }
+import exec
+import ./harness { Device, Devices, check, is_report, with_devices, with_relay }
 
 // The relay is frozen while a touch arrives. Once it has read the touch, it passes it on at once.
 fn check_a_stall_is_measured() {
@@ -47,7 +48,55 @@ fn check_a_confirmation_is_timed_by_its_arrival() {
   }))
 }
 
+// Freezes the relay while `work` runs. What that sends waits behind a stranger's datagrams, most of
+// which are too long to be messages.
+fn with_backlog(relay: exec.Child, work: fn()) {
+  check(Exec.signal(relay, :stop, false) is :done, "the relay is frozen")
+  _ = Timer.sleep(50ms)
+  stranger = Device.new()
+  stranger.tell("hello")
+  for _ in 0..100 { stranger.tell("x".repeat(513)) }
+  work()
+  check(Exec.signal(relay, :cont, false) is :done, "the relay is thawed")
+}
+
+fn check_a_rest_waits_for_the_backlog() {
+  options = "--min-delay 1s --max-delay 1001ms --tolerance 500ms --trial-time 1s"
+  _ = with_relay(options, relay => with_devices(ann => {
+    ann.button.wait_for("trial 1 1\n")
+    ann.sensor.tell("touch 1")
+    ann.feedback.wait_for("touch 1")
+    ann.feedback.tell("got 1")
+    ann.button.wait_for("trial 1 2\n")
+    ann.sensor.tell("touch 2")
+    ann.button.wait_for("rest 1 2\n")
+    ann.feedback.wait_for("touch 2")
+    with_backlog(relay, () => {
+      ann.feedback.tell("got 2")
+      _ = Timer.sleep(2s)
+    })
+
+    check(ann.button.next() == "ask 1\n", "a confirmation that waits past its rest counts")
+  }))
+}
+
+fn check_waiting_joins_keep_their_seat() {
+  _ = with_relay("", relay => with_devices(ann => {
+    stranger = Device.new()
+    ann.button.wait_for("ready 1\n")
+    with_backlog(relay, () => {
+      stranger.tell("join ann sensor")
+      _ = Timer.sleep(6s)
+    })
+
+    check(stranger.next() == "refused taken\n", "the sensor keeps its seat")
+    ann.button.wait_for("rest 1 1\n")
+  }))
+}
+
 fn main() {
   check_a_stall_is_measured()
   check_a_confirmation_is_timed_by_its_arrival()
+  check_a_rest_waits_for_the_backlog()
+  check_waiting_joins_keep_their_seat()
 }

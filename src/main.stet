@@ -77,6 +77,14 @@ fn serve(socket: net.Socket, edit relay: Relay) {
       and datagram.device == header.sender
   }
 
+  // No deadline passes while a datagram that beat it may still be waiting in the socket.
+  claim before Relay.advance(_, now, _) {
+    last Datagrams.receive returned received and match received {
+      :ok(header) => last arrival_time(header) returned arrived_at and arrived_at >= now
+      else => received is :timed_out | :canceled
+    }
+  }
+
   while not tasks.is_canceled() {
     var bytes = List<u8>(), output = Output.new()
     next_event = relay.next_event()

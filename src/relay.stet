@@ -4,6 +4,7 @@ import ./bench { Bench, Incoming, Outgoing, Output }
 import ./experiment { Seed, seed_count }
 import ./plan { Plan }
 import ./protocol { JoinReply, Role }
+import ./seats { Seats }
 import ./session { Session }
 import ./trial { Trial }
 
@@ -61,6 +62,9 @@ pub fn Relay.receive(edit self, datagram: Incoming, now: MonotonicTime, edit out
   claim before Trial.confirm(_, number, arrived_at) {
     protocol.parse(datagram.bytes) == :act(:got(number)) and arrived_at == datagram.arrived_at
   }
+
+  // So is a device's hold on its seat.
+  claim before Seats.sit(_, _, _, time) { time == datagram.arrived_at }
 
   // A staircase is given the choice that the button sent.
   claim before Session.answer(_, pair_number, choice, _) {

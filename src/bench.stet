@@ -44,6 +44,9 @@ pub type Bench {
     @plan() == (old self).plan() and @seed() == (old self).seed()
   }
 
+  // A datagram seems old if the wall clock was set forward while it waited. That ends no session.
+  claim every method { @heard_at >= old @heard_at }
+
   // A seat changes hands only by a join.
   claim every pub method except [join, vacate] {
     every role: Role { @holder(role) == (old self).holder(role) }
@@ -68,9 +71,14 @@ pub fn Bench.join(edit self, role: Role, device: net.Peer, now: MonotonicTime) -
   claim every other: Role { other == role or @holder(other) == (old self).holder(other) }
   claim result == (@holder(role) == device)
 
-  if not @seats.sit(role, device, now) { return false }
-  @heard_at = now
+  if not @sit(role, device, now) { return false }
   if role == :button { @sent_cue = none }  // The last one may have been lost, so send it again.
+  true
+}
+
+fn Bench.sit(edit self, role: Role, device: net.Peer, now: MonotonicTime) -> Bool {
+  if not @seats.sit(role, device, now) { return false }
+  @heard_at = max(@heard_at, now)
   true
 }
 
@@ -88,13 +96,7 @@ pub fn Bench.vacate(edit self, role: Role, device: net.Peer) {
 }
 
 // Does nothing unless the sender has the seat for this action.
-pub fn Bench.act(
-  edit self,
-  action: Action,
-  datagram: Incoming,
-  now: MonotonicTime,
-  edit output: Output,
-) {
+pub fn Bench.act(edit self, action: Action, datagram: Incoming, edit output: Output) {
   claim if (old @seats).holder(action.role()) != datagram.device {
     identical(self, old self) and identical(output, old output)
   }
@@ -103,18 +105,15 @@ pub fn Bench.act(
   claim output.datagrams == (old output).datagrams
 
   if @seats.holder(action.role()) != datagram.device { return }
+  arrived_at = datagram.arrived_at
 
   // A confirmation is as late as its touch, and anyone can find out when a seat falls free.
-  if action is not :got(_) {
-    _ = @seats.sit(action.role(), datagram.device, now)
-    @heard_at = now
-  }
+  if action is not :got(_) { _ = @sit(action.role(), datagram.device, arrived_at) }
 
-  arrived_at = datagram.arrived_at
   match action {
     :touch(number) => @session.touch(Touch { number, arrived_at, bytes: datagram.bytes })
     :got(number) => @session.confirm(number, arrived_at)
-    :answer(pair_number, choice) => @answer(pair_number, choice, now, edit output)
+    :answer(pair_number, choice) => @answer(pair_number, choice, arrived_at, edit output)
   }
 }
 

@@ -12,7 +12,6 @@ import tasks
 import ./bench { Bench, Incoming, Output }
 import ./experiment { Seed }
 import ./plan { Delay, PairCount, Plan }
-import ./protocol
 import ./relay { Relay }
 
 // Every datagram comes from one of these two, whose claims say all that they send.
@@ -31,6 +30,10 @@ claim before Relay.new(plan, seed) {
       and plan.gap == options.gap
   }
 }
+
+// The relay reads even a datagram that's too long to be a message. A socket that was left to drop a
+// run of them would seem to be empty.
+const max_udp_size = 65_535
 
 // Finds the smallest delay between a touch and its feedback that a volunteer can notice.
 data Options is cli.Cli {
@@ -69,9 +72,46 @@ fn arrival_time(header: sockets.Received) -> MonotonicTime {
   Clock.monotonic() - waited
 }
 
+// Returns none if the socket is still empty at `limit`, or the task is canceled.
+fn next_datagram(socket: net.Socket, limit: MonotonicTime?) -> Incoming? {
+  loop {
+    var bytes = List<u8>()
+    (received, _) = tasks.race(
+      () => Datagrams.receive(socket, edit bytes, max_udp_size),
+      () => sleep_until(limit),
+    )
+    match received {
+      :ok(header) => return Incoming {
+        device: header.sender,
+        bytes,
+        arrived_at: arrival_time(header),
+      }
+      :timed_out | :canceled => return none
+      :failed(:refused | :unreachable | :reset) => {}
+      :failed(_) | :malformed => fail SocketFailed {}
+    }
+  }
+}
+
+// Waits for a datagram or the relay's next event, and returns the time at which it woke. It gives
+// the relay every datagram that had arrived by then, of which there may be many after a stall.
+fn catch_up(socket: net.Socket, edit relay: Relay, edit output: Output) -> MonotonicTime {
+  if next_datagram(socket, relay.next_event()) is some(datagram) {
+    relay.receive(datagram, edit output)
+  }
+
+  now = Clock.monotonic()
+  while next_datagram(socket, now) is some(datagram) {
+    relay.receive(datagram, edit output)
+    if datagram.arrived_at >= now { break }
+  }
+
+  now
+}
+
 // Returns when it's canceled, or if the socket fails.
 fn serve(socket: net.Socket, edit relay: Relay) {
-  claim before Relay.receive(_, datagram, _, _) {
+  claim before Relay.receive(_, datagram, _) {
     last arrival_time(header) returned arrived_at
       and datagram.arrived_at == arrived_at
       and datagram.device == header.sender
@@ -86,23 +126,9 @@ fn serve(socket: net.Socket, edit relay: Relay) {
   }
 
   while not tasks.is_canceled() {
-    var bytes = List<u8>(), output = Output.new()
-    next_event = relay.next_event()
-    (received, _) = tasks.race(
-      () => Datagrams.receive(socket, edit bytes, protocol.max_datagram_size),
-      () => sleep_until(next_event),
-    )
-    match received {
-      :ok(header) => {
-        datagram = Incoming { device: header.sender, bytes, arrived_at: arrival_time(header) }
-        relay.receive(datagram, Clock.monotonic(), edit output)
-      }
-      :timed_out | :canceled | :failed(:refused | :unreachable | :reset) => {}
-      :failed(_) | :malformed => return
-    }
-
-    relay.advance(Clock.monotonic(), edit output)
-
+    var output = Output.new()
+    now = catch_up(socket, edit relay, edit output) catch _ { return carry_out(socket, output) }
+    relay.advance(now, edit output)
     carry_out(socket, output)
   }
 }

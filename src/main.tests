@@ -78,6 +78,13 @@ test "a device that has gone doesn't stop the relay" {
   with_server(() => { expect send("sensor", "join ann sensor") == "joined\n" })
 }
 
+test "a socket that fails ends the relay" {
+  Datagrams.receive.answer_next(:failed(:closed))
+  scenarios.run(main, autostart: false, () => {
+    expect run_command("--listen 127.0.0.1:8090").exit_code == 1
+  })
+}
+
 test "a shutdown is prompt" {
   with_server(() => {
     expect send("sensor", "join ann sensor") == "joined\n"

@@ -1,7 +1,7 @@
 // What the devices and the relay say to each other. Each datagram is one message.
 import ./experiment { Position }
 
-pub const max_datagram_size = 512
+const max_datagram_size = 512
 const max_name_size = 32
 const name_characters = ascii_set_where(c => c is 'a'..='z' | 'A'..='Z' | '0'..='9' | '-' | '_')
 
@@ -29,6 +29,8 @@ pub table JoinReply | text: Str {
 
 // Returns none for anything that isn't a message, which the relay then ignores.
 pub fn parse(datagram: [u8]) -> Message? {
+  if datagram.size > max_datagram_size { return none }
+
   // Whatever follows a touch's number is for the feedback device, and needn't be text.
   if datagram.strip_prefix("touch ") is some(rest) {
     return :act(:touch(try parse_number(rest.cut(' ').0.trim_end())))

@@ -9,8 +9,9 @@ test "a malformed join isn't a message" {
   expect parse("join {each("a".repeat(33), "a/b", "é")} button") is none
 }
 
-test "any bytes may follow a touch's number" (payload: List<u8>, number: u32) {
-  expect parse(concat(["touch {number} ", payload])) == :act(:touch(number))
+test "any bytes may follow a touch's number, up to 512 in all" (payload: List<u8>, number: u32) {
+  touch = concat(["touch {number} ", payload])
+  expect parse(touch) == if touch.size <= 512 { :act(:touch(number)) } else { none }
   expect parse("touch {number}{each("", "\n", "\r\n")}") == :act(:touch(number))
 }
 

@@ -34,10 +34,10 @@ pub fn Relay.new(plan: Plan, seed: Seed?) -> Relay {
   Relay { plan, seed }
 }
 
-pub fn Relay.receive(edit self, datagram: Incoming, now: MonotonicTime, edit output: Output) {
+pub fn Relay.receive(edit self, datagram: Incoming, edit output: Output) {
   // A join gets one reply, which goes to its sender. Nothing else gets any.
   claim if protocol.parse(datagram.bytes) is some(:join(name, role)) {
-    reply = (old self).reply_to_join(name, role, datagram.device, now)
+    reply = (old self).reply_to_join(name, role, datagram.device, datagram.arrived_at)
     output.datagrams
       == (old output).datagrams + [Outgoing { device: datagram.device, bytes: reply.text.bytes }]
   } else {
@@ -73,10 +73,10 @@ pub fn Relay.receive(edit self, datagram: Incoming, now: MonotonicTime, edit out
 
   match protocol.parse(datagram.bytes) else return {
     :join(name, role) => {
-      reply = @join(name, role, datagram.device, now)
+      reply = @join(name, role, datagram.device, datagram.arrived_at)
       output.send(datagram.device, reply.text.bytes)
     }
-    :act(action) => for _, edit bench in @benches { bench.act(action, datagram, now, edit output) }
+    :act(action) => for _, edit bench in @benches { bench.act(action, datagram, edit output) }
   }
 }
 
@@ -121,7 +121,8 @@ fn Relay.join(edit self, name: Str, role: Role, device: net.Peer, now: Monotonic
   :joined
 }
 
-// Does whatever is due. Call it after each `receive`, and at `next_event`.
+// Does whatever is due. Call it after `receive` and at `next_event`, once it has been given every
+// datagram that arrived before `now`.
 pub fn Relay.advance(edit self, now: MonotonicTime, edit output: Output) {
   for _, edit bench in @benches {
     if now < bench.expiry() { bench.advance(now, edit output) } else { bench.close(edit output) }

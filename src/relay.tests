@@ -29,7 +29,7 @@ fn with_rig(test_body: fn(edit Rig)) {
 fn Rig.tell(edit self, role: Role, text: Str, stall: Duration = 0s) {
   datagram = Incoming { device: @peers[Int(role)], bytes: text.bytes, arrived_at: @now }
   @now += stall
-  @relay.receive(datagram, @now, edit @output)
+  @relay.receive(datagram, edit @output)
   @relay.advance(@now, edit @output)
 }
 
@@ -85,7 +85,7 @@ test "a confirmation that came before its touch was sent doesn't hide that the t
     }
 
     rig.tell(:sensor, "touch 1", stall: 400ms)
-    rig.relay.receive(too_soon, rig.now, edit rig.output)
+    rig.relay.receive(too_soon, edit rig.output)
     rig.tell(:feedback, "got 1")
     rig.wait_for("wait\n")
     expect rig.output.reports.last() is some(miss)
@@ -125,6 +125,20 @@ test "a touch or an answer keeps its device's seat, but a confirmation doesn't" 
     }
 
     expect rig.has_sent("ready 2\n") == (role != :feedback)
+  })
+}
+
+// That happens if the wall clock is set forward while a datagram waits to be read.
+test "a join that seems to be old loses neither its seat nor its session" {
+  with_rig((edit rig) => {
+    long_ago = rig.now
+    rig.stay(away: :button, seconds: 20)
+    sensor = rig.peers[Int(Role.sensor)]
+    join = Incoming { device: sensor, bytes: "join ann sensor".bytes, arrived_at: long_ago }
+    rig.relay.receive(join, edit rig.output)
+    rig.relay.advance(rig.now, edit rig.output)
+    rig.tell(:button, "join ann button")
+    expect rig.has_sent("ready 2\n")
   })
 }
 

@@ -37,7 +37,7 @@ pub fn Seats.sit(edit self, role: Role, device: net.Peer, now: MonotonicTime) ->
   claim result == (old self).has_room_for(role, device, now)
 
   if @is_present(role, now) and @holder(role) != device { return false }
-  @by_role[role] = Seat { device, heard_at: now }
+  @by_role[role] = Seat { device, heard_at: max(@by_role.get(role)?.heard_at else now, now) }
   true
 }
 

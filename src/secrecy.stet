@@ -18,7 +18,7 @@ fn Bench.undergo(edit self, event: Event, now: MonotonicTime, edit output: Outpu
   match event {
     :join(role, device) => return @join(role, device, now)
     :vacate(role, device) => @vacate(role, device)
-    :act(action, datagram) => @act(action, datagram, now, edit output)
+    :act(action, datagram) => @act(action, datagram, edit output)
     :advance => @advance(now, edit output)
     :close => @close(edit output)
   }

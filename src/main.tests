@@ -326,6 +326,17 @@ test "a session waits through a break, and goes on with new devices where it lef
   })
 }
 
+// The old sensor's last touch was number 2.
+test "a new sensor may start from any number" {
+  first_number = each(0, 1, 2, 3, 1000)
+  with_server(() => {
+    _ = with_one_answer("ann")
+    wait(1m)
+    var ann = Devices { ..Devices.join("ann"), touch_number: first_number - 1 }
+    expect ann.play(3) == [0ms, 400ms] and ann.button.next() == "ask 3\n"
+  })
+}
+
 test "a session that's deserted for ten minutes is abandoned, and its name starts afresh" {
   with_server(() => {
     since = checkpoint()

@@ -52,6 +52,13 @@ pub type Bench {
     every role: Role { @holder(role) == (old self).holder(role) }
   }
 
+  // A touch's number is never compared with one from another sensor.
+  claim every pub method {
+    if @holder(:sensor) is some(sensor) and sensor != (old self).holder(:sensor) {
+      @session.last_touch is none
+    }
+  }
+
 pub spec fn Bench.plan(self) -> Plan { @session.experiment.plan }
 pub spec fn Bench.seed(self) -> Seed { @session.experiment.seed }
 pub spec fn Bench.holder(self, role: Role) -> net.Peer? { @seats.holder(role) }

@@ -10,7 +10,7 @@ pub type Session {
   pub readonly schedule: Schedule,
   first: Trial = Trial.new(0s),
   second: Trial = Trial.new(0s),
-  last_touch: u32? = none,
+  pub readonly last_touch: u32? = none,
 }
   claim @schedule.plan == @experiment.plan and @schedule.answer_count == @experiment.answer_count()
   claim (@schedule.phase is :done) == @experiment.is_finished()

@@ -20,7 +20,8 @@
 - A step is a ratio of 1.4 for the first fifth of a staircase, 1.2 until halfway, and 1.1 after that.
 - The finding is judged on the second half of both staircases. It's `too_hard` or `too_easy` if a tenth of those answers pushed past that limit, and `too_hard` if that's so of both. It's `unsettled` if under 60% or over 90% were right, or if one staircase's median is over three times the other's.
 - A question stays open for as long as the session lasts, and a pair is repeated for as long as it misses.
-- One late, lost or unconfirmed touch makes its trial miss, and so does having none. A copy of the sensor's latest touch is dropped. A lost touch is noticed only from the next one's number, so the last of a pair can be lost unseen.
+- One late, lost or unconfirmed touch makes its trial miss, and so does having none. A copy of the sensor's latest touch is dropped. A lost touch is noticed only from the next one's number, so the last of a pair, or a sensor's first, can be lost unseen.
+- A sensor at a new address may start from any number, and spoils a pair whose trials have begun. One that starts again at its old address seems to be out of sequence, which costs one repeat.
 - A device that's silent for 5 seconds has left, and confirmations don't count, since their times would show the delay. Another may take its seat, and no new pair begins until it or another is back.
 - One address may play several roles, but each role in only one session, which is the last that it joined.
 - A session whose devices are all silent is kept for 10 minutes if it's partway through its answers, and otherwise for 5 seconds. A restart of the relay forgets every session.

@@ -78,7 +78,12 @@ pub fn Bench.join(edit self, role: Role, device: net.Peer, now: MonotonicTime) -
   claim every other: Role { other == role or @holder(other) == (old self).holder(other) }
   claim result == (@holder(role) == device)
 
+  // A sensor that only repeats its join can't hide a lost touch by that.
+  claim @holder(:sensor) != (old self).holder(:sensor) or identical(@session, old @session)
+
+  is_new_sensor = role == :sensor and @seats.holder(:sensor) != device
   if not @sit(role, device, now) { return false }
+  if is_new_sensor { @session.change_sensor() }
   if role == :button { @sent_cue = none }  // The last one may have been lost, so send it again.
   true
 }

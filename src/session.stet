@@ -97,6 +97,17 @@ pub fn Session.touch(edit self, take touch: Touch) {
   }
 }
 
+// A new sensor has numbers of its own, which can't show whether the old one's last touches were
+// lost. So it spoils any pair that has begun its trials.
+pub fn Session.change_sensor(edit self) {
+  claim @schedule == old @schedule and @experiment == old @experiment
+  claim if @schedule.phase is :trial(_) | :rest(_) { not @both_hit() }
+
+  @last_touch = none
+  (:trial(position) | :rest(position)) = @schedule.phase else return
+  @trial(position).spoil(:out_of_sequence)
+}
+
 pub spec fn Session.due(self, now: MonotonicTime) -> [List<u8>] {
   @first.due(now) + @second.due(now)
 }

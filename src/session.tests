@@ -113,6 +113,19 @@ test "a touch that's older than the latest spoils its trial, even in the rest af
     == MissedTrial { pair_number: 1, position: :first, miss: :out_of_sequence }
 }
 
+test "a change of sensor spoils a pair once its first trial has begun" {
+  var rig = Rig.new(7), missed: MissedTrial? = none
+  changed_in = each(0..5)
+  rig.session.begin_pair(rig.now)
+  for phase in 0..5 {
+    if phase == changed_in { rig.session.change_sensor() }
+    if rig.session.schedule.phase is :trial(_) { _ = rig.tap(:clean) }
+    missed = rig.end_phase()
+  }
+
+  expect missed?.miss == if changed_in == 0 { none } else { :out_of_sequence }
+}
+
 test "only the first answer to the question that's being asked counts" {
   var rig = Rig.new(7)
   _ = rig.present()

@@ -3,6 +3,7 @@ import json
 import tasks
 import server/scenarios { checkpoint, run_command, send_sigterm, udp_connect_to, wait, write_bytes }
 import ./devices { Device, Devices, new_peers }
+import ./helpers { at }
 import ./transcript
 
 with scenarios
@@ -419,4 +420,29 @@ test "a datagram arrived when the kernel stamped it, but not in the future" {
     expect arrival_time(sockets.Received { ..header, time: Clock.now() + 1h }) == now
     expect arrival_time(header) == now
   })
+}
+
+// The clocks of a relay that's stalled just before some of its readings of them.
+type StallingClock { stalls: Deque<Duration>, elapsed: Duration = 0s }
+
+StallingClock is Clock {
+  fn now(edit self) -> Moment { Moment.from_ms(0) + @tick() }
+  fn monotonic(edit self) -> MonotonicTime { at(@tick()) }
+  fn monotonic_micros(edit self) -> Int { @tick().micros() }
+}
+
+fn StallingClock.tick(edit self) -> Duration {
+  @elapsed += @stalls.pop_front() else 0s
+  @elapsed
+}
+
+// How much later a datagram seems to have arrived than it did.
+fn arrival_error(stalls: [Duration]) -> Duration {
+  peer = new_peers(1)[0]
+  header = sockets.Received { size: 0, sender: peer, sent_to: peer, time: Moment.from_ms(0) }
+  with Clock = StallingClock { stalls: Deque.of(stalls) } { arrival_time(header) - at(0s) }
+}
+
+test "a stall between the readings of the two clocks doesn't hide a touch's wait" {
+  scenarios.run(main, autostart: false, () => { expect arrival_error([0s, 300ms]) == 0s })
 }

@@ -446,3 +446,13 @@ fn arrival_error(stalls: [Duration]) -> Duration {
 test "a stall between the readings of the two clocks doesn't hide a touch's wait" {
   scenarios.run(main, autostart: false, () => { expect arrival_error([0s, 300ms]) == 0s })
 }
+
+test "no two stalls, wherever they fall, change when a datagram seems to have arrived" (
+  first_micros: u32,
+  second_micros: u32,
+) {
+  var stalls = List.filled(8, 0s)
+  stalls[each(0..8)] += 1us * first_micros
+  stalls[each(0..8)] += 1us * second_micros
+  scenarios.run(main, autostart: false, () => { expect arrival_error(stalls) == 0s })
+}

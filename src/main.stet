@@ -66,10 +66,18 @@ fn sleep_until(time: MonotonicTime?) {
 }
 
 // Without the kernel's timestamp, a touch that sat in the socket while the relay was stalled would
-// seem to be on time. The stamp is from the wall clock, which may just have been set back.
+// seem to be on time.
 fn arrival_time(header: sockets.Received) -> MonotonicTime {
-  waited = if header.time is some(stamp) { max(Clock.now() - stamp, 0s) } else { 0s }
-  Clock.monotonic() - waited
+  stamp = header.time else return Clock.monotonic()
+
+  // A stall between its readings of the two clocks makes one try too early.
+  max(to_monotonic(stamp), max(to_monotonic(stamp), to_monotonic(stamp)))
+}
+
+// The stamp is from the wall clock, which may just have been set back.
+fn to_monotonic(stamp: Moment) -> MonotonicTime {
+  now = Clock.monotonic()
+  now - max(Clock.now() - stamp, 0s)
 }
 
 // Returns none if the socket is still empty at `limit`, or the task is canceled.

@@ -34,6 +34,17 @@ spec fn Bench.looks_like(self, other: Bench) -> Bool {
     and @sent_cue == other.sent_cue
 }
 
+pub proof fn new_benches_look_alike(
+  name: Str,
+  plan: Plan,
+  seed: Seed,
+  other_seed: Seed,
+  now: MonotonicTime,
+) {
+  claim Bench.new(name, Session.new(plan, seed, now), now)
+    .looks_like(Bench.new(name, Session.new(plan, other_seed, now), now))
+}
+
 pub fn secrets_change_nothing_but_the_touches(
   edit one: Bench,
   edit other: Bench,

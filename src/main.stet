@@ -157,7 +157,7 @@ SocketFailed is Shown {
   fn text(self) -> LogLine { "the socket failed" }
 }
 
-// The exit code is 2 for a bad option, and 1 for any other failure.
+// The exit code is 2 for a bad option, 101 if reports were lost, and 1 for any other failure.
 fn main() {
   options = cli.read<Options>("delay-relay")
   _serving = serving.begin()

@@ -97,6 +97,12 @@ spec fn Relay.reply_to_join(
 fn Relay.join(edit self, name: Str, role: Role, device: net.Peer, now: MonotonicTime) -> JoinReply {
   claim result == (old self).reply_to_join(name, role, device, now)
 
+  // A join ends no session, and changes just those in which the device had the seat or gets it.
+  claim every key, was in old @benches {
+    @benches.get(key) is some(kept)
+      and (identical(kept, was) or was.holder(role) == device or kept.holder(role) == device)
+  }
+
   if not @benches.has(name) and @benches.size >= max_sessions { return :too_many_sessions }
   edit bench = @benches.get_or_insert_by(name, () => {
     Bench.new(name, Session.new(@plan, @seed else Random.below(seed_count), now), now)

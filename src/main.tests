@@ -4,6 +4,7 @@ import tasks
 import server/scenarios { checkpoint, run_command, send_sigterm, udp_connect_to, wait, write_bytes }
 import ./devices { Device, Devices, new_peers }
 import ./helpers { at }
+import ./timeline
 import ./transcript
 
 with scenarios
@@ -293,6 +294,23 @@ test "whatever the seed and the answers, each device is sent just what the proto
   settings = "--listen 127.0.0.1:8090 --seed {seed} {transcript.options}"
   scenarios.run(main, settings: settings.words().list(), () => {
     transcript.expect_just_the_protocol(script_seed)
+  })
+}
+
+// With seed 2 the first pair adds 400 ms to its first trial, and with seed 3 to its second.
+test "a touch from the end of a trial comes before its rest, even in the delayed trial" {
+  (seed, first_lag, second_lag) = each((2, 400ms, 0ms), (3, 0ms, 400ms))
+  scenarios.run(main, settings: ["--listen", "127.0.0.1:8090", "--seed", "{seed}"], () => {
+    expect timeline.of_a_pair([(1490ms, "touch 1")], [(1490ms, "touch 2")]) == [
+      (0ms, "ready 1\n"),
+      (704ms, "trial 1 1\n"),
+      (704ms + 1490ms + first_lag, "touch 1"),
+      (2608ms, "rest 1 1\n"),
+      (2908ms, "trial 1 2\n"),
+      (2908ms + 1490ms + second_lag, "touch 2"),
+      (4812ms, "rest 1 2\n"),
+      (5112ms, "ask 1\n"),
+    ]
   })
 }
 

@@ -174,6 +174,9 @@ pub fn Bench.advance(edit self, now: MonotonicTime, edit output: Output) {
   claim output.datagrams
     == (old output).datagrams + (old self).touches_due(now) + @cue_after((old self).sent_cue)
 
+  // It sends a touch only if the cue so far is a trial's.
+  claim (old self).touches_due(now).size == 0 or (old @session).schedule.phase is :trial(_)
+
   release_touches(edit @session, @seats.holder(:feedback), now, edit output)
   if @session.advance(now) is some(missed) { output.reports.push(report.missed(@name, missed)) }
   if @seats.is_everyone_present(now) {

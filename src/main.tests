@@ -314,6 +314,36 @@ test "a touch from the end of a trial comes before its rest, even in the delayed
   })
 }
 
+// A time in a trial or the rest after it, and a delay that --min-delay may be.
+type TouchMillis = Int where 0 <= it < 2204
+type DelayMillis = Int where 5 <= it < 400
+
+test "the order of the touches and cues depends on just when the sensor was touched" (
+  seed: Seed,
+  min_delay: DelayMillis,
+  times: [List<TouchMillis>; 2],
+) {
+  var touches: [timeline.Timeline; 2] = [[], []], expected: List<Text> = ["ready 1\n"], number = 0
+  for i in 0..2 {
+    expected.push("trial 1 {i + 1}\n")
+    for time in times[i].sorted() {
+      number += 1
+      touches[i].push((1ms * time, "touch {number}"))
+      if time < 1500 { expected.push("touch {number}") }
+    }
+
+    expected.push("rest 1 {i + 1}\n")
+  }
+
+  counts = times.all(trial => trial.any(time => time < 1500))
+  expected.push(if counts { "ask 1\n" } else { "wait\n" })
+  settings = "--listen 127.0.0.1:8090 --seed {seed} --min-delay {min_delay}ms"
+  scenarios.run(main, settings: settings.words().list(), () => {
+    heard = timeline.texts(timeline.of_a_pair(touches[0], touches[1]))
+    expect heard.first_items(expected.size) == expected
+  })
+}
+
 test "a touch from before a trial isn't carried in it by a relay that was stalled" {
   with_server(() => {
     var ann = Devices.join("ann")

@@ -26,9 +26,12 @@ fn Bench.undergo(edit self, event: Event, now: MonotonicTime, edit output: Outpu
   true
 }
 
-// This leaves out the experiment and the trials, which hold all of the secrets.
+// This leaves out the experiment, and all of the trials but how many touches they've taken. Those
+// hold all of the secrets.
 spec fn Bench.looks_like(self, other: Bench) -> Bool {
   @session.schedule == other.session.schedule
+    and @session.last_touch == other.session.last_touch
+    and @session.touch_counts() == other.session.touch_counts()
     and identical(@seats, other.seats)
     and @heard_at == other.heard_at
     and @sent_cue == other.sent_cue

@@ -29,6 +29,12 @@ pub type Session {
         <= @experiment.plan.max_delay
   }
 
+  // A touch waits to be sent only while the cue is its own trial's. So it's sent after that cue and
+  // before the next, and none is left behind.
+  claim every position: Position {
+    @trial_at(position).unsent().size == 0 or @schedule.phase == :trial(position)
+  }
+
   // The volunteer is only asked about trials that hit their targets.
   claim if @schedule.phase is :asking { @both_hit() }
 
@@ -43,6 +49,11 @@ pub type Session {
 
 pub spec fn Session.both_hit(self) -> Bool {
   @first.hit_target(@experiment.plan.tolerance) and @second.hit_target(@experiment.plan.tolerance)
+}
+
+// How many touches each trial has taken, whether or not it has sent them yet.
+pub spec fn Session.touch_counts(self) -> (Int, Int) {
+  (@first.touch_count(), @second.touch_count())
 }
 
 pub fn Session.new(plan: Plan, seed: Seed, now: MonotonicTime) -> Session {

@@ -32,8 +32,8 @@ pub fn of_a_pair(first: Timeline, second: Timeline) -> Timeline {
         }
       }
       ["touch", number] => panel.tell("got {number}")
+      ["rest", ..] => sensor.tell("join ann sensor")
       ["wait"] => {
-        sensor.tell("join ann sensor")
         panel.tell("join ann feedback")
         panel.tell("join ann button")
       }

@@ -3,7 +3,6 @@
 ## Open questions about the spec
 - **What is repeated after a miss?** The spec says the trial. The relay repeats its whole pair, with the same delays in the same order, and asks nothing about the pair that missed. Repeating one trial would single it out, and drawing a new order would make the sequence depend on the network. The cost is that a volunteer feels that pair twice before answering. Also, a short stall of the relay makes only the undelayed trial miss, so someone who can cause one learns the order from whether the pair is repeated.
 - **Between which points is a delay measured?** The devices share no clock, so it runs from when a touch reaches the relay's machine to when the feedback device's confirmation does. Time spent on the sensor's link, or inside either device, isn't seen, so the threshold is of *added* delay.
-- **May the order of the packets show the lag?** A delayed touch from the end of a trial comes after the `rest` cue, and an undelayed one before it. A device that's both feedback and button needs no clock to see that, and a volunteer may notice it. The alternative is to send `rest` later by `--max-delay`, and drop the touches of that time.
 - **Must every lost touch be noticed?** A loss shows only in the next touch's number. So a pair still counts if its last touch, or a sensor's first, is lost or too long, as long as each trial had another. The alternative is a new message, in which the sensor says how many it has sent.
 - **Which threshold?** The delay at which three answers in four are right, which is halfway between guessing and certainty.
 - **Who may dial in?** The spec has no sign-in, so anyone who can reach the port may take a free seat. One address can also fill all 64 sessions with 13 joins a second, or make trials miss with a flood. The relay belongs on the bench's own network. The alternative is a key for each bench.
@@ -18,6 +17,8 @@
 5. A right answer shortens the delay and a wrong one lengthens it, and each answer counts once, for the pair that it was about.
 6. A threshold is reported only if the answers show one.
 7. No device can feed, answer or disturb a session in which it has no seat.
+8. Every touch that's carried is sent after its trial's `trial` cue and before its `rest` cue, whatever its delay.
+9. Whether a touch is carried never depends on which trial is delayed, or by how much.
 
 ## Other rules that a user would notice
 - A session has a fixed number of pairs, and the volunteer is never told whether an answer was right, or the threshold.
@@ -25,6 +26,7 @@
 - The finding is judged on the second half of both staircases. It's `too_hard` or `too_easy` if a tenth of those answers pushed past that limit, and `too_hard` if that's so of both. It's `unsettled` if under 60% or over 90% were right, or if one staircase's median is over three times the other's.
 - A question stays open for as long as the session lasts, and a pair is repeated for as long as it misses.
 - One late, lost or unconfirmed touch makes its trial miss, and so does having none. A copy of the sensor's latest touch is dropped.
+- A touch is in time if it arrives less than `--trial-time` after its cue, however late it's read. If that's after `rest` was sent, it's dropped, and its trial misses as `unconfirmed`.
 - A sensor at a new address may start from any number, and spoils a pair whose trials have begun. One that starts again at its old address seems to be out of sequence, which costs one repeat.
 - A device that's silent for 5 seconds has left, and confirmations don't count, since their times would show the delay. Another may take its seat, and no new pair begins until it or another is back.
 - One address may play several roles, but each role in only one session, which is the last that it joined.

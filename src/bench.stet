@@ -155,6 +155,9 @@ fn release_touches(
   edit output: Output,
 ) {
   claim output.datagrams == (old output).datagrams + addressed_to(feedback, (old session).due(now))
+  claim session.due(now).size == 0
+  claim session.last_touch == (old session).last_touch
+    and session.touch_counts() == (old session).touch_counts()
   claim session.experiment == (old session).experiment
   claim session.schedule == (old session).schedule
     and session.both_hit() == (old session).both_hit()
@@ -175,7 +178,9 @@ pub fn Bench.advance(edit self, now: MonotonicTime, edit output: Output) {
     == (old output).datagrams + (old self).touches_due(now) + @cue_after((old self).sent_cue)
 
   // It sends a touch only if the cue so far is a trial's.
-  claim (old self).touches_due(now).size == 0 or (old @session).schedule.phase is :trial(_)
+  claim if (old @session).schedule.phase is not :trial(_) {
+    output.datagrams == (old output).datagrams + @cue_after((old self).sent_cue)
+  }
 
   release_touches(edit @session, @seats.holder(:feedback), now, edit output)
   if @session.advance(now) is some(missed) { output.reports.push(report.missed(@name, missed)) }

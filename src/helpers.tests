@@ -1,6 +1,6 @@
 import ./plan { Plan }
 
-// A rest lasts 700 ms.
+// A pair is ready for 700 ms, and a trial's cue lasts 1904 ms.
 pub const usual_plan: Plan = Plan {
   min_delay: 5ms,
   max_delay: 400ms,

@@ -43,8 +43,8 @@ data Options is cli.Cli {
   max_delay: Delay = 400ms,    // the longest delay to add
   tolerance: Delay = 4ms,      // how far past its target a measured delay may be
   pairs: PairCount = 40,       // how many pairs each of the two staircases gets
-  trial_time: Delay = 1500ms,  // how long a trial lasts
-  gap: Delay = 300ms,          // the least quiet time between trials
+  trial_time: Delay = 1500ms,  // how long a trial takes touches
+  gap: Delay = 300ms,          // how long a rest lasts
 }
   where min_delay < max_delay, "--min-delay must be less than --max-delay",
     tolerance < min_delay, "--tolerance must be less than --min-delay"

@@ -10,7 +10,7 @@ import ./transcript
 with scenarios
 
 // With this seed, the first pair adds 5 ms to its second trial, and the next adds 400 ms to its
-// second. A trial lasts 1.5 s, and a rest 704 ms.
+// second. A trial takes touches for 1.5 s and goes on for 404 ms more, and a rest lasts 300 ms.
 fn with_server(scenario: fn()) {
   scenarios.run(main, settings: ["--listen", "127.0.0.1:8090", "--seed", "7"], scenario)
 }
@@ -141,7 +141,7 @@ test "the staircases start at the limits that the operator chose, and the phases
     expect ann.play(1) == [0ms, 30ms]
     ann.expect_cue("ask 1\n")
     [_, _, (rest, _), .., (ask, _)] = ann.cues[..] else panic("cues are missing")
-    expect rest - ann.cues[0].0 == 400ms and ask - rest == 500ms
+    expect rest - ann.cues[0].0 == 480ms and ask - rest == 420ms
     ann.button.tell("answer 1 2")
     expect ann.play(2) == [0ms, 70ms]
   })
@@ -314,6 +314,35 @@ test "a touch from the end of a trial comes before its rest, even in the delayed
   })
 }
 
+test "a touch in a trial's last moments is dropped, though the cue is still the trial's" {
+  with_server(() => {
+    heard = timeline.of_a_pair(
+      [(100ms, "touch 1"), (1600ms, "touch 2"), (1700ms, "join ann button")],
+      [(100ms, "touch 3"), (1600ms, "touch 4"), (1700ms, "join ann button")],
+    )
+    expect timeline.texts(heard) == [
+      "ready 1\n",
+      "trial 1 1\n", "touch 1", "joined\n", "trial 1 1\n", "rest 1 1\n",
+      "trial 1 2\n", "touch 3", "joined\n", "trial 1 2\n", "rest 1 2\n",
+      "ask 1\n",
+    ]
+  })
+}
+
+test "a touch in a trial's last moments doesn't count, but its number is checked" {
+  (first, reason): (timeline.Timeline, Str) = each(
+    ([(1600ms, "touch 7")], "no_touch"),
+    ([(100ms, "touch 5"), (1600ms, "touch 7")], "out_of_sequence"),
+  )
+  with_server(() => {
+    since = checkpoint()
+    heard = timeline.texts(timeline.of_a_pair(first, [(100ms, "touch 8")]))
+    expect not heard.has("touch 7") and heard.last() == "ready 2\n"
+    miss = report_of(since.output(), "missed", "ann")
+    expect miss.at("trial").int() == 1 and miss.at("reason").text() == reason
+  })
+}
+
 // A time in a trial or the rest after it, and a delay that --min-delay may be.
 type TouchMillis = Int where 0 <= it < 2204
 type DelayMillis = Int where 5 <= it < 400
@@ -451,11 +480,18 @@ test "an option at the end of its range is accepted" {
   })
 }
 
-test "by default a trial lasts 1.5 s, and a rest 704 ms" {
+test "by default a trial's cue lasts 1904 ms, and a rest 300 ms" {
   with_server(() => {
-    var ann = Devices.join("ann")
-    for cue in ["ready 1\n", "trial 1 1\n", "rest 1 1\n"] { ann.expect_cue(cue) }
-    expect ann.cues.map(((time, _)) => time - ann.cues[0].0) == [0ms, 704ms, 2204ms]
+    expect timeline.of_a_pair([(100ms, "touch 1")], [(100ms, "touch 2")]) == [
+      (0ms, "ready 1\n"),
+      (704ms, "trial 1 1\n"),
+      (804ms, "touch 1"),
+      (2608ms, "rest 1 1\n"),
+      (2908ms, "trial 1 2\n"),
+      (3013ms, "touch 2"),
+      (4812ms, "rest 1 2\n"),
+      (5112ms, "ask 1\n"),
+    ]
   })
 }
 

@@ -8,14 +8,15 @@ pub type PairCount = Int where 20 <= it <= 1000, "must be from 20 to 1000"
 pub data Plan {
   min_delay: Delay,
   max_delay: Delay,
-  tolerance: Delay,  // how far past its target a measured delay may be
-  pairs: PairCount,  // for each staircase
-  trial_time: Delay,
-  gap: Delay,  // the quiet time between one trial's last feedback and the next trial
+  tolerance: Delay,   // how far past its target a measured delay may be
+  pairs: PairCount,   // for each staircase
+  trial_time: Delay,  // how long a trial takes touches
+  gap: Delay,         // how long a rest lasts
 } where tolerance < min_delay < max_delay  // So the delayed trial is always the slower one.
 
 pub fn Plan.total_pairs(self) -> Int { 2 * @pairs }
 
-// Every rest allows for the longest delay. One that allowed for just the trial's own would give
-// that delay away.
-pub fn Plan.rest_time(self) -> Duration { @max_delay + @tolerance + @gap }
+// How long a trial goes on after it stops taking touches, so that its last ones are delivered.
+// Every trial allows for the longest delay. One that allowed for just its own would give that delay
+// away.
+pub fn Plan.delivery_time(self) -> Duration { @max_delay + @tolerance }

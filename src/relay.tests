@@ -52,7 +52,7 @@ fn Rig.play(edit self, touch_stall: Duration, got_stall: Duration) -> Report? {
   }
 
   @wait_for("rest 1 2\n")
-  @now += usual_plan.rest_time()
+  @now += usual_plan.gap
   @relay.advance(@now, edit @output)
   @output.reports.first_where(report => report is :missed(_))
 }

@@ -5,10 +5,10 @@ import ./experiment { Position }
 import ./plan { Plan }
 
 pub type Phase =
-  | waiting  // for a device that's missing
-  | ready    // a pair is about to begin
-  | trial(Position)
-  | rest(Position)  // after that trial, while its last touches are delivered
+  | waiting          // for a device that's missing
+  | ready            // a pair is about to begin
+  | trial(Position)  // it takes touches, and then delivers the last of them
+  | rest(Position)   // after that trial
   | asking
   | done
 
@@ -37,13 +37,23 @@ pub fn Schedule.cue(self) -> Text {
 // When this phase ends, if it ends by itself. A phase that began late still gets all of its time.
 pub fn Schedule.deadline(self) -> MonotonicTime? {
   match @phase {
-    :ready | :rest(_) => @since + @plan.rest_time()
-    :trial(_) => @since + @plan.trial_time
+    :ready => @since + @plan.delivery_time() + @plan.gap
+    :trial(_) => @since + @plan.trial_time + @plan.delivery_time()
+    :rest(_) => @since + @plan.gap
     :waiting | :asking | :done => none
   }
 }
 
 pub fn Schedule.is_due(self, now: MonotonicTime) -> Bool { @deadline() is some(end) and now >= end }
+
+// Whether a touch arrived before the latest trial stopped taking them.
+pub fn Schedule.is_in_time(self, arrived_at: MonotonicTime) -> Bool {
+  match @phase {
+    :trial(_) => arrived_at < @since + @plan.trial_time
+    :rest(_) => arrived_at < @since - @plan.delivery_time()
+    :waiting | :ready | :asking | :done => false
+  }
+}
 
 // Moves on from a phase whose time is up. A pair that missed is followed by no question.
 pub fn Schedule.next_phase(self, now: MonotonicTime, has_missed: Bool) -> Schedule {

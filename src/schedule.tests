@@ -19,9 +19,9 @@ test "a pair is two trials with equal rests, and then a question" {
   expect run_pair(edit schedule, has_missed: false) == [
     (0ms, "ready 1\n"),
     (700ms, "trial 1 1\n"),
-    (2200ms, "rest 1 1\n"),
+    (2604ms, "rest 1 1\n"),
     (2900ms, "trial 1 2\n"),
-    (4400ms, "rest 1 2\n"),
+    (4804ms, "rest 1 2\n"),
     (5100ms, "ask 1\n"),
   ]
 }
@@ -35,7 +35,7 @@ test "a pair that missed isn't asked about, and its repeat has a new number" {
 
 test "a phase that begins late isn't cut short" {
   late = Schedule.new(usual_plan, at(0s)).next_pair(at(0s)).next_phase(at(9s), has_missed: false)
-  expect late.deadline() == at(10_500ms)
+  expect late.deadline() == at(10_904ms)
 }
 
 test "a session is done when both staircases have had all of their answers" {

@@ -67,6 +67,8 @@ pub fn secrets_change_nothing_but_the_touches(
   spec others_touches = if event is :advance { other.touches_due(now).size } else { 0 }
   var ones = Output {}, others = Output {}
   is_same_reply = one.undergo(event, now, edit ones) == other.undergo(event, now, edit others)
+  prove one.session.last_touch == other.session.last_touch by { cases event }
+  prove one.session.touch_counts() == other.session.touch_counts() by { cases event }
   proof_only(
     is_same_reply
       and ones.datagrams[ones_touches..] == others.datagrams[others_touches..]

@@ -35,6 +35,11 @@ pub type Session {
     @trial_at(position).unsent().size == 0 or @schedule.phase == :trial(position)
   }
 
+  // It came in time for even the longest delay to be over by then.
+  claim every position: Position {
+    every touch in @trial_at(position).unsent() { @schedule.is_in_time(touch.arrived_at) }
+  }
+
   // The volunteer is only asked about trials that hit their targets.
   claim if @schedule.phase is :asking { @both_hit() }
 
@@ -45,6 +50,11 @@ pub type Session {
       or ((old self).both_hit()
         and (old @schedule).phase is :asking
         and any choice: Position { @experiment == (old @experiment).after(choice) })
+  }
+
+  // A trial gains touches only from the sensor, and loses none.
+  claim every method except [trial, touch, begin_pair] {
+    @touch_counts() == (old self).touch_counts()
   }
 
 pub spec fn Session.both_hit(self) -> Bool {
@@ -71,7 +81,15 @@ spec fn Session.trial_at(self, position: Position) -> Trial {
   if position == :first { @first } else { @second }
 }
 
-// Takes a touch from the sensor. One that's outside both trials is dropped.
+// A trial takes each new touch that arrives within the trial time of its cue, until it's full.
+spec fn Session.takes(self, touch: Touch, position: Position) -> Bool {
+  touch.number != @last_touch
+    and @schedule.phase == :trial(position)
+    and touch.arrived_at < @schedule.since + @schedule.plan.trial_time
+    and not @trial_at(position).is_full()
+}
+
+// Takes a touch from the sensor. One that's outside both trials' time for touches is dropped.
 pub fn Session.touch(edit self, take touch: Touch) {
   claim @schedule == old @schedule
   claim @last_touch == touch.number
@@ -86,14 +104,27 @@ pub fn Session.touch(edit self, take touch: Touch) {
     if old @last_touch is some(last) and touch.number != (last + 1) % (1 << 32) {
       now.is_spoiled()
     } else {
-      now.is_spoiled() == was.is_spoiled() or was.is_full()
+      is_undeliverable = @schedule.phase is :rest(_) and @schedule.is_in_time(touch.arrived_at)
+      now.is_spoiled() == was.is_spoiled() or was.is_full() or is_undeliverable
     }
   }
 
   // A trial that can still count has left none of them out.
-  claim if touch.number != old @last_touch and @schedule.phase is :trial(position) {
+  claim if touch.number != old @last_touch
+      and @schedule.phase is :trial(position) | :rest(position)
+      and @schedule.is_in_time(touch.arrived_at) {
     @trial_at(position).is_spoiled() or @trial_at(position).last_held() == touch
   }
+
+  // A trial holds the touch if it takes it, and otherwise keeps just those that it had.
+  claim every position: Position {
+    was = (old self).trial_at(position).unsent()
+    @trial_at(position).unsent()
+      == if (old self).takes(touch, position) { was + [touch] } else { was }
+  }
+
+  claim @first.touch_count() == (old @first).touch_count() + Int((old self).takes(touch, :first))
+  claim @second.touch_count() == (old @second).touch_count() + Int((old self).takes(touch, :second))
 
   if touch.number == @last_touch { return }
   is_in_sequence = @last_touch is not some(last) or touch.number == last +% 1
@@ -102,10 +133,11 @@ pub fn Session.touch(edit self, take touch: Touch) {
   (:trial(position) | :rest(position)) = @schedule.phase else return
   if not is_in_sequence { @trial(position).spoil(:out_of_sequence) }
 
-  // A touch that waited in the socket until its trial was over still belongs to that trial.
-  if @schedule.phase is :trial(_) or touch.arrived_at < @schedule.since {
-    @trial(position).hold(touch)
-  }
+  if not @schedule.is_in_time(touch.arrived_at) { return }
+
+  // A touch that waited in the socket until its trial was over can no longer be delivered.
+  if @schedule.phase is :rest(_) { return @trial(position).spoil(:unconfirmed) }
+  @trial(position).hold(touch)
 }
 
 // A new sensor has numbers of its own, which can't show whether the old one's last touches were
@@ -126,6 +158,7 @@ pub spec fn Session.due(self, now: MonotonicTime) -> [List<u8>] {
 // Returns the next touch to send to the feedback device, if one is due.
 pub fn Session.release(edit self, now: MonotonicTime) -> List<u8>? {
   claim @schedule == old @schedule and @both_hit() == (old self).both_hit()
+  claim @last_touch == old @last_touch
   claim match result {
     some(bytes) => (old self).due(now) == [bytes] + @due(now)
     none => (old self).due(now).size == 0 and @due(now).size == 0
@@ -161,6 +194,9 @@ fn Session.missed_trial(self) -> MissedTrial? {
 
 // Ends the phase if its time is up. If that ends a pair that has to be repeated, it returns why.
 pub fn Session.advance(edit self, now: MonotonicTime) -> MissedTrial? {
+  // The touches that are due have been released.
+  proved require @due(now).size == 0
+
   // All that the schedule learns of a pair is whether it missed.
   claim @schedule
     == if (old @schedule).is_due(now) {
@@ -183,6 +219,9 @@ pub fn Session.begin_pair(edit self, now: MonotonicTime) {
     } else {
       old @schedule
     }
+
+  claim @touch_counts()
+    == if (old @schedule).phase is :waiting { (0, 0) } else { (old self).touch_counts() }
 
   if @schedule.phase is not :waiting { return }
   pair = @experiment.pair()

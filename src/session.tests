@@ -147,7 +147,7 @@ test "a touch outside a trial is dropped" {
   }
 }
 
-test "a touch that's read after its trial is over is still carried, and is late" {
+test "a touch that's read after its trial is over isn't carried, and the trial misses" {
   var rig = Rig.new(7)
   rig.session.begin_pair(rig.now)
   _ = rig.end_phase()
@@ -155,9 +155,24 @@ test "a touch that's read after its trial is over is still carried, and is late"
   stuck = rig.new_touch()
   _ = rig.end_phase()
   rig.session.touch(stuck)
-  expect rig.session.release(rig.now) == stuck.bytes
-  rig.session.confirm(stuck.number, rig.now)
-  expect rig.session.missed_trial()?.miss == :off_target(1500ms)
+  expect rig.session.release(rig.now + 1h) is none
+  expect rig.session.missed_trial()
+    == MissedTrial { pair_number: 1, position: :first, miss: :unconfirmed }
+}
+
+test "a trial takes touches for just its trial time, however late they're read" {
+  (time, is_taken) = each((1_499_999us, true), (1500ms, false))
+  var rig = Rig.new(7)
+  rig.session.begin_pair(rig.now)
+  _ = rig.end_phase()
+  _ = rig.tap(:clean)
+  rig.now += time
+  touch = rig.new_touch()
+  is_read_in_the_rest = each(false, true)
+  if is_read_in_the_rest { _ = rig.end_phase() }
+  rig.session.touch(touch)
+  expect (rig.session.release(rig.now) is not none) == (is_taken and not is_read_in_the_rest)
+  expect rig.session.first.miss(usual_plan.tolerance) == if is_taken { :unconfirmed } else { none }
 }
 
 data Round { first: Luck, second: Luck, choice: Position }

@@ -5,9 +5,10 @@ import random
 import tasks
 import ./devices { Device }
 
-// With these options, a trial and a rest both last `phase_time`.
 pub const options = "--pairs 20 --trial-time 500ms --gap 96ms"
-const phase_time = 500ms
+const trial_time = 500ms
+const gap = 96ms
+const delivery_time = 404ms  // the default --max-delay and --tolerance
 const answer_count = 40
 
 // The times are from the start of the session.
@@ -61,32 +62,32 @@ fn Script.pry(edit self) {
   @cast.feedback.tell("got {@touch_number + 1}")
 }
 
-fn Script.touch(edit self, is_trial: Bool) {
-  is_unlucky = is_trial and @luck.chance(0.1)
+fn Script.touch(edit self, is_carried: Bool) {
+  is_unlucky = is_carried and @luck.chance(0.1)
   fate: Fate = if is_unlucky { Fate.all[@luck.between(1, 3)] } else { :clean }
   @touch_number += if fate == :after_a_gap { 2 } else { 1 }
   touch = "touch {@touch_number} {fate}"
   @cast.sensor.tell(touch)
-  if is_trial { @expected.touches.push(touch) }
+  if is_carried { @expected.touches.push(touch) }
   if is_unlucky { @has_missed = true }
 }
 
-// Acts at two random moments of a phase, and returns as that ends.
-fn Script.phase(edit self, cue: Str) {
-  end = Clock.monotonic() + phase_time
+// Acts at two random moments of a stretch of time, and returns as that ends.
+fn Script.spend(edit self, cue: Str, time: Duration, takes_touches: Bool = false) {
+  end = Clock.monotonic() + time
   for _ in 0..2 {
-    _ = tasks.sleep(Duration.from_ms(1 + @luck.below(249)))
+    _ = tasks.sleep(Duration.from_ms(@luck.between(1, time.ms() / 2 - 1)))
     @join(cue)
     @pry()
-    @touch(is_trial: cue.starts_with("trial"))
+    @touch(is_carried: takes_touches)
   }
 
   _ = tasks.sleep(end - Clock.monotonic())
 }
 
-fn Script.next_phase(edit self, cue: Str) {
+fn Script.next_phase(edit self, cue: Str, time: Duration = 500ms, takes_touches: Bool = false) {
   @expected.button.push((@elapsed(), "{cue}\n"))
-  @phase(cue)
+  @spend(cue, time, takes_touches)
 }
 
 // Returns whether the pair was asked about.
@@ -94,10 +95,11 @@ fn Script.play_pair(edit self) -> Bool {
   @pair += 1
   @has_missed = false
   if @pair == 1 { @join("ready 1") } else { @expected.button.push((@elapsed(), "ready {@pair}\n")) }
-  @phase("ready {@pair}")
+  @spend("ready {@pair}", delivery_time + gap)
   for position in 1..=2 {
-    @next_phase("trial {@pair} {position}")
-    @next_phase("rest {@pair} {position}")
+    @next_phase("trial {@pair} {position}", trial_time, takes_touches: true)
+    @spend("trial {@pair} {position}", delivery_time)
+    @next_phase("rest {@pair} {position}", gap)
   }
 
   if @has_missed { return false }

@@ -60,7 +60,7 @@ fn with_backlog(relay: exec.Child, work: fn()) {
   check(Exec.signal(relay, :cont, false) is :done, "the relay is thawed")
 }
 
-fn check_a_rest_waits_for_the_backlog() {
+fn check_a_confirmation_outlasts_its_trial() {
   options = "--min-delay 1s --max-delay 1001ms --tolerance 500ms --trial-time 1s"
   _ = with_relay(options, relay => with_devices(ann => {
     ann.button.wait_for("trial 1 1\n")
@@ -69,15 +69,31 @@ fn check_a_rest_waits_for_the_backlog() {
     ann.feedback.tell("got 1")
     ann.button.wait_for("trial 1 2\n")
     ann.sensor.tell("touch 2")
-    ann.button.wait_for("rest 1 2\n")
     ann.feedback.wait_for("touch 2")
     with_backlog(relay, () => {
       ann.feedback.tell("got 2")
       _ = Timer.sleep(2s)
     })
 
-    check(ann.button.next() == "ask 1\n", "a confirmation that waits past its rest counts")
+    check(ann.button.next() == "rest 1 2\n", "the trial ends")
+    check(ann.button.next() == "ask 1\n", "a confirmation that waits past its trial counts")
   }))
+}
+
+fn check_a_rest_waits_for_the_backlog() {
+  _ = with_relay("", relay => {
+    (sensor, panel) = (Device.new(), Device.new())
+    sensor.tell("join ann sensor")
+    for role in ["feedback", "button"] { panel.tell("join ann {role}") }
+    panel.wait_for("trial 1 1\n")
+    with_backlog(relay, () => {
+      sensor.tell("touch 1")
+      _ = Timer.sleep(2s)
+    })
+
+    check(panel.next() == "touch 1", "a touch that waits past its trial's end is sent")
+    check(panel.next() == "rest 1 1\n", "its rest comes after it")
+  })
 }
 
 fn check_waiting_joins_keep_their_seat() {
@@ -97,6 +113,7 @@ fn check_waiting_joins_keep_their_seat() {
 fn main() {
   check_a_stall_is_measured()
   check_a_confirmation_is_timed_by_its_arrival()
+  check_a_confirmation_outlasts_its_trial()
   check_a_rest_waits_for_the_backlog()
   check_waiting_joins_keep_their_seat()
 }

@@ -540,3 +540,20 @@ test "no two stalls, wherever they fall, change when a datagram seems to have ar
   stalls[each(0..8)] += 1us * second_micros
   scenarios.run(main, autostart: false, () => { expect arrival_error(stalls) == 0s })
 }
+
+test "if the reader leaves during the last question, the relay ends without saying done" {
+  scenarios.run(main, autostart: false, () => {
+    process = scenarios.start_command("--listen 127.0.0.1:8090 --pairs 20")
+    wait(1s)
+    var ann = Devices.join("ann")
+    for pair in 1..=40 {
+      _ = ann.play(pair)
+      ann.expect_cue("ask {pair}\n")
+      if pair == 40 { process.close_output() }
+      ann.button.tell("answer {pair} 1")
+    }
+
+    expect ann.button.next(1s) == "" and process.exit_code() == 101
+    expect process.stderr().contains("results were lost")
+  })
+}

@@ -13,16 +13,21 @@ pub fn check(holds: Bool, what: Str) {
   if not holds { panic("expected that {what}") }
 }
 
-// Runs the relay while `work` does, and returns its reports.
-pub fn with_relay<E>(options: Str, work: fn(exec.Child) fails E) -> List<json.Doc> {
+// Returns once the relay is listening.
+pub fn start_relay(options: Str, output: exec.Stdio) -> exec.Child {
   program = Env.get("PROGRAM") else panic("PROGRAM isn't set")
   arguments = "--listen 127.0.0.1:{relay_port()} --seed 7 {options}"
   command = exec.any_program(program, arguments.words().map(word => copy word))
-  start = exec.Start { output: :file(reports_file, :truncate), error: :pipe }
+  start = exec.Start { output, error: :pipe }
   :started(relay) = exec.start(command, start) else panic("the relay didn't start")
   first_line = Exec.stream(relay, :error)?.next() else []
   check(first_line.contains("listening"), "the relay listens")
+  relay
+}
 
+// Runs the relay while `work` does, and returns its reports.
+pub fn with_relay<E>(options: Str, work: fn(exec.Child) fails E) -> List<json.Doc> {
+  relay = start_relay(options, :file(reports_file, :truncate))
   work(relay)
   check(exec.stop(relay, :term, 10s) is :exited(0), "the relay stops cleanly")
   io.read(reports_file).utf8_lossy().lines().map(line => json.parse(line))

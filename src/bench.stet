@@ -182,6 +182,13 @@ pub fn Bench.advance(edit self, now: MonotonicTime, edit output: Output) {
     output.datagrams == (old output).datagrams + @cue_after((old self).sent_cue)
   }
 
+  // The button isn't told `done` while any of this session's reports has yet to be written.
+  claim every datagram in @cue_after((old self).sent_cue) {
+    datagram.bytes != "done\n".bytes or every unwritten in output.reports {
+      unwritten.session() != @name
+    }
+  }
+
   release_touches(edit @session, @seats.holder(:feedback), now, edit output)
   if @session.advance(now) is some(missed) { output.reports.push(report.missed(@name, missed)) }
   if @seats.is_everyone_present(now) {

@@ -18,6 +18,9 @@ import ./relay { Relay }
 claim never uses Output.send except [Relay.receive, Bench.advance]
 claim never uses network except [net.listen_udp, Datagrams.set_option, Datagrams.receive, carry_out]
 
+// Other ways to print can lose a line without saying so.
+claim never uses Console.print except [Stdout.write_unbuffered, cli.read]
+
 // The relay is given just what the operator chose.
 claim before Relay.new(plan, seed) {
   any cli.read<Options>(_, _, _, _, _) returned options {

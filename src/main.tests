@@ -557,3 +557,53 @@ test "if the reader leaves during the last question, the relay ends without sayi
     expect process.stderr().contains("results were lost")
   })
 }
+
+// What the devices do next, each of which makes a line of results.
+type Deed = start_a_session | miss_a_pair | answer_a_pair | leave
+
+// Returns once the relay has had cause to write the line.
+fn Deed.perform(self, edit ann: Devices, pair: Int) {
+  match self {
+    :start_a_session => {
+      device = Device.new()
+      for role in ["sensor", "feedback", "button"] { device.tell("join bob {role}") }
+    }
+    :miss_a_pair => {
+      _ = ann.play(pair, confirm_after: 5ms)
+      _ = tasks.sleep(300ms)
+    }
+    :answer_a_pair => {
+      _ = ann.play(pair)
+      ann.expect_cue("ask {pair}\n")
+      ann.button.tell("answer {pair} 1")
+    }
+    :leave => {
+      _ = ann.play(pair)
+      ann.expect_cue("ask {pair}\n")
+      longest_silence = if pair == 1 { 5s } else { 10m }
+      _ = tasks.sleep(longest_silence - 300ms)
+    }
+  }
+}
+
+type AnswerCount = Int where 0 <= it < 40
+
+test "whichever line is lost, the relay says so and ends within a second" (
+  answers: AnswerCount,
+  deed: Deed,
+) {
+  scenarios.run(main, autostart: false, () => {
+    process = scenarios.start_command("--listen 127.0.0.1:8090 --pairs 20")
+    wait(1s)
+    var ann = Devices.join("ann")
+    for pair in 1..=answers { Deed.answer_a_pair.perform(edit ann, pair) }
+    _ = tasks.sleep(1ms)
+    expect process.exit_code() is none and process.stdout().lines().size == 1 + answers
+
+    process.close_output()
+    deed.perform(edit ann, pair: answers + 1)
+    _ = tasks.sleep(1s)
+    expect process.exit_code() == 101 and process.stderr().contains("results were lost")
+    expect ann.button.next() != "done\n"
+  })
+}

@@ -20,6 +20,16 @@ pub type Report =
 
 pub Report is Json { tag = :member("event") }
 
+pub fn Report.session(self) -> Str {
+  match self {
+    :started(report) => report.session
+    :missed(report) => report.session
+    :answered(report) => report.session
+    :finished(report) => report.session
+    :abandoned(report) => report.session
+  }
+}
+
 // This has all that the sequence of delays depends on, apart from the answers.
 pub data Started {
   session: Text,

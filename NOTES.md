@@ -7,7 +7,6 @@
 - **Which threshold?** The delay at which three answers in four are right, which is halfway between guessing and certainty.
 - **Who may dial in?** The spec has no sign-in, so anyone who can reach the port may take a free seat. One address can also fill all 64 sessions with 13 joins a second, or make trials miss with a flood. The relay belongs on the bench's own network. The alternative is a key for each bench.
 - **Should all sessions share `--seed`?** They do, so they all have the same order of delayed trials, and one session gives away every other's. That suits a replay. The alternative is to mix in the session's name.
-- **Should the relay stop when it can't write its results?** With a full disk or a closed pipe, it says so on standard error and goes on running sessions, whose results are lost. It exits with 101 once it's stopped. The alternative is to end at the first lost line, which cuts every session short.
 
 ## Rules that must always hold
 1. Nothing in the packets tells a device, or the volunteer, which trial was delayed.
@@ -19,6 +18,7 @@
 7. No device can feed, answer or disturb a session in which it has no seat.
 8. Every touch that's carried is sent after its trial's `trial` cue and before its `rest` cue, whatever its delay.
 9. Whether a touch is carried never depends on which trial is delayed, or by how much.
+10. No volunteer is told `done` for a session whose results weren't written.
 
 ## Other rules that a user would notice
 - A session has a fixed number of pairs, and the volunteer is never told whether an answer was right, or the threshold.
@@ -31,6 +31,7 @@
 - A device that's silent for 5 seconds has left, and confirmations don't count, since their times would show the delay. Another may take its seat, and no new pair begins until it or another is back.
 - One address may play several roles, but each role in only one session, which is the last that it joined.
 - A session whose devices are all silent is kept for 10 minutes if it's partway through its answers, and otherwise for 5 seconds. After that its name starts a new session, even if it had finished. A restart of the relay forgets every session.
+- Once a line is lost, nothing more is written, so the sessions that it stops get no `abandoned` report.
 - There are at most 64 sessions at once.
 - A pair's delay isn't reported until it's answered, so that the operator can't give it away.
 - Each time among the options is from 1ms to 60s. A bad option exits with 2.

@@ -3,9 +3,10 @@ part secrecy
 
 import net
 import ./experiment { Position, Seed }
+import ./output { Outgoing, Output }
 import ./plan { Plan }
 import ./protocol { Action, Role }
-import ./report { Report }
+import ./report
 import ./seats { Seats }
 import ./session { Session }
 import ./trial { Touch }
@@ -16,21 +17,6 @@ const longest_break = 10m
 
 // `arrived_at` is when it reached this machine, which may be well before the relay read it.
 pub data Incoming { device: net.Peer, bytes: List<u8>, arrived_at: MonotonicTime }
-
-pub data Outgoing { device: net.Peer, bytes: List<u8> }
-
-// What the relay wants done, which main does after each call. Other modules can add a datagram only
-// by `send`, whose callers main limits.
-pub type Output {
-  pub readonly datagrams: List<Outgoing> = [],
-  pub readonly reports: List<Report> = [],
-}
-
-pub fn Output.new() -> Output { Output {} }
-
-pub fn Output.send(edit self, device: net.Peer, take bytes: List<u8>) {
-  @datagrams.push(Outgoing { device, bytes })
-}
 
 pub type Bench {
   name: Text,
@@ -43,6 +29,8 @@ pub type Bench {
   claim every method {
     @plan() == (old self).plan() and @seed() == (old self).seed()
   }
+
+  claim @has_started or @session.schedule.phase is :waiting
 
   // A datagram seems old if the wall clock was set forward while it waited. That ends no session.
   claim every method { @heard_at >= old @heard_at }
@@ -64,6 +52,8 @@ pub spec fn Bench.seed(self) -> Seed { @session.experiment.seed }
 pub spec fn Bench.holder(self, role: Role) -> net.Peer? { @seats.holder(role) }
 
 pub fn Bench.new(name: Str, take session: Session, now: MonotonicTime) -> Bench {
+  proved require session.schedule.phase is :waiting
+
   Bench { name, session, heard_at: now }
 }
 
@@ -116,6 +106,11 @@ pub fn Bench.act(edit self, action: Action, datagram: Incoming, edit output: Out
   // No touch, confirmation or answer gets a reply.
   claim output.datagrams == (old output).datagrams
 
+  // A session can't finish without the report of its finding.
+  claim if @session.experiment.is_finished() and not (old @session).experiment.is_finished() {
+    output.reports.last() == report.finished(@name, @session.experiment)
+  }
+
   if @seats.holder(action.role()) != datagram.device { return }
   arrived_at = datagram.arrived_at
 
@@ -137,9 +132,9 @@ fn Bench.answer(
   edit output: Output,
 ) {
   pair = @session.answer(pair_number, choice, now) else return
-  output.reports.push(report.answered(@name, pair_number, pair, choice))
+  output.report(report.answered(@name, pair_number, pair, choice))
   if @session.experiment.is_finished() {
-    output.reports.push(report.finished(@name, @session.experiment))
+    output.report(report.finished(@name, @session.experiment))
   }
 }
 
@@ -155,7 +150,7 @@ fn release_touches(
   edit output: Output,
 ) {
   claim output.datagrams == (old output).datagrams + addressed_to(feedback, (old session).due(now))
-  claim session.due(now).size == 0
+  claim session.due(now).size == 0 and identical(output.reports, (old output).reports)
   claim session.last_touch == (old session).last_touch
     and session.touch_counts() == (old session).touch_counts()
   claim session.experiment == (old session).experiment
@@ -175,45 +170,56 @@ pub fn Bench.advance(edit self, now: MonotonicTime, edit output: Output) {
   // It sends the touches that are due to the feedback device, then any new cue to the button, and
   // nothing else.
   claim output.datagrams
-    == (old output).datagrams + (old self).touches_due(now) + @cue_after((old self).sent_cue)
+    == (old output).datagrams
+      + (old self).touches_due(now)
+      + @cue_after((old self).sent_cue, output)
 
   // It sends a touch only if the cue so far is a trial's.
   claim if (old @session).schedule.phase is not :trial(_) {
-    output.datagrams == (old output).datagrams + @cue_after((old self).sent_cue)
+    output.datagrams == (old output).datagrams + @cue_after((old self).sent_cue, output)
   }
 
   // The button isn't told `done` while any of this session's reports has yet to be written.
-  claim every datagram in @cue_after((old self).sent_cue) {
-    datagram.bytes != "done\n".bytes or every unwritten in output.reports {
-      unwritten.session() != @name
-    }
+  claim every datagram in @cue_after((old self).sent_cue, output) {
+    datagram.bytes != "done\n".bytes
+      or every unwritten in output.reports { unwritten.session() != @name }
+  }
+
+  // No report follows the session's finding.
+  claim if (old @session).schedule.phase is :done {
+    identical(output.reports, (old output).reports)
   }
 
   release_touches(edit @session, @seats.holder(:feedback), now, edit output)
-  if @session.advance(now) is some(missed) { output.reports.push(report.missed(@name, missed)) }
+  if @session.advance(now) is some(missed) { output.report(report.missed(@name, missed)) }
   if @seats.is_everyone_present(now) {
-    if not @has_started {
-      output.reports.push(report.started(@name, @session.experiment))
-    }
+    if not @has_started { output.report(report.started(@name, @session.experiment)) }
 
     @has_started = true
     @session.begin_pair(now)
   }
 
-  cue = @session.schedule.cue()
+  cue = @cue(output)
   if cue != @sent_cue and @seats.holder(:button) is some(device) {
     output.send(device, cue.bytes)
     @sent_cue = cue
   }
 }
 
+// The last question stays on show until the session's results have been written.
+fn Bench.cue(self, output: Output) -> Text {
+  schedule = @session.schedule
+  if schedule.phase is :done and output.has_reports_of(@name) { return schedule.question() }
+  schedule.cue()
+}
+
 spec fn Bench.touches_due(self, now: MonotonicTime) -> [Outgoing] {
   addressed_to(@seats.holder(:feedback), @session.due(now))
 }
 
-spec fn Bench.cue_after(self, sent_cue: Text?) -> [Outgoing] {
+spec fn Bench.cue_after(self, sent_cue: Text?, output: Output) -> [Outgoing] {
   device = @seats.holder(:button) else return []
-  cue = @session.schedule.cue()
+  cue = @cue(output)
   if cue == sent_cue { [] } else { [Outgoing { device, bytes: cue.bytes }] }
 }
 
@@ -233,6 +239,6 @@ pub fn Bench.next_event(self) -> MonotonicTime {
 // Call this before the session is forgotten.
 pub fn Bench.close(self, edit output: Output) {
   if @has_started and not @session.experiment.is_finished() {
-    output.reports.push(report.abandoned(@name, @session.experiment))
+    output.report(report.abandoned(@name, @session.experiment))
   }
 }

@@ -1,5 +1,5 @@
 // A UDP relay that finds the smallest delay between a touch and its feedback that a volunteer can
-// notice. This file has all of its contact with the network and the clock.
+// notice. This file has all of its contact with the network, the clock and standard output.
 must not panic
 
 import cli
@@ -8,18 +8,25 @@ import json
 import net
 import serving
 import sockets { Datagrams }
+import system { FsError }
 import tasks
-import ./bench { Bench, Incoming, Output }
+import ./bench { Bench, Incoming }
 import ./experiment { Seed }
+import ./output { Outgoing, Output }
 import ./plan { Delay, PairCount, Plan }
 import ./relay { Relay }
+import ./report { Report }
 
 // Every datagram comes from one of these two, whose claims say all that they send.
 claim never uses Output.send except [Relay.receive, Bench.advance]
-claim never uses network except [net.listen_udp, Datagrams.set_option, Datagrams.receive, carry_out]
+claim never uses network except [net.listen_udp, Datagrams.set_option, Datagrams.receive, send_all]
 
 // Other ways to print can lose a line without saying so.
 claim never uses Console.print except [Stdout.write_unbuffered, cli.read]
+
+// A report is forgotten only once it's written.
+claim never uses Output.mark_written except [write_report]
+claim before Output.new() { Output.new never called }
 
 // The relay is given just what the operator chose.
 claim before Relay.new(plan, seed) {
@@ -37,6 +44,9 @@ claim before Relay.new(plan, seed) {
 // The relay reads even a datagram that's too long to be a message. A socket that was left to drop a
 // run of them would seem to be empty.
 const max_udp_size = 65_535
+
+// How long a shutdown waits for the reader to take each line of results.
+const shutdown_patience = 5s
 
 // Finds the smallest delay between a touch and its feedback that a volunteer can notice.
 data Options is cli.Cli {
@@ -104,24 +114,84 @@ fn next_datagram(socket: net.Socket, limit: MonotonicTime?) -> Incoming? {
   }
 }
 
-// Waits for a datagram or the relay's next event, and returns the time at which it woke. It gives
-// the relay every datagram that had arrived by then, of which there may be many after a stall.
-fn catch_up(socket: net.Socket, edit relay: Relay, edit output: Output) -> MonotonicTime {
+// Waits for a datagram, which it gives to the relay, or for the relay's next event.
+fn wait_for_event(socket: net.Socket, edit relay: Relay, edit output: Output) {
   if next_datagram(socket, relay.next_event()) is some(datagram) {
     relay.receive(datagram, edit output)
   }
-
-  now = Clock.monotonic()
-  while next_datagram(socket, now) is some(datagram) {
-    relay.receive(datagram, edit output)
-    if datagram.arrived_at >= now { break }
-  }
-
-  now
 }
 
-// Returns when it's canceled, or if the socket fails.
-fn serve(socket: net.Socket, edit relay: Relay) {
+// Gives the relay every datagram that has arrived by now, of which there may be many after a stall.
+// Then it does whatever is due.
+fn catch_up(socket: net.Socket, edit relay: Relay, edit output: Output) {
+  // After a cancel, the socket would seem to be empty and nothing could be sent.
+  tasks.uncanceled(forever, () => {
+    now = Clock.monotonic()
+    while next_datagram(socket, now) is some(datagram) {
+      relay.receive(datagram, edit output)
+      if datagram.arrived_at >= now { break }
+    }
+
+    relay.advance(now, edit output)
+    send_all(socket, output.take_datagrams())
+  })
+}
+
+fn send_all(socket: net.Socket, datagrams: [Outgoing]) {
+  // It sends just what it's given, once and in order.
+  claim Udp.reply.calls.map(call => (call.args.to, call.args.bytes))
+    == datagrams.map(datagram => (datagram.device, datagram.bytes))
+
+  // A datagram that can't be sent is no different from one that the network loses.
+  for datagram in datagrams { _ = Udp.reply(socket, datagram.device, datagram.bytes) }
+}
+
+fn line_of(report: Report) -> Text { "{json.encode(report)}\n" }
+
+// Writes the oldest report, and runs `meanwhile` for as long as that takes. Returns false, with
+// nothing written, if `meanwhile` ends first or the task is canceled.
+fn write_report(edit output: Output, meanwhile: fn(edit Output)) -> Bool {
+  // It forgets one report at most, and only once all of the oldest one's line has been written.
+  claim Output.mark_written.calls.size <= 1 except [meanwhile]
+  claim before Output.mark_written(_) {
+    (old output).reports.first() is some(oldest)
+      and any Stdout.write_unbuffered(bytes, _) returned written {
+        bytes == line_of(oldest).bytes and written is :done
+      }
+  } except [meanwhile]
+
+  // If any of the line was lost, it fails.
+  claim if succeeds {
+    every Stdout.write_unbuffered(_, _) returned written {
+      written is :done | :canceled | :timed_out
+    }
+  } except [meanwhile]
+
+  line = line_of(output.reports.first() else return true)
+  (_, written) = tasks.race(
+    () => meanwhile(edit output),
+    () => Stdout.write_unbuffered(line, shutdown_patience.ms()),
+  )
+  match written {
+    :done => output.mark_written()
+    :canceled | :timed_out => return false
+    :failed(reason) => fail ResultsLost.refused(reason)
+    :torn(_) | :malformed => fail ResultsLost.unfinished
+  }
+
+  true
+}
+
+// Runs the sessions until it's canceled, and leaves their reports in `output`.
+fn run_sessions(socket: net.Socket, edit relay: Relay, edit output: Output) {
+  while not tasks.is_canceled() {
+    wait_for_event(socket, edit relay, edit output)
+    catch_up(socket, edit relay, edit output)
+  }
+}
+
+// Runs the sessions and writes their reports. Returns when it's canceled, or if the socket fails.
+fn serve(socket: net.Socket, edit relay: Relay, edit output: Output) {
   claim before Relay.receive(_, datagram, _) {
     last arrival_time(header) returned arrived_at
       and datagram.arrived_at == arrived_at
@@ -137,21 +207,41 @@ fn serve(socket: net.Socket, edit relay: Relay) {
   }
 
   while not tasks.is_canceled() {
-    var output = Output.new()
-    now = catch_up(socket, edit relay, edit output) catch _ { return carry_out(socket, output) }
-    relay.advance(now, edit output)
-    carry_out(socket, output)
+    if output.reports.is_empty() {
+      wait_for_event(socket, edit relay, edit output) catch _ { return }
+    } else {
+      // The sessions go on while the reader is slow.
+      is_written = write_report(edit output, (edit pending) => {
+        run_sessions(socket, edit relay, edit pending) catch _ {}
+      })
+
+      if not is_written { return }
+    }
+
+    catch_up(socket, edit relay, edit output) catch _ { return }
   }
 }
 
-fn carry_out(socket: net.Socket, output: Output) {
-  // It sends just what it's given, once and in order.
-  claim Udp.reply.calls.map(call => (call.args.to, call.args.bytes))
-    == output.datagrams.map(datagram => (datagram.device, datagram.bytes))
+// Serves until it's told to stop, and then reports the sessions that it cut short. It fails as soon
+// as a line is lost.
+fn run(socket: net.Socket, edit relay: Relay) {
+  var output = Output.new()
+  was_told_to_stop = tasks.cancel_when(
+    () => {
+      serve(socket, edit relay, edit output)
+      tasks.is_canceled()
+    },
+    () => { _ = Signal.wait_for_term() },
+  )
 
-  // A datagram that can't be sent is no different from one that the network loses.
-  for datagram in output.datagrams { _ = Udp.reply(socket, datagram.device, datagram.bytes) }
-  for report in output.reports { Console.print(json.encode(report)) }
+  relay.close(edit output)
+  send_all(socket, output.take_datagrams())
+  while not output.reports.is_empty() {
+    is_written = write_report(edit output, (edit _) => { _ = tasks.sleep(shutdown_patience) })
+    if not is_written { fail ResultsLost.unfinished }
+  }
+
+  if not was_told_to_stop { fail SocketFailed {} }
 }
 
 data SocketFailed {}
@@ -160,8 +250,19 @@ SocketFailed is Shown {
   fn text(self) -> LogLine { "the socket failed" }
 }
 
+type ResultsLost = refused(FsError) | unfinished
+
+ResultsLost is Shown {
+  fn text(self) -> LogLine {
+    match self {
+      :refused(reason) => "results were lost, since standard output failed: {reason}"
+      :unfinished => "results were lost, since standard output didn't take them in time"
+    }
+  }
+}
+
 // The exit code is 2 for a bad option, 101 if reports were lost, and 1 for any other failure.
-fn main() {
+fn main() -> u8 {
   options = cli.read<Options>("delay-relay")
   _serving = serving.begin()
   socket = net.listen_udp(options.listen.host, options.listen.port)
@@ -171,16 +272,10 @@ fn main() {
 
   Log.line("listening on {options.listen}")
   var relay = Relay.new(options.plan(), options.seed)
-  was_told_to_stop = tasks.cancel_when(
-    () => {
-      serve(socket, edit relay)
-      tasks.is_canceled()
-    },
-    () => { _ = Signal.wait_for_term() },
-  )
+  run(socket, edit relay) catch ResultsLost(e) {
+    Log.line("{e}")
+    return 101
+  }
 
-  var output = Output.new()
-  relay.close(edit output)
-  carry_out(socket, output)
-  if not was_told_to_stop { fail SocketFailed {} }
+  0
 }

@@ -4,6 +4,7 @@ import tasks
 import server/scenarios { checkpoint, run_command, send_sigterm, udp_connect_to, wait, write_bytes }
 import ./devices { Device, Devices, new_peers }
 import ./helpers { at }
+import ./reader { Reader, ReadersPipe, SlowReader }
 import ./timeline
 import ./transcript
 
@@ -14,6 +15,9 @@ with scenarios
 fn with_server(scenario: fn()) {
   scenarios.run(main, settings: ["--listen", "127.0.0.1:8090", "--seed", "7"], scenario)
 }
+
+// The relay doesn't wait for its reports to be written, and here each one takes 2 ms.
+fn wait_for_reports() { _ = tasks.sleep(200ms) }
 
 // Sends a datagram from the named device, unless it's empty, and returns the next that it gets.
 fn send(device: Str, text: Str, limit: Duration = 10ms) -> Text {
@@ -184,6 +188,7 @@ test "the operator is told of the seed, each miss and each answer" {
     _ = ann.play(2)
     expect ann.button.next() == "ask 2\n" and not since.output().contains(`"delayed"`)
     expect ann.button.ask("answer 2 1") == "ready 3\n"
+    wait_for_reports()
     expect since.output().lines() == [
       `{"event":"started","session":"ann","seed":7,"min_delay_ms":5.000,"max_delay_ms":400.000,"pairs":40}`,
       `{"event":"missed","session":"ann","pair":1,"trial":1,"reason":"off_target","error_ms":6.000}`,
@@ -239,6 +244,7 @@ test "fresh seeds are drawn from the whole range" {
   scenarios.run(main, settings: ["--listen", "127.0.0.1:8090"], () => {
     since = checkpoint()
     for i in 0..64 { _ = Devices.join("s{i}") }
+    wait_for_reports()
     output = since.output()
     seeds = List.filled_by(64, i => report_of(output, "started", "s{i}").at("seed").int())
     for bit in 0..53 {
@@ -251,6 +257,8 @@ test "fresh seeds are drawn from the whole range" {
 test "sessions with different delays and answers get the same cues at the same times" {
   scenarios.run(main, settings: ["--listen", "127.0.0.1:8090", "--pairs", "20"], () => {
     [keen, dull] = tasks.map([("keen", 10ms), ("dull", 300ms)], ((name, threshold)) => {
+      // Otherwise one's `done` would wait for the other's reports too.
+      if name == "dull" { wait_for_reports() }
       var devices = Devices.join(name)
       delays = devices.play_session(40, threshold)
       (delays, devices.cues.map(((time, cue)) => (time - devices.cues[0].0, copy cue)))
@@ -338,6 +346,7 @@ test "a touch in a trial's last moments doesn't count, but its number is checked
     since = checkpoint()
     heard = timeline.texts(timeline.of_a_pair(first, [(100ms, "touch 8")]))
     expect not heard.has("touch 7") and heard.last() == "ready 2\n"
+    wait_for_reports()
     miss = report_of(since.output(), "missed", "ann")
     expect miss.at("trial").int() == 1 and miss.at("reason").text() == reason
   })
@@ -431,6 +440,7 @@ test "a shutdown reports the sessions that it cuts short, with no threshold" {
   with_server(() => {
     _ = with_one_answer("ann")
     expect Device.new().ask("join bob sensor") == "joined\n"
+    wait_for_reports()
     since = checkpoint()
     send_sigterm()
     expect since.output().lines() == [`{"event":"abandoned","session":"ann","answers":1}`]
@@ -440,6 +450,7 @@ test "a shutdown reports the sessions that it cuts short, with no threshold" {
 test "a session that began is reported as abandoned even if it has no answers" {
   with_server(() => {
     _ = Devices.join("ann")
+    wait_for_reports()
     since = checkpoint()
     send_sigterm()
     expect since.output().lines() == [`{"event":"abandoned","session":"ann","answers":0}`]
@@ -597,7 +608,7 @@ test "whichever line is lost, the relay says so and ends within a second" (
     wait(1s)
     var ann = Devices.join("ann")
     for pair in 1..=answers { Deed.answer_a_pair.perform(edit ann, pair) }
-    _ = tasks.sleep(1ms)
+    wait_for_reports()
     expect process.exit_code() is none and process.stdout().lines().size == 1 + answers
 
     process.close_output()
@@ -605,5 +616,105 @@ test "whichever line is lost, the relay says so and ends within a second" (
     _ = tasks.sleep(1s)
     expect process.exit_code() == 101 and process.stderr().contains("results were lost")
     expect ann.button.next() != "done\n"
+  })
+}
+
+test "however a write fails, the relay ends, and writes nothing more" {
+  Stdout.write_unbuffered.answer_next(each(:failed(:full), :failed(:other), :torn(9), :malformed))
+  scenarios.run(main, autostart: false, () => {
+    process = scenarios.start_command("--listen 127.0.0.1:8090")
+    wait(1s)
+    ann = Devices.join("ann")
+    expect process.wait_for_exit(1s) == 101 and process.stderr().contains("results were lost")
+    expect ann.button.next() == "ready 1\n" and ann.button.next(10s) == ""
+    expect process.stdout() == ""
+  })
+}
+
+fn main_with_slow_reader() -> u8 {
+  with Stdout = ReadersPipe {} { main() }
+}
+
+fn with_slow_reader(scenario: fn()) {
+  settings: List<Text> = ["--listen", "127.0.0.1:8090", "--pairs", "20"]
+  scenarios.run(main_with_slow_reader, settings: settings, scenario)
+}
+
+fn answer_pairs(edit devices: Devices, first: Int, last: Int) {
+  for pair in first..=last { Deed.answer_a_pair.perform(edit devices, pair) }
+}
+
+// Repeats the button's join, and returns the cue that follows.
+fn cue_of(devices: Devices) -> Text {
+  expect devices.button.ask("join {devices.session} button") == "joined\n"
+  devices.button.next()
+}
+
+test "a reader that pauses for three pairs gets every line" with Reader = SlowReader {} {
+  with_slow_reader(() => {
+    since = checkpoint()
+    var ann = Devices.join("ann")
+    answer_pairs(edit ann, 1, 3)
+    Reader.allow(100)
+    answer_pairs(edit ann, 4, 40)
+    ann.expect_cue("done\n")
+    send_sigterm()
+    expect reader.events() == ["started"] + List<Text>.filled(40, "answered") + ["finished"]
+    expect since.exit_codes() == [0]
+  })
+}
+
+test "the last question stays until the last line is written" with Reader = SlowReader {} {
+  Reader.allow(each(0, 1, 40, 41))
+  with_slow_reader(() => {
+    var ann = Devices.join("ann")
+    answer_pairs(edit ann, 1, 40)
+    for _ in 0..10 { expect ann.button.next() == "" and cue_of(ann) == "ask 40\n" }
+    expect ann.button.ask("answer 40 2") == ""
+    Reader.allow(42)
+    expect ann.button.next() == "done\n" and reader.events().last() == "finished"
+  })
+}
+
+test "a button waits for its own session's lines, and no later ones" with Reader = SlowReader {} {
+  with_slow_reader(() => {
+    var ann = Devices.join("ann")
+    answer_pairs(edit ann, 1, 40)
+    _ = Devices.join("bob")
+    Reader.allow(42)
+    expect ann.button.next() == "done\n"
+  })
+}
+
+test "an earlier session's lines don't do for a new one of its name" with Reader = SlowReader {} {
+  with_slow_reader(() => {
+    var earlier = Devices.join("ann")
+    answer_pairs(edit earlier, 1, 40)
+    wait(6s)
+    var ann = Devices.join("ann")
+    answer_pairs(edit ann, 1, 40)
+    Reader.allow(83)
+    expect ann.button.next() == "" and cue_of(ann) == "ask 40\n" and Reader.lines().size == 83
+    Reader.allow(84)
+    expect ann.button.next() == "done\n"
+  })
+}
+
+test "a shutdown gives a slow reader five seconds for each line" with Reader = SlowReader {} {
+  (pause, exit_code, events): (Duration, Int, List<Text>) =
+    each((4s, 0, ["started", "answered", "abandoned"]), (6s, 101, []))
+  with_slow_reader(() => {
+    since = checkpoint()
+    _ = with_one_answer("ann")
+    _ = tasks.all(
+      send_sigterm,
+      () => for line_count in 1..=3 {
+        _ = tasks.sleep(pause)
+        Reader.allow(line_count)
+      },
+    )
+
+    expect since.exit_codes() == [exit_code] and reader.events() == events
+    expect since.was_logged("results were lost") == (exit_code == 101)
   })
 }

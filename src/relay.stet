@@ -1,7 +1,8 @@
 // All of the sessions, and the routing of datagrams to them.
 import net
-import ./bench { Bench, Incoming, Outgoing, Output }
+import ./bench { Bench, Incoming }
 import ./experiment { Seed, seed_count }
+import ./output { Outgoing, Output }
 import ./plan { Plan }
 import ./protocol { JoinReply, Role }
 import ./seats { Seats }
@@ -127,8 +128,8 @@ fn Relay.join(edit self, name: Str, role: Role, device: net.Peer, now: Monotonic
   :joined
 }
 
-// Does whatever is due. Call it after `receive` and at `next_event`, once it has been given every
-// datagram that arrived before `now`.
+// Does whatever is due. Call it after `receive`, after a report is written and at `next_event`,
+// once it has been given every datagram that arrived before `now`.
 pub fn Relay.advance(edit self, now: MonotonicTime, edit output: Output) {
   for _, edit bench in @benches {
     if now < bench.expiry() { bench.advance(now, edit output) } else { bench.close(edit output) }

@@ -54,7 +54,7 @@ fn Rig.play(edit self, touch_stall: Duration, got_stall: Duration) -> Report? {
   @wait_for("rest 1 2\n")
   @now += usual_plan.gap
   @relay.advance(@now, edit @output)
-  @output.reports.first_where(report => report is :missed(_))
+  @output.reports.filter(report => report is :missed(_)).first()
 }
 
 test "a confirmation that came in time counts, however long it waited to be read" {

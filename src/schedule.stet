@@ -29,10 +29,12 @@ pub fn Schedule.cue(self) -> Text {
     :ready => "ready {@pair_number}\n"
     :trial(position) => "trial {@pair_number} {position.number}\n"
     :rest(position) => "rest {@pair_number} {position.number}\n"
-    :asking => "ask {@pair_number}\n"
+    :asking => @question()
     :done => "done\n"
   }
 }
+
+pub fn Schedule.question(self) -> Text { "ask {@pair_number}\n" }
 
 // When this phase ends, if it ends by itself. A phase that began late still gets all of its time.
 pub fn Schedule.deadline(self) -> MonotonicTime? {

@@ -51,10 +51,18 @@ pub proof fn new_benches_look_alike(
 pub fn secrets_change_nothing_but_the_touches(
   edit one: Bench,
   edit other: Bench,
+  edit ones: Output,
+  edit others: Output,
   event: Event,
   now: MonotonicTime,
 ) -> ProofOnly<Bool> fails nothing {
   proved require one.looks_like(other)
+  proved require ones.datagrams.size == 0 and others.datagrams.size == 0
+
+  // Once a session is over, `done` shows when its reports were written.
+  proved require if one.session.schedule.phase is :done {
+    ones.has_reports_of(one.name) == others.has_reports_of(other.name)
+  }
 
   // A miss is the one thing that may show, and only once both trials are over.
   proved require if event is :advance and one.session.schedule.phase is :rest(:second) {
@@ -65,7 +73,6 @@ pub fn secrets_change_nothing_but_the_touches(
 
   spec ones_touches = if event is :advance { one.touches_due(now).size } else { 0 }
   spec others_touches = if event is :advance { other.touches_due(now).size } else { 0 }
-  var ones = Output {}, others = Output {}
   is_same_reply = one.undergo(event, now, edit ones) == other.undergo(event, now, edit others)
   prove one.session.last_touch == other.session.last_touch by { cases event }
   prove one.session.touch_counts() == other.session.touch_counts() by { cases event }
@@ -78,24 +85,25 @@ pub fn secrets_change_nothing_but_the_touches(
 }
 
 // Nothing but a touch is due. Of two benches that look alike, both are idle or neither is.
-spec fn Bench.is_idle(self, now: MonotonicTime) -> Bool {
+spec fn Bench.is_idle(self, now: MonotonicTime, output: Output) -> Bool {
   not @session.schedule.is_due(now)
     and not (@session.schedule.phase is :waiting and @seats.is_everyone_present(now))
-    and @cue_after(@sent_cue).size == 0
+    and @cue_after(@sent_cue, output).size == 0
 }
 
 // A delay decides when the relay wakes to pass a touch on, and when the confirmation comes back.
 pub fn carrying_a_touch_leaves_no_trace(
   edit bench: Bench,
+  edit output: Output,
   event: Event,
   now: MonotonicTime,
 ) -> ProofOnly<Bool> fails nothing {
-  proved require event is :act(:got(_), _) or (event is :advance and bench.is_idle(now))
+  proved require event is :act(:got(_), _) or (event is :advance and bench.is_idle(now, output))
+  proved require output.datagrams.size == 0
 
   claim result and bench.looks_like(old bench) and bench.expiry() == (old bench).expiry()
 
   spec touches = if event is :advance { bench.touches_due(now).size } else { 0 }
-  var output = Output {}
   _ = bench.undergo(event, now, edit output)
   proof_only(output.datagrams.size == touches)
 }

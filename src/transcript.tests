@@ -9,6 +9,7 @@ pub const options = "--pairs 20 --trial-time 500ms --gap 96ms"
 const trial_time = 500ms
 const gap = 96ms
 const delivery_time = 404ms  // the default --max-delay and --tolerance
+const write_time = 2ms       // for each line, in a simulation
 const answer_count = 40
 
 // The times are from the start of the session.
@@ -113,6 +114,7 @@ fn Script.play(edit self) {
     while not @play_pair() {}
   }
 
+  _ = tasks.sleep(2 * write_time)  // for the last answer and the finding
   @next_phase("done")
 
   // Nothing more comes, even when the session is forgotten.

@@ -1,8 +1,9 @@
 // Gives the built relay a standard output that's full, closed or slow.
 import exec
+import json
 import net
 import tasks
-import ./harness { Device, Devices, check, start_relay }
+import ./harness { Device, Devices, check, is_report, start_relay }
 
 // A pair takes a quarter of a second. One that misses on a busy machine is just repeated.
 const quick_session =
@@ -89,7 +90,39 @@ fn check_a_reader_that_leaves() {
   check(not is_sent(ann.device, "done"), "the button isn't told that it's done")
 }
 
+// The pipe is full from the start, so the relay can write nothing until the reader goes on.
+fn check_a_slow_reader(unread_pairs: Int) {
+  :ok(reader, writer) = Exec.pipe() else panic("there's no pipe")
+  padding = "\n".repeat(4096)
+  while tasks.limit_waits(100ms, () => Net.write(writer, padding)) is :sent {}
+  relay = start_relay(quick_session, :conn(writer.id()))
+  Net.close(writer)
+  var ann = Volunteer { device: Device.new() }
+  ann.play(unread_pairs)
+  ann.answer()
+  if unread_pairs == 40 {
+    check(not is_sent(ann.device, "done"), "the button waits for the reader")
+  }
+
+  (_, text) = tasks.all(
+    () => {
+      ann.play(40 - unread_pairs)
+      ann.answer()
+      ann.device.wait_for("done\n")
+      check(exec.stop(relay, :term, 10s) is :exited(0), "the relay stops cleanly")
+    },
+    () => read_to_end(reader),
+  )
+
+  reports = text.trim().lines().map(line => json.parse(line))
+  for (event, count) in [("started", 1), ("answered", 40), ("finished", 1)] {
+    check(reports.count(r => is_report(r, event, "ann")) == count, "the reader gets every line")
+  }
+}
+
 fn main() {
   check_a_full_disk()
   check_a_reader_that_leaves()
+  check_a_slow_reader(unread_pairs: 3)
+  check_a_slow_reader(unread_pairs: 40)
 }

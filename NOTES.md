@@ -1,12 +1,8 @@
 # Notes
 
 ## Open questions about the spec
-- **What is repeated after a miss?** The spec says the trial. The relay repeats its whole pair, with the same delays in the same order, and asks nothing about the pair that missed. Repeating one trial would single it out, and drawing a new order would make the sequence depend on the network. The cost is that a volunteer feels that pair twice before answering. Also, a short stall of the relay makes only the undelayed trial miss, so someone who can cause one learns the order from whether the pair is repeated.
-- **Between which points is a delay measured?** The devices share no clock, so it runs from when a touch reaches the relay's machine to when the feedback device's confirmation does. Time spent on the sensor's link, or inside either device, isn't seen, so the threshold is of *added* delay.
-- **Must every lost touch be noticed?** A loss shows only in the next touch's number. So a pair still counts if its last touch, or a sensor's first, is lost or too long, as long as each trial had another. The alternative is a new message, in which the sensor says how many it has sent.
-- **Which threshold?** The delay at which three answers in four are right, which is halfway between guessing and certainty.
-- **Who may dial in?** The spec has no sign-in, so anyone who can reach the port may take a free seat. One address can also fill all 64 sessions with 13 joins a second, or make trials miss with a flood. The relay belongs on the bench's own network. The alternative is a key for each bench.
-- **Should all sessions share `--seed`?** They do, so they all have the same order of delayed trials, and one session gives away every other's. That suits a replay. The alternative is to mix in the session's name.
+- **What does the button show while its results wait for a slow reader?** There's no message for that, so its cue stays the last `ask`, and further answers are ignored. The alternative is `wait`, which now means that a device is missing.
+- **Should a reader that never reads end the relay?** It can't be told from a slow one, so it doesn't. Sessions go on, their lines wait in memory without a limit, and nobody is sent `done`. The alternative is to count a line as lost after some time.
 
 ## Rules that must always hold
 1. Nothing in the packets tells a device, or the volunteer, which trial was delayed.
@@ -21,6 +17,12 @@
 10. No volunteer is told `done` for a session whose results weren't written.
 
 ## Other rules that a user would notice
+- A miss repeats its whole pair, with the same delays in the same order, and nothing is asked about the pair that missed.
+- A delay runs from a touch's arrival at the relay's machine to its confirmation's.
+- A pair still counts if its last touch, or a sensor's first, was lost unseen or too long, as long as each trial had another. No message says how many were sent.
+- The threshold is the delay at which three answers in four are right.
+- There's no sign-in, so anyone who can reach the port may take a free seat. The relay belongs on the bench's own network, where nobody floods it or stalls it on purpose.
+- All sessions share a given `--seed`, which is for replays and not for a study's volunteers.
 - A session has a fixed number of pairs, and the volunteer is never told whether an answer was right, or the threshold.
 - A step is a ratio of 1.4 for the first fifth of a staircase, 1.2 until halfway, and 1.1 after that.
 - The finding is judged on the second half of both staircases. It's `too_hard` or `too_easy` if a tenth of those answers pushed past that limit, and `too_hard` if that's so of both. It's `unsettled` if under 60% or over 90% were right, or if one staircase's median is over three times the other's.

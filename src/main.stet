@@ -225,6 +225,8 @@ fn serve(socket: net.Socket, edit relay: Relay, edit output: Output) {
 // Serves until it's told to stop, and then reports the sessions that it cut short. It fails as soon
 // as a line is lost.
 fn run(socket: net.Socket, edit relay: Relay) {
+  claim if succeeds { write_report never failed }
+
   var output = Output.new()
   was_told_to_stop = tasks.cancel_when(
     () => {

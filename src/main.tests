@@ -356,10 +356,13 @@ test "a touch in a trial's last moments doesn't count, but its number is checked
 type TouchMillis = Int where 0 <= it < 2204
 type DelayMillis = Int where 5 <= it < 400
 
+// They may all come at one instant. At about 250, the simulation sends them late or loses some.
+type TouchTimes = List<TouchMillis> where it.size <= 100
+
 test "the order of the touches and cues depends on just when the sensor was touched" (
   seed: Seed,
   min_delay: DelayMillis,
-  times: [List<TouchMillis>; 2],
+  times: [TouchTimes; 2],
 ) {
   var touches: [timeline.Timeline; 2] = [[], []], expected: List<Text> = ["ready 1\n"], number = 0
   for i in 0..2 {
@@ -379,6 +382,14 @@ test "the order of the touches and cues depends on just when the sensor was touc
   scenarios.run(main, settings: settings.words().list(), () => {
     heard = timeline.texts(timeline.of_a_pair(touches[0], touches[1]))
     expect heard.first_items(expected.size) == expected
+  })
+}
+
+test "a thousand touches at the very end of a trial all come before its rest" {
+  scenarios.run(main, settings: ["--listen", "127.0.0.1:8090", "--seed", "{each(2, 3)}"], () => {
+    burst = List.filled_by(1000, i => (1490ms + 1ms * (i / 100), "touch {i}"))
+    heard = timeline.texts(timeline.of_a_pair(burst, [(0ms, "touch 1000")]))
+    expect heard.find("rest 1 1\n") == 1002 and heard.last() == "ask 1\n"
   })
 }
 

@@ -1,8 +1,8 @@
 # Notes
 
 ## Open questions about the spec
-- **What does the button show while its results wait for a slow reader?** There's no message for that, so its cue stays the last `ask`, and further answers are ignored. The alternative is `wait`, which now means that a device is missing.
-- **Should a reader that never reads end the relay?** It can't be told from a slow one, so it doesn't. Sessions go on, their lines wait in memory without a limit, and nobody is sent `done`. The alternative is to count a line as lost after some time.
+- **Is a device new if it joins another session and then comes back?** It's taken to be, since it gave up its seat, so it's checked again. One that was only silent, and whose seat nobody took, isn't new.
+- **What's the `error_ms` of a touch that's in the window, but that the relay held too long?** It's how long past its target the relay held it, as without `--max-link`. Counted from the window's start, it would look like a touch that was on target.
 
 ## Rules that must always hold
 1. Nothing in the packets tells a device, or the volunteer, which trial was delayed.
@@ -15,6 +15,9 @@
 8. Every touch that's carried is sent after its trial's `trial` cue and before its `rest` cue, whatever its delay.
 9. Whether a touch is carried never depends on which trial is delayed, or by how much.
 10. No volunteer is told `done` for a session whose results weren't written.
+11. With `--max-link`, an answer counts only if both its trials ran between the two devices that passed the session's latest check, with every touch in that check's window.
+12. Checks, and the links' lag, never change the sequence of delays for a seed and its answers.
+13. No ping or cue shows which trial was delayed.
 
 ## Other rules that a user would notice
 - A miss repeats its whole pair, with the same delays in the same order, and nothing is asked about the pair that missed.
@@ -33,7 +36,15 @@
 - A device that's silent for 5 seconds has left, and confirmations don't count, since their times would show the delay. Another may take its seat, and no new pair begins until it or another is back.
 - One address may play several roles, but each role in only one session, which is the last that it joined.
 - A session whose devices are all silent is kept for 10 minutes if it's partway through its answers, and otherwise for 5 seconds. After that its name starts a new session, even if it had finished. A restart of the relay forgets every session.
+- While a finished session's results wait to be written, its cue stays the last `ask`, and further answers are ignored.
+- A reader that never reads doesn't end the relay. Sessions go on, their lines wait in memory without a limit, and nobody is sent `done`.
 - Once a line is lost, nothing more is written, so the sessions that it stops get no `abandoned` report.
+- A check that starts again goes on from the last ping's number, which wraps at 2^32. Its cue hasn't changed, so `check` isn't sent again. A new device doesn't cut `poor` short.
+- A check runs to its end even if a device leaves, unless another takes the sensor's or the feedback seat. Checks are repeated for as long as they fail.
+- A stall doesn't lengthen a check. Overdue pings are sent at once and timed from then, or never if the check is over, so a stall can make a good link seem `lossy`.
+- A pong that arrived before its ping was sent isn't a reply.
+- Half of `--tolerance` is rounded down to a microsecond.
+- A pair that will miss as `unchecked` still runs to its end, and carries its touches.
 - There are at most 64 sessions at once.
 - A pair's delay isn't reported until it's answered, so that the operator can't give it away.
 - Each time among the options is from 1ms to 60s. A bad option exits with 2.

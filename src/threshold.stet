@@ -1,5 +1,6 @@
 // What a finished experiment shows. Only the answers from the staircases' fine stage count.
 import ./experiment { Experiment }
+import ./median
 import ./plan { Delay, Plan }
 import ./staircase { Response, Staircase }
 
@@ -96,11 +97,10 @@ spec fn is_median(delay: Duration, responses: [Response]) -> Bool {
     and responses.count(r => r.delay > delay) * 2 <= responses.size
 }
 
-// Of two middle delays, this takes the shorter.
 fn median_delay(responses: [Response]) -> Delay {
   require not responses.is_empty()
 
   claim is_median(result, responses)
 
-  responses.sorted_by(r => r.delay)[(responses.size - 1) / 2].delay
+  median.of(responses.map(r => r.delay))
 }

@@ -1,0 +1,38 @@
+// What the round trips of one check say about a device's link.
+import ./median { is_median }
+
+// Of a check's pings, this many have to be answered, and within the window.
+const min_replies = 19
+
+pub type Verdict = lossy | slow | jittery | ok
+
+pub data Spread { min: Duration, median: Duration, max: Duration }
+
+// A link with no replies has no spread.
+pub data Quality { verdict: Verdict, replies: Size, spread: Spread? }
+
+// Where a link's window starts. The window is as wide as the tolerance.
+pub fn allowance(median_trip: Duration, tolerance: Duration) -> Duration {
+  max(median_trip - tolerance / 2, 0s)
+}
+
+pub fn judge(round_trips: [Duration], max_link: Duration, tolerance: Duration) -> Quality {
+  replies = round_trips.size
+  spread = spread_of(round_trips) else return Quality { verdict: :lossy, replies, spread: none }
+  start = allowance(spread.median, tolerance)
+  verdict: Verdict = if replies < min_replies {
+    :lossy
+  } else if spread.median > max_link {
+    :slow
+  } else if round_trips.count(trip => start <= trip <= start + tolerance) < min_replies {
+    :jittery
+  } else {
+    :ok
+  }
+
+  Quality { verdict, replies, spread }
+}
+
+fn spread_of(times: [Duration]) -> Spread? {
+  Spread { min: try times.min(), median: median.of(times), max: try times.max() }
+}

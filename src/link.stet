@@ -4,6 +4,9 @@ import ./median { is_median }
 // Of a check's pings, this many have to be answered, and within the window.
 const min_replies = 19
 
+// The button's link isn't checked, since no touch goes over it.
+pub type Link = sensor | feedback
+
 pub type Verdict = lossy | slow | jittery | ok
 
 pub data Spread { min: Duration, median: Duration, max: Duration }

@@ -1,0 +1,53 @@
+// One check of the links: it numbers the pings, and times their replies.
+import ./link { Link }
+
+const ping_count = 20
+const ping_interval = 50ms
+
+// Both devices are sent each ping at once. This has the round trip of each that has replied.
+type Ping { sent_at: MonotonicTime, sensor: Duration? = none, feedback: Duration? = none }
+
+fn Ping.round_trip(self, link: Link) -> Duration? {
+  match link {
+    :sensor => @sensor
+    :feedback => @feedback
+  }
+}
+
+pub type Check { began_at: MonotonicTime, first_number: u32 = 1, pings: List<Ping> = [] }
+  claim @pings.size <= 20
+
+pub fn Check.new(now: MonotonicTime) -> Check { Check { began_at: now } }
+
+// The check after this one. Its numbers follow on, so a late reply can't count for it.
+pub fn Check.next(self, now: MonotonicTime) -> Check {
+  Check { began_at: now, first_number: @next_number() }
+}
+
+fn Check.next_number(self) -> u32 { @first_number +% u32(@pings.size) }
+
+pub fn Check.next_ping(self) -> MonotonicTime? {
+  if @pings.size < ping_count { @began_at + ping_interval * @pings.size } else { none }
+}
+
+// Returns the number of the next ping to send, if it's due.
+pub fn Check.ping(edit self, now: MonotonicTime) -> u32? {
+  if now < try @next_ping() { return none }
+  number = @next_number()
+  @pings.push(Ping { sent_at: now })
+  number
+}
+
+// Ignores a number that this check hadn't sent when the reply arrived, and any copy of a reply.
+pub fn Check.pong(edit self, link: Link, number: u32, arrived_at: MonotonicTime) {
+  edit ping = @pings.get(Int(number -% @first_number)) else return
+  if arrived_at < ping.sent_at or ping.round_trip(link) is not none { return }
+  match link {
+    :sensor => ping.sensor = arrived_at - ping.sent_at
+    :feedback => ping.feedback = arrived_at - ping.sent_at
+  }
+}
+
+pub fn Check.round_trips(self, link: Link) -> List<Duration> {
+  @pings.filter_map(ping => ping.round_trip(link))
+}

@@ -3,6 +3,7 @@ part secrecy
 
 import net
 import ./experiment { Position, Seed }
+import ./link { Link }
 import ./output { Outgoing, Output }
 import ./plan { Plan }
 import ./protocol { Action, Role }
@@ -103,7 +104,7 @@ pub fn Bench.act(edit self, action: Action, datagram: Incoming, edit output: Out
     identical(self, old self) and identical(output, old output)
   }
 
-  // No touch, confirmation or answer gets a reply.
+  // No touch, confirmation, answer or pong gets a reply.
   claim output.datagrams == (old output).datagrams
 
   // A session can't finish without the report of its finding.
@@ -115,12 +116,13 @@ pub fn Bench.act(edit self, action: Action, datagram: Incoming, edit output: Out
   arrived_at = datagram.arrived_at
 
   // A confirmation is as late as its touch, and anyone can find out when a seat falls free.
-  if action is not :got(_) { _ = @sit(action.role(), datagram.device, arrived_at) }
+  if action is not :got(_) | :pong(_, _) { _ = @sit(action.role(), datagram.device, arrived_at) }
 
   match action {
     :touch(number) => @session.touch(Touch { number, arrived_at, bytes: datagram.bytes })
     :got(number) => @session.confirm(number, arrived_at)
     :answer(pair_number, choice) => @answer(pair_number, choice, arrived_at, edit output)
+    :pong(link, number) => @session.pong(link, number, arrived_at)
   }
 }
 
@@ -138,9 +140,9 @@ fn Bench.answer(
   }
 }
 
-spec fn addressed_to(holder: net.Peer?, touches: [List<u8>]) -> [Outgoing] {
+spec fn addressed_to(holder: net.Peer?, datagrams: [List<u8>]) -> [Outgoing] {
   device = holder else return []
-  touches.map(bytes => Outgoing { device, bytes })
+  datagrams.map(bytes => Outgoing { device, bytes })
 }
 
 fn release_touches(
@@ -167,16 +169,18 @@ fn release_touches(
 
 // Does whatever is due.
 pub fn Bench.advance(edit self, now: MonotonicTime, edit output: Output) {
-  // It sends the touches that are due to the feedback device, then any new cue to the button, and
-  // nothing else.
+  // It sends the touches that are due to the feedback device, then any new cue to the button, then
+  // any ping, and nothing else.
   claim output.datagrams
     == (old output).datagrams
       + (old self).touches_due(now)
       + @cue_after((old self).sent_cue, output)
+      + @pings_after(old self)
 
   // It sends a touch only if the cue so far is a trial's.
   claim if (old @session).schedule.phase is not :trial(_) {
-    output.datagrams == (old output).datagrams + @cue_after((old self).sent_cue, output)
+    output.datagrams
+      == (old output).datagrams + @cue_after((old self).sent_cue, output) + @pings_after(old self)
   }
 
   // The button isn't told `done` while any of this session's reports has yet to be written.
@@ -191,11 +195,20 @@ pub fn Bench.advance(edit self, now: MonotonicTime, edit output: Output) {
   }
 
   release_touches(edit @session, @seats.holder(:feedback), now, edit output)
-  if @session.advance(now) is some(missed) { output.report(report.missed(@name, missed)) }
+  match @session.advance(now) {
+    some(:missed(trial)) => output.report(report.missed(@name, trial))
+    some(:checked) => {
+      @report_link(:sensor, edit output)
+      @report_link(:feedback, edit output)
+    }
+    none => {}
+  }
+
   if @seats.is_everyone_present(now) {
     if not @has_started { output.report(report.started(@name, @session.experiment)) }
 
     @has_started = true
+    @session.begin_check(now)
     @session.begin_pair(now)
   }
 
@@ -204,6 +217,29 @@ pub fn Bench.advance(edit self, now: MonotonicTime, edit output: Output) {
     output.send(device, cue.bytes)
     @sent_cue = cue
   }
+
+  // After a stall more may be due. Each then gets a call of its own, and so a fresh time.
+  if @session.ping(now) is some(number) {
+    @send_ping(:sensor, number, edit output)
+    @send_ping(:feedback, number, edit output)
+  }
+}
+
+fn Bench.report_link(self, link: Link, edit output: Output) {
+  output.report(report.checked(@name, link, @session.check.quality(link, @session.schedule.plan)))
+}
+
+fn Bench.send_ping(self, link: Link, number: u32, edit output: Output) {
+  device = @seats.holder(protocol.role_of(link)) else return
+  output.send(device, protocol.ping(link, number).bytes)
+}
+
+// If a ping's number has been used up since `earlier`, each of the two devices is sent that ping.
+spec fn Bench.pings_after(self, earlier: Bench) -> [Outgoing] {
+  number = earlier.session.check.next_number()
+  if @session.check.next_number() == number { return [] }
+  addressed_to(@holder(:sensor), [protocol.ping(:sensor, number).bytes])
+    + addressed_to(@holder(:feedback), [protocol.ping(:feedback, number).bytes])
 }
 
 // The last question stays on show until the session's results have been written.

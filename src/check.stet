@@ -1,5 +1,6 @@
 // One check of the links: it numbers the pings, and times their replies.
-import ./link { Link }
+import ./link { Link, Quality, judge }
+import ./plan { Plan }
 
 const ping_count = 20
 const ping_interval = 50ms
@@ -24,7 +25,7 @@ pub fn Check.next(self, now: MonotonicTime) -> Check {
   Check { began_at: now, first_number: @next_number() }
 }
 
-fn Check.next_number(self) -> u32 { @first_number +% u32(@pings.size) }
+pub fn Check.next_number(self) -> u32 { @first_number +% u32(@pings.size) }
 
 pub fn Check.next_ping(self) -> MonotonicTime? {
   if @pings.size < ping_count { @began_at + ping_interval * @pings.size } else { none }
@@ -48,6 +49,20 @@ pub fn Check.pong(edit self, link: Link, number: u32, arrived_at: MonotonicTime)
   }
 }
 
-pub fn Check.round_trips(self, link: Link) -> List<Duration> {
+fn Check.round_trips(self, link: Link) -> List<Duration> {
   @pings.filter_map(ping => ping.round_trip(link))
+}
+
+pub fn Check.quality(self, link: Link, plan: Plan) -> Quality {
+  judge(@round_trips(link), plan.max_link, plan.tolerance)
+}
+
+// The median round trips of a check that passed.
+pub data Medians { sensor: Duration, feedback: Duration }
+
+// Returns none unless both links are `ok`.
+pub fn Check.passed(self, plan: Plan) -> Medians? {
+  (sensor, feedback) = (@quality(:sensor, plan), @quality(:feedback, plan))
+  if sensor.verdict != :ok or feedback.verdict != :ok { return none }
+  Medians { sensor: try sensor.spread?.median, feedback: try feedback.spread?.median }
 }

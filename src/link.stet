@@ -19,13 +19,13 @@ pub fn allowance(median_trip: Duration, tolerance: Duration) -> Duration {
   max(median_trip - tolerance / 2, 0s)
 }
 
-pub fn judge(round_trips: [Duration], max_link: Duration, tolerance: Duration) -> Quality {
+pub fn judge(round_trips: [Duration], max_link: Duration?, tolerance: Duration) -> Quality {
   replies = round_trips.size
   spread = spread_of(round_trips) else return Quality { verdict: :lossy, replies, spread: none }
   start = allowance(spread.median, tolerance)
   verdict: Verdict = if replies < min_replies {
     :lossy
-  } else if spread.median > max_link {
+  } else if max_link is some(limit) and spread.median > limit {
     :slow
   } else if round_trips.count(trip => start <= trip <= start + tolerance) < min_replies {
     :jittery

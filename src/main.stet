@@ -38,6 +38,7 @@ claim before Relay.new(plan, seed) {
       and plan.pairs == options.pairs
       and plan.trial_time == options.trial_time
       and plan.gap == options.gap
+      and plan.max_link == options.max_link
   }
 }
 
@@ -58,9 +59,11 @@ data Options is cli.Cli {
   pairs: PairCount = 40,       // how many pairs each of the two staircases gets
   trial_time: Delay = 1500ms,  // how long a trial takes touches
   gap: Delay = 300ms,          // how long a rest lasts
+  max_link: Delay?,            // check the devices' links, and accept a round trip of up to this
 }
   where min_delay < max_delay, "--min-delay must be less than --max-delay",
-    tolerance < min_delay, "--tolerance must be less than --min-delay"
+    tolerance < min_delay, "--tolerance must be less than --min-delay",
+    max_link is not some(limit) or limit <= gap, "--max-link must be at most --gap"
 
 fn Options.plan(self) -> Plan {
   Plan {
@@ -70,6 +73,7 @@ fn Options.plan(self) -> Plan {
     pairs: @pairs,
     trial_time: @trial_time,
     gap: @gap,
+    max_link: @max_link,
   }
 }
 

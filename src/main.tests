@@ -7,6 +7,7 @@ import ./helpers { at }
 import ./reader { Reader, ReadersPipe, SlowReader }
 import ./timeline
 import ./transcript
+import ./wireless { Wireless }
 
 with scenarios
 
@@ -727,5 +728,88 @@ test "a shutdown gives a slow reader five seconds for each line" with Reader = S
 
     expect since.exit_codes() == [exit_code] and reader.events() == events
     expect since.was_logged("results were lost") == (exit_code == 101)
+  })
+}
+
+fn with_wireless(scenario: fn(edit Wireless), options: Str = "--max-link 50ms") {
+  scenarios.run(main, settings: "--listen 127.0.0.1:8090 --seed 7 {options}".words().list(), () => {
+    var ann = Wireless.join("ann")
+    scenario(edit ann)
+  })
+}
+
+test "with --max-link, both links are checked before the first pair" {
+  with_wireless((edit ann) => {
+    _ = ann.play_until("ready 1")
+    expect ann.cues == [(0ms, "check"), (1300ms, "ready 1")]
+    for role in ["sensor", "feedback"] {
+      expect ann.pings.filter(((_, ping)) => ping.contains(role))
+        == List.filled_by(20, i => (50ms * i, "ping {role} {i + 1}\n"))
+    }
+
+    expect ann.lines() == [
+      `{"event":"started","session":"ann","seed":7,"min_delay_ms":5.000,"max_delay_ms":400.000,"pairs":40}`,
+      `{"event":"checked","session":"ann","role":"sensor","verdict":"ok","replies":20,"min_ms":6.000,"median_ms":6.000,"max_ms":6.000}`,
+      `{"event":"checked","session":"ann","role":"feedback","verdict":"ok","replies":20,"min_ms":12.000,"median_ms":12.000,"max_ms":12.000}`,
+    ]
+  })
+}
+
+test "a check fails on either link, and is repeated until it passes" {
+  (sensor_trip, feedback_trip, verdicts): (Duration, Duration, List<Text>) =
+    each((51ms, 50ms, ["slow", "ok"]), (50ms, 51ms, ["ok", "slow"]))
+  with_wireless((edit ann) => {
+    (ann.sensor_trip, ann.feedback_trip) = (sensor_trip, feedback_trip)
+    _ = ann.play_until("poor")
+    (ann.sensor_trip, ann.feedback_trip) = (50ms, 50ms)
+    expect ann.play_until("ready 1") == 7600ms
+    expect ann.reported("checked", "verdict") == verdicts + ["ok", "ok"]
+  })
+}
+
+test "a stranger's pongs, an earlier check's and copies don't count" {
+  with_wireless((edit ann) => {
+    stranger = Device.new()
+    ann.feedback_trip = none
+    for number in 1..=20 {
+      _ = ann.play_until("ping feedback {number}")
+      stranger.tell("pong feedback {number}")
+      ann.devices.sensor.tell("pong feedback {number}")
+    }
+
+    expect ann.play_until("ping feedback 21") == 6300ms
+    for number in 1..=20 { ann.devices.feedback.tell("pong feedback {number}") }
+    for _ in 0..20 { ann.devices.feedback.tell("pong feedback 21") }
+    expect ann.play_until("ping feedback 40") == 7250ms
+    _ = ann.play_until("poor")
+    expect ann.cues == [(0ms, "check"), (1300ms, "poor"), (6300ms, "check"), (7600ms, "poor")]
+    expect ann.lines()[2]
+      == `{"event":"checked","session":"ann","role":"feedback","verdict":"lossy","replies":0}`
+    expect ann.reported("checked", "verdict") == ["ok", "lossy", "ok", "lossy"]
+    expect ann.reported("checked", "replies") == ["20", "0", "20", "1"] and stranger.next() == ""
+  })
+}
+
+test "--max-link may be from 1ms to --gap" {
+  scenarios.run(main, autostart: false, () => {
+    for bad in ["301ms", "999us", "21ms --gap 20ms"] {
+      expect run_command("--listen 127.0.0.1:8090 --max-link {bad}").exit_code == 2
+    }
+
+    good = each("1ms", "300ms", "60s --gap 60s")
+    scenarios.start("--listen 127.0.0.1:8090 --max-link {good}".words().map(word => copy word))
+    expect send("sensor", "join ann sensor") == "joined\n"
+  })
+}
+
+test "without --max-link, nothing is checked and a pong is ignored" {
+  with_wireless(options: "", scenario: (edit ann) => {
+    ann.feedback_trip = 0ms
+    expect ann.devices.sensor.ask("pong sensor 1") == ""
+    _ = ann.answer(1)
+    expect ann.cues[0].1 == "ready 1" and ann.cues.has((5112ms, "ask 1")) and ann.pings.is_empty()
+    expect ann.lines()[1..] == [
+      `{"event":"answered","session":"ann","pair":1,"staircase":"ascending","delay_ms":5.000,"delayed":2,"choice":1}`,
+    ]
   })
 }

@@ -8,11 +8,16 @@ pub type PairCount = Int where 20 <= it <= 1000, "must be from 20 to 1000"
 pub data Plan {
   min_delay: Delay,
   max_delay: Delay,
-  tolerance: Delay,   // how far past its target a measured delay may be
-  pairs: PairCount,   // for each staircase
-  trial_time: Delay,  // how long a trial takes touches
-  gap: Delay,         // how long a rest lasts
-} where tolerance < min_delay < max_delay  // So the delayed trial is always the slower one.
+  tolerance: Delay,         // how far past its target a measured delay may be
+  pairs: PairCount,         // for each staircase
+  trial_time: Delay,        // how long a trial takes touches
+  gap: Delay,               // how long a rest lasts
+  max_link: Delay? = none,  // the longest round trip to accept, if the links are checked
+}
+  where tolerance < min_delay < max_delay,  // So the delayed trial is always the slower one.
+    max_link is not some(limit) or limit <= gap  // So a rest outlasts its trial's confirmations.
+
+pub fn Plan.checks_links(self) -> Bool { @max_link is not none }
 
 pub fn Plan.total_pairs(self) -> Int { 2 * @pairs }
 

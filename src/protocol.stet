@@ -1,5 +1,6 @@
 // What the devices and the relay say to each other. Each datagram is one message.
 import ./experiment { Position }
+import ./link { Link }
 
 const max_datagram_size = 512
 const max_name_size = 32
@@ -7,10 +8,19 @@ const name_characters = ascii_set_where(c => c is 'a'..='z' | 'A'..='Z' | '0'..=
 
 pub type Role = sensor | feedback | button
 
+pub table role_of(link: Link) -> Role {
+  :sensor   => :sensor
+  :feedback => :feedback
+}
+
 pub type Message = join(session: Text, role: Role) | act(Action)
 
 // What a device does once it has a seat.
-pub type Action = touch(number: u32) | got(number: u32) | answer(pair_number: u32, choice: Position)
+pub type Action =
+  | touch(number: u32)
+  | got(number: u32)
+  | answer(pair_number: u32, choice: Position)
+  | pong(link: Link, number: u32)
 
 // The only role that may do this.
 pub fn Action.role(self) -> Role {
@@ -18,6 +28,7 @@ pub fn Action.role(self) -> Role {
     :touch(_) => :sensor
     :got(_) => :feedback
     :answer(_, _) => :button
+    :pong(link, _) => role_of(link)
   }
 }
 
@@ -26,6 +37,8 @@ pub table JoinReply | text: Str {
   seat_taken        | "refused taken\n"
   too_many_sessions | "refused full\n"
 }
+
+pub fn ping(link: Link, number: u32) -> Text { "ping {link.name} {number}\n" }
 
 // Returns none for anything that isn't a message, which the relay then ignores.
 pub fn parse(datagram: [u8]) -> Message? {
@@ -41,6 +54,7 @@ pub fn parse(datagram: [u8]) -> Message? {
     ["got", number] => :act(:got(try parse_number(number)))
     ["answer", pair, "1"] => :act(:answer(try parse_number(pair), :first))
     ["answer", pair, "2"] => :act(:answer(try parse_number(pair), :second))
+    ["pong", link, number] => :act(:pong(try Link.from_name(link), try parse_number(number)))
     else => none
   }
 }

@@ -30,3 +30,10 @@ test "a number that's malformed or out of range isn't accepted" {
   expect parse(each("touch {bad}", "got {bad}", "answer {bad} 1", "answer 1 {bad}")) is none
   expect parse(each("answer 1 0", "answer 1 3")) is none
 }
+
+test "a pong names the sensor or the feedback device, and a number" {
+  expect parse("pong sensor 1\n") == :act(:pong(:sensor, 1))
+  expect parse("pong feedback 4294967295") == :act(:pong(:feedback, 4_294_967_295))
+  expect parse(each("pong button 1", "pong 1", "pong sensor -1", "pong sensor 1 2")) is none
+  expect parse(ping(:sensor, 1)) is none
+}

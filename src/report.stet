@@ -3,6 +3,7 @@
 // away.
 import json { Json }
 import ./experiment { Experiment, Pair, Position }
+import ./link { Link, Quality, Verdict }
 import ./session { MissedTrial }
 import ./staircase { Direction }
 import ./threshold
@@ -13,6 +14,7 @@ fn in_ms(time: Duration) -> Milliseconds { Milliseconds.units(time.micros()) }
 
 pub type Report =
   | started(Started)
+  | checked(Checked)
   | missed(Missed)
   | answered(Answered)
   | finished(Finished)
@@ -23,6 +25,7 @@ pub Report is Json { tag = :member("event") }
 pub fn Report.session(self) -> Str {
   match self {
     :started(report) => report.session
+    :checked(report) => report.session
     :missed(report) => report.session
     :answered(report) => report.session
     :finished(report) => report.session
@@ -47,6 +50,28 @@ pub fn started(session: Str, experiment: Experiment) -> Report {
     min_delay_ms: in_ms(plan.min_delay),
     max_delay_ms: in_ms(plan.max_delay),
     pairs: plan.pairs,
+  })
+}
+
+pub data Checked {
+  session: Text,
+  role: Link,
+  verdict: Verdict,
+  replies: Int,
+  min_ms: Milliseconds?,
+  median_ms: Milliseconds?,
+  max_ms: Milliseconds?,
+}
+
+pub fn checked(session: Str, link: Link, quality: Quality) -> Report {
+  :checked(Checked {
+    session,
+    role: link,
+    verdict: quality.verdict,
+    replies: quality.replies,
+    min_ms: quality.spread.map(spread => in_ms(spread.min)),
+    median_ms: quality.spread.map(spread => in_ms(spread.median)),
+    max_ms: quality.spread.map(spread => in_ms(spread.max)),
   })
 }
 

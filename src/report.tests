@@ -8,6 +8,12 @@ test "a start has all that's needed to replay the session" {
     == `{"event":"started","session":"ann","seed":9007199254740991,"min_delay_ms":4.001,"max_delay_ms":60000.000,"pairs":21}`
 }
 
+test "a link's line has its verdict and its round trips" {
+  quality = link.judge(List.filled(18, 12ms) + [13_250us, 11_500us], 50ms, 4ms)
+  expect json.encode(checked("ann", :feedback, quality))
+    == `{"event":"checked","session":"ann","role":"feedback","verdict":"ok","replies":20,"min_ms":11.500,"median_ms":12.000,"max_ms":13.250}`
+}
+
 test "a miss says which trial it was in, and why" {
   (miss, ending): (Miss, Str) = each(
     (:no_touch, `"reason":"no_touch"}`),

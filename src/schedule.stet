@@ -4,8 +4,13 @@
 import ./experiment { Position }
 import ./plan { Plan }
 
+const ping_time = 1s  // A check then lasts a further rest, for the last replies.
+const poor_time = 5s
+
 pub type Phase =
   | waiting          // for a device that's missing
+  | checking         // the links
+  | poor             // after a check that failed
   | ready            // a pair is about to begin
   | trial(Position)  // it takes touches, and then delivers the last of them
   | rest(Position)   // after that trial
@@ -18,14 +23,19 @@ pub type Schedule {
   pub readonly since: MonotonicTime,
   pub readonly pair_number: u32 = 0,  // A repeat gets a new one. Like a touch's number, it wraps.
   pub readonly answer_count: Size = 0,
+  pub readonly needs_check: Bool,  // No pair begins until a check has passed.
 }
 
-pub fn Schedule.new(plan: Plan, now: MonotonicTime) -> Schedule { Schedule { plan, since: now } }
+pub fn Schedule.new(plan: Plan, now: MonotonicTime) -> Schedule {
+  Schedule { plan, since: now, needs_check: plan.checks_links() }
+}
 
 // The message that tells the button what to show.
 pub fn Schedule.cue(self) -> Text {
   match @phase {
     :waiting => "wait\n"
+    :checking => "check\n"
+    :poor => "poor\n"
     :ready => "ready {@pair_number}\n"
     :trial(position) => "trial {@pair_number} {position.number}\n"
     :rest(position) => "rest {@pair_number} {position.number}\n"
@@ -39,6 +49,8 @@ pub fn Schedule.question(self) -> Text { "ask {@pair_number}\n" }
 // When this phase ends, if it ends by itself. A phase that began late still gets all of its time.
 pub fn Schedule.deadline(self) -> MonotonicTime? {
   match @phase {
+    :checking => @since + ping_time + @plan.gap
+    :poor => @since + poor_time
     :ready => @since + @plan.delivery_time() + @plan.gap
     :trial(_) => @since + @plan.trial_time + @plan.delivery_time()
     :rest(_) => @since + @plan.gap
@@ -53,13 +65,17 @@ pub fn Schedule.is_in_time(self, arrived_at: MonotonicTime) -> Bool {
   match @phase {
     :trial(_) => arrived_at < @since + @plan.trial_time
     :rest(_) => arrived_at < @since - @plan.delivery_time()
-    :waiting | :ready | :asking | :done => false
+    :waiting | :checking | :poor | :ready | :asking | :done => false
   }
 }
 
-// Moves on from a phase whose time is up. A pair that missed is followed by no question.
+// Moves on from a phase whose time is up. `has_missed` is about the pair or the check that this
+// ends, if any. A pair that missed is followed by no question.
 pub fn Schedule.next_phase(self, now: MonotonicTime, has_missed: Bool) -> Schedule {
   phase: Phase = match @phase {
+    :checking if has_missed => :poor
+    :checking => return Schedule { ..self, phase: :waiting, since: now, needs_check: false }
+    :poor => :waiting
     :ready => :trial(:first)
     :trial(position) => :rest(position)
     :rest(:first) => :trial(:second)
@@ -68,6 +84,10 @@ pub fn Schedule.next_phase(self, now: MonotonicTime, has_missed: Bool) -> Schedu
   }
 
   Schedule { ..self, phase, since: now }
+}
+
+pub fn Schedule.next_check(self, now: MonotonicTime) -> Schedule {
+  Schedule { ..self, phase: :checking, since: now }
 }
 
 pub fn Schedule.next_pair(self, now: MonotonicTime) -> Schedule {

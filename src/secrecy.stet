@@ -30,6 +30,7 @@ fn Bench.undergo(edit self, event: Event, now: MonotonicTime, edit output: Outpu
 // hold all of the secrets.
 spec fn Bench.looks_like(self, other: Bench) -> Bool {
   @session.schedule == other.session.schedule
+    and @session.check == other.session.check
     and @session.last_touch == other.session.last_touch
     and @session.touch_counts() == other.session.touch_counts()
     and identical(@seats, other.seats)
@@ -88,6 +89,7 @@ pub fn secrets_change_nothing_but_the_touches(
 spec fn Bench.is_idle(self, now: MonotonicTime, output: Output) -> Bool {
   not @session.schedule.is_due(now)
     and not (@session.schedule.phase is :waiting and @seats.is_everyone_present(now))
+    and not (@session.next_ping() is some(time) and now >= time)
     and @cue_after(@sent_cue, output).size == 0
 }
 

@@ -1,6 +1,8 @@
 // One volunteer's session. It presents the experiment's pairs on the schedule, and lets an answer
 // through to the experiment only if both trials hit their targets.
+import ./check { Check }
 import ./experiment { Experiment, Pair, Position, Seed }
+import ./link { Link }
 import ./plan { Plan }
 import ./schedule { Schedule }
 import ./trial { Miss, Touch, Trial }
@@ -8,6 +10,7 @@ import ./trial { Miss, Touch, Trial }
 pub type Session {
   pub readonly experiment: Experiment,
   pub readonly schedule: Schedule,
+  pub readonly check: Check,  // the latest, which has no pings if there's been none
   first: Trial = Trial.new(0s),
   second: Trial = Trial.new(0s),
   pub readonly last_touch: u32? = none,
@@ -16,13 +19,13 @@ pub type Session {
   claim (@schedule.phase is :done) == @experiment.is_finished()
 
   // The trials under way, whether new or repeated, are the pair that the experiment is waiting on.
-  claim if @schedule.phase is not :waiting | :done {
+  claim if @schedule.phase is :ready | :trial(_) | :rest(_) | :asking {
     @first.target == @experiment.pair().target(:first)
       and @second.target == @experiment.pair().target(:second)
   }
 
   // One of them has no added delay, and the other's is within the operator's limits.
-  claim if @schedule.phase is not :waiting | :done {
+  claim if @schedule.phase is :ready | :trial(_) | :rest(_) | :asking {
     min(@first.target, @second.target) == 0s
       and @experiment.plan.min_delay
         <= max(@first.target, @second.target)
@@ -67,7 +70,11 @@ pub spec fn Session.touch_counts(self) -> (Int, Int) {
 }
 
 pub fn Session.new(plan: Plan, seed: Seed, now: MonotonicTime) -> Session {
-  Session { experiment: Experiment.new(plan, seed), schedule: Schedule.new(plan, now) }
+  Session {
+    experiment: Experiment.new(plan, seed),
+    schedule: Schedule.new(plan, now),
+    check: Check.new(now),
+  }
 }
 
 fn Session.trial(self, position: Position) -> edit Trial {
@@ -175,9 +182,34 @@ pub fn Session.confirm(edit self, number: u32, arrived_at: MonotonicTime) {
   @trial(position).confirm(number, arrived_at)
 }
 
-// When `release` or `advance` next has something to do.
+// Begins a check, if one is due and nothing else is under way.
+pub fn Session.begin_check(edit self, now: MonotonicTime) {
+  if @schedule.phase is not :waiting or not @schedule.needs_check { return }
+  @check = @check.next(now)
+  @schedule = @schedule.next_check(now)
+}
+
+pub fn Session.next_ping(self) -> MonotonicTime? {
+  if @schedule.phase is :checking { @check.next_ping() } else { none }
+}
+
+// Returns the number of the next ping to send to both devices, if one is due.
+pub fn Session.ping(edit self, now: MonotonicTime) -> u32? {
+  if @schedule.phase is :checking { @check.ping(now) } else { none }
+}
+
+// Takes a device's reply to a ping, if it arrived before the check's time was up.
+pub fn Session.pong(edit self, link: Link, number: u32, arrived_at: MonotonicTime) {
+  if @schedule.phase is :checking and not @schedule.is_due(arrived_at) {
+    @check.pong(link, number, arrived_at)
+  }
+}
+
+// When `release`, `ping` or `advance` next has something to do.
 pub fn Session.next_event(self) -> MonotonicTime? {
-  [@first.next_release(), @second.next_release(), @schedule.deadline()].filter_map(t => t).min()
+  [@first.next_release(), @second.next_release(), @next_ping(), @schedule.deadline()]
+    .filter_map(t => t)
+    .min()
 }
 
 pub data MissedTrial { pair_number: u32, position: Position, miss: Miss }
@@ -192,38 +224,47 @@ fn Session.missed_trial(self) -> MissedTrial? {
   MissedTrial { pair_number, position: :second, miss: try @second.miss(tolerance) }
 }
 
-// Ends the phase if its time is up. If that ends a pair that has to be repeated, it returns why.
-pub fn Session.advance(edit self, now: MonotonicTime) -> MissedTrial? {
+// The end of a check, or of a pair that has to be repeated.
+pub type Outcome = checked | missed(MissedTrial)
+
+// Ends the phase if its time is up, and returns anything that the operator should be told.
+pub fn Session.advance(edit self, now: MonotonicTime) -> Outcome? {
   // The touches that are due have been released.
   proved require @due(now).size == 0
 
-  // All that the schedule learns of a pair is whether it missed.
+  // All that the schedule learns of a pair or a check is whether it missed.
+  spec has_missed = if (old @schedule).phase is :checking {
+    (old @check).passed((old @schedule).plan) is none
+  } else {
+    not (old self).both_hit()
+  }
+
   claim @schedule
     == if (old @schedule).is_due(now) {
-      (old @schedule).next_phase(now, has_missed: not (old self).both_hit())
+      (old @schedule).next_phase(now, has_missed)
     } else {
       old @schedule
     }
 
   if not @schedule.is_due(now) { return none }
+  if @schedule.phase is :checking {
+    @schedule = @schedule.next_phase(now, has_missed: @check.passed(@schedule.plan) is none)
+    return :checked
+  }
+
   missed = if @schedule.phase is :rest(:second) { @missed_trial() } else { none }
   @schedule = @schedule.next_phase(now, has_missed: missed is not none)
-  missed
+  :missed(try missed)
 }
 
-// Begins the pair that the experiment is waiting on, unless one is under way or it's all done.
+// Begins the pair that the experiment is waiting on, unless a check is due, something else is under
+// way or it's all done.
 pub fn Session.begin_pair(edit self, now: MonotonicTime) {
-  claim @schedule
-    == if (old @schedule).phase is :waiting {
-      (old @schedule).next_pair(now)
-    } else {
-      old @schedule
-    }
+  spec begins = (old @schedule).phase is :waiting and not (old @schedule).needs_check
+  claim @schedule == if begins { (old @schedule).next_pair(now) } else { old @schedule }
+  claim @touch_counts() == if begins { (0, 0) } else { (old self).touch_counts() }
 
-  claim @touch_counts()
-    == if (old @schedule).phase is :waiting { (0, 0) } else { (old self).touch_counts() }
-
-  if @schedule.phase is not :waiting { return }
+  if @schedule.phase is not :waiting or @schedule.needs_check { return }
   pair = @experiment.pair()
   @first = Trial.new(pair.target(:first))
   @second = Trial.new(pair.target(:second))

@@ -28,9 +28,9 @@ fn Rig.new_touch(edit self) -> Touch {
 
 fn Rig.end_phase(edit self) -> MissedTrial? {
   @now = @session.schedule.deadline() else panic("this phase has no end")
-  missed = @session.advance(@now)
+  outcome = @session.advance(@now)
   @cues.push((@now, @session.schedule.cue()))
-  missed
+  if outcome is some(:missed(trial)) { trial } else { none }
 }
 
 // Touches the sensor once, and returns how long the touch was held.

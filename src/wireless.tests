@@ -1,0 +1,141 @@
+// A bench whose links lag, for the tests in main.tests. Its devices repeat their joins, answer
+// pings and confirm touches, and its volunteer touches the sensor once in each trial. All of a
+// link's lag is on the way back, which the relay can't tell from any other split.
+import tasks
+import server/scenarios { Checkpoint, checkpoint }
+import ./devices { Device, Devices }
+import ./protocol { Role }
+import ./timeline { Timeline }
+
+data Pending { due: Duration, role: Role, text: Text }
+
+// Its times are from the first joins.
+pub type Wireless {
+  pub devices: Devices,
+  pub sensor_trip: Duration? = 6ms,  // With none, the device doesn't reply.
+  pub feedback_trip: Duration? = 12ms,
+  pub touch_after: Duration = 100ms,  // from a trial's cue
+  pub readonly cues: Timeline = [],   // each change of cue
+  pub readonly pings: Timeline = [],
+  since: Checkpoint,
+  start: MonotonicTime,
+  next_join: Duration = 1s,
+  pending: List<Pending> = [],
+  touch_number: Int = 0,
+  touched_at: Duration = 0s,
+  delays: List<Duration> = [],  // of each touch
+  answer_count: Int = 0,
+}
+
+pub fn Wireless.join(session: Str) -> Wireless {
+  since = checkpoint()
+  Wireless { devices: Devices.join(session), since, start: Clock.monotonic() }
+}
+
+fn Wireless.now(self) -> Duration { Clock.monotonic() - @start }
+
+fn Wireless.device(self, role: Role) -> edit Device {
+  match role {
+    :sensor => @devices.sensor
+    :feedback => @devices.feedback
+    :button => @devices.button
+  }
+}
+
+fn Wireless.send_after(edit self, wait: Duration?, role: Role, text: Str) {
+  if wait is some(time) { @pending.push(Pending { due: @now() + time, role, text }) }
+}
+
+// Acts on a datagram. Returns false if it has no news.
+fn Wireless.hear(edit self, role: Role, text: Str) -> Bool {
+  trip = if role == :sensor { @sensor_trip } else { @feedback_trip }
+  match text.words().list() {
+    [] | ["joined"] => return false
+    ["ping", name, number] => {
+      expect name == role.name
+      @pings.push((@now(), text))
+      @send_after(trip, role, "pong {name} {number}")
+    }
+    ["touch", number] => {
+      @delays.push(@now() - @touched_at)
+      @send_after(trip, role, "got {number}")
+    }
+    [cue, ..] => {
+      expect role == :button
+      if @cues.last() is some((_, last)) and last == text.trim() { return false }
+      @cues.push((@now(), text.trim()))
+      if cue == "trial" {
+        @touch_number += 1
+        @touched_at = @now() + @touch_after
+        @send_after(@touch_after, :sensor, "touch {@touch_number}")
+      }
+    }
+  }
+
+  true
+}
+
+// Sends what's due, and waits until `end` at most. Returns the news that came meanwhile.
+fn Wireless.step(edit self, end: Duration) -> List<Text> {
+  now = @now()
+  if now >= @next_join {
+    for role in Role.all { @device(role).tell("join {@devices.session} {role}") }
+    @next_join += 1s
+  }
+
+  for datagram in @pending {
+    if datagram.due <= now { @device(datagram.role).tell(datagram.text) }
+  }
+
+  @pending.retain(datagram => datagram.due > now)
+  limit = min(@pending.map(datagram => datagram.due).min() else end, min(@next_join, end)) - now
+  devices = @devices
+  (sensor, feedback, button) = tasks.race(
+    () => devices.sensor.next(limit),
+    () => devices.feedback.next(limit),
+    () => devices.button.next(limit),
+  )
+
+  var news = List<Text>()
+  for (role, text) in [(Role.sensor, sensor), (Role.feedback, feedback), (Role.button, button)] {
+    if @hear(role, text) { news.push(text.trim()) }
+  }
+
+  news
+}
+
+// Plays until a device is sent this, and returns when that was.
+pub fn Wireless.play_until(edit self, text: Str) -> Duration {
+  end = @now() + 1m
+  while not @step(end).has(text) {
+    if @now() >= end { panic("never got {text}, and the cues were {@cues}") }
+  }
+
+  @now()
+}
+
+// Plays until this pair's question, and answers as a volunteer who notices 50 ms and otherwise
+// names each trial in turn. Returns the delay of each trial.
+pub fn Wireless.answer(edit self, pair: Int) -> List<Duration> {
+  _ = @play_until("ask {pair}")
+  delays = copy @delays.last_items(2)
+  choice = delays.find_where(delay => delay >= 50ms) else (@answer_count % 2)
+  @devices.button.tell("answer {pair} {choice + 1}")
+  @answer_count += 1
+  delays
+}
+
+// Plays on while the relay writes, and then returns the session's lines of results.
+pub fn Wireless.lines(edit self) -> List<Text> {
+  end = @now() + 20ms
+  while @now() < end { _ = @step(end) }
+  output = @since.output()
+  output.lines().filter(line => line.contains("\"{@devices.session}\"")).map(line => copy line)
+}
+
+// Returns one member, as it's written, of each such line that has it.
+pub fn Wireless.reported(edit self, event: Str, member: Str) -> List<Text> {
+  @lines().filter(line => line.contains("\"event\":\"{event}\"")).filter_map(line => {
+    copy (try line.cut_text("\"{member}\":").1).cut(',').0.trim_suffix("}").trim_chars("\"")
+  })
+}

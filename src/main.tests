@@ -752,6 +752,8 @@ test "with --max-link, both links are checked before the first pair" {
       `{"event":"checked","session":"ann","role":"sensor","verdict":"ok","replies":20,"min_ms":6.000,"median_ms":6.000,"max_ms":6.000}`,
       `{"event":"checked","session":"ann","role":"feedback","verdict":"ok","replies":20,"min_ms":12.000,"median_ms":12.000,"max_ms":12.000}`,
     ]
+
+    expect ann.play_until("ask 1") == 6412ms
   })
 }
 
@@ -811,5 +813,41 @@ test "without --max-link, nothing is checked and a pong is ignored" {
     expect ann.lines()[1..] == [
       `{"event":"answered","session":"ann","pair":1,"staircase":"ascending","delay_ms":5.000,"delayed":2,"choice":1}`,
     ]
+  })
+}
+
+test "a touch is on target just if it's confirmed in the feedback link's window" {
+  (ping_trip, touch_trip, errors): (Duration, Duration, List<Text>) = each(
+    (12ms, 10ms, []),
+    (12ms, 14ms, []),
+    (12ms, 9ms, ["-1.000"]),
+    (12ms, 15ms, ["5.000"]),
+    (1ms, 0ms, []),
+    (1ms, 4ms, []),
+    (1ms, 5ms, ["5.000"]),
+  )
+  trial = each(1, 2)
+  with_wireless((edit ann) => {
+    ann.feedback_trip = ping_trip
+    _ = ann.play_until("trial 1 {trial}")
+    ann.feedback_trip = touch_trip
+    _ = ann.play_until("rest 1 {trial}")
+    ann.feedback_trip = ping_trip
+    expect ann.play_until(if errors.is_empty() { "ask 1" } else { "ready 2" }) == 6412ms
+    expect ann.reported("missed", "error_ms") == errors
+    expect ann.reported("missed", "trial") == errors.map(_ => "{trial}")
+    expect ann.reported("missed", "reason").all(reason => reason == "off_target")
+  })
+}
+
+// With seed 2 the first pair adds 400 ms to its first trial, and with seed 3 to its second.
+test "on the slowest link, the last touch of the longest delay is still confirmed in time" {
+  settings = "--listen 127.0.0.1:8090 --seed {each(2, 3)} --max-link 300ms"
+  scenarios.run(main, settings: settings.words().list(), () => {
+    var ann = Wireless.join("ann")
+    (ann.feedback_trip, ann.touch_after) = (300ms, 1499ms)
+    _ = ann.play_until("ready 1")
+    ann.feedback_trip = 302ms
+    expect ann.play_until("ask 1") == 6412ms
   })
 }

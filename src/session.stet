@@ -61,7 +61,14 @@ pub type Session {
   }
 
 pub spec fn Session.both_hit(self) -> Bool {
-  @first.hit_target(@experiment.plan.tolerance) and @second.hit_target(@experiment.plan.tolerance)
+  (tolerance, allowance) = (@experiment.plan.tolerance, @allowance())
+  @first.hit_target(tolerance, allowance) and @second.hit_target(tolerance, allowance)
+}
+
+// Where the feedback link's window starts, which is at zero if the links aren't checked.
+fn Session.allowance(self) -> Duration {
+  medians = @check.passed(@schedule.plan) else return 0s
+  link.allowance(medians.feedback, @schedule.plan.tolerance)
 }
 
 // How many touches each trial has taken, whether or not it has sent them yet.
@@ -216,12 +223,12 @@ pub data MissedTrial { pair_number: u32, position: Position, miss: Miss }
 
 fn Session.missed_trial(self) -> MissedTrial? {
   pair_number = @schedule.pair_number
-  tolerance = @experiment.plan.tolerance
-  if @first.miss(tolerance) is some(miss) {
+  (tolerance, allowance) = (@experiment.plan.tolerance, @allowance())
+  if @first.miss(tolerance, allowance) is some(miss) {
     return MissedTrial { pair_number, position: :first, miss }
   }
 
-  MissedTrial { pair_number, position: :second, miss: try @second.miss(tolerance) }
+  MissedTrial { pair_number, position: :second, miss: try @second.miss(tolerance, allowance) }
 }
 
 // The end of a check, or of a pair that has to be repeated.

@@ -9,7 +9,7 @@ pub type Miss =
   | too_many_touches
   | out_of_sequence       // a touch was lost or reordered on its way from the sensor
   | unconfirmed           // the feedback device never said that it got a touch
-  | off_target(Duration)  // the first touch to miss did so by this much
+  | off_target(Duration)  // how far the first touch to miss was from its window's start
 
 pub data Touch { number: u32, arrived_at: MonotonicTime, bytes: List<u8> }
 
@@ -111,27 +111,29 @@ pub fn Trial.confirm(edit self, number: u32, arrived_at: MonotonicTime) {
   }
 }
 
-// The volunteer touched the sensor, and every touch was measured to have the target delay. Whatever
-// the feedback device says, the relay held none for longer than it should.
-pub spec fn Trial.hit_target(self, tolerance: Duration) -> Bool {
+// The volunteer touched the sensor, and every touch was measured to have the target delay, once
+// the link's allowance is taken off. Whatever the feedback device says, the relay held none for
+// longer than it should.
+pub spec fn Trial.hit_target(self, tolerance: Duration, allowance: Duration) -> Bool {
   @fault is none and @held.size == 0 and @sent.size > 0 and every delivery in @sent {
     delivery.measured is some(delay)
-      and @target <= delay <= @target + tolerance
+      and @target + allowance <= delay <= @target + allowance + tolerance
       and delivery.held_for <= @target + tolerance
   }
 }
 
-pub fn Trial.miss(self, tolerance: Duration) -> Miss? {
-  claim (result is none) == @hit_target(tolerance)
+pub fn Trial.miss(self, tolerance: Duration, allowance: Duration = 0s) -> Miss? {
+  claim (result is none) == @hit_target(tolerance, allowance)
 
   if @fault is some(reason) { return reason }
   if @held.size > 0 { return :unconfirmed }
   if @sent.is_empty() { return :no_touch }
 
+  earliest = @target + allowance
   for delivery in @sent {
     measured = delivery.measured else return :unconfirmed
-    if measured < @target or measured > @target + tolerance {
-      return :off_target(measured - @target)
+    if measured < earliest or measured > earliest + tolerance {
+      return :off_target(measured - earliest)
     }
 
     // A confirmation may have been sent too soon, and waited in the socket along with its touch.

@@ -44,6 +44,15 @@ test "one touch that's late or early is a miss" {
   expect trial.miss(tolerance) == :off_target(error)
 }
 
+test "a link's allowance doesn't let the relay hold a touch any longer" {
+  (held_for, miss): (Duration, Miss?) = each((54ms, none), (54_001us, :off_target(4001us)))
+  var trial = Trial.new(50ms)
+  trial.hold(touch(7, 0ms))
+  expect trial.release(at(held_for)) is not none
+  trial.confirm(7, at(62ms))
+  expect trial.miss(tolerance, allowance: 10ms) == miss
+}
+
 test "a second copy of a confirmation changes nothing" {
   var trial = with_two_sent()
   trial.confirm(7, at(51ms))

@@ -109,7 +109,7 @@ pub fn Bench.act(edit self, action: Action, datagram: Incoming, edit output: Out
 
   // A session can't finish without the report of its finding.
   claim if @session.experiment.is_finished() and not (old @session).experiment.is_finished() {
-    output.reports.last() == report.finished(@name, @session.experiment)
+    output.reports.last() == report.finished(@name, @session.experiment, @session.total())
   }
 
   if @seats.holder(action.role()) != datagram.device { return }
@@ -134,9 +134,9 @@ fn Bench.answer(
   edit output: Output,
 ) {
   pair = @session.answer(pair_number, choice, now) else return
-  output.report(report.answered(@name, pair_number, pair, choice))
+  output.report(report.answered(@name, pair_number, pair, choice, @session.link_lag()))
   if @session.experiment.is_finished() {
-    output.report(report.finished(@name, @session.experiment))
+    output.report(report.finished(@name, @session.experiment, @session.total()))
   }
 }
 

@@ -60,6 +60,10 @@ pub fn Check.quality(self, link: Link, plan: Plan) -> Quality {
 // The median round trips of a check that passed.
 pub data Medians { sensor: Duration, feedback: Duration }
 
+// The time from the sensor to the relay and on to the feedback device, if each link is equally fast
+// both ways.
+pub fn Medians.lag(self) -> Duration { (@sensor + @feedback) / 2 }
+
 // Returns none unless both links are `ok`.
 pub fn Check.passed(self, plan: Plan) -> Medians? {
   (sensor, feedback) = (@quality(:sensor, plan), @quality(:feedback, plan))

@@ -40,3 +40,8 @@ test "the next check's numbers follow on, and it takes no reply to an earlier on
   check.pong(:sensor, first_number +% 1, at(22ms))
   expect check.round_trips(:sensor) == [12ms]
 }
+
+test "the links' lag is half the sum of their medians, rounded down" {
+  expect Medians { sensor: 6001us, feedback: 12ms }.lag() == 9ms
+  expect Medians { sensor: 6001us, feedback: 12_001us }.lag() == 9001us
+}

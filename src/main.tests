@@ -753,7 +753,11 @@ test "with --max-link, both links are checked before the first pair" {
       `{"event":"checked","session":"ann","role":"feedback","verdict":"ok","replies":20,"min_ms":12.000,"median_ms":12.000,"max_ms":12.000}`,
     ]
 
-    expect ann.play_until("ask 1") == 6412ms
+    _ = ann.answer(1)
+    expect ann.cues.last() == (6412ms, "ask 1")
+    expect ann.lines()[3..] == [
+      `{"event":"answered","session":"ann","pair":1,"staircase":"ascending","delay_ms":5.000,"delayed":2,"choice":1,"link_ms":9.000}`,
+    ]
   })
 }
 
@@ -849,5 +853,14 @@ test "on the slowest link, the last touch of the longest delay is still confirme
     _ = ann.play_until("ready 1")
     ann.feedback_trip = 302ms
     expect ann.play_until("ask 1") == 6412ms
+  })
+}
+
+test "a session with one check has a total of its threshold plus its links' lag" {
+  with_wireless((edit ann) => {
+    for pair in 1..=80 { _ = ann.answer(pair) }
+    _ = ann.play_until("done")
+    expect ann.lines().last()
+      == `{"event":"finished","session":"ann","finding":"threshold","threshold_ms":51.077,"total_ms":60.077}`
   })
 }

@@ -103,9 +103,16 @@ pub data Answered {
   delay_ms: Milliseconds,
   delayed: Int,
   choice: Int,
+  link_ms: Milliseconds?,
 }
 
-pub fn answered(session: Str, pair_number: u32, pair: Pair, choice: Position) -> Report {
+pub fn answered(
+  session: Str,
+  pair_number: u32,
+  pair: Pair,
+  choice: Position,
+  link_lag: Duration? = none,
+) -> Report {
   :answered(Answered {
     session,
     pair: pair_number,
@@ -113,12 +120,18 @@ pub fn answered(session: Str, pair_number: u32, pair: Pair, choice: Position) ->
     delay_ms: in_ms(pair.delay),
     delayed: pair.delayed.number,
     choice: choice.number,
+    link_ms: link_lag.map(in_ms),
   })
 }
 
-pub data Finished { session: Text, finding: Text, threshold_ms: Milliseconds? = none }
+pub data Finished {
+  session: Text,
+  finding: Text,
+  threshold_ms: Milliseconds? = none,
+  total_ms: Milliseconds? = none,
+}
 
-pub fn finished(session: Str, experiment: Experiment) -> Report {
+pub fn finished(session: Str, experiment: Experiment, total: Duration? = none) -> Report {
   require experiment.is_finished()
 
   // It has a number just if the answers show a threshold, and then it has that one.
@@ -127,8 +140,17 @@ pub fn finished(session: Str, experiment: Experiment) -> Report {
     else => report.finding != "threshold" and report.threshold_ms is none
   }
 
+  // The same goes for the total.
+  claim result is :finished(report)
+    and report.total_ms == if report.threshold_ms is none { none } else { total.map(in_ms) }
+
   :finished(match threshold.of(experiment) {
-    :threshold(delay) => Finished { session, finding: "threshold", threshold_ms: in_ms(delay) }
+    :threshold(delay) => Finished {
+      session,
+      finding: "threshold",
+      threshold_ms: in_ms(delay),
+      total_ms: total.map(in_ms),
+    }
     :too_hard => Finished { session, finding: "too_hard" }
     :too_easy => Finished { session, finding: "too_easy" }
     :unsettled => Finished { session, finding: "unsettled" }

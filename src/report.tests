@@ -45,3 +45,14 @@ test "an unsettled session has no threshold" {
   expect json.encode(finished("ann", experiment))
     == `{"event":"finished","session":"ann","finding":"unsettled"}`
 }
+
+test "a session that's too hard has no total" {
+  var experiment = Experiment.new(Plan { ..usual_plan, max_link: 50ms }, 7)
+  while not experiment.is_finished() {
+    experiment =
+      experiment.after(if experiment.pair().delayed == :first { :second } else { :first })
+  }
+
+  expect json.encode(finished("ann", experiment, total: 409ms))
+    == `{"event":"finished","session":"ann","finding":"too_hard"}`
+}

@@ -5,6 +5,7 @@ import ./experiment { Experiment, Pair, Position, Seed }
 import ./link { Link }
 import ./plan { Plan }
 import ./schedule { Schedule }
+import ./totals { Totals }
 import ./trial { Miss, Touch, Trial }
 
 pub type Session {
@@ -14,6 +15,7 @@ pub type Session {
   first: Trial = Trial.new(0s),
   second: Trial = Trial.new(0s),
   pub readonly last_touch: u32? = none,
+  totals: Totals = Totals.new(),
 }
   claim @schedule.plan == @experiment.plan and @schedule.answer_count == @experiment.answer_count()
   claim (@schedule.phase is :done) == @experiment.is_finished()
@@ -53,6 +55,12 @@ pub type Session {
       or ((old self).both_hit()
         and (old @schedule).phase is :asking
         and any choice: Position { @experiment == (old @experiment).after(choice) })
+  }
+
+  // If the links are checked, each answer has its total.
+  claim if @schedule.plan.checks_links() {
+    @totals.descending.size == @experiment.descending.responses.size
+      and @totals.ascending.size == @experiment.ascending.responses.size
   }
 
   // A trial gains touches only from the sensor, and loses none.
@@ -294,7 +302,18 @@ pub fn Session.answer(edit self, pair_number: u32, choice: Position, now: Monoto
 
   if not @schedule.is_asking(pair_number) { return none }
   pair = @experiment.pair()
+  if @link_lag() is some(lag) { @totals.record(pair, lag) }
   @experiment = @experiment.after(choice)
   @schedule = @schedule.answered(now)
   pair
+}
+
+// The links' lag, if they passed the latest check.
+pub fn Session.link_lag(self) -> Duration? { (try @check.passed(@schedule.plan)).lag() }
+
+// The threshold with the links' lag included, if they're checked.
+pub fn Session.total(self) -> Duration? {
+  require @experiment.is_finished()
+
+  if @schedule.plan.checks_links() { @totals.at_threshold(@schedule.plan) } else { none }
 }

@@ -864,3 +864,59 @@ test "a session with one check has a total of its threshold plus its links' lag"
       == `{"event":"finished","session":"ann","finding":"threshold","threshold_ms":51.077,"total_ms":60.077}`
   })
 }
+
+test "three misses in a row lead to a new check, and leave the delays as they were" {
+  scenarios.run(main, autostart: false, () => {
+    scenarios.start(["--listen", "127.0.0.1:8090", "--seed", "7"])
+    var wired = Wireless.join("bob"), expected = List<List<Duration>>()
+    wired.feedback_trip = 0ms
+    for pair in 1..=80 { expected.push(wired.answer(pair)) }
+    send_sigterm()
+
+    scenarios.start(["--listen", "127.0.0.1:8090", "--seed", "7", "--max-link", "50ms"])
+    var ann = Wireless.join("ann"), delays = List<List<Duration>>()
+    for pair in 1..=10 { delays.push(ann.answer(pair)) }
+    ann.feedback_trip = 30ms
+    for pair in 14..=83 { delays.push(ann.answer(pair)) }
+    _ = ann.play_until("done")
+    expect delays == expected and ann.cue_after("rest 13 2") == "check"
+    expect ann.reported("missed", "pair") == ["11", "12", "13"]
+    expect ann.reported("checked", "median_ms") == ["6.000", "12.000", "6.000", "30.000"]
+    expect ann.reported("answered", "link_ms")
+      == List<Text>.filled(10, "9.000") + List<Text>.filled(70, "18.000")
+    expect ann.reported("finished", "threshold_ms") == ["51.077"]
+    expect ann.reported("finished", "total_ms") == ["69.077"]
+  })
+}
+
+test "two misses in a row lead to no check, however often that happens" {
+  with_wireless((edit ann) => {
+    for pair in 1..=10 { _ = ann.answer(pair) }
+    for pair in [13, 16] {
+      ann.feedback_trip = 20ms
+      _ = ann.play_until("ready {pair}")
+      ann.feedback_trip = 12ms
+      _ = ann.answer(pair)
+    }
+
+    expect ann.reported("missed", "pair") == ["11", "12", "14", "15"] and ann.pings.size == 40
+  })
+}
+
+test "misses of any kind lead to a check, and are counted afresh after it" {
+  with_wireless((edit ann) => {
+    for pair in [1, 4] {
+      _ = ann.play_until("ready {pair}")
+      ann.feedback_trip = none
+      _ = ann.play_until("ready {pair + 1}")
+      ann.feedback_trip = 20ms
+      _ = ann.play_until("ready {pair + 2}")
+      (ann.feedback_trip, ann.touch_after) = (12ms, 1600ms)
+      _ = ann.play_until("check")
+      expect ann.cue_after("rest {pair + 2} 2") == "check"
+      ann.touch_after = 100ms
+    }
+
+    expect ann.reported("missed", "reason")[3..] == ["unconfirmed", "off_target", "no_touch"]
+  })
+}

@@ -6,6 +6,7 @@ import ./plan { Plan }
 
 const ping_time = 1s  // A check then lasts a further rest, for the last replies.
 const poor_time = 5s
+const misses_before_check = 3
 
 pub type Phase =
   | waiting          // for a device that's missing
@@ -23,7 +24,8 @@ pub type Schedule {
   pub readonly since: MonotonicTime,
   pub readonly pair_number: u32 = 0,  // A repeat gets a new one. Like a touch's number, it wraps.
   pub readonly answer_count: Size = 0,
-  pub readonly needs_check: Bool,  // No pair begins until a check has passed.
+  pub readonly needs_check: Bool,          // No pair begins until a check has passed.
+  pub readonly misses_in_a_row: Size = 0,  // since the last check
 }
 
 pub fn Schedule.new(plan: Plan, now: MonotonicTime) -> Schedule {
@@ -74,16 +76,31 @@ pub fn Schedule.is_in_time(self, arrived_at: MonotonicTime) -> Bool {
 pub fn Schedule.next_phase(self, now: MonotonicTime, has_missed: Bool) -> Schedule {
   phase: Phase = match @phase {
     :checking if has_missed => :poor
-    :checking => return Schedule { ..self, phase: :waiting, since: now, needs_check: false }
+    :checking => return @after_good_check(now)
     :poor => :waiting
     :ready => :trial(:first)
     :trial(position) => :rest(position)
     :rest(:first) => :trial(:second)
-    :rest(:second) => if has_missed { :waiting } else { :asking }
+    :rest(:second) => return if has_missed { @after_miss(now) } else { @after_hit(now) }
     :waiting | :asking | :done => return self
   }
 
   Schedule { ..self, phase, since: now }
+}
+
+fn Schedule.after_good_check(self, now: MonotonicTime) -> Schedule {
+  Schedule { ..self, phase: :waiting, since: now, needs_check: false, misses_in_a_row: 0 }
+}
+
+fn Schedule.after_hit(self, now: MonotonicTime) -> Schedule {
+  Schedule { ..self, phase: :asking, since: now, misses_in_a_row: 0 }
+}
+
+fn Schedule.after_miss(self, now: MonotonicTime) -> Schedule {
+  waiting = Schedule { ..self, phase: :waiting, since: now }
+  misses_in_a_row = @misses_in_a_row + 1
+  if misses_in_a_row < misses_before_check { return Schedule { ..waiting, misses_in_a_row } }
+  Schedule { ..waiting, needs_check: @plan.checks_links(), misses_in_a_row: 0 }
 }
 
 pub fn Schedule.next_check(self, now: MonotonicTime) -> Schedule {

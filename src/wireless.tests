@@ -125,6 +125,10 @@ pub fn Wireless.answer(edit self, pair: Int) -> List<Duration> {
   delays
 }
 
+pub fn Wireless.cue_after(self, cue: Str) -> Text? {
+  (try @cues.get(try @cues.find_where(((_, text)) => text == cue) + 1)).1
+}
+
 // Plays on while the relay writes, and then returns the session's lines of results.
 pub fn Wireless.lines(edit self) -> List<Text> {
   end = @now() + 20ms

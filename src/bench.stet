@@ -69,12 +69,17 @@ pub fn Bench.join(edit self, role: Role, device: net.Peer, now: MonotonicTime) -
   claim every other: Role { other == role or @holder(other) == (old self).holder(other) }
   claim result == (@holder(role) == device)
 
-  // A sensor that only repeats its join can't hide a lost touch by that.
-  claim @holder(:sensor) != (old self).holder(:sensor) or identical(@session, old @session)
+  // A sensor that only repeats its join can't hide a lost touch by that. A new feedback device
+  // does no more than call for a check, and a new button doesn't even do that.
+  claim if @holder(:sensor) == (old self).holder(:sensor) {
+    is_new_link = @plan().checks_links() and @holder(:feedback) != (old self).holder(:feedback)
+    if is_new_link { @session.is_relinked(old @session) } else { identical(@session, old @session) }
+  }
 
-  is_new_sensor = role == :sensor and @seats.holder(:sensor) != device
+  is_new = @seats.holder(role) != device
   if not @sit(role, device, now) { return false }
-  if is_new_sensor { @session.change_sensor() }
+  if is_new and role == :sensor { @session.change_sensor() }
+  if is_new and role != :button { @session.change_link() }
   if role == :button { @sent_cue = none }  // The last one may have been lost, so send it again.
   true
 }

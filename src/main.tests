@@ -4,6 +4,7 @@ import tasks
 import server/scenarios { checkpoint, run_command, send_sigterm, udp_connect_to, wait, write_bytes }
 import ./devices { Device, Devices, new_peers }
 import ./helpers { at }
+import ./protocol { Role }
 import ./reader { Reader, ReadersPipe, SlowReader }
 import ./timeline
 import ./transcript
@@ -918,5 +919,74 @@ test "misses of any kind lead to a check, and are counted afresh after it" {
     }
 
     expect ann.reported("missed", "reason")[3..] == ["unconfirmed", "off_target", "no_touch"]
+  })
+}
+
+test "a new sensor or feedback device makes its pair miss as unchecked, and is then checked" {
+  role = each(Role.sensor, Role.feedback)
+  cue = each("ready 3", "trial 3 1", "rest 3 1", "trial 3 2", "rest 3 2")
+  with_wireless((edit ann) => {
+    for pair in 1..=2 { _ = ann.answer(pair) }
+    ann.feedback_trip = each(12ms, 30ms)
+    _ = ann.play_until(cue)
+    ann.replace(role)
+    expect ann.answer(4) == [0ms, 14ms]  // A simulated timer rounds up to a millisecond.
+    expect ann.reported("answered", "delay_ms") == ["5.000", "400.000", "13.720"]
+    expect ann.cue_after("rest 3 2") == "check" and ann.pings.size == 80
+    expect ann.lines().filter(line => line.contains("missed"))
+      == [`{"event":"missed","session":"ann","pair":3,"trial":1,"reason":"unchecked"}`]
+  })
+}
+
+test "a question stays open when a link changes, and its answer has the old lag" {
+  with_wireless((edit ann) => {
+    for pair in 1..=2 { _ = ann.answer(pair) }
+    _ = ann.play_until("ask 3")
+    ann.replace(each(Role.sensor, Role.feedback))
+    ann.feedback_trip = 30ms
+    expect ann.reported("answered", "pair") == ["1", "2"]
+    ann.devices.button.tell("answer 3 1")
+    _ = ann.answer(4)
+    expect ann.cue_after("ask 3") == "check"
+    expect ann.reported("answered", "link_ms") == ["9.000", "9.000", "9.000", "18.000"]
+  })
+}
+
+test "a new button causes no check" {
+  with_wireless((edit ann) => {
+    _ = ann.play_until(each("ping sensor 5", "ready 1", "rest 1 1"))
+    ann.replace(:button)
+    expect ann.play_until("ask 1") == 6412ms
+    ann.devices.button.tell("answer 1 1")
+    _ = ann.answer(2)
+    expect ann.pings.size == 40
+  })
+}
+
+test "a link that changes during a check drops it unreported, and it starts again" {
+  with_wireless((edit ann) => {
+    expect ann.play_until("ping feedback 5") == 200ms
+    ann.replace(each(Role.sensor, Role.feedback))
+    expect ann.play_until("ready 1") == 1500ms
+    expect ann.pings.has((200ms, "ping sensor 6\n")) and ann.pings.has((1150ms, "ping sensor 25\n"))
+    expect ann.pings.size == 50 and ann.reported("checked", "replies") == ["20", "20"]
+  })
+}
+
+test "a new device doesn't cut the poor cue short" {
+  with_wireless((edit ann) => {
+    ann.feedback_trip = none
+    _ = ann.play_until("poor")
+    ann.replace(:feedback)
+    expect ann.play_until("check") == 6300ms
+  })
+}
+
+test "without --max-link, a new feedback device spoils nothing" {
+  with_wireless(options: "", scenario: (edit ann) => {
+    ann.feedback_trip = 0ms
+    _ = ann.play_until("rest 1 1")
+    ann.replace(:feedback)
+    expect ann.play_until("ask 1") == 5112ms
   })
 }

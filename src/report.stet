@@ -79,6 +79,7 @@ pub data Missed { session: Text, pair: Int, trial: Int, reason: Text, error_ms: 
 
 pub fn missed(session: Str, trial: MissedTrial) -> Report {
   reason = match trial.miss {
+    :unchecked => "unchecked"
     :no_touch => "no_touch"
     :too_many_touches => "too_many_touches"
     :out_of_sequence => "out_of_sequence"

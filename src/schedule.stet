@@ -103,6 +103,12 @@ fn Schedule.after_miss(self, now: MonotonicTime) -> Schedule {
   Schedule { ..waiting, needs_check: @plan.checks_links(), misses_in_a_row: 0 }
 }
 
+// A new device has the sensor's or the feedback seat. Any check that's under way is dropped.
+pub fn Schedule.with_new_link(self) -> Schedule {
+  phase: Phase = if @phase is :checking { :waiting } else { @phase }
+  Schedule { ..self, phase, needs_check: @plan.checks_links() }
+}
+
 pub fn Schedule.next_check(self, now: MonotonicTime) -> Schedule {
   Schedule { ..self, phase: :checking, since: now }
 }

@@ -173,6 +173,14 @@ pub fn Session.change_sensor(edit self) {
   @trial(position).spoil(:out_of_sequence)
 }
 
+// A new device has the sensor's or the feedback seat, so the latest check says nothing of its link.
+pub fn Session.change_link(edit self) { @schedule = @schedule.with_new_link() }
+
+// It differs from `earlier` by just that.
+pub spec fn Session.is_relinked(self, earlier: Session) -> Bool {
+  identical(self, Session { ..earlier, schedule: earlier.schedule.with_new_link() })
+}
+
 pub spec fn Session.due(self, now: MonotonicTime) -> [List<u8>] {
   @first.due(now) + @second.due(now)
 }
@@ -231,6 +239,12 @@ pub data MissedTrial { pair_number: u32, position: Position, miss: Miss }
 
 fn Session.missed_trial(self) -> MissedTrial? {
   pair_number = @schedule.pair_number
+
+  // No pair begins while a check is due, so a link has changed since this one began.
+  if @schedule.needs_check {
+    return MissedTrial { pair_number, position: :first, miss: :unchecked }
+  }
+
   (tolerance, allowance) = (@experiment.plan.tolerance, @allowance())
   if @first.miss(tolerance, allowance) is some(miss) {
     return MissedTrial { pair_number, position: :first, miss }
@@ -251,7 +265,7 @@ pub fn Session.advance(edit self, now: MonotonicTime) -> Outcome? {
   spec has_missed = if (old @schedule).phase is :checking {
     (old @check).passed((old @schedule).plan) is none
   } else {
-    not (old self).both_hit()
+    (old @schedule).needs_check or not (old self).both_hit()
   }
 
   claim @schedule

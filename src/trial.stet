@@ -5,6 +5,7 @@ const max_touches = 10_000
 
 // Why a trial didn't deliver its target delay.
 pub type Miss =
+  | unchecked  // a new device took a seat, and its link has yet to be checked
   | no_touch
   | too_many_touches
   | out_of_sequence       // a touch was lost or reordered on its way from the sensor

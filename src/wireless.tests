@@ -17,6 +17,7 @@ pub type Wireless {
   pub touch_after: Duration = 100ms,  // from a trial's cue
   pub readonly cues: Timeline = [],   // each change of cue
   pub readonly pings: Timeline = [],
+  former: List<Device> = [],  // These stay open, so that no new device gets an old one's address.
   since: Checkpoint,
   start: MonotonicTime,
   next_join: Duration = 1s,
@@ -44,6 +45,13 @@ fn Wireless.device(self, role: Role) -> edit Device {
 
 fn Wireless.send_after(edit self, wait: Duration?, role: Role, text: Str) {
   if wait is some(time) { @pending.push(Pending { due: @now() + time, role, text }) }
+}
+
+// The role's device leaves for another session, and a new one takes its seat.
+pub fn Wireless.replace(edit self, role: Role) {
+  @device(role).tell("join other {role}")
+  @former.push(replace(edit @device(role), Device.new()))
+  @device(role).tell("join {@devices.session} {role}")
 }
 
 // Acts on a datagram. Returns false if it has no news.

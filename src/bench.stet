@@ -160,7 +160,7 @@ fn release_touches(
   claim session.due(now).size == 0 and identical(output.reports, (old output).reports)
   claim session.last_touch == (old session).last_touch
     and session.touch_counts() == (old session).touch_counts()
-  claim session.experiment == (old session).experiment
+  claim session.experiment == (old session).experiment and session.check == (old session).check
   claim session.schedule == (old session).schedule
     and session.both_hit() == (old session).both_hit()
 
@@ -198,6 +198,28 @@ pub fn Bench.advance(edit self, now: MonotonicTime, edit output: Output) {
   claim if (old @session).schedule.phase is :done {
     identical(output.reports, (old output).reports)
   }
+
+  // A check or a pair begins just when nothing else is under way and all three devices are present.
+  spec ended = (old @session).schedule.advanced(now, (old @session).has_missed())
+  spec begins = ended.phase is :waiting and (old @seats).is_everyone_present(now)
+  claim @session.schedule
+    == if not begins {
+      ended
+    } else if ended.needs_check {
+      ended.next_check(now)
+    } else {
+      ended.next_pair(now)
+    }
+
+  // A ping is sent just if it's due, and the cue is `check`.
+  spec check = if begins and ended.needs_check {
+    (old @session).check.next(now)
+  } else {
+    (old @session).check
+  }
+
+  claim @session.check
+    == if @session.schedule.phase is :checking { check.after_ping(now) } else { check }
 
   release_touches(edit @session, @seats.holder(:feedback), now, edit output)
   match @session.advance(now) {

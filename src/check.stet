@@ -31,8 +31,17 @@ pub fn Check.next_ping(self) -> MonotonicTime? {
   if @pings.size < ping_count { @began_at + ping_interval * @pings.size } else { none }
 }
 
+// A check has 20 pings, which fall due 50 ms apart. Each is timed from when it's sent.
+pub spec fn Check.after_ping(self, now: MonotonicTime) -> Check {
+  if @pings.size >= 20 or now < @began_at + 50ms * @pings.size { return self }
+  Check { ..self, pings: @pings + [Ping { sent_at: now }] }
+}
+
 // Returns the number of the next ping to send, if it's due.
 pub fn Check.ping(edit self, now: MonotonicTime) -> u32? {
+  claim self == (old self).after_ping(now)
+  claim result == if self == old self { none } else { (old self).next_number() }
+
   if now < try @next_ping() { return none }
   number = @next_number()
   @pings.push(Ping { sent_at: now })

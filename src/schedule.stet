@@ -32,6 +32,8 @@ pub fn Schedule.new(plan: Plan, now: MonotonicTime) -> Schedule {
   Schedule { plan, since: now, needs_check: plan.checks_links() }
 }
 
+pub spec fn Schedule.has_pair(self) -> Bool { @phase is :ready | :trial(_) | :rest(_) | :asking }
+
 // The message that tells the button what to show.
 pub fn Schedule.cue(self) -> Text {
   match @phase {
@@ -86,6 +88,12 @@ pub fn Schedule.next_phase(self, now: MonotonicTime, has_missed: Bool) -> Schedu
   }
 
   Schedule { ..self, phase, since: now }
+}
+
+pub spec fn Schedule.advanced(self, now: MonotonicTime, has_missed: Bool) -> Schedule {
+  opaque
+
+  if @is_due(now) { @next_phase(now, has_missed) } else { self }
 }
 
 fn Schedule.after_good_check(self, now: MonotonicTime) -> Schedule {

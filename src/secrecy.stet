@@ -72,9 +72,12 @@ pub fn secrets_change_nothing_but_the_touches(
 
   claim result
 
+  prove if event is :advance { one.session.has_missed() == other.session.has_missed() }
   spec ones_touches = if event is :advance { one.touches_due(now).size } else { 0 }
   spec others_touches = if event is :advance { other.touches_due(now).size } else { 0 }
   is_same_reply = one.undergo(event, now, edit ones) == other.undergo(event, now, edit others)
+  prove one.session.schedule == other.session.schedule by { cases event }
+  prove one.session.check == other.session.check by { cases event }
   prove one.session.last_touch == other.session.last_touch by { cases event }
   prove one.session.touch_counts() == other.session.touch_counts() by { cases event }
   proof_only(

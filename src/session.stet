@@ -21,13 +21,13 @@ pub type Session {
   claim (@schedule.phase is :done) == @experiment.is_finished()
 
   // The trials under way, whether new or repeated, are the pair that the experiment is waiting on.
-  claim if @schedule.phase is :ready | :trial(_) | :rest(_) | :asking {
+  claim if @schedule.has_pair() {
     @first.target == @experiment.pair().target(:first)
       and @second.target == @experiment.pair().target(:second)
   }
 
   // One of them has no added delay, and the other's is within the operator's limits.
-  claim if @schedule.phase is :ready | :trial(_) | :rest(_) | :asking {
+  claim if @schedule.has_pair() {
     min(@first.target, @second.target) == 0s
       and @experiment.plan.min_delay
         <= max(@first.target, @second.target)
@@ -56,6 +56,16 @@ pub type Session {
         and (old @schedule).phase is :asking
         and any choice: Position { @experiment == (old @experiment).after(choice) })
   }
+
+  // Without --max-link there's never a check. With it, every pair follows one that passed.
+  claim @schedule.plan.checks_links() or (not @schedule.needs_check and @link_lag() is none)
+  claim if @schedule.phase is :checking | :poor { @schedule.needs_check }
+  claim if @schedule.plan.checks_links() and (@schedule.has_pair() or not @schedule.needs_check) {
+    @check.passed(@schedule.plan) is not none
+  }
+
+  // A check learns nothing from the touches or the answers.
+  claim every method except [trial, begin_check, ping, pong] { @check == old @check }
 
   // If the links are checked, each answer has its total.
   claim if @schedule.plan.checks_links() {
@@ -253,6 +263,15 @@ fn Session.missed_trial(self) -> MissedTrial? {
   MissedTrial { pair_number, position: :second, miss: try @second.miss(tolerance, allowance) }
 }
 
+// Whether the check or the pair that ends with this phase has failed.
+pub spec fn Session.has_missed(self) -> Bool {
+  match @schedule.phase {
+    :checking => @check.passed(@schedule.plan) is none
+    :rest(:second) => @schedule.needs_check or not @both_hit()
+    else => false
+  }
+}
+
 // The end of a check, or of a pair that has to be repeated.
 pub type Outcome = checked | missed(MissedTrial)
 
@@ -262,18 +281,7 @@ pub fn Session.advance(edit self, now: MonotonicTime) -> Outcome? {
   proved require @due(now).size == 0
 
   // All that the schedule learns of a pair or a check is whether it missed.
-  spec has_missed = if (old @schedule).phase is :checking {
-    (old @check).passed((old @schedule).plan) is none
-  } else {
-    (old @schedule).needs_check or not (old self).both_hit()
-  }
-
-  claim @schedule
-    == if (old @schedule).is_due(now) {
-      (old @schedule).next_phase(now, has_missed)
-    } else {
-      old @schedule
-    }
+  claim @schedule == (old @schedule).advanced(now, (old self).has_missed())
 
   if not @schedule.is_due(now) { return none }
   if @schedule.phase is :checking {

@@ -26,6 +26,7 @@ pub type Bench {
   heard_at: MonotonicTime,  // from any of its devices
   sent_cue: Text? = none,
   has_started: Bool = false,
+  pinged: ProofOnly<Seats> = proof_only(Seats.new()),  // as they were when the latest check began
 }
   claim every method {
     @plan() == (old self).plan() and @seed() == (old self).seed()
@@ -48,12 +49,25 @@ pub type Bench {
     }
   }
 
+  // A check that's under way, or that lets pairs count, is of the devices that have the seats now.
+  claim if @relies_on_check() {
+    every role: Role {
+      role == :button or @holder(role) is none or @holder(role) == @pinged.holder(role)
+    }
+  }
+
+spec fn Bench.relies_on_check(self) -> Bool {
+  schedule = @session.schedule
+  schedule.phase is :checking or (schedule.plan.checks_links() and not schedule.needs_check)
+}
+
 pub spec fn Bench.plan(self) -> Plan { @session.experiment.plan }
 pub spec fn Bench.seed(self) -> Seed { @session.experiment.seed }
 pub spec fn Bench.holder(self, role: Role) -> net.Peer? { @seats.holder(role) }
 
 pub fn Bench.new(name: Str, take session: Session, now: MonotonicTime) -> Bench {
   proved require session.schedule.phase is :waiting
+  proved require session.schedule.needs_check == session.schedule.plan.checks_links()
 
   Bench { name, session, heard_at: now }
 }
@@ -77,16 +91,11 @@ pub fn Bench.join(edit self, role: Role, device: net.Peer, now: MonotonicTime) -
   }
 
   is_new = @seats.holder(role) != device
-  if not @sit(role, device, now) { return false }
+  if not @seats.sit(role, device, now) { return false }
+  @heard_at = max(@heard_at, now)
   if is_new and role == :sensor { @session.change_sensor() }
   if is_new and role != :button { @session.change_link() }
   if role == :button { @sent_cue = none }  // The last one may have been lost, so send it again.
-  true
-}
-
-fn Bench.sit(edit self, role: Role, device: net.Peer, now: MonotonicTime) -> Bool {
-  if not @seats.sit(role, device, now) { return false }
-  @heard_at = max(@heard_at, now)
   true
 }
 
@@ -112,6 +121,20 @@ pub fn Bench.act(edit self, action: Action, datagram: Incoming, edit output: Out
   // No touch, confirmation, answer or pong gets a reply.
   claim output.datagrams == (old output).datagrams
 
+  // Only the button's answer to the open question moves the schedule on.
+  spec is_answer = action is :answer(number, _)
+    and (old @session).schedule.is_asking(number)
+    and (old @seats).holder(:button) == datagram.device
+  claim @session.schedule
+    == if is_answer {
+      (old @session).schedule.answered(datagram.arrived_at)
+    } else {
+      (old @session).schedule
+    }
+
+  // A pong keeps neither a seat nor a session.
+  claim if action is :pong(_, _) { identical(@seats, old @seats) and @heard_at == old @heard_at }
+
   // A session can't finish without the report of its finding.
   claim if @session.experiment.is_finished() and not (old @session).experiment.is_finished() {
     output.reports.last() == report.finished(@name, @session.experiment, @session.total())
@@ -121,7 +144,10 @@ pub fn Bench.act(edit self, action: Action, datagram: Incoming, edit output: Out
   arrived_at = datagram.arrived_at
 
   // A confirmation is as late as its touch, and anyone can find out when a seat falls free.
-  if action is not :got(_) | :pong(_, _) { _ = @sit(action.role(), datagram.device, arrived_at) }
+  if action is not :got(_) | :pong(_, _) {
+    _ = @seats.sit(action.role(), datagram.device, arrived_at)
+    @heard_at = max(@heard_at, arrived_at)
+  }
 
   match action {
     :touch(number) => @session.touch(Touch { number, arrived_at, bytes: datagram.bytes })
@@ -211,6 +237,9 @@ pub fn Bench.advance(edit self, now: MonotonicTime, edit output: Output) {
       ended.next_pair(now)
     }
 
+  claim @session.touch_counts()
+    == if begins and not ended.needs_check { (0, 0) } else { (old @session).touch_counts() }
+
   // A ping is sent just if it's due, and the cue is `check`.
   spec check = if begins and ended.needs_check {
     (old @session).check.next(now)
@@ -235,7 +264,7 @@ pub fn Bench.advance(edit self, now: MonotonicTime, edit output: Output) {
     if not @has_started { output.report(report.started(@name, @session.experiment)) }
 
     @has_started = true
-    @session.begin_check(now)
+    if @session.begin_check(now) { @pinged = proof_only(@seats) }
     @session.begin_pair(now)
   }
 

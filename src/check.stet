@@ -50,6 +50,20 @@ pub fn Check.ping(edit self, now: MonotonicTime) -> u32? {
 
 // Ignores a number that this check hadn't sent when the reply arrived, and any copy of a reply.
 pub fn Check.pong(edit self, link: Link, number: u32, arrived_at: MonotonicTime) {
+  // A ping is timed by the first reply with its own number, from its sending to that one's arrival.
+  claim @pings.size == (old @pings).size and @next_number() == (old self).next_number()
+  claim every i, was in old @pings {
+    is_reply = number == (@first_number + i) % (1 << 32) and arrived_at >= was.sent_at
+    @pings[i].sent_at == was.sent_at and every timed: Link {
+      @pings[i].round_trip(timed)
+        == if is_reply and timed == link and was.round_trip(link) is none {
+          arrived_at - was.sent_at
+        } else {
+          was.round_trip(timed)
+        }
+    }
+  }
+
   edit ping = @pings.get(Int(number -% @first_number)) else return
   if arrived_at < ping.sent_at or ping.round_trip(link) is not none { return }
   match link {
@@ -75,6 +89,13 @@ pub fn Medians.lag(self) -> Duration { (@sensor + @feedback) / 2 }
 
 // Returns none unless both links are `ok`.
 pub fn Check.passed(self, plan: Plan) -> Medians? {
+  spec of_sensor = @quality(:sensor, plan)
+  spec of_feedback = @quality(:feedback, plan)
+  claim (result is not none) == (of_sensor.verdict is :ok and of_feedback.verdict is :ok)
+  claim if result is some(medians) {
+    medians.sensor == of_sensor.spread?.median and medians.feedback == of_feedback.spread?.median
+  }
+
   (sensor, feedback) = (@quality(:sensor, plan), @quality(:feedback, plan))
   if sensor.verdict != :ok or feedback.verdict != :ok { return none }
   Medians { sensor: try sensor.spread?.median, feedback: try feedback.spread?.median }

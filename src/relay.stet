@@ -1,6 +1,7 @@
 // All of the sessions, and the routing of datagrams to them.
 import net
 import ./bench { Bench, Incoming }
+import ./check { Check }
 import ./experiment { Seed, seed_count }
 import ./output { Outgoing, Output }
 import ./plan { Plan }
@@ -64,7 +65,12 @@ pub fn Relay.receive(edit self, datagram: Incoming, edit output: Output) {
     protocol.parse(datagram.bytes) == :act(:got(number)) and arrived_at == datagram.arrived_at
   }
 
-  // So is a device's hold on its seat.
+  // So is a pong, and a device's hold on its seat.
+  claim before Check.pong(_, link, number, arrived_at) {
+    protocol.parse(datagram.bytes) == :act(:pong(link, number))
+      and arrived_at == datagram.arrived_at
+  }
+
   claim before Seats.sit(_, _, _, time) { time == datagram.arrived_at }
 
   // A staircase is given the choice that the button sent.

@@ -72,20 +72,68 @@ pub fn secrets_change_nothing_but_the_touches(
 
   claim result
 
-  prove if event is :advance { one.session.has_missed() == other.session.has_missed() }
   spec ones_touches = if event is :advance { one.touches_due(now).size } else { 0 }
   spec others_touches = if event is :advance { other.touches_due(now).size } else { 0 }
-  is_same_reply = one.undergo(event, now, edit ones) == other.undergo(event, now, edit others)
-  prove one.session.schedule == other.session.schedule by { cases event }
-  prove one.session.check == other.session.check by { cases event }
-  prove one.session.last_touch == other.session.last_touch by { cases event }
-  prove one.session.touch_counts() == other.session.touch_counts() by { cases event }
+  var is_same_reply = true
+  match event {
+    :act(action, datagram) =>
+      both_act(edit one, edit other, edit ones, edit others, action, datagram)
+    :advance => both_advance(edit one, edit other, edit ones, edit others, now)
+    else =>
+      is_same_reply = one.undergo(event, now, edit ones) == other.undergo(event, now, edit others)
+  }
+
   proof_only(
     is_same_reply
       and ones.datagrams[ones_touches..] == others.datagrams[others_touches..]
       and one.looks_like(other)
       and one.expiry() == other.expiry()
   )
+}
+
+// The two longest cases are proved on their own.
+fn both_act(
+  edit one: Bench,
+  edit other: Bench,
+  edit ones: Output,
+  edit others: Output,
+  action: Action,
+  datagram: Incoming,
+) {
+  proved require one.looks_like(other)
+
+  claim one.looks_like(other)
+  claim ones.datagrams == (old ones).datagrams and others.datagrams == (old others).datagrams
+
+  one.act(action, datagram, edit ones)
+  other.act(action, datagram, edit others)
+  prove one.session.check == other.session.check by { cases action }
+  prove one.session.last_touch == other.session.last_touch by { cases action }
+  prove one.session.touch_counts() == other.session.touch_counts() by { cases action }
+}
+
+fn both_advance(
+  edit one: Bench,
+  edit other: Bench,
+  edit ones: Output,
+  edit others: Output,
+  now: MonotonicTime,
+) {
+  proved require one.looks_like(other) and one.session.has_missed() == other.session.has_missed()
+  proved require ones.datagrams.size == 0 and others.datagrams.size == 0
+  proved require if one.session.schedule.phase is :done {
+    ones.has_reports_of(one.name) == others.has_reports_of(other.name)
+  }
+
+  claim one.looks_like(other)
+  claim ones.datagrams[(old one).touches_due(now).size..]
+    == others.datagrams[(old other).touches_due(now).size..]
+
+  one.advance(now, edit ones)
+  other.advance(now, edit others)
+  prove one.session.schedule == other.session.schedule
+  prove one.session.check == other.session.check
+  prove one.cue(ones) == other.cue(others)
 }
 
 // Nothing but a touch is due. Of two benches that look alike, both are idle or neither is.

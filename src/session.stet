@@ -64,6 +64,25 @@ pub type Session {
     @check.passed(@schedule.plan) is not none
   }
 
+  // The question is about touches that were all in that check's window.
+  claim if @schedule.phase is :asking and @check.passed(@schedule.plan) is some(medians) {
+    tolerance = @schedule.plan.tolerance
+    start = max(medians.feedback - tolerance / 2, 0s)
+    @first.hit_target(tolerance, start) and @second.hit_target(tolerance, start)
+  }
+
+  // A pair is judged and answered under the check that it began with.
+  claim every method except [trial] { not (old @schedule).has_pair() or @check == old @check }
+
+  // A check that's due stays due until one passes. Meanwhile no pair begins, and none is asked
+  // about.
+  claim every method except [trial] {
+    if (old @schedule).needs_check {
+      (@schedule.needs_check or (old @schedule).phase is :checking)
+        and (@schedule.phase is not :ready | :asking or @schedule.phase == (old @schedule).phase)
+    }
+  }
+
   // A check learns nothing from the touches or the answers.
   claim every method except [trial, begin_check, ping, pong] { @check == old @check }
 
@@ -72,6 +91,8 @@ pub type Session {
     @totals.descending.size == @experiment.descending.responses.size
       and @totals.ascending.size == @experiment.ascending.responses.size
   }
+
+  claim every method except [trial, answer] { @totals == old @totals }
 
   // A trial gains touches only from the sensor, and loses none.
   claim every method except [trial, touch, begin_pair] {
@@ -87,6 +108,13 @@ pub spec fn Session.both_hit(self) -> Bool {
 fn Session.allowance(self) -> Duration {
   medians = @check.passed(@schedule.plan) else return 0s
   link.allowance(medians.feedback, @schedule.plan.tolerance)
+}
+
+// Whatever its delay, a touch that's in the window is confirmed before its trial's rest is over.
+// Otherwise a slow link would make just the delayed trial miss.
+pub proof fn the_window_ends_within_the_rest(session: Session) {
+  spec plan = session.schedule.plan
+  claim plan.max_delay + session.allowance() + plan.tolerance <= plan.delivery_time() + plan.gap
 }
 
 // How many touches each trial has taken, whether or not it has sent them yet.
@@ -215,11 +243,12 @@ pub fn Session.confirm(edit self, number: u32, arrived_at: MonotonicTime) {
   @trial(position).confirm(number, arrived_at)
 }
 
-// Begins a check, if one is due and nothing else is under way.
-pub fn Session.begin_check(edit self, now: MonotonicTime) {
-  if @schedule.phase is not :waiting or not @schedule.needs_check { return }
+// Begins a check, if one is due and nothing else is under way. Returns whether it did.
+pub fn Session.begin_check(edit self, now: MonotonicTime) -> Bool {
+  if @schedule.phase is not :waiting or not @schedule.needs_check { return false }
   @check = @check.next(now)
   @schedule = @schedule.next_check(now)
+  true
 }
 
 pub fn Session.next_ping(self) -> MonotonicTime? {
@@ -233,6 +262,8 @@ pub fn Session.ping(edit self, now: MonotonicTime) -> u32? {
 
 // Takes a device's reply to a ping, if it arrived before the check's time was up.
 pub fn Session.pong(edit self, link: Link, number: u32, arrived_at: MonotonicTime) {
+  claim identical(self, old self) or arrived_at < @schedule.since + 1s + @schedule.plan.gap
+
   if @schedule.phase is :checking and not @schedule.is_due(arrived_at) {
     @check.pong(link, number, arrived_at)
   }
@@ -317,6 +348,15 @@ pub fn Session.answer(edit self, pair_number: u32, choice: Position, now: Monoto
       and @schedule == (old @schedule).answered(now)
   } else {
     result is none and identical(self, old self)
+  }
+
+  // Its total is its own delay, plus half of the two medians that it was judged by.
+  claim if result is some(pair) and @check.passed(@schedule.plan) is some(medians) {
+    @totals.follows(
+      old @totals,
+      pair.staircase,
+      pair.delay + (medians.sensor + medians.feedback) / 2,
+    )
   }
 
   // It can't count twice.

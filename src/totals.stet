@@ -3,6 +3,7 @@
 import ./experiment { Pair }
 import ./median { is_median }
 import ./plan { Plan }
+import ./staircase { Direction }
 
 // Each list is in the order of its staircase's answers.
 pub type Totals {
@@ -16,6 +17,14 @@ pub fn Totals.record(edit self, pair: Pair, link_lag: Duration) {
   match pair.staircase {
     :descending => @descending.push(pair.delay + link_lag)
     :ascending => @ascending.push(pair.delay + link_lag)
+  }
+}
+
+// It has one more total than `earlier`, at the end of this staircase's.
+pub spec fn Totals.follows(self, earlier: Totals, staircase: Direction, total: Duration) -> Bool {
+  match staircase {
+    :descending => @descending == earlier.descending + [total] and @ascending == earlier.ascending
+    :ascending => @ascending == earlier.ascending + [total] and @descending == earlier.descending
   }
 }
 

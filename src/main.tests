@@ -307,6 +307,16 @@ test "whatever the seed and the answers, each device is sent just what the proto
   })
 }
 
+test "whatever the seed and the answers, the checks come just when the protocol says" (
+  seed: Seed,
+  script_seed: Int,
+) {
+  settings = "--listen 127.0.0.1:8090 --seed {seed} {transcript.options} --max-link 50ms"
+  scenarios.run(main, settings: settings.words().list(), () => {
+    transcript.expect_just_the_protocol(script_seed, checks_links: true)
+  })
+}
+
 // With seed 2 the first pair adds 400 ms to its first trial, and with seed 3 to its second.
 test "a touch from the end of a trial comes before its rest, even in the delayed trial" {
   (seed, first_lag, second_lag) = each((2, 400ms, 0ms), (3, 0ms, 400ms))
@@ -988,5 +998,18 @@ test "without --max-link, a new feedback device spoils nothing" {
     _ = ann.play_until("rest 1 1")
     ann.replace(:feedback)
     expect ann.play_until("ask 1") == 5112ms
+  })
+}
+
+test "benches that are checked at once each get their own window and lag" {
+  scenarios.run(main, settings: ["--listen", "127.0.0.1:8090", "--max-link", "50ms"], () => {
+    lags = tasks.map([("ann", 0ms), ("bob", 12ms), ("cat", 49ms)], ((name, trip)) => {
+      var bench = Wireless.join(name)
+      bench.feedback_trip = trip
+      _ = bench.answer(1)
+      bench.reported("answered", "link_ms").join(" ")
+    })
+
+    expect lags == ["3.000", "9.000", "27.500"]
   })
 }

@@ -17,9 +17,9 @@ type Rig {
   output: Output = Output.new(),
 }
 
-fn with_rig(test_body: fn(edit Rig)) {
+fn with_rig(test_body: fn(edit Rig), plan: Plan = usual_plan) {
   scenarios.run(() => 0, autostart: false, () => {
-    var rig = Rig { relay: Relay.new(usual_plan, 7), peers: devices.new_peers(3) }
+    var rig = Rig { relay: Relay.new(plan, 7), peers: devices.new_peers(3) }
     for role in Role.all { rig.tell(role, "join ann {role}") }
     test_body(edit rig)
   })
@@ -150,5 +150,70 @@ test "a session with answers is kept for just ten minutes of silence" {
     expect not rig.output.reports.any(report => report is :abandoned(_))
     rig.relay.advance(rig.now + 10m, edit rig.output)
     expect rig.output.reports.last() is some(:abandoned(_)) and rig.relay.next_event() is none
+  })
+}
+
+// Its first check has just begun, and lasts 1296 ms.
+fn with_checking_rig(test_body: fn(edit Rig)) {
+  with_rig(test_body, Plan { ..usual_plan, max_link: 50ms })
+}
+
+// Both devices answer each of these pings at once.
+fn Rig.answer_pings(edit self, first: Int, last: Int) {
+  for number in first..=last {
+    @wait_for("ping feedback {number}\n")
+    for role in [Role.sensor, Role.feedback] { @tell(role, "pong {role} {number}") }
+  }
+}
+
+fn Rig.last_line(self) -> Text {
+  json.encode(@output.reports.last() else panic("there's no report"))
+}
+
+test "a pong counts if it arrived before the check's end, however long it waited to be read" {
+  (arrival, replies) = each((1_295_999us, 20), (1296ms, 19))
+  with_checking_rig((edit rig) => {
+    rig.answer_pings(1, 19)
+    rig.wait_for("ping feedback 20\n")
+    rig.now = at(arrival)
+    rig.tell(:feedback, "pong feedback 20", stall: each(0s, 1s))
+    rig.wait_for("ready 1\n")
+    expect rig.last_line().contains("\"replies\":{replies},")
+  })
+}
+
+test "a relay that's stalled past a check's end sends no more of its pings, and the check fails" {
+  with_checking_rig((edit rig) => {
+    rig.answer_pings(1, 10)
+    rig.tell(:button, "join ann button", stall: 1s)
+    expect rig.has_sent("poor\n") and not rig.has_sent("ping feedback 11\n")
+    expect rig.last_line().contains(`"verdict":"lossy","replies":10,`)
+  })
+}
+
+test "no check begins while any one device is away, even if it sends pongs" {
+  away = each(Role.all)
+  with_checking_rig((edit rig) => {
+    rig.wait_for("poor\n")
+    for _ in 0..20 {
+      rig.stay(away, seconds: 1)
+      rig.tell(away, "pong {away} 1")
+    }
+
+    expect rig.has_sent("wait\n") and not rig.has_sent("ping sensor 21\n")
+    rig.tell(away, "join ann {away}")
+    expect rig.has_sent("ping sensor 21\n")
+  })
+}
+
+test "a device is checked again if it left for another session, but not if it was only silent" {
+  (role, has_left) = (each(Role.sensor, Role.feedback), each(false, true))
+  with_checking_rig((edit rig) => {
+    rig.answer_pings(1, 20)
+    rig.wait_for("ready 1\n")
+    if has_left { rig.tell(role, "join bob {role}") }
+    rig.stay(away: role, seconds: 20)
+    rig.tell(role, "join ann {role}")
+    expect rig.has_sent("ping sensor 21\n") == has_left and rig.has_sent("ready 2\n") != has_left
   })
 }

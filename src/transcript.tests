@@ -22,6 +22,7 @@ data Transcript {
   button: Heard = [],
   stranger: Heard = [],
   touches: List<Text> = [],
+  pings: List<Duration> = [],
 }
 
 data Cast { sensor: Device, feedback: Device, button: Device, stranger: Device }
@@ -34,6 +35,7 @@ type Script {
   cast: read Cast,
   start: MonotonicTime,
   luck: random.Rng,
+  checks_links: Bool,
   pair: Int = 0,
   touch_number: Int = 0,
   has_missed: Bool = false,
@@ -91,12 +93,24 @@ fn Script.next_phase(edit self, cue: Str, time: Duration = 500ms, takes_touches:
   @spend(cue, time, takes_touches)
 }
 
+// The first cue comes with the first joins.
+fn Script.begin(edit self, cue: Str, time: Duration) {
+  if not @expected.button.is_empty() { return @next_phase(cue, time) }
+  @join(cue)
+  @spend(cue, time)
+}
+
+fn Script.play_any_check(edit self) {
+  if not @checks_links { return }
+  for i in 0..20 { @expected.pings.push(@elapsed() + 50ms * i) }
+  @begin("check", 1s + gap)
+}
+
 // Returns whether the pair was asked about.
 fn Script.play_pair(edit self) -> Bool {
   @pair += 1
   @has_missed = false
-  if @pair == 1 { @join("ready 1") } else { @expected.button.push((@elapsed(), "ready {@pair}\n")) }
-  @spend("ready {@pair}", delivery_time + gap)
+  @begin("ready {@pair}", delivery_time + gap)
   for position in 1..=2 {
     @next_phase("trial {@pair} {position}", trial_time, takes_touches: true)
     @spend("trial {@pair} {position}", delivery_time)
@@ -110,8 +124,13 @@ fn Script.play_pair(edit self) -> Bool {
 }
 
 fn Script.play(edit self) {
+  @play_any_check()
   for _ in 0..answer_count {
-    while not @play_pair() {}
+    var misses = 0
+    while not @play_pair() {
+      misses += 1
+      if misses % 3 == 0 { @play_any_check() }
+    }
   }
 
   _ = tasks.sleep(2 * write_time)  // for the last answer and the finding
@@ -121,13 +140,15 @@ fn Script.play(edit self) {
   _ = tasks.sleep(10s)
 }
 
-// Confirms any touches until the task is canceled, and returns all that the device was sent.
+// Answers any touches and pings until the task is canceled, and returns all that the device was
+// sent.
 fn listen(device: Device, start: MonotonicTime) -> Heard {
   var heard: Heard = []
   loop {
     text = device.next(forever)
     if tasks.is_canceled() { return heard }
     heard.push((Clock.monotonic() - start, text))
+    if text.strip_prefix("ping ") is some(rest) { device.tell("pong {rest}") }
     if text.words().list() is ["touch", number, fate] and fate != "unconfirmed" {
       if fate == "late" { _ = tasks.sleep(5ms) }
       device.tell("got {number}")
@@ -135,8 +156,15 @@ fn listen(device: Device, start: MonotonicTime) -> Heard {
   }
 }
 
+// Expects pings at just these times, and returns the rest of what the device was sent.
+fn without_pings(heard: Heard, role: Str, times: [Duration]) -> Heard {
+  expect heard.filter(((_, text)) => text.starts_with("ping "))
+    == List.filled_by(times.size, i => (times[i], "ping {role} {i + 1}\n"))
+  heard.filter(((_, text)) => not text.starts_with("ping "))
+}
+
 // Plays the session, with its timing, losses and answers drawn from `script_seed`.
-pub fn expect_just_the_protocol(script_seed: Int) {
+pub fn expect_just_the_protocol(script_seed: Int, checks_links: Bool = false) {
   cast = Cast {
     sensor: Device.new(),
     feedback: Device.new(),
@@ -145,7 +173,7 @@ pub fn expect_just_the_protocol(script_seed: Int) {
   }
 
   start = Clock.monotonic()
-  var script = Script { cast, start, luck: random.new(script_seed) }
+  var script = Script { cast, start, luck: random.new(script_seed), checks_links }
   (_, sensor, feedback, button, stranger) = tasks.race(
     () => script.play(),
     () => listen(cast.sensor, start),
@@ -155,11 +183,11 @@ pub fn expect_just_the_protocol(script_seed: Int) {
   )
 
   expected = script.expected
-  expect sensor == expected.sensor
+  expect without_pings(sensor, "sensor", expected.pings) == expected.sensor
   expect button == expected.button
   expect stranger == expected.stranger
 
-  texts = feedback.map(((_, text)) => copy text)
+  texts = without_pings(feedback, "feedback", expected.pings).map(((_, text)) => copy text)
   expect texts.filter(text => text.starts_with("touch ")) == expected.touches
   expect texts.filter(text => not text.starts_with("touch ")) == expected.feedback
 }

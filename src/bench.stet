@@ -143,7 +143,8 @@ pub fn Bench.act(edit self, action: Action, datagram: Incoming, edit output: Out
   if @seats.holder(action.role()) != datagram.device { return }
   arrived_at = datagram.arrived_at
 
-  // A confirmation is as late as its touch, and anyone can find out when a seat falls free.
+  // Neither reply keeps a seat. A confirmation is as late as its touch, and anyone can find out
+  // when a seat falls free.
   if action is not :got(_) | :pong(_, _) {
     _ = @seats.sit(action.role(), datagram.device, arrived_at)
     @heard_at = max(@heard_at, arrived_at)

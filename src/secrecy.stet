@@ -67,7 +67,7 @@ pub fn secrets_change_nothing_but_the_touches(
 
   // A miss is the one thing that may show, and only once both trials are over.
   proved require if event is :advance and one.session.schedule.phase is :rest(:second) {
-    one.session.both_hit() == other.session.both_hit()
+    one.session.has_missed() == other.session.has_missed()
   }
 
   claim result

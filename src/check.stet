@@ -22,6 +22,8 @@ pub fn Check.new(now: MonotonicTime) -> Check { Check { began_at: now } }
 
 // The check after this one. Its numbers follow on, so a late reply can't count for it.
 pub fn Check.next(self, now: MonotonicTime) -> Check {
+  claim result.pings.is_empty() and result.next_number() == @next_number()
+
   Check { began_at: now, first_number: @next_number() }
 }
 

@@ -36,6 +36,10 @@ pub fn of(experiment: Experiment) -> Finding {
 
   descending = fine_responses(experiment.descending)
   ascending = fine_responses(experiment.ascending)
+  prove every response in descending + ascending {
+    experiment.plan.min_delay <= response.delay <= experiment.plan.max_delay
+  }
+
   judge(experiment.plan, descending, ascending)
 }
 

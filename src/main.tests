@@ -385,11 +385,12 @@ test "the order of the touches and cues depends on just when the sensor was touc
       if time < 1500 { expected.push("touch {number}") }
     }
 
+    if times[i].all(time => time >= 1500) { break }
     expected.push("rest 1 {i + 1}\n")
   }
 
   counts = times.all(trial => trial.any(time => time < 1500))
-  expected.push(if counts { "ask 1\n" } else { "wait\n" })
+  expected.push(if counts { "ask 1\n" } else { "ready 2\n" })
   settings = "--listen 127.0.0.1:8090 --seed {seed} --min-delay {min_delay}ms"
   scenarios.run(main, settings: settings.words().list(), () => {
     heard = timeline.texts(timeline.of_a_pair(touches[0], touches[1]))
@@ -417,7 +418,8 @@ test "a touch from before a trial isn't carried in it by a relay that was stalle
   })
 }
 
-// Returns the devices once they've answered one pair, and the next is about to begin.
+// Returns the devices once they've answered one pair, and the next is about to begin. If they then
+// go silent, pairs 2 and 3 miss.
 fn with_one_answer(session: Str) -> Devices {
   var devices = Devices.join(session)
   _ = devices.play(1)
@@ -432,7 +434,7 @@ test "a session waits through a break, and goes on with new devices where it lef
     wait(9m)
     _ = Devices.join("bob")
     var ann = Devices.join("ann")
-    expect ann.play(3) == [0ms, 400ms]
+    expect ann.play(4) == [0ms, 400ms]
   })
 }
 
@@ -443,7 +445,7 @@ test "a new sensor may start from any number" {
     _ = with_one_answer("ann")
     wait(1m)
     var ann = Devices { ..Devices.join("ann"), touch_number: first_number - 1 }
-    expect ann.play(3) == [0ms, 400ms] and ann.button.next() == "ask 3\n"
+    expect ann.play(4) == [0ms, 400ms] and ann.button.next() == "ask 4\n"
   })
 }
 
@@ -924,7 +926,7 @@ test "misses of any kind lead to a check, and are counted afresh after it" {
       _ = ann.play_until("ready {pair + 2}")
       (ann.feedback_trip, ann.touch_after) = (12ms, 1600ms)
       _ = ann.play_until("check")
-      expect ann.cue_after("rest {pair + 2} 2") == "check"
+      expect ann.cue_after("trial {pair + 2} 1") == "check"
       ann.touch_after = 100ms
     }
 
@@ -1011,5 +1013,67 @@ test "benches that are checked at once each get their own window and lag" {
     })
 
     expect lags == ["3.000", "9.000", "27.500"]
+  })
+}
+
+// A bench with no lag and no checks, whose sensor is touched only when a test says so.
+fn with_wired(scenario: fn(edit Wireless)) {
+  with_wireless(options: "", scenario: (edit ann) => {
+    (ann.feedback_trip, ann.touch_after) = (0ms, none)
+    scenario(edit ann)
+  })
+}
+
+fn missed_line(pair: Int, trial: Int, reason: Str) -> Text {
+  `{"event":"missed","session":"ann",`
+    + "\"pair\":{pair},\"trial\":{trial},\"reason\":\"{reason}\"}"
+}
+
+test "a trial with no touch stops its pair when its trial time is up" {
+  with_wired((edit ann) => {
+    _ = ann.play_until("trial 2 1")
+    expect ann.cues
+      == [(0ms, "ready 1"), (704ms, "trial 1 1"), (2204ms, "ready 2"), (2908ms, "trial 2 1")]
+    expect ann.misses() == [missed_line(1, 1, "no_touch")]
+  })
+}
+
+test "a pair that's stopped in its second trial is repeated with the same delays" {
+  with_wired((edit ann) => {
+    ann.touch_at(800ms, 1)
+    _ = ann.play_until("ready 2")
+    expect ann.cues.last_items(2) == [(2908ms, "trial 1 2"), (4408ms, "ready 2")]
+    ann.touch_after = 100ms
+    expect ann.answer(2) == [0ms, 5ms] and ann.cues.last() == (9520ms, "ask 2")
+    expect ann.misses() == [missed_line(1, 2, "no_touch")]
+  })
+}
+
+test "a touch at the last moment of each trial keeps its pair from being stopped" {
+  with_wired((edit ann) => {
+    ann.touch_at(2203ms, 1)
+    ann.touch_at(4407ms, 2)
+    _ = ann.play_until("ask 1")
+    expect ann.cues[2..]
+      == [(2608ms, "rest 1 1"), (2908ms, "trial 1 2"), (4812ms, "rest 1 2"), (5112ms, "ask 1")]
+    expect ann.misses().is_empty()
+  })
+}
+
+test "a stopped pair is followed by wait if a device has left" {
+  with_wired((edit ann) => {
+    ann.silent = :sensor
+    _ = ann.play_until("wait")
+    expect ann.cues.filter(((_, cue)) => not cue.starts_with("trial"))
+      == [(0ms, "ready 1"), (2204ms, "ready 2"), (4408ms, "ready 3"), (6612ms, "wait")]
+    expect ann.misses() == [1, 2, 3].map(pair => missed_line(pair, 1, "no_touch"))
+  })
+}
+
+test "each stopped pair is one of the three misses that call for a check" {
+  with_wireless((edit ann) => {
+    ann.touch_after = none
+    expect ann.play_until("ready 1") == 1300ms and ann.play_until("ready 2") == 3504ms
+    expect ann.play_until("ready 3") == 5708ms and ann.play_until("check") == 7912ms
   })
 }

@@ -41,6 +41,16 @@ fn Rig.wait_for(edit self, text: Str) {
   }
 }
 
+// Lets time pass, and has the relay do all that falls due before then.
+fn Rig.wait_until(edit self, end: MonotonicTime) {
+  while @relay.next_event() is some(time) and time < end {
+    @now = max(@now, time)
+    @relay.advance(@now, edit @output)
+  }
+
+  @now = end
+}
+
 // Plays the first pair, in which each touch and each confirmation is read after a stall. Returns
 // the report of any miss.
 fn Rig.play(edit self, touch_stall: Duration, got_stall: Duration) -> Report? {
@@ -87,7 +97,7 @@ test "a confirmation that came before its touch was sent doesn't hide that the t
     rig.tell(:sensor, "touch 1", stall: 400ms)
     rig.relay.receive(too_soon, edit rig.output)
     rig.tell(:feedback, "got 1")
-    rig.wait_for("wait\n")
+    rig.wait_for("ready 2\n")
     expect rig.output.reports.last() is some(miss)
       and json.encode(miss).contains(`"trial":1,"reason":"off_target","error_ms":400.000`)
   })
@@ -96,7 +106,7 @@ test "a confirmation that came before its touch was sent doesn't hide that the t
 // The devices other than `away` repeat their joins, for the given number of seconds.
 fn Rig.stay(edit self, away: Role, seconds: Int) {
   for _ in 0..seconds {
-    @now += 1s
+    @wait_until(@now + 1s)
     for role in Role.all {
       if role != away { @tell(role, "join ann {role}") }
     }
@@ -105,13 +115,14 @@ fn Rig.stay(edit self, away: Role, seconds: Int) {
 
 fn Rig.has_sent(self, text: Str) -> Bool { @output.datagrams.any(sent => sent.bytes == text.bytes) }
 
+// Nobody touches the sensor, so three pairs begin before a silent device is taken to have left.
 test "no pair begins while any one device is away" {
   away = each(Role.all)
   with_rig((edit rig) => {
     rig.stay(away, seconds: 20)
-    expect rig.has_sent("wait\n") and not rig.has_sent("ready 2\n")
+    expect rig.has_sent("wait\n") and not rig.has_sent("ready 4\n")
     rig.tell(away, "join ann {away}")
-    expect rig.has_sent("ready 2\n")
+    expect rig.has_sent("ready 4\n")
   })
 }
 
@@ -124,7 +135,7 @@ test "a touch or an answer keeps its device's seat, but a confirmation doesn't" 
       rig.tell(role, text)
     }
 
-    expect rig.has_sent("ready 2\n") == (role != :feedback)
+    expect rig.has_sent("ready 4\n") == (role != :feedback)
   })
 }
 
@@ -138,7 +149,7 @@ test "a join that seems to be old loses neither its seat nor its session" {
     rig.relay.receive(join, edit rig.output)
     rig.relay.advance(rig.now, edit rig.output)
     rig.tell(:button, "join ann button")
-    expect rig.has_sent("ready 2\n")
+    expect rig.has_sent("ready 4\n")
   })
 }
 
@@ -214,6 +225,6 @@ test "a device is checked again if it left for another session, but not if it wa
     if has_left { rig.tell(role, "join bob {role}") }
     rig.stay(away: role, seconds: 20)
     rig.tell(role, "join ann {role}")
-    expect rig.has_sent("ping sensor 21\n") == has_left and rig.has_sent("ready 2\n") != has_left
+    expect rig.has_sent("ping sensor 21\n") == has_left and rig.has_sent("ready 3\n") != has_left
   })
 }

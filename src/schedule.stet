@@ -34,6 +34,9 @@ pub fn Schedule.new(plan: Plan, now: MonotonicTime) -> Schedule {
 
 pub spec fn Schedule.has_pair(self) -> Bool { @phase is :ready | :trial(_) | :rest(_) | :asking }
 
+// A pair has begun, and has been neither stopped nor asked about.
+pub fn Schedule.is_playing(self) -> Bool { @phase is :ready | :trial(_) | :rest(_) }
+
 // The message that tells the button what to show.
 pub fn Schedule.cue(self) -> Text {
   match @phase {
@@ -73,17 +76,18 @@ pub fn Schedule.is_in_time(self, arrived_at: MonotonicTime) -> Bool {
   }
 }
 
-// Moves on from a phase whose time is up. `has_missed` is about the pair or the check that this
-// ends, if any. A pair that missed is followed by no question.
+// Moves on from a phase. `has_missed` is about the pair or the check that's under way, if any. A
+// pair that missed gets none of its remaining cues.
 pub fn Schedule.next_phase(self, now: MonotonicTime, has_missed: Bool) -> Schedule {
   phase: Phase = match @phase {
     :checking if has_missed => :poor
     :checking => return @after_good_check(now)
     :poor => :waiting
+    :ready | :trial(_) | :rest(_) if has_missed => return @after_miss(now)
     :ready => :trial(:first)
     :trial(position) => :rest(position)
     :rest(:first) => :trial(:second)
-    :rest(:second) => return if has_missed { @after_miss(now) } else { @after_hit(now) }
+    :rest(:second) => return @after_hit(now)
     :waiting | :asking | :done => return self
   }
 
@@ -93,7 +97,7 @@ pub fn Schedule.next_phase(self, now: MonotonicTime, has_missed: Bool) -> Schedu
 pub spec fn Schedule.advanced(self, now: MonotonicTime, has_missed: Bool) -> Schedule {
   opaque
 
-  if @is_due(now) { @next_phase(now, has_missed) } else { self }
+  if @is_due(now) or (has_missed and @is_playing()) { @next_phase(now, has_missed) } else { self }
 }
 
 fn Schedule.after_good_check(self, now: MonotonicTime) -> Schedule {

@@ -28,7 +28,7 @@ test "a pair is two trials with equal rests, and then a question" {
 
 test "a pair that missed isn't asked about, and its repeat has a new number" {
   var schedule = Schedule.new(usual_plan, at(0s))
-  expect run_pair(edit schedule, has_missed: true).last() == (5100ms, "wait\n")
+  expect run_pair(edit schedule, has_missed: true) == [(0ms, "ready 1\n"), (700ms, "wait\n")]
   expect run_pair(edit schedule, has_missed: false).last() == (5100ms, "ask 2\n")
   expect schedule.is_asking(2) and not schedule.is_asking(1)
 }

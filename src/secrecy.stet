@@ -65,9 +65,9 @@ pub fn secrets_change_nothing_but_the_touches(
     ones.has_reports_of(one.name) == others.has_reports_of(other.name)
   }
 
-  // A miss is the one thing that may show, and only once both trials are over.
-  proved require if event is :advance and one.session.schedule.phase is :rest(:second) {
-    one.session.has_missed() == other.session.has_missed()
+  // A miss is the one thing that may show, and only when the pair is judged.
+  proved require if event is :advance and one.session.schedule.is_playing() {
+    one.session.has_missed(now) == other.session.has_missed(now)
   }
 
   claim result
@@ -119,7 +119,8 @@ fn both_advance(
   edit others: Output,
   now: MonotonicTime,
 ) {
-  proved require one.looks_like(other) and one.session.has_missed() == other.session.has_missed()
+  proved require one.looks_like(other)
+  proved require one.session.has_missed(now) == other.session.has_missed(now)
   proved require ones.datagrams.size == 0 and others.datagrams.size == 0
   proved require if one.session.schedule.phase is :done {
     ones.has_reports_of(one.name) == others.has_reports_of(other.name)

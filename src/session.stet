@@ -271,9 +271,30 @@ pub fn Session.pong(edit self, link: Link, number: u32, arrived_at: MonotonicTim
 
 // When `release`, `ping` or `advance` next has something to do.
 pub fn Session.next_event(self) -> MonotonicTime? {
-  [@first.next_release(), @second.next_release(), @next_ping(), @schedule.deadline()]
+  [
+    @first.next_release(),
+    @second.next_release(),
+    @next_ping(),
+    @next_judgment(),
+    @schedule.deadline(),
+  ]
     .filter_map(t => t)
     .min()
+}
+
+// When the pair is next judged, and stopped if it has missed. The devices see a stop, so this must
+// never depend on a trial's delay, or on when a confirmation came.
+fn Session.next_judgment(self) -> MonotonicTime? {
+  match @schedule.phase {
+    :trial(position) if @trial(position).touch_count() == 0 =>
+      @schedule.since + @schedule.plan.trial_time
+    :rest(:second) => @schedule.deadline()
+    else => none
+  }
+}
+
+fn Session.is_judgment_due(self, now: MonotonicTime) -> Bool {
+  @next_judgment() is some(time) and now >= time
 }
 
 pub data MissedTrial { pair_number: u32, position: Position, miss: Miss }
@@ -294,25 +315,28 @@ fn Session.missed_trial(self) -> MissedTrial? {
   MissedTrial { pair_number, position: :second, miss: try @second.miss(tolerance, allowance) }
 }
 
-// Whether the check or the pair that ends with this phase has failed.
-pub spec fn Session.has_missed(self) -> Bool {
-  match @schedule.phase {
-    :checking => @check.passed(@schedule.plan) is none
-    :rest(:second) => @schedule.needs_check or not @both_hit()
-    else => false
-  }
+// Whether the check that's under way is failing, or the pair is to be stopped now.
+pub spec fn Session.has_missed(self, now: MonotonicTime) -> Bool {
+  if @schedule.phase is :checking { return @check.passed(@schedule.plan) is none }
+  @is_judgment_due(now) and (@schedule.needs_check or not @both_hit())
 }
 
 // The end of a check, or of a pair that has to be repeated.
 pub type Outcome = checked | missed(MissedTrial)
 
-// Ends the phase if its time is up, and returns anything that the operator should be told.
+// Stops a pair that's bound to miss, or else ends the phase if its time is up. Returns anything
+// that the operator should be told.
 pub fn Session.advance(edit self, now: MonotonicTime) -> Outcome? {
   // The touches that are due have been released.
   proved require @due(now).size == 0
 
   // All that the schedule learns of a pair or a check is whether it missed.
-  claim @schedule == (old @schedule).advanced(now, (old self).has_missed())
+  claim @schedule == (old @schedule).advanced(now, (old self).has_missed(now))
+
+  if @is_judgment_due(now) and @missed_trial() is some(missed) {
+    @schedule = @schedule.next_phase(now, has_missed: true)
+    return :missed(missed)
+  }
 
   if not @schedule.is_due(now) { return none }
   if @schedule.phase is :checking {
@@ -320,9 +344,8 @@ pub fn Session.advance(edit self, now: MonotonicTime) -> Outcome? {
     return :checked
   }
 
-  missed = if @schedule.phase is :rest(:second) { @missed_trial() } else { none }
-  @schedule = @schedule.next_phase(now, has_missed: missed is not none)
-  :missed(try missed)
+  @schedule = @schedule.next_phase(now, has_missed: false)
+  none
 }
 
 // Begins the pair that the experiment is waiting on, unless a check is due, something else is under

@@ -56,11 +56,13 @@ fn Rig.present(edit self, first_luck: Luck = :clean, second_luck: Luck = :clean)
   @session.begin_pair(@now)
   expect @end_phase() is none
   first = @tap(first_luck)
-  expect @end_phase() is none and @end_phase() is none
+  if @end_trial() is some(missed) { return Presented { first, second: none, missed } }
   second = @tap(second_luck)
-  expect @end_phase() is none
-  Presented { first, second, missed: @end_phase() }
+  Presented { first, second, missed: @end_trial() }
 }
+
+// Ends a trial and then its rest, unless the pair is stopped first.
+fn Rig.end_trial(edit self) -> MissedTrial? { @end_phase() else @end_phase() }
 
 fn Rig.answer(edit self, choice: Position) -> Bool {
   @session.answer(@session.schedule.pair_number, choice, @now) is not none
@@ -143,7 +145,10 @@ test "a touch outside a trial is dropped" {
     rig.session.touch(rig.new_touch())
     expect rig.session.release(rig.now + 1h) is none
     _ = rig.end_phase()
-    if rig.session.schedule.phase is :trial(_) { _ = rig.end_phase() }
+    if rig.session.schedule.phase is :trial(_) {
+      _ = rig.tap(:clean)
+      expect rig.end_phase() is none
+    }
   }
 }
 

@@ -42,7 +42,7 @@ pub spec fn Trial.is_spoiled(self) -> Bool { @fault is not none }
 pub spec fn Trial.is_full(self) -> Bool { @held.size + @sent.size >= 10_000 }
 pub spec fn Trial.last_held(self) -> Touch? { @held.items().last() }
 pub spec fn Trial.unsent(self) -> [Touch] { @held.items() }
-pub spec fn Trial.touch_count(self) -> Int { @held.size + @sent.size }
+pub fn Trial.touch_count(self) -> Int { @held.size + @sent.size }
 
 pub fn Trial.hold(edit self, take touch: Touch) {
   // A touch is held just as it came, or else the trial can't hit its target.

@@ -14,8 +14,9 @@ pub type Wireless {
   pub devices: Devices,
   pub sensor_trip: Duration? = 6ms,  // With none, the device doesn't reply.
   pub feedback_trip: Duration? = 12ms,
-  pub touch_after: Duration = 100ms,  // from a trial's cue
-  pub readonly cues: Timeline = [],   // each change of cue
+  pub touch_after: Duration? = 100ms,  // from a trial's cue, if the volunteer follows those
+  pub silent: Role? = none,            // a device that doesn't repeat its join
+  pub readonly cues: Timeline = [],    // each change of cue
   pub readonly pings: Timeline = [],
   former: List<Device> = [],  // These stay open, so that no new device gets an old one's address.
   since: Checkpoint,
@@ -47,6 +48,11 @@ fn Wireless.send_after(edit self, wait: Duration?, role: Role, text: Str) {
   if wait is some(time) { @pending.push(Pending { due: @now() + time, role, text }) }
 }
 
+pub fn Wireless.touch_at(edit self, time: Duration, number: Int) {
+  (@touched_at, @touch_number) = (time, number)
+  @send_after(time - @now(), :sensor, "touch {number}")
+}
+
 // The role's device leaves for another session, and a new one takes its seat.
 pub fn Wireless.replace(edit self, role: Role) {
   @device(role).tell("join other {role}")
@@ -72,10 +78,8 @@ fn Wireless.hear(edit self, role: Role, text: Str) -> Bool {
       expect role == :button
       if @cues.last() is some((_, last)) and last == text.trim() { return false }
       @cues.push((@now(), text.trim()))
-      if cue == "trial" {
-        @touch_number += 1
-        @touched_at = @now() + @touch_after
-        @send_after(@touch_after, :sensor, "touch {@touch_number}")
+      if cue == "trial" and @touch_after is some(wait) {
+        @touch_at(@now() + wait, @touch_number + 1)
       }
     }
   }
@@ -87,7 +91,10 @@ fn Wireless.hear(edit self, role: Role, text: Str) -> Bool {
 fn Wireless.step(edit self, end: Duration) -> List<Text> {
   now = @now()
   if now >= @next_join {
-    for role in Role.all { @device(role).tell("join {@devices.session} {role}") }
+    for role in Role.all {
+      if role != @silent { @device(role).tell("join {@devices.session} {role}") }
+    }
+
     @next_join += 1s
   }
 
@@ -144,6 +151,8 @@ pub fn Wireless.lines(edit self) -> List<Text> {
   output = @since.output()
   output.lines().filter(line => line.contains("\"{@devices.session}\"")).map(line => copy line)
 }
+
+pub fn Wireless.misses(edit self) -> List<Text> { @lines().filter(line => line.contains("missed")) }
 
 // Returns one member, as it's written, of each such line that has it.
 pub fn Wireless.reported(edit self, event: Str, member: Str) -> List<Text> {

@@ -944,8 +944,8 @@ test "a new sensor or feedback device makes its pair miss as unchecked, and is t
     ann.replace(role)
     expect ann.answer(4) == [0ms, 14ms]  // A simulated timer rounds up to a millisecond.
     expect ann.reported("answered", "delay_ms") == ["5.000", "400.000", "13.720"]
-    expect ann.cue_after("rest 3 2") == "check" and ann.pings.size == 80
-    expect ann.lines().filter(line => line.contains("missed"))
+    expect ann.cue_after(cue) == "check" and ann.pings.size == 80
+    expect ann.misses()
       == [`{"event":"missed","session":"ann","pair":3,"trial":1,"reason":"unchecked"}`]
   })
 }
@@ -1075,5 +1075,41 @@ test "each stopped pair is one of the three misses that call for a check" {
     ann.touch_after = none
     expect ann.play_until("ready 1") == 1300ms and ann.play_until("ready 2") == 3504ms
     expect ann.play_until("ready 3") == 5708ms and ann.play_until("check") == 7912ms
+  })
+}
+
+test "a touch that's out of sequence in a rest stops its pair at once" {
+  (number, time, cue): (Int, Duration, Text) =
+    each((3, 2700ms, "ready 2"), (2, 2908ms, "trial 1 2"))
+  with_wired((edit ann) => {
+    ann.touch_at(800ms, 1)
+    ann.touch_at(2700ms, number)
+    expect ann.play_until(cue) == time and ann.cue_after("rest 1 1") == cue
+    expect ann.misses() == if number == 3 { [missed_line(1, 1, "out_of_sequence")] } else { [] }
+  })
+}
+
+test "a new device stops a pair that's only ready, and the check begins at once" {
+  with_wireless((edit ann) => {
+    ann.play_to(1500ms)
+    ann.replace(:feedback)
+    _ = ann.play_until("ready 2")
+    expect ann.cues == [(0ms, "check"), (1300ms, "ready 1"), (1500ms, "check"), (2800ms, "ready 2")]
+    expect ann.pings[40..].filter(((_, ping)) => ping.contains("feedback"))
+      == List.filled_by(20, i => (1500ms + 50ms * i, "ping feedback {i + 21}\n"))
+    expect ann.misses() == [missed_line(1, 1, "unchecked")]
+  })
+}
+
+// With seed 2 the first pair adds 400 ms to its first trial, and with seed 3 to its second.
+test "a spoiled pair takes no more touches, and is stopped once any delay would be over" {
+  (seed, lag) = each((2, 400ms), (3, 0ms))
+  scenarios.run(main, settings: ["--listen", "127.0.0.1:8090", "--seed", "{seed}"], () => {
+    expect timeline.of_a_pair([(100ms, "touch 1"), (200ms, "touch 3"), (300ms, "touch 4")], []) == [
+      (0ms, "ready 1\n"),
+      (704ms, "trial 1 1\n"),
+      (804ms + lag, "touch 1"),
+      (1208ms, "ready 2\n"),
+    ]
   })
 }

@@ -228,3 +228,15 @@ test "a device is checked again if it left for another session, but not if it wa
     expect rig.has_sent("ping sensor 21\n") == has_left and rig.has_sent("ready 3\n") != has_left
   })
 }
+
+test "one touch too many stops its pair, once the others have been sent" {
+  with_rig((edit rig) => {
+    rig.wait_for("trial 1 1\n")
+    for number in 1..=10_000 { rig.tell(:sensor, "touch {number}") }
+    rig.now += 100ms
+    rig.tell(:sensor, "touch 10001")
+    rig.wait_for("ready 2\n")
+    expect rig.now == at(1104ms) and rig.has_sent("touch 10000") and not rig.has_sent("touch 10001")
+    expect rig.last_line().contains(`"trial":1,"reason":"too_many_touches"`)
+  })
+}

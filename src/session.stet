@@ -15,6 +15,7 @@ pub type Session {
   first: Trial = Trial.new(0s),
   second: Trial = Trial.new(0s),
   pub readonly last_touch: u32? = none,
+  sent_by: MonotonicTime? = none,  // the pair's touches so far, even with the longest delay
   totals: Totals = Totals.new(),
 }
   claim @schedule.plan == @experiment.plan and @schedule.answer_count == @experiment.answer_count()
@@ -141,15 +142,23 @@ spec fn Session.trial_at(self, position: Position) -> Trial {
   if position == :first { @first } else { @second }
 }
 
-// A trial takes each new touch that arrives within the trial time of its cue, until it's full.
+// The pair is bound to miss, for a reason that has nothing to do with its delays.
+fn Session.is_spoiled(self) -> Bool {
+  @schedule.is_playing() and (@schedule.needs_check or @first.is_spoiled() or @second.is_spoiled())
+}
+
+// A trial takes each next touch that arrives within the trial time of its cue, until it's full or
+// its pair is spoiled.
 spec fn Session.takes(self, touch: Touch, position: Position) -> Bool {
-  touch.number != @last_touch
+  (@last_touch is not some(last) or touch.number == (last + 1) % (1 << 32))
+    and not @is_spoiled()
     and @schedule.phase == :trial(position)
     and touch.arrived_at < @schedule.since + @schedule.plan.trial_time
     and not @trial_at(position).is_full()
 }
 
-// Takes a touch from the sensor. One that's outside both trials' time for touches is dropped.
+// Takes a touch from the sensor. One that's outside both trials' time for touches is dropped, and
+// so is one that would only put off the stop of a spoiled pair.
 pub fn Session.touch(edit self, take touch: Touch) {
   claim @schedule == old @schedule
   claim @last_touch == touch.number
@@ -173,7 +182,7 @@ pub fn Session.touch(edit self, take touch: Touch) {
   claim if touch.number != old @last_touch
       and @schedule.phase is :trial(position) | :rest(position)
       and @schedule.is_in_time(touch.arrived_at) {
-    @trial_at(position).is_spoiled() or @trial_at(position).last_held() == touch
+    @is_spoiled() or @trial_at(position).last_held() == touch
   }
 
   // A trial holds the touch if it takes it, and otherwise keeps just those that it had.
@@ -193,11 +202,13 @@ pub fn Session.touch(edit self, take touch: Touch) {
   (:trial(position) | :rest(position)) = @schedule.phase else return
   if not is_in_sequence { @trial(position).spoil(:out_of_sequence) }
 
-  if not @schedule.is_in_time(touch.arrived_at) { return }
+  if @is_spoiled() or not @schedule.is_in_time(touch.arrived_at) { return }
 
   // A touch that waited in the socket until its trial was over can no longer be delivered.
   if @schedule.phase is :rest(_) { return @trial(position).spoil(:unconfirmed) }
+  sent_by = touch.arrived_at + @schedule.plan.delivery_time()
   @trial(position).hold(touch)
+  if not @is_spoiled() { @sent_by = max(@sent_by else sent_by, sent_by) }
 }
 
 // A new sensor has numbers of its own, which can't show whether the old one's last touches were
@@ -285,6 +296,7 @@ pub fn Session.next_event(self) -> MonotonicTime? {
 // When the pair is next judged, and stopped if it has missed. The devices see a stop, so this must
 // never depend on a trial's delay, or on when a confirmation came.
 fn Session.next_judgment(self) -> MonotonicTime? {
+  if @is_spoiled() { return @sent_by else @schedule.since }
   match @schedule.phase {
     :trial(position) if @trial(position).touch_count() == 0 =>
       @schedule.since + @schedule.plan.trial_time

@@ -40,6 +40,7 @@ fn Rig.tap(edit self, luck: Luck) -> Duration? {
   touch = @new_touch()
   @session.touch(touch)
   if luck == :duplicated { @session.touch(touch) }
+  if luck == :lost_before { return none }
 
   @now = @session.next_event() else panic("the touch isn't due")
   while @session.release(@now) is some(bytes) { @feedback.push(bytes) }
@@ -120,9 +121,9 @@ test "a change of sensor spoils a pair once its first trial has begun" {
   changed_in = each(0..5)
   rig.session.begin_pair(rig.now)
   for phase in 0..5 {
-    if phase == changed_in { rig.session.change_sensor() }
     if rig.session.schedule.phase is :trial(_) { _ = rig.tap(:clean) }
-    missed = rig.end_phase()
+    if phase == changed_in { rig.session.change_sensor() }
+    missed = missed else rig.end_phase()
   }
 
   expect missed?.miss == if changed_in == 0 { none } else { :out_of_sequence }

@@ -39,6 +39,9 @@ type Script {
   pair: Int = 0,
   touch_number: Int = 0,
   has_missed: Bool = false,
+  is_spoiled: Bool = false,
+  carried_at: Duration = 0s,  // when the latest touch that was carried arrived
+  stop_at: Duration? = none,
   expected: Transcript = Transcript {},
 }
 
@@ -65,30 +68,46 @@ fn Script.pry(edit self) {
   @cast.feedback.tell("got {@touch_number + 1}")
 }
 
-fn Script.touch(edit self, is_carried: Bool) {
-  is_unlucky = is_carried and @luck.chance(0.1)
+fn Script.touch(edit self, is_in_time: Bool) {
+  is_unlucky = is_in_time and @luck.chance(0.1)
   fate: Fate = if is_unlucky { Fate.all[@luck.between(1, 3)] } else { :clean }
   @touch_number += if fate == :after_a_gap { 2 } else { 1 }
   touch = "touch {@touch_number} {fate}"
   @cast.sensor.tell(touch)
-  if is_carried { @expected.touches.push(touch) }
+  if @is_spoiled or not is_in_time { return }
   if is_unlucky { @has_missed = true }
+  if fate == :after_a_gap {
+    @is_spoiled = true
+    @stop_at = max(@elapsed(), @carried_at + delivery_time)
+  } else {
+    @expected.touches.push(touch)
+    @carried_at = @elapsed()
+  }
 }
 
-// Acts at two random moments of a stretch of time, and returns as that ends.
+fn Script.is_stopped(self) -> Bool { @stop_at is some(time) and @elapsed() >= time }
+
+// Returns sooner if the pair is stopped.
+fn Script.sleep_until(self, time: Duration) {
+  if not @is_stopped() { _ = tasks.sleep(min(time, @stop_at else time) - @elapsed()) }
+}
+
+// Acts at two random moments of a stretch of time, and returns as that ends or the pair is stopped.
 fn Script.spend(edit self, cue: Str, time: Duration, takes_touches: Bool = false) {
-  end = Clock.monotonic() + time
+  end = @elapsed() + time
   for _ in 0..2 {
-    _ = tasks.sleep(Duration.from_ms(@luck.between(1, time.ms() / 2 - 1)))
+    @sleep_until(@elapsed() + 1ms * @luck.between(1, time.ms() / 2 - 1))
+    if @is_stopped() { return }
     @join(cue)
     @pry()
-    @touch(is_carried: takes_touches)
+    @touch(is_in_time: takes_touches)
   }
 
-  _ = tasks.sleep(end - Clock.monotonic())
+  @sleep_until(end)
 }
 
 fn Script.next_phase(edit self, cue: Str, time: Duration = 500ms, takes_touches: Bool = false) {
+  if @is_stopped() { return }
   @expected.button.push((@elapsed(), "{cue}\n"))
   @spend(cue, time, takes_touches)
 }
@@ -109,7 +128,6 @@ fn Script.play_any_check(edit self) {
 // Returns whether the pair was asked about.
 fn Script.play_pair(edit self) -> Bool {
   @pair += 1
-  @has_missed = false
   @begin("ready {@pair}", delivery_time + gap)
   for position in 1..=2 {
     @next_phase("trial {@pair} {position}", trial_time, takes_touches: true)
@@ -117,7 +135,11 @@ fn Script.play_pair(edit self) -> Bool {
     @next_phase("rest {@pair} {position}", gap)
   }
 
-  if @has_missed { return false }
+  if @has_missed {
+    (@has_missed, @is_spoiled, @stop_at) = (false, false, none)
+    return false
+  }
+
   @next_phase("ask {@pair}")
   @cast.button.tell("answer {@pair} {1 + @luck.below(2)}")
   true

@@ -38,7 +38,7 @@ pub type Trial {
 
 pub fn Trial.new(target: Duration) -> Trial { Trial { target } }
 
-pub spec fn Trial.is_spoiled(self) -> Bool { @fault is not none }
+pub fn Trial.is_spoiled(self) -> Bool { @fault is not none }
 pub spec fn Trial.is_full(self) -> Bool { @held.size + @sent.size >= 10_000 }
 pub spec fn Trial.last_held(self) -> Touch? { @held.items().last() }
 pub spec fn Trial.unsent(self) -> [Touch] { @held.items() }

@@ -119,6 +119,10 @@ fn Wireless.step(edit self, end: Duration) -> List<Text> {
   news
 }
 
+pub fn Wireless.play_to(edit self, end: Duration) {
+  while @now() < end { _ = @step(end) }
+}
+
 // Plays until a device is sent this, and returns when that was.
 pub fn Wireless.play_until(edit self, text: Str) -> Duration {
   end = @now() + 1m
@@ -146,8 +150,7 @@ pub fn Wireless.cue_after(self, cue: Str) -> Text? {
 
 // Plays on while the relay writes, and then returns the session's lines of results.
 pub fn Wireless.lines(edit self) -> List<Text> {
-  end = @now() + 20ms
-  while @now() < end { _ = @step(end) }
+  @play_to(@now() + 20ms)
   output = @since.output()
   output.lines().filter(line => line.contains("\"{@devices.session}\"")).map(line => copy line)
 }

@@ -189,7 +189,7 @@ fn release_touches(
     and session.touch_counts() == (old session).touch_counts()
   claim session.experiment == (old session).experiment and session.check == (old session).check
   claim session.schedule == (old session).schedule
-    and session.both_hit() == (old session).both_hit()
+    and session.has_missed(now) == (old session).has_missed(now)
 
   while session.release(now) is some(touch) {
     invariant output.datagrams + addressed_to(feedback, session.due(now))

@@ -123,7 +123,7 @@ test "one trial of each pair is delayed, and then the button is asked which" {
 test "a pair with a late confirmation is repeated, and can't be answered" {
   with_server(() => {
     var ann = Devices.join("ann")
-    expect ann.play(1, confirm_after: 5ms) == [0ms, 5ms]
+    expect ann.miss(1, confirm_after: 5ms) == [0ms, 5ms]
     expect ann.play(2, confirm_after: 4ms) == [0ms, 5ms] and ann.button.next() == "ask 2\n"
     expect ann.button.ask("answer 1 2") == ""
   })
@@ -134,7 +134,7 @@ test "a trial may be as late as --tolerance, and no later" {
   settings = "--listen 127.0.0.1:8090 --seed 7 --min-delay 50ms --tolerance {tolerance}"
   scenarios.run(main, settings: settings.words().list(), () => {
     var ann = Devices.join("ann")
-    expect ann.play(1, confirm_after: tolerance + 1ms) == [0ms, 50ms]
+    expect ann.miss(1, confirm_after: tolerance + 1ms) == [0ms, 50ms]
     expect ann.play(2, confirm_after: tolerance) == [0ms, 50ms] and ann.button.next() == "ask 2\n"
   })
 }
@@ -169,10 +169,6 @@ test "a stranger, or a device in another role or session, can't touch, confirm o
     stranger.tell("got 0")
     bob.feedback.tell("got 0")
     ann.sensor.tell("got 0")
-    expect ann.button.next() == "rest 1 1\n" and ann.button.next() == "trial 1 2\n"
-    expect ann.tap() == 5ms and ann.button.ask("join ann button") == "joined\n"
-    expect ann.feedback.ask("join ann feedback") == "joined\n"
-    expect ann.button.next() == "trial 1 2\n" and ann.button.next() == "rest 1 2\n"
 
     expect ann.play(2) == [0ms, 5ms] and ann.button.next() == "ask 2\n"
     stranger.tell("answer 2 1")
@@ -186,7 +182,8 @@ test "the operator is told of the seed, each miss and each answer" {
   with_server(() => {
     since = checkpoint()
     var ann = Devices.join("ann")
-    _ = ann.play(1, confirm_after: 6ms)
+    expect ann.button.next() == "ready 1\n" and ann.button.next() == "trial 1 1\n"
+    _ = ann.tap(confirm_after: 6ms)
     _ = ann.play(2)
     expect ann.button.next() == "ask 2\n" and not since.output().contains(`"delayed"`)
     expect ann.button.ask("answer 2 1") == "ready 3\n"
@@ -605,8 +602,8 @@ fn Deed.perform(self, edit ann: Devices, pair: Int) {
       for role in ["sensor", "feedback", "button"] { device.tell("join bob {role}") }
     }
     :miss_a_pair => {
-      _ = ann.play(pair, confirm_after: 5ms)
-      _ = tasks.sleep(300ms)
+      _ = ann.miss(pair, confirm_after: 5ms)
+      ann.expect_cue("ready {pair + 1}\n")
     }
     :answer_a_pair => {
       _ = ann.play(pair)
@@ -846,11 +843,17 @@ test "a touch is on target just if it's confirmed in the feedback link's window"
   trial = each(1, 2)
   with_wireless((edit ann) => {
     ann.feedback_trip = ping_trip
-    _ = ann.play_until("trial 1 {trial}")
+    touched_at = ann.play_until("trial 1 {trial}") + 100ms
     ann.feedback_trip = touch_trip
-    _ = ann.play_until("rest 1 {trial}")
+    _ = ann.play_until("touch {trial}")
     ann.feedback_trip = ping_trip
-    expect ann.play_until(if errors.is_empty() { "ask 1" } else { "ready 2" }) == 6412ms
+    if errors.is_empty() {
+      expect ann.play_until("ask 1") == 6412ms
+    } else {
+      window_end = max(ping_trip + 2ms, 4ms)
+      expect ann.play_until("ready 2") == touched_at + 400ms + window_end + 1ms
+    }
+
     expect ann.reported("missed", "error_ms") == errors
     expect ann.reported("missed", "trial") == errors.map(_ => "{trial}")
     expect ann.reported("missed", "reason").all(reason => reason == "off_target")
@@ -892,7 +895,7 @@ test "three misses in a row lead to a new check, and leave the delays as they we
     ann.feedback_trip = 30ms
     for pair in 14..=83 { delays.push(ann.answer(pair)) }
     _ = ann.play_until("done")
-    expect delays == expected and ann.cue_after("rest 13 2") == "check"
+    expect delays == expected and ann.cue_after("trial 13 1") == "check"
     expect ann.reported("missed", "pair") == ["11", "12", "13"]
     expect ann.reported("checked", "median_ms") == ["6.000", "12.000", "6.000", "30.000"]
     expect ann.reported("answered", "link_ms")
@@ -939,8 +942,9 @@ test "a new sensor or feedback device makes its pair miss as unchecked, and is t
   cue = each("ready 3", "trial 3 1", "rest 3 1", "trial 3 2", "rest 3 2")
   with_wireless((edit ann) => {
     for pair in 1..=2 { _ = ann.answer(pair) }
+    cued_at = ann.play_until(cue)
     ann.feedback_trip = each(12ms, 30ms)
-    _ = ann.play_until(cue)
+    ann.play_to(cued_at + each(0ms, 150ms))  // That's before any touch, or after its confirmation.
     ann.replace(role)
     expect ann.answer(4) == [0ms, 14ms]  // A simulated timer rounds up to a millisecond.
     expect ann.reported("answered", "delay_ms") == ["5.000", "400.000", "13.720"]
@@ -1111,5 +1115,34 @@ test "a spoiled pair takes no more touches, and is stopped once any delay would 
       (804ms + lag, "touch 1"),
       (1208ms, "ready 2\n"),
     ]
+  })
+}
+
+// The stop is due a microsecond after the window's end, and a simulated timer rounds that up.
+test "a late or lost confirmation stops its pair at the same time, whichever trial is delayed" {
+  (seed, trip, reason): (Seed, Duration?, Str) = each(
+    (2, none, "unconfirmed"),
+    (3, none, "unconfirmed"),
+    (2, 6ms, "unconfirmed"),
+    (3, 6ms, "off_target"),
+  )
+  scenarios.run(main, settings: ["--listen", "127.0.0.1:8090", "--seed", "{seed}"], () => {
+    var ann = Wireless.join("ann")
+    ann.feedback_trip = trip
+    _ = ann.play_until("ready 2")
+    expect ann.cues == [(0ms, "ready 1"), (704ms, "trial 1 1"), (1209ms, "ready 2")]
+    expect ann.reported("missed", "reason").join(" ") == reason
+  })
+}
+
+test "a link that fails while the volunteer taps on changes neither the touches nor the stop" {
+  scenarios.run(main, settings: ["--listen", "127.0.0.1:8090", "--seed", "{each(2, 3)}"], () => {
+    var ann = Wireless.join("ann")
+    (ann.feedback_trip, ann.touch_after) = (0ms, none)
+    for i in 0..5 { ann.touch_at(800ms + 250ms * i, i + 1) }
+    ann.play_to(1100ms)
+    ann.feedback_trip = none
+    _ = ann.play_until("touch 5")
+    expect ann.play_until("ready 2") == 2205ms and ann.cue_after("trial 1 1") == "ready 2"
   })
 }

@@ -55,15 +55,15 @@ fn Rig.wait_until(edit self, end: MonotonicTime) {
 // the report of any miss.
 fn Rig.play(edit self, touch_stall: Duration, got_stall: Duration) -> Report? {
   for trial in 1..=2 {
+    if @has_sent("ready 2\n") { break }
     @wait_for("trial 1 {trial}\n")
     @tell(:sensor, "touch {trial}", touch_stall)
     @wait_for("touch {trial}")
     @tell(:feedback, "got {trial}", got_stall)
+    @wait_until(@now + 500ms)
   }
 
-  @wait_for("rest 1 2\n")
-  @now += usual_plan.gap
-  @relay.advance(@now, edit @output)
+  if not @has_sent("ready 2\n") { @wait_for("ask 1\n") }
   @output.reports.filter(report => report is :missed(_)).first()
 }
 

@@ -8,6 +8,13 @@ import ./schedule { Schedule }
 import ./totals { Totals }
 import ./trial { Miss, Touch, Trial }
 
+// The deadlines of the touches that a trial has taken since it was last judged. Both allow for the
+// longest delay, since the trial's own would show in the time of a stop.
+pub data Unjudged {
+  sent_by: MonotonicTime,
+  overdue_at: MonotonicTime,  // from when any confirmation is too late
+}
+
 pub type Session {
   pub readonly experiment: Experiment,
   pub readonly schedule: Schedule,
@@ -15,7 +22,7 @@ pub type Session {
   first: Trial = Trial.new(0s),
   second: Trial = Trial.new(0s),
   pub readonly last_touch: u32? = none,
-  sent_by: MonotonicTime? = none,  // the pair's touches so far, even with the longest delay
+  unjudged: Unjudged? = none,
   totals: Totals = Totals.new(),
 }
   claim @schedule.plan == @experiment.plan and @schedule.answer_count == @experiment.answer_count()
@@ -100,9 +107,15 @@ pub type Session {
     @touch_counts() == (old self).touch_counts()
   }
 
-pub spec fn Session.both_hit(self) -> Bool {
-  (tolerance, allowance) = (@experiment.plan.tolerance, @allowance())
-  @first.hit_target(tolerance, allowance) and @second.hit_target(tolerance, allowance)
+pub spec fn Session.both_hit(self) -> Bool { @has_hit(:first) and @has_hit(:second) }
+
+spec fn Session.has_hit(self, position: Position) -> Bool {
+  @trial_at(position).hit_target(@experiment.plan.tolerance, @allowance())
+}
+
+// Whether the latest trial has hit its target so far.
+pub spec fn Session.is_on_target(self) -> Bool {
+  @schedule.phase is :trial(position) | :rest(position) and @has_hit(position)
 }
 
 // Where the feedback link's window starts, which is at zero if the links aren't checked.
@@ -206,9 +219,13 @@ pub fn Session.touch(edit self, take touch: Touch) {
 
   // A touch that waited in the socket until its trial was over can no longer be delivered.
   if @schedule.phase is :rest(_) { return @trial(position).spoil(:unconfirmed) }
-  sent_by = touch.arrived_at + @schedule.plan.delivery_time()
+  latest_release = touch.arrived_at + @schedule.plan.delivery_time()
   @trial(position).hold(touch)
-  if not @is_spoiled() { @sent_by = max(@sent_by else sent_by, sent_by) }
+  if @trial(position).is_spoiled() { return }
+
+  // A confirmation at the very end of the window still counts.
+  sent_by = max(@unjudged?.sent_by else latest_release, latest_release)
+  @unjudged = Unjudged { sent_by, overdue_at: sent_by + @allowance() + 1us }
 }
 
 // A new sensor has numbers of its own, which can't show whether the old one's last touches were
@@ -296,13 +313,12 @@ pub fn Session.next_event(self) -> MonotonicTime? {
 // When the pair is next judged, and stopped if it has missed. The devices see a stop, so this must
 // never depend on a trial's delay, or on when a confirmation came.
 fn Session.next_judgment(self) -> MonotonicTime? {
-  if @is_spoiled() { return @sent_by else @schedule.since }
-  match @schedule.phase {
-    :trial(position) if @trial(position).touch_count() == 0 =>
-      @schedule.since + @schedule.plan.trial_time
-    :rest(:second) => @schedule.deadline()
-    else => none
+  if @is_spoiled() { return @unjudged?.sent_by else @schedule.since }
+  if @schedule.phase is :trial(position) and @trial(position).touch_count() == 0 {
+    return @schedule.since + @schedule.plan.trial_time
   }
+
+  @unjudged?.overdue_at
 }
 
 fn Session.is_judgment_due(self, now: MonotonicTime) -> Bool {
@@ -319,18 +335,15 @@ fn Session.missed_trial(self) -> MissedTrial? {
     return MissedTrial { pair_number, position: :first, miss: :unchecked }
   }
 
-  (tolerance, allowance) = (@experiment.plan.tolerance, @allowance())
-  if @first.miss(tolerance, allowance) is some(miss) {
-    return MissedTrial { pair_number, position: :first, miss }
-  }
-
-  MissedTrial { pair_number, position: :second, miss: try @second.miss(tolerance, allowance) }
+  (:trial(position) | :rest(position)) = @schedule.phase else return none
+  miss = try @trial(position).miss(@schedule.plan.tolerance, @allowance())
+  MissedTrial { pair_number, position, miss }
 }
 
 // Whether the check that's under way is failing, or the pair is to be stopped now.
 pub spec fn Session.has_missed(self, now: MonotonicTime) -> Bool {
   if @schedule.phase is :checking { return @check.passed(@schedule.plan) is none }
-  @is_judgment_due(now) and (@schedule.needs_check or not @both_hit())
+  @is_judgment_due(now) and (@schedule.needs_check or not @is_on_target())
 }
 
 // The end of a check, or of a pair that has to be repeated.
@@ -345,9 +358,13 @@ pub fn Session.advance(edit self, now: MonotonicTime) -> Outcome? {
   // All that the schedule learns of a pair or a check is whether it missed.
   claim @schedule == (old @schedule).advanced(now, (old self).has_missed(now))
 
-  if @is_judgment_due(now) and @missed_trial() is some(missed) {
-    @schedule = @schedule.next_phase(now, has_missed: true)
-    return :missed(missed)
+  if @is_judgment_due(now) {
+    missed = @missed_trial()
+    @unjudged = none
+    if missed is some(trial) {
+      @schedule = @schedule.next_phase(now, has_missed: true)
+      return :missed(trial)
+    }
   }
 
   if not @schedule.is_due(now) { return none }

@@ -38,7 +38,6 @@ type Script {
   checks_links: Bool,
   pair: Int = 0,
   touch_number: Int = 0,
-  has_missed: Bool = false,
   is_spoiled: Bool = false,
   carried_at: Duration = 0s,  // when the latest touch that was carried arrived
   stop_at: Duration? = none,
@@ -75,13 +74,15 @@ fn Script.touch(edit self, is_in_time: Bool) {
   touch = "touch {@touch_number} {fate}"
   @cast.sensor.tell(touch)
   if @is_spoiled or not is_in_time { return }
-  if is_unlucky { @has_missed = true }
   if fate == :after_a_gap {
     @is_spoiled = true
     @stop_at = max(@elapsed(), @carried_at + delivery_time)
   } else {
     @expected.touches.push(touch)
     @carried_at = @elapsed()
+
+    // That's just after the window's end, by a simulated timer.
+    if is_unlucky or @stop_at is not none { @stop_at = @carried_at + delivery_time + 1ms }
   }
 }
 
@@ -135,8 +136,8 @@ fn Script.play_pair(edit self) -> Bool {
     @next_phase("rest {@pair} {position}", gap)
   }
 
-  if @has_missed {
-    (@has_missed, @is_spoiled, @stop_at) = (false, false, none)
+  if @is_stopped() {
+    (@is_spoiled, @stop_at) = (false, none)
     return false
   }
 

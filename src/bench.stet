@@ -2,6 +2,7 @@
 part secrecy
 
 import net
+import ./check { Check }
 import ./experiment { Position, Seed }
 import ./link { Link }
 import ./output { Outgoing, Output }
@@ -10,7 +11,7 @@ import ./protocol { Action, Role }
 import ./report
 import ./seats { Seats }
 import ./session { Session }
-import ./trial { Touch }
+import ./trial { Touch, Trial }
 
 // How long a volunteer's answers are kept when all of the devices go silent, as in a change of
 // batteries.
@@ -18,6 +19,10 @@ const longest_break = 10m
 
 // `arrived_at` is when it reached this machine, which may be well before the relay read it.
 pub data Incoming { device: net.Peer, bytes: List<u8>, arrived_at: MonotonicTime }
+
+fn Incoming.as_touch(self, number: u32) -> Touch {
+  Touch { number, arrived_at: @arrived_at, bytes: @bytes }
+}
 
 pub type Bench {
   name: Text,
@@ -132,6 +137,13 @@ pub fn Bench.act(edit self, action: Action, datagram: Incoming, edit output: Out
       (old @session).schedule
     }
 
+  // Only the sensor's touch can spoil a trial, or put off its judgment.
+  claim if action is :touch(number) and (old @seats).holder(:sensor) == datagram.device {
+    @session.is_after_touch(old @session, datagram.as_touch(number))
+  } else {
+    @session.has_touches_like(old @session)
+  }
+
   // A pong keeps neither a seat nor a session.
   claim if action is :pong(_, _) { identical(@seats, old @seats) and @heard_at == old @heard_at }
 
@@ -139,6 +151,27 @@ pub fn Bench.act(edit self, action: Action, datagram: Incoming, edit output: Out
   claim if @session.experiment.is_finished() and not (old @session).experiment.is_finished() {
     output.reports.last() == report.finished(@name, @session.experiment, @session.total())
   }
+
+  // A touch or a confirmation is timed by when it arrived, however long it then waited to be read.
+  claim before Trial.hold(_, touch) {
+    action == :touch(touch.number)
+      and touch.bytes == datagram.bytes
+      and touch.arrived_at == datagram.arrived_at
+  }
+
+  claim before Trial.confirm(_, number, time) {
+    action == :got(number) and time == datagram.arrived_at
+  }
+
+  // So is a pong, and a device's hold on its seat.
+  claim before Check.pong(_, link, number, time) {
+    action == :pong(link, number) and time == datagram.arrived_at
+  }
+
+  claim before Seats.sit(_, _, _, time) { time == datagram.arrived_at }
+
+  // A staircase is given the choice that the button sent.
+  claim before Session.answer(_, pair_number, choice, _) { action == :answer(pair_number, choice) }
 
   if @seats.holder(action.role()) != datagram.device { return }
   arrived_at = datagram.arrived_at
@@ -151,7 +184,7 @@ pub fn Bench.act(edit self, action: Action, datagram: Incoming, edit output: Out
   }
 
   match action {
-    :touch(number) => @session.touch(Touch { number, arrived_at, bytes: datagram.bytes })
+    :touch(number) => @session.touch(datagram.as_touch(number))
     :got(number) => @session.confirm(number, arrived_at)
     :answer(pair_number, choice) => @answer(pair_number, choice, arrived_at, edit output)
     :pong(link, number) => @session.pong(link, number, arrived_at)
@@ -185,11 +218,10 @@ fn release_touches(
 ) {
   claim output.datagrams == (old output).datagrams + addressed_to(feedback, (old session).due(now))
   claim session.due(now).size == 0 and identical(output.reports, (old output).reports)
-  claim session.last_touch == (old session).last_touch
-    and session.touch_counts() == (old session).touch_counts()
+  claim session.has_touches_like(old session)
   claim session.experiment == (old session).experiment and session.check == (old session).check
   claim session.schedule == (old session).schedule
-    and session.has_missed(now) == (old session).has_missed(now)
+    and session.is_on_target() == (old session).is_on_target()
 
   while session.release(now) is some(touch) {
     invariant output.datagrams + addressed_to(feedback, session.due(now))
@@ -240,6 +272,16 @@ pub fn Bench.advance(edit self, now: MonotonicTime, edit output: Output) {
 
   claim @session.touch_counts()
     == if begins and not ended.needs_check { (0, 0) } else { (old @session).touch_counts() }
+
+  claim @session.spoiled_trials()
+    == if begins and not ended.needs_check {
+      (false, false)
+    } else {
+      (old @session).spoiled_trials()
+    }
+
+  claim @session.unjudged
+    == if (old @session).is_judgment_due(now) { none } else { (old @session).unjudged }
 
   // A ping is sent just if it's due, and the cue is `check`.
   spec check = if begins and ended.needs_check {

@@ -54,29 +54,17 @@ pub fn Relay.receive(edit self, datagram: Incoming, edit output: Output) {
       })
   }
 
-  // A touch or a confirmation is timed by when it arrived, however long it then waited to be read.
-  claim before Trial.hold(_, touch) {
-    protocol.parse(datagram.bytes) == :act(:touch(touch.number))
-      and touch.bytes == datagram.bytes
-      and touch.arrived_at == datagram.arrived_at
+  // A bench is given just what the datagram says, and its claims say what it does with that.
+  claim never uses Trial.hold except [Bench.act]
+  claim never uses Trial.confirm except [Bench.act]
+  claim never uses Check.pong except [Bench.act]
+  claim never uses Session.answer except [Bench.act]
+  claim before Bench.act(_, action, given, _) {
+    protocol.parse(datagram.bytes) == :act(action) and given == datagram
   }
 
-  claim before Trial.confirm(_, number, arrived_at) {
-    protocol.parse(datagram.bytes) == :act(:got(number)) and arrived_at == datagram.arrived_at
-  }
-
-  // So is a pong, and a device's hold on its seat.
-  claim before Check.pong(_, link, number, arrived_at) {
-    protocol.parse(datagram.bytes) == :act(:pong(link, number))
-      and arrived_at == datagram.arrived_at
-  }
-
-  claim before Seats.sit(_, _, _, time) { time == datagram.arrived_at }
-
-  // A staircase is given the choice that the button sent.
-  claim before Session.answer(_, pair_number, choice, _) {
-    protocol.parse(datagram.bytes) == :act(:answer(pair_number, choice))
-  }
+  // A join is timed by when it arrived, however long it then waited to be read.
+  claim before Seats.sit(_, _, _, time) { time == datagram.arrived_at } except [Bench.act]
 
   match protocol.parse(datagram.bytes) else return {
     :join(name, role) => {

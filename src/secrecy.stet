@@ -26,13 +26,12 @@ fn Bench.undergo(edit self, event: Event, now: MonotonicTime, edit output: Outpu
   true
 }
 
-// This leaves out the experiment, and all of the trials but how many touches they've taken. Those
-// hold all of the secrets.
+// This leaves out the experiment, and all of the trials but how many touches they've taken and
+// whether the sensor spoiled them. Those hold all of the secrets.
 spec fn Bench.looks_like(self, other: Bench) -> Bool {
   @session.schedule == other.session.schedule
     and @session.check == other.session.check
-    and @session.last_touch == other.session.last_touch
-    and @session.touch_counts() == other.session.touch_counts()
+    and @session.has_touches_like(other.session)
     and identical(@seats, other.seats)
     and @heard_at == other.heard_at
     and @sent_cue == other.sent_cue
@@ -47,6 +46,12 @@ pub proof fn new_benches_look_alike(
 ) {
   claim Bench.new(name, Session.new(plan, seed, now), now)
     .looks_like(Bench.new(name, Session.new(plan, other_seed, now), now))
+}
+
+pub proof fn both_are_judged_at_once(one: Bench, other: Bench) {
+  require one.looks_like(other)
+
+  claim one.session.next_judgment() == other.session.next_judgment()
 }
 
 pub fn secrets_change_nothing_but_the_touches(
@@ -65,9 +70,9 @@ pub fn secrets_change_nothing_but_the_touches(
     ones.has_reports_of(one.name) == others.has_reports_of(other.name)
   }
 
-  // A miss is the one thing that may show, and only when the pair is judged.
-  proved require if event is :advance and one.session.schedule.is_playing() {
-    one.session.has_missed(now) == other.session.has_missed(now)
+  // A miss is the one thing that may show, and only when a trial is judged.
+  proved require if event is :advance and one.session.is_judgment_due(now) {
+    one.session.is_on_target() == other.session.is_on_target()
   }
 
   claim result
@@ -108,8 +113,33 @@ fn both_act(
   one.act(action, datagram, edit ones)
   other.act(action, datagram, edit others)
   prove one.session.check == other.session.check by { cases action }
-  prove one.session.last_touch == other.session.last_touch by { cases action }
-  prove one.session.touch_counts() == other.session.touch_counts() by { cases action }
+  prove one.session.has_touches_like(other.session) by {
+    if action is :touch(number) and (old one).holder(:sensor) == datagram.device {
+      touch = datagram.as_touch(number)
+      a_touch_does_the_same_to_both(
+        (old one).session,
+        (old other).session,
+        one.session,
+        other.session,
+        touch,
+      )
+    }
+  }
+}
+
+proof fn a_touch_does_the_same_to_both(
+  one: Session,
+  other: Session,
+  one_after: Session,
+  other_after: Session,
+  touch: Touch,
+) {
+  require one.schedule == other.schedule
+    and one.check == other.check
+    and one.has_touches_like(other)
+  require one_after.is_after_touch(one, touch) and other_after.is_after_touch(other, touch)
+
+  claim one_after.has_touches_like(other_after)
 }
 
 fn both_advance(
@@ -140,6 +170,7 @@ fn both_advance(
 // Nothing but a touch is due. Of two benches that look alike, both are idle or neither is.
 spec fn Bench.is_idle(self, now: MonotonicTime, output: Output) -> Bool {
   not @session.schedule.is_due(now)
+    and not @session.is_judgment_due(now)
     and not (@session.schedule.phase is :waiting and @seats.is_everyone_present(now))
     and not (@session.next_ping() is some(time) and now >= time)
     and @cue_after(@sent_cue, output).size == 0

@@ -22,7 +22,7 @@ pub type Session {
   first: Trial = Trial.new(0s),
   second: Trial = Trial.new(0s),
   pub readonly last_touch: u32? = none,
-  unjudged: Unjudged? = none,
+  pub readonly unjudged: Unjudged? = none,
   totals: Totals = Totals.new(),
 }
   claim @schedule.plan == @experiment.plan and @schedule.answer_count == @experiment.answer_count()
@@ -52,6 +52,18 @@ pub type Session {
   claim every position: Position {
     every touch in @trial_at(position).unsent() { @schedule.is_in_time(touch.arrived_at) }
   }
+
+  // The latest trial's touches have all been found on target, or else they'll be judged by the end
+  // of its rest, and not before each has had its time.
+  claim match @schedule.phase {
+    :trial(position) | :rest(position) => @accounts_for(@trial_at(position))
+    else => @unjudged is none
+  }
+
+  // A trial starts afresh, and the second is played only if the first hit its target.
+  claim if @schedule.phase is :ready { @first.is_fresh() }
+  claim if @schedule.phase is :ready | :trial(:first) | :rest(:first) { @second.is_fresh() }
+  claim if @schedule.phase is :trial(:second) | :rest(:second) { @has_hit(:first) }
 
   // The volunteer is only asked about trials that hit their targets.
   claim if @schedule.phase is :asking { @both_hit() }
@@ -107,6 +119,30 @@ pub type Session {
     @touch_counts() == (old self).touch_counts()
   }
 
+  // Only the sensor spoils one, and never a touch's release or its confirmation.
+  claim every method except [trial, touch, change_sensor, begin_pair] {
+    @spoiled_trials() == (old self).spoiled_trials()
+  }
+
+spec fn Session.accounts_for(self, latest: Trial) -> Bool {
+  opaque
+
+  plan = @schedule.plan
+  is_resting = @schedule.phase is :rest(_)
+  if latest.touch_count() == 0 { return @unjudged is none and not is_resting }
+  is_settled = latest.is_spoiled() or latest.hit_target(plan.tolerance, @allowance())
+  unjudged = @unjudged else return is_settled and latest.unsent().size == 0
+  trial_end = if is_resting {
+    @schedule.since
+  } else {
+    @schedule.since + plan.trial_time + plan.delivery_time()
+  }
+
+  latest.is_awaited_until(unjudged.sent_by, plan.delivery_time())
+    and unjudged.sent_by <= trial_end
+    and unjudged.overdue_at == unjudged.sent_by + @allowance() + 1us
+}
+
 pub spec fn Session.both_hit(self) -> Bool { @has_hit(:first) and @has_hit(:second) }
 
 spec fn Session.has_hit(self, position: Position) -> Bool {
@@ -120,6 +156,8 @@ pub spec fn Session.is_on_target(self) -> Bool {
 
 // Where the feedback link's window starts, which is at zero if the links aren't checked.
 fn Session.allowance(self) -> Duration {
+  claim 0s <= result < @schedule.plan.gap
+
   medians = @check.passed(@schedule.plan) else return 0s
   link.allowance(medians.feedback, @schedule.plan.tolerance)
 }
@@ -134,6 +172,18 @@ pub proof fn the_window_ends_within_the_rest(session: Session) {
 // How many touches each trial has taken, whether or not it has sent them yet.
 pub spec fn Session.touch_counts(self) -> (Int, Int) {
   (@first.touch_count(), @second.touch_count())
+}
+
+pub spec fn Session.spoiled_trials(self) -> (Bool, Bool) {
+  (@first.is_spoiled(), @second.is_spoiled())
+}
+
+// The sensor's touches have had the same effect on both, whatever their delays.
+pub spec fn Session.has_touches_like(self, other: Session) -> Bool {
+  @last_touch == other.last_touch
+    and @touch_counts() == other.touch_counts()
+    and @spoiled_trials() == other.spoiled_trials()
+    and @unjudged == other.unjudged
 }
 
 pub fn Session.new(plan: Plan, seed: Seed, now: MonotonicTime) -> Session {
@@ -170,26 +220,42 @@ spec fn Session.takes(self, touch: Touch, position: Position) -> Bool {
     and not @trial_at(position).is_full()
 }
 
+// A new touch spoils the latest trial if it's out of sequence, or if it should be carried and can't
+// be. After the highest number comes 0.
+spec fn Session.is_spoiled_by(self, touch: Touch, position: Position) -> Bool {
+  is_resting = @schedule.phase == :rest(position)
+  if touch.number == @last_touch or not (is_resting or @schedule.phase == :trial(position)) {
+    return false
+  }
+
+  if @last_touch is some(last) and touch.number != (last + 1) % (1 << 32) { return true }
+  is_wanted = @schedule.is_in_time(touch.arrived_at) and not @is_spoiled()
+  is_wanted and (is_resting or @trial_at(position).is_full())
+}
+
+// Those two rules decide all that the devices can see of a touch, apart from the touch itself.
+pub spec fn Session.is_after_touch(self, earlier: Session, touch: Touch) -> Bool {
+  opaque
+
+  (in_first, in_second) = (earlier.takes(touch, :first), earlier.takes(touch, :second))
+  @last_touch == touch.number
+    and @first.touch_count() == earlier.first.touch_count() + Int(in_first)
+    and @second.touch_count() == earlier.second.touch_count() + Int(in_second)
+    and @first.is_spoiled() == (earlier.first.is_spoiled() or earlier.is_spoiled_by(touch, :first))
+    and @second.is_spoiled()
+      == (earlier.second.is_spoiled() or earlier.is_spoiled_by(touch, :second))
+    and @unjudged
+      == if in_first or in_second { earlier.unjudged_with(touch) } else { earlier.unjudged }
+}
+
 // Takes a touch from the sensor. One that's outside both trials' time for touches is dropped, and
 // so is one that would only put off the stop of a spoiled pair.
 pub fn Session.touch(edit self, take touch: Touch) {
   claim @schedule == old @schedule
-  claim @last_touch == touch.number
+  claim @is_after_touch(old self, touch)
 
   // A copy of the latest touch changes nothing.
   claim if touch.number == old @last_touch { identical(self, old self) }
-
-  // Any other spoils the latest trial if it's out of sequence. After the highest number comes 0.
-  claim if touch.number != old @last_touch
-      and @schedule.phase is :trial(position) | :rest(position) {
-    (was, now) = ((old self).trial_at(position), @trial_at(position))
-    if old @last_touch is some(last) and touch.number != (last + 1) % (1 << 32) {
-      now.is_spoiled()
-    } else {
-      is_undeliverable = @schedule.phase is :rest(_) and @schedule.is_in_time(touch.arrived_at)
-      now.is_spoiled() == was.is_spoiled() or was.is_full() or is_undeliverable
-    }
-  }
 
   // A trial that can still count has left none of them out.
   claim if touch.number != old @last_touch
@@ -205,9 +271,6 @@ pub fn Session.touch(edit self, take touch: Touch) {
       == if (old self).takes(touch, position) { was + [touch] } else { was }
   }
 
-  claim @first.touch_count() == (old @first).touch_count() + Int((old self).takes(touch, :first))
-  claim @second.touch_count() == (old @second).touch_count() + Int((old self).takes(touch, :second))
-
   if touch.number == @last_touch { return }
   is_in_sequence = @last_touch is not some(last) or touch.number == last +% 1
   @last_touch = touch.number
@@ -219,13 +282,18 @@ pub fn Session.touch(edit self, take touch: Touch) {
 
   // A touch that waited in the socket until its trial was over can no longer be delivered.
   if @schedule.phase is :rest(_) { return @trial(position).spoil(:unconfirmed) }
+  unjudged = @unjudged_with(touch)
+  edit latest = @trial(position)
+  latest.hold(touch)
+  if not latest.is_spoiled() { @unjudged = unjudged }
+}
+
+fn Session.unjudged_with(self, touch: Touch) -> Unjudged {
   latest_release = touch.arrived_at + @schedule.plan.delivery_time()
-  @trial(position).hold(touch)
-  if @trial(position).is_spoiled() { return }
+  sent_by = max(@unjudged?.sent_by else latest_release, latest_release)
 
   // A confirmation at the very end of the window still counts.
-  sent_by = max(@unjudged?.sent_by else latest_release, latest_release)
-  @unjudged = Unjudged { sent_by, overdue_at: sent_by + @allowance() + 1us }
+  Unjudged { sent_by, overdue_at: sent_by + @allowance() + 1us }
 }
 
 // A new sensor has numbers of its own, which can't show whether the old one's last touches were
@@ -254,7 +322,8 @@ pub spec fn Session.due(self, now: MonotonicTime) -> [List<u8>] {
 // Returns the next touch to send to the feedback device, if one is due.
 pub fn Session.release(edit self, now: MonotonicTime) -> List<u8>? {
   claim @schedule == old @schedule and @both_hit() == (old self).both_hit()
-  claim @last_touch == old @last_touch
+  claim @is_on_target() == (old self).is_on_target()
+  claim @last_touch == old @last_touch and @unjudged == old @unjudged
   claim match result {
     some(bytes) => (old self).due(now) == [bytes] + @due(now)
     none => (old self).due(now).size == 0 and @due(now).size == 0
@@ -312,7 +381,7 @@ pub fn Session.next_event(self) -> MonotonicTime? {
 
 // When the pair is next judged, and stopped if it has missed. The devices see a stop, so this must
 // never depend on a trial's delay, or on when a confirmation came.
-fn Session.next_judgment(self) -> MonotonicTime? {
+pub fn Session.next_judgment(self) -> MonotonicTime? {
   if @is_spoiled() { return @unjudged?.sent_by else @schedule.since }
   if @schedule.phase is :trial(position) and @trial(position).touch_count() == 0 {
     return @schedule.since + @schedule.plan.trial_time
@@ -321,7 +390,7 @@ fn Session.next_judgment(self) -> MonotonicTime? {
   @unjudged?.overdue_at
 }
 
-fn Session.is_judgment_due(self, now: MonotonicTime) -> Bool {
+pub fn Session.is_judgment_due(self, now: MonotonicTime) -> Bool {
   @next_judgment() is some(time) and now >= time
 }
 

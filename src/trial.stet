@@ -43,6 +43,14 @@ pub spec fn Trial.is_full(self) -> Bool { @held.size + @sent.size >= 10_000 }
 pub spec fn Trial.last_held(self) -> Touch? { @held.items().last() }
 pub spec fn Trial.unsent(self) -> [Touch] { @held.items() }
 pub fn Trial.touch_count(self) -> Int { @held.size + @sent.size }
+pub spec fn Trial.is_fresh(self) -> Bool { @touch_count() == 0 and not @is_spoiled() }
+
+// By `time`, each touch that has yet to be confirmed will have had `wait` since it arrived.
+pub spec fn Trial.is_awaited_until(self, time: MonotonicTime, wait: Duration) -> Bool {
+  (every touch in @held.items() { touch.arrived_at + wait <= time }) and every delivery in @sent {
+    delivery.measured is not none or delivery.arrived_at + wait <= time
+  }
+}
 
 pub fn Trial.hold(edit self, take touch: Touch) {
   // A touch is held just as it came, or else the trial can't hit its target.

@@ -270,6 +270,10 @@ pub fn Bench.advance(edit self, now: MonotonicTime, edit output: Output) {
       ended.next_pair(now)
     }
 
+  // A pair that's stopped gets one `missed` line, and nothing else does.
+  spec stops = (old @session).schedule.is_playing() and not ended.has_pair()
+  claim output.miss_count() == (old output).miss_count() + Int(stops)
+
   claim @session.touch_counts()
     == if begins and not ended.needs_check { (0, 0) } else { (old @session).touch_counts() }
 
@@ -303,6 +307,7 @@ pub fn Bench.advance(edit self, now: MonotonicTime, edit output: Output) {
     none => {}
   }
 
+  prove output.miss_count() == (old output).miss_count() + Int(stops)
   if @seats.is_everyone_present(now) {
     if not @has_started { output.report(report.started(@name, @session.experiment)) }
 

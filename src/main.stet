@@ -24,6 +24,9 @@ claim never uses network except [net.listen_udp, Datagrams.set_option, Datagrams
 // Other ways to print can lose a line without saying so.
 claim never uses Console.print except [Stdout.write_unbuffered, cli.read]
 
+// A miss is reported only as its pair is stopped.
+claim never uses report.missed except [Bench.advance]
+
 // A report is forgotten only once it's written.
 claim never uses Output.mark_written except [write_report]
 claim before Output.new() { Output.new never called }

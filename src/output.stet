@@ -32,6 +32,8 @@ pub fn Output.take_datagrams(edit self) -> List<Outgoing> {
 }
 
 pub fn Output.report(edit self, take report: Report) {
+  claim @miss_count() == (old self).miss_count() + Int(report is :missed(_))
+
   @report_counts.increment(report.session())
   @reports.push_back(report)
 }
@@ -47,6 +49,10 @@ pub fn Output.mark_written(edit self) {
   } else {
     @report_counts[report.session()] = count
   }
+}
+
+pub spec fn Output.miss_count(self) -> Int {
+  @reports.items().count(report => report is :missed(_))
 }
 
 pub fn Output.has_reports_of(self, session: Str) -> Bool {

@@ -124,6 +124,23 @@ pub type Session {
     @spoiled_trials() == (old self).spoiled_trials()
   }
 
+  // A pair is played from its `ready`, which has a new number, and only `advance` ends that. So one
+  // that was stopped never goes on, and is never asked about.
+  claim every method except [trial] {
+    was = old @schedule
+    if @schedule.has_pair() and not was.has_pair() {
+      @schedule.phase is :ready and @schedule.pair_number == (was.pair_number + 1) % (1 << 32)
+    } else {
+      @schedule.pair_number == was.pair_number
+    }
+  }
+
+  claim every method except [trial, advance] {
+    if (old @schedule).is_playing() {
+      @schedule.phase == (old @schedule).phase and @schedule.since == (old @schedule).since
+    }
+  }
+
 spec fn Session.accounts_for(self, latest: Trial) -> Bool {
   opaque
 
@@ -415,6 +432,16 @@ pub spec fn Session.has_missed(self, now: MonotonicTime) -> Bool {
   @is_judgment_due(now) and (@schedule.needs_check or not @is_on_target())
 }
 
+// Whether the pair might yet be asked about, if all goes well from `now` on.
+spec fn Session.can_count(self, now: MonotonicTime) -> Bool {
+  plan = @schedule.plan
+  is_untouched = @schedule.phase is :trial(position) and @trial_at(position).touch_count() == 0
+  not @schedule.needs_check
+    and not (is_untouched and now >= @schedule.since + plan.trial_time)
+    and @first.can_hit(plan.tolerance, @allowance(), now)
+    and @second.can_hit(plan.tolerance, @allowance(), now)
+}
+
 // The end of a check, or of a pair that has to be repeated.
 pub type Outcome = checked | missed(MissedTrial)
 
@@ -426,6 +453,22 @@ pub fn Session.advance(edit self, now: MonotonicTime) -> Outcome? {
 
   // All that the schedule learns of a pair or a check is whether it missed.
   claim @schedule == (old @schedule).advanced(now, (old self).has_missed(now))
+
+  // A pair that can still count goes on just as its times say, unless the clock has run out.
+  claim if (old @schedule).is_playing()
+      and (old self).can_count(now)
+      and now < MonotonicTime.distant_future() {
+    @schedule == (old @schedule).advanced(now, has_missed: false)
+  }
+
+  // A miss is returned just when a pair is stopped, and has that pair's number.
+  claim (result is some(:missed(_))) == ((old @schedule).is_playing() and not @schedule.has_pair())
+  claim if result is some(:missed(trial)) { trial.pair_number == @schedule.pair_number }
+
+  // No judgment is left overdue, which would keep the relay from sleeping.
+  claim if (old self).is_judgment_due(now) and now < MonotonicTime.distant_future() {
+    not @is_judgment_due(now)
+  }
 
   if @is_judgment_due(now) {
     missed = @missed_trial()

@@ -240,3 +240,109 @@ test "one touch too many stops its pair, once the others have been sent" {
     expect rig.last_line().contains(`"trial":1,"reason":"too_many_touches"`)
   })
 }
+
+// What happens next in a pair. The first four are touches, named for when they're confirmed.
+type Deed = window_start | window_end | too_late | unconfirmed | skip_a_number | change_seat
+
+type PauseMicros = Int where 0 <= it < 900_000
+
+// Plays the first pair on links of 40 ms, so the window is from 38 to 42 ms. Returns each new cue
+// with its time, and the touches in their places among them. Replies to joins are left out, since
+// they'd serve as a clock.
+fn Rig.watch(edit self, deeds: [(PauseMicros, Deed)]) -> List<Text> {
+  for number in 1..=20 {
+    @wait_for("ping feedback {number}\n")
+    @now += 40ms
+    for role in [Role.sensor, Role.feedback] { @tell(role, "pong {role} {number}") }
+  }
+
+  @wait_for("trial 1 1\n")
+  var plot = List<(MonotonicTime, Role, Text)>(), time = @now, number = 0, seen = List<Text>()
+  for second in 0..5 {
+    for role in Role.all { plot.push((time + 1s * second, role, "join ann {role}")) }
+  }
+
+  for (pause, deed) in deeds {
+    time += 1us * pause
+    match deed {
+      :skip_a_number => number += 1
+      :change_seat => for name in ["bob", "ann"] {
+        plot.push((time, :sensor, "join {name} sensor"))
+      }
+      else => {
+        number += 1
+        plot.push((time, :sensor, "touch {number} {deed}"))
+      }
+    }
+  }
+
+  var cue = ""
+  while not seen.any(text => text.cut(' ').0 is "ask" | "ready" | "check") {
+    _ = @output.take_datagrams()
+    plot.sort_by(((arrival, _, _)) => arrival)
+    wake = @relay.next_event() else panic("the session is gone")
+    if plot.first() is some((arrival, _, _)) and arrival < wake {
+      @now = arrival
+      (_, role, text) = plot.remove(0)
+      @tell(role, text)
+    } else {
+      @now = wake
+      @relay.advance(@now, edit @output)
+    }
+
+    for datagram in @output.datagrams {
+      text = datagram.bytes.utf8_lossy()
+      if text.starts_with("touch") {
+        seen.push(text)
+      } else if text != "joined\n" and text != cue {
+        cue = text
+        seen.push("{cue.trim()} at {@now - at(0s)}")
+      }
+
+      match text.words().list() {
+        ["touch", sent, "window_start"] => plot.push((@now + 38ms, :feedback, "got {sent}"))
+        ["touch", sent, "window_end"] => plot.push((@now + 42ms, :feedback, "got {sent}"))
+        ["touch", sent, "too_late"] => plot.push((@now + 42_001us, :feedback, "got {sent}"))
+        else => {}
+      }
+    }
+  }
+
+  is_asked = seen.any(text => text.starts_with("ask"))
+  expect @output.reports.count(report => report is :missed(_)) == if is_asked { 0 } else { 1 }
+  seen
+}
+
+// These seeds add 400 ms to the first trial, 400 ms to the second, and 5 ms to the second.
+fn watch_with_any_delay(deeds: [(PauseMicros, Deed)]) -> List<Text> {
+  peers = devices.new_peers(3)
+  seen = [2, 3, 7].map(seed => {
+    var rig = Rig { relay: Relay.new(Plan { ..usual_plan, max_link: 50ms }, seed), peers }
+    for role in Role.all { rig.tell(role, "join ann {role}") }
+    rig.watch(deeds)
+  })
+
+  expect seen[0] == seen[1] and seen[1] == seen[2]
+  seen[0]
+}
+
+test "whatever goes wrong and when, the cues and the touches' order are the same for any delay" (
+  good: [PauseMicros; 8],
+  mixed: [(PauseMicros, Deed); 4],
+) {
+  deeds = good[..each(0, 2, 8)].map(pause => (pause, Deed.window_end)) + mixed[..]
+  scenarios.run(() => 0, autostart: false, () => { _ = watch_with_any_delay(deeds) })
+}
+
+test "a pair is stopped just after the window of the longest delay, and not at its end" {
+  (pause, deed, ending): (PauseMicros, Deed, List<Text>) = each(
+    (100_000, :window_end, ["rest 1 2 at 6.1s", "ask 1 at 6.396s"]),
+    (100_000, :too_late, ["touch 2 too_late", "ready 2 at 3.338001s"]),
+    (699_999, :too_late, ["rest 1 1 at 3.9s", "ready 2 at 3.938s"]),
+  )
+  good: (PauseMicros, Deed) = (800_000, :window_start)
+  scenarios.run(() => 0, autostart: false, () => {
+    seen = watch_with_any_delay([good, (pause, deed), good, good])
+    expect seen.filter(text => text.cut(' ').0 is not "joined" | "trial").last_items(2) == ending
+  })
+}

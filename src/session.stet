@@ -269,6 +269,8 @@ pub spec fn Session.is_after_touch(self, earlier: Session, touch: Touch) -> Bool
 // so is one that would only put off the stop of a spoiled pair.
 pub fn Session.touch(edit self, take touch: Touch) {
   claim @schedule == old @schedule
+
+  // It notes the number, and takes the touch or spoils the trial just as the rules above say.
   claim @is_after_touch(old self, touch)
 
   // A copy of the latest touch changes nothing.

@@ -28,3 +28,40 @@ The worst is first. Options are the defaults unless given, and all three devices
 Also seen, and not counted as bugs:
 - SIGHUP, as from a closed terminal, ends the relay with no `abandoned` lines. SIGINT and SIGTERM write them.
 - One swap can cost two repeats. Touches 1, 3 and 2 stop pair 1, and touch 4 then stops pair 2.
+
+## 2027-01-08, at d46bba0
+A second review of the same code, which looked where the first didn't. It found one small bug, and five more gaps that could hurt a study. The six above are still open.
+
+### What was tried
+All of it was on the built program, over loopback. It behaved as documented, except as listed below.
+- Over 800 whole sessions of simulated volunteers with fresh seeds, with thresholds inside the limits, near them and beyond them. Some only guessed, or always answered 1. The delayed trial was picked fairly.
+- Checks with one and two lost or late pongs, slow links, and pongs that were copied, early, stale, a stranger's or from the wrong seat. Answers and confirmations from the wrong seat.
+- Breaks of 598 and 602 seconds, one bench moved between three volunteers and back, a stall of over 7 s under a stream of touches, and a kill and restart while busy.
+- A reported seed replayed with other timings, `--max-link` and misses. It gave the same delays and threshold.
+- Every time but `--tolerance` at 59 or 60 s, IPv6, `localhost`, datagrams of 0 and 65,507 bytes, odd names and spacing, and payloads that look like messages.
+- Sensors that stream. 64 sessions at 250 Hz for two minutes had 6 misses and 1,466 answers, in about 5 MB. At 1 kHz they take a whole core, and four pairs in five are reported missed.
+
+### The bug
+**Thresholds near `--max-delay` come out too low, with no warning.**
+- Input: the default options, and 128 sessions of the tests' typical volunteer with a threshold of 300 ms. At a delay of d ms, that volunteer is right with a chance of 0.5 + 0.49 × (1 − 0.5^((d/300)²)).
+- The right answer is thresholds that center on 300 ms, which is within the limits. README.md says, "With the defaults, simulated volunteers' thresholds are unbiased."
+- The program reported 87 thresholds, with **a median of about 250 ms,** and none over 331. The other sessions were `too_hard` (31) or `unsettled` (10). So averaging more sessions doesn't remove the error.
+- For comparison, the median was 59 ms for a volunteer of 60, 184 for one of 200, and 285 for the one of 300 with `--max-delay 1500ms`.
+- No proved rule is broken. What fails is README.md's promise, which the tests try only up to 150 ms.
+
+### For the owner to decide
+The worst is first.
+
+1. **Lag on the sensor's link after a check gives wrong results, with no miss or warning.** README.md names this under "Limits". Both inputs use `--seed 1 --pairs 20 --max-delay 100ms --trial-time 150ms --gap 50ms --max-link 50ms`.
+   - The sensor's link takes 2 ms each way during the check, and 80 ms from `ready 1` on. The volunteer is right just if the trials differ by over 30 ms. There's no second check, and `total_ms` is 36.9, while the lag from tap to feedback was 115.5 ms.
+   - After a clean check, each touch takes a random 0 to 60 ms to reach the relay. The volunteer always picks the trial that really lagged more. Eight of the 40 answers count as wrong, and a threshold of 14.9 ms is reported. On a steady link, that volunteer gets `too_easy`.
+2. **Results can be lost while the volunteer is told `done`.** README.md counts a line as written once the system accepts it, but rule 10 suggests more. In both cases the relay that ran the session gave no warning, and exited with 0.
+   - Start it with `> results.jsonl`, as README.md shows. After 8 of 40 answers, save that file with a tool that replaces it, such as `sed -i`. The other 32 answers and the finding never reach the file.
+   - Or run that same command again by mistake. The second relay exits since the port is in use, but the shell has emptied the file. The seed and the first 8 answers are gone, and the file then starts with 1,004 zero bytes, which aren't JSON. With `>>`, a second start loses nothing.
+3. **A question is asked about a pair whose trials the button never showed.** The sensor sends a touch every 100 ms, and the button's link is down for 12 s from just after `ready 1`. The next cue that it gets is `ask 1`. The volunteer can only guess which trial was which, yet the answer counts, and the results show nothing amiss.
+4. **A stall of 25 ms shows the order in the cues.** Pause the relay for that long around a touch at 800 ms. With seed 1 the button gets `ready 2` at 1208 ms, and with seed 2 it gets `rest 1 1` and `trial 1 2`. This is the reverse of the first review's first gap, since here it's the undelayed trial that's cut short. README.md names it.
+5. **Abandoned sessions can lock out every new volunteer for ten minutes.** Give 64 sessions a few answers each, and switch their devices off. A new session is `refused full` after 10 s and after 590 s, and is let in after 602.
+
+Also seen, and not counted as bugs:
+- A sensor that sends `touch 1`, starts again at its old address and sends `touch 1` again has that tap dropped as a copy. The pair is still asked about, and not repeated.
+- If SIGTERM comes along with the last answer, the finding is written, but the button stays at `ask`.

@@ -1146,3 +1146,78 @@ test "a link that fails while the volunteer taps on changes neither the touches 
     expect ann.play_until("ready 2") == 2205ms and ann.cue_after("trial 1 1") == "ready 2"
   })
 }
+
+// As `with_wired`, with this seed. Seed 2 adds 400 ms to the first trial, and seed 1 to the second.
+fn with_seed(seed: Seed, scenario: fn(edit Wireless)) {
+  scenarios.run(main, settings: ["--listen", "127.0.0.1:8090", "--seed", "{seed}"], () => {
+    var ann = Wireless.join("ann")
+    (ann.feedback_trip, ann.touch_after) = (0ms, none)
+    scenario(edit ann)
+  })
+}
+
+// The cues of a pair that misses when its second rest ends.
+const whole_missed_pair: timeline.Timeline = [
+  (0ms, "ready 1"),
+  (704ms, "trial 1 1"),
+  (2608ms, "rest 1 1"),
+  (2908ms, "trial 1 2"),
+  (4812ms, "rest 1 2"),
+  (5112ms, "ready 2"),
+]
+
+test "a link that loses only the delayed touch cuts neither trial short" {
+  (seed, delayed) = each((2, 1), (1, 2))
+  with_seed(seed, (edit ann) => {
+    for i, time in [800ms, 3000ms] {
+      ann.touch_at(time, i + 1)
+      ann.play_to(time + 200ms)
+      ann.feedback_trip = none
+      ann.play_to(time + 700ms)
+      ann.feedback_trip = 0ms
+    }
+
+    ann.play_to(5080ms)
+    expect ann.misses().is_empty()
+    _ = ann.play_until("ready 2")
+    expect ann.cues == whole_missed_pair
+    expect ann.misses() == [missed_line(1, delayed, "unconfirmed")]
+  })
+}
+
+test "a pair with late confirmations carries both touches, and misses as off target" {
+  with_seed(each(2, 1), (edit ann) => {
+    ann.feedback_trip = 6ms
+    for i, time in [800ms, 3000ms] {
+      ann.touch_at(time, i + 1)
+      _ = ann.play_until("touch {i + 1}")
+    }
+
+    _ = ann.play_until("ready 2")
+    expect ann.cues == whole_missed_pair
+    expect ann.misses() == [
+      `{"event":"missed","session":"ann","pair":1,"trial":1,"reason":"off_target","error_ms":6.000}`,
+    ]
+  })
+}
+
+test "a pair that's off target and is then stopped is reported once, for what stopped it" {
+  with_seed(each(2, 1), (edit ann) => {
+    ann.feedback_trip = 6ms
+    ann.touch_at(800ms, 1)
+    expect ann.play_until("ready 2") == 4408ms
+    ann.play_to(5200ms)
+    expect ann.misses() == [missed_line(1, 2, "no_touch")]
+  })
+}
+
+test "a spoiled trial that has taken a touch is stopped in place of its rest" {
+  (seed, time) = (each(2, 1), each(800ms, 1400ms))
+  with_seed(seed, (edit ann) => {
+    ann.touch_at(time, 1)
+    ann.touch_at(time + 100ms, 3)
+    _ = ann.play_until("ready 2")
+    expect ann.cues == [(0ms, "ready 1"), (704ms, "trial 1 1"), (2608ms, "ready 2")]
+    expect ann.delays.size == 1 and ann.misses() == [missed_line(1, 1, "out_of_sequence")]
+  })
+}

@@ -25,7 +25,7 @@ pub type Wireless {
   pending: List<Pending> = [],
   touch_number: Int = 0,
   touched_at: Duration = 0s,
-  delays: List<Duration> = [],  // of each touch
+  pub readonly delays: List<Duration> = [],  // of each touch
   answer_count: Int = 0,
 }
 

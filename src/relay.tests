@@ -246,10 +246,15 @@ type Deed = window_start | window_end | too_late | unconfirmed | skip_a_number |
 
 type PauseMicros = Int where 0 <= it < 900_000
 
+// The feedback link is down for this long, from this far into the pair. Which touches that loses
+// depends on their delay.
+data Outage { start: PairMicros, length: PauseMicros }
+type PairMicros = Int where 0 <= it < 4_400_000
+
 // Plays the first pair on links of 40 ms, so the window is from 38 to 42 ms. Returns each new cue
 // with its time, and the touches in their places among them. Replies to joins are left out, since
 // they'd serve as a clock.
-fn Rig.watch(edit self, deeds: [(PauseMicros, Deed)]) -> List<Text> {
+fn Rig.watch(edit self, deeds: [(PauseMicros, Deed)], outages: [Outage]) -> List<Text> {
   for number in 1..=20 {
     @wait_for("ping feedback {number}\n")
     @now += 40ms
@@ -257,6 +262,7 @@ fn Rig.watch(edit self, deeds: [(PauseMicros, Deed)]) -> List<Text> {
   }
 
   @wait_for("trial 1 1\n")
+  began_at = @now
   var plot = List<(MonotonicTime, Role, Text)>(), time = @now, number = 0, seen = List<Text>()
   for second in 0..5 {
     for role in Role.all { plot.push((time + 1s * second, role, "join ann {role}")) }
@@ -299,6 +305,8 @@ fn Rig.watch(edit self, deeds: [(PauseMicros, Deed)]) -> List<Text> {
         seen.push("{cue.trim()} at {@now - at(0s)}")
       }
 
+      elapsed = (@now - began_at).micros()
+      if outages.any(outage => outage.start <= elapsed < outage.start + outage.length) { continue }
       match text.words().list() {
         ["touch", sent, "window_start"] => plot.push((@now + 38ms, :feedback, "got {sent}"))
         ["touch", sent, "window_end"] => plot.push((@now + 42ms, :feedback, "got {sent}"))
@@ -314,14 +322,17 @@ fn Rig.watch(edit self, deeds: [(PauseMicros, Deed)]) -> List<Text> {
 }
 
 // These seeds add 400 ms to the first trial, 400 ms to the second, and 5 ms to the second.
-fn watch_with_any_delay(deeds: [(PauseMicros, Deed)]) -> List<Text> {
+fn watch_each_delay(deeds: [(PauseMicros, Deed)], outages: [Outage] = []) -> List<List<Text>> {
   peers = devices.new_peers(3)
-  seen = [2, 3, 7].map(seed => {
+  [2, 3, 7].map(seed => {
     var rig = Rig { relay: Relay.new(Plan { ..usual_plan, max_link: 50ms }, seed), peers }
     for role in Role.all { rig.tell(role, "join ann {role}") }
-    rig.watch(deeds)
+    rig.watch(deeds, outages)
   })
+}
 
+fn watch_with_any_delay(deeds: [(PauseMicros, Deed)]) -> List<Text> {
+  seen = watch_each_delay(deeds)
   expect seen[0] == seen[1] and seen[1] == seen[2]
   seen[0]
 }
@@ -332,6 +343,20 @@ test "whatever goes wrong and when, the cues and the touches' order are the same
 ) {
   deeds = good[..each(0, 2, 8)].map(pause => (pause, Deed.window_end)) + mixed[..]
   scenarios.run(() => 0, autostart: false, () => { _ = watch_with_any_delay(deeds) })
+}
+
+test "whenever the link is down, nothing differs by the delay until the second rest ends" (
+  pauses: [PauseMicros; 8],
+  outages: [Outage; 2],
+) {
+  deeds = pauses.map(pause => (PauseMicros(300_000 + pause / 2), Deed.window_end))
+  scenarios.run(() => 0, autostart: false, () => {
+    seen = watch_each_delay(deeds, outages).map(texts => {
+      texts.map(text => text.replace("ready 2 at 6.396s", "ask 1 at 6.396s"))
+    })
+
+    expect seen[0] == seen[1] and seen[1] == seen[2] and seen[0].last() == "ask 1 at 6.396s"
+  })
 }
 
 test "a pair is stopped just after the window of the longest delay, and not at its end" {

@@ -67,6 +67,11 @@ pub fn Schedule.deadline(self) -> MonotonicTime? {
 
 pub fn Schedule.is_due(self, now: MonotonicTime) -> Bool { @deadline() is some(end) and now >= end }
 
+// Both trials have been played, and the second rest's time is up.
+pub fn Schedule.is_pair_over(self, now: MonotonicTime) -> Bool {
+  @phase is :rest(:second) and @is_due(now)
+}
+
 // Whether a touch arrived before the latest trial stopped taking them.
 pub fn Schedule.is_in_time(self, arrived_at: MonotonicTime) -> Bool {
   match @phase {

@@ -70,9 +70,9 @@ pub fn secrets_change_nothing_but_the_touches(
     ones.has_reports_of(one.name) == others.has_reports_of(other.name)
   }
 
-  // A miss is the one thing that may show, and only when a trial is judged.
-  proved require if event is :advance and one.session.is_judgment_due(now) {
-    one.session.is_on_target() == other.session.is_on_target()
+  // Whether a pair missed is the one thing that may show, and only when its second rest ends.
+  proved require if event is :advance and one.session.schedule.is_pair_over(now) {
+    one.session.is_fit_to_ask() == other.session.is_fit_to_ask()
   }
 
   claim result

@@ -162,6 +162,8 @@ spec fn Session.accounts_for(self, latest: Trial) -> Bool {
 
 pub spec fn Session.both_hit(self) -> Bool { @has_hit(:first) and @has_hit(:second) }
 
+pub spec fn Session.is_fit_to_ask(self) -> Bool { @both_hit() and not @schedule.needs_check }
+
 spec fn Session.has_hit(self, position: Position) -> Bool {
   @trial_at(position).hit_target(@experiment.plan.tolerance, @allowance())
 }

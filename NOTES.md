@@ -1,11 +1,10 @@
 # Notes
 
 ## Open questions about the spec
-- **May a stop wait for the touches?** A cue sent as soon as a confirmation was late would show that touch's delay, and the repeat has the same order. A stop that dropped or overtook a held touch would show it too. Rules 1, 8, 9 and 13 are taken to outrank "as early as you can", so a stop waits until even the longest delay would be over. And a trial with a late or lost confirmation takes touches until it's stopped, since which touch a bad spell on the link hits depends on the delay.
-- **Should a trial that has carried a touch run to its end instead?** It doesn't, which saves up to `--trial-time`, and costs two things. A stop's cue comes a fixed time after the last touch, so a device with a clock that sees both can work out the delay. That's taken to be within the stated limit on such devices. And a confirmation that comes after the stop is `unconfirmed` and not `off_target`, which can hint to the operator that its delay was near `--max-delay`.
+None.
 
 ## Rules that must always hold
-1. Nothing in the packets tells a device, or the volunteer, which trial was delayed.
+1. Nothing in the packets tells a device, or the volunteer, which trial was delayed. The limit is that a repeat shows that its pair missed, and keeps the order. So a device that knows when the sensor was tapped can make a repeat show the order, and so can whoever knows just when a link or the relay failed.
 2. A trial whose measured delay missed its target is repeated, and never moves a staircase.
 3. The same seed and answers always give the same sequence of delays.
 4. No delay is ever set outside the limits that the operator chose.
@@ -17,9 +16,10 @@
 10. No volunteer is told `done` for a session whose results weren't written.
 11. With `--max-link`, an answer counts only if both its trials ran between the two devices that passed the session's latest check, with every touch in that check's window.
 12. Checks, and the links' lag, never change the sequence of delays for a seed and its answers.
-13. No ping or cue shows which trial was delayed.
+13. No ping or cue shows which trial was delayed, within the limit of rule 1.
 14. A stopped pair is reported as missed exactly once, and is never asked about.
 15. A pair that would have counted is never stopped, and its cues keep their times.
+16. Until a pair's second rest ends, no cue or its time depends on that pair's delay, its order or its confirmations. This outranks any time that a stop would save.
 
 ## Other rules that a user would notice
 - A miss repeats its whole pair, with the same delays in the same order, and nothing is asked about the pair that missed.
@@ -33,7 +33,7 @@
 - The finding is judged on the second half of both staircases. It's `too_hard` or `too_easy` if a tenth of those answers pushed past that limit, and `too_hard` if that's so of both. It's `unsettled` if under 60% or over 90% were right, or if one staircase's median is over three times the other's.
 - A question stays open for as long as the session lasts, and a pair is repeated for as long as it misses.
 - One late, lost or unconfirmed touch makes its trial miss, and so does having none. A copy of the sensor's latest touch is dropped.
-- A touch is in time if it arrives less than `--trial-time` after its cue, however late it's read. If that's in the trial's rest, it's dropped, and its trial misses as `unconfirmed`.
+- A touch is in time if it arrives less than `--trial-time` after its cue, however late it's read. If that's in the trial's rest, it's dropped, and counts as unconfirmed.
 - A sensor at a new address may start from any number, and spoils a pair whose trials have begun. One that starts again at its old address seems to be out of sequence, which costs one repeat.
 - A device that's silent for 5 seconds has left, and confirmations don't count, since their times would show the delay. Another may take its seat, and no new pair begins until it or another is back.
 - One address may play several roles, but each role in only one session, which is the last that it joined.
@@ -46,8 +46,8 @@
 - A stall doesn't lengthen a check. Overdue pings are sent at once and timed from then, or never if the check is over, so a stall can make a good link seem `lossy`.
 - A pong that arrived before its ping was sent isn't a reply.
 - Half of `--tolerance` is rounded down to a microsecond.
-- A pair that's bound to miss is stopped, at the times that README.md gives. An empty seat doesn't stop one by itself, since the reason isn't known until a touch fails or a device takes the seat.
-- If more goes wrong while a stop waits, `unchecked` is reported first, then a fault of the sensor's, and then the first touch that missed.
+- An empty seat doesn't stop a pair by itself, since the reason isn't known until a touch fails or a device takes the seat.
+- If more goes wrong while a stop waits, `unchecked` is reported first, and then the sensor's first fault.
 - A device that joins another session and comes back is new. One that was only silent, and whose seat nobody took, isn't.
 - The `error_ms` of a touch that's in the window, but was held too long, is how long past its target it was held.
 - There are at most 64 sessions at once.

@@ -137,7 +137,7 @@ pub fn Bench.act(edit self, action: Action, datagram: Incoming, edit output: Out
       (old @session).schedule
     }
 
-  // Only the sensor's touch can spoil a trial, or put off its judgment.
+  // Only the sensor's touch can spoil a trial, or keep it from being stopped.
   claim if action is :touch(number) and (old @seats).holder(:sensor) == datagram.device {
     @session.is_after_touch(old @session, datagram.as_touch(number))
   } else {
@@ -221,7 +221,7 @@ fn release_touches(
   claim session.has_touches_like(old session)
   claim session.experiment == (old session).experiment and session.check == (old session).check
   claim session.schedule == (old session).schedule
-    and session.is_on_target() == (old session).is_on_target()
+    and session.both_hit() == (old session).both_hit()
 
   while session.release(now) is some(touch) {
     invariant output.datagrams + addressed_to(feedback, session.due(now))
@@ -270,9 +270,9 @@ pub fn Bench.advance(edit self, now: MonotonicTime, edit output: Output) {
       ended.next_pair(now)
     }
 
-  // A pair that's stopped gets one `missed` line, and nothing else does.
-  spec stops = (old @session).schedule.is_playing() and not ended.has_pair()
-  claim output.miss_count() == (old output).miss_count() + Int(stops)
+  // A pair that ends with no question gets one `missed` line, and nothing else does.
+  spec misses = (old @session).schedule.is_playing() and not ended.has_pair()
+  claim output.miss_count() == (old output).miss_count() + Int(misses)
 
   claim @session.touch_counts()
     == if begins and not ended.needs_check { (0, 0) } else { (old @session).touch_counts() }
@@ -283,9 +283,6 @@ pub fn Bench.advance(edit self, now: MonotonicTime, edit output: Output) {
     } else {
       (old @session).spoiled_trials()
     }
-
-  claim @session.unjudged
-    == if (old @session).is_judgment_due(now) { none } else { (old @session).unjudged }
 
   // A ping is sent just if it's due, and the cue is `check`.
   spec check = if begins and ended.needs_check {
@@ -307,7 +304,7 @@ pub fn Bench.advance(edit self, now: MonotonicTime, edit output: Output) {
     none => {}
   }
 
-  prove output.miss_count() == (old output).miss_count() + Int(stops)
+  prove output.miss_count() == (old output).miss_count() + Int(misses)
   if @seats.is_everyone_present(now) {
     if not @has_started { output.report(report.started(@name, @session.experiment)) }
 

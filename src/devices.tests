@@ -61,28 +61,20 @@ pub fn Devices.tap(edit self, confirm_after: Duration = 0s) -> Duration {
 
 // Plays a pair from its first cue to its last rest, and returns the delay of each trial.
 pub fn Devices.play(edit self, pair: Int, confirm_after: Duration = 0s) -> List<Duration> {
+  var delays = List<Duration>()
   @expect_cue("ready {pair}\n")
-  [@play_trial(pair, 1, confirm_after), @play_trial(pair, 2, confirm_after)]
-}
+  for position in 1..=2 {
+    @expect_cue("trial {pair} {position}\n")
+    delays.push(@tap(confirm_after))
+    @expect_cue("rest {pair} {position}\n")
 
-// Plays a pair until its second touch has been confirmed too late, and returns each trial's delay.
-pub fn Devices.miss(edit self, pair: Int, confirm_after: Duration) -> List<Duration> {
-  @expect_cue("ready {pair}\n")
-  first = @play_trial(pair, 1, 0s)
-  @expect_cue("trial {pair} 2\n")
-  [first, @tap(confirm_after)]
-}
+    // These two would otherwise be taken for gone.
+    expect @feedback.ask("join {@session} feedback") == "joined\n"
+    expect @button.ask("join {@session} button") == "joined\n"
+    @expect_cue("rest {pair} {position}\n")
+  }
 
-fn Devices.play_trial(edit self, pair: Int, position: Int, confirm_after: Duration) -> Duration {
-  @expect_cue("trial {pair} {position}\n")
-  delay = @tap(confirm_after)
-  @expect_cue("rest {pair} {position}\n")
-
-  // These two would otherwise be taken for gone.
-  expect @feedback.ask("join {@session} feedback") == "joined\n"
-  expect @button.ask("join {@session} button") == "joined\n"
-  @expect_cue("rest {pair} {position}\n")
-  delay
+  delays
 }
 
 // Plays a whole session as a volunteer who notices any delay of at least `threshold`, and otherwise

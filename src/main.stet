@@ -24,7 +24,7 @@ claim never uses network except [net.listen_udp, Datagrams.set_option, Datagrams
 // Other ways to print can lose a line without saying so.
 claim never uses Console.print except [Stdout.write_unbuffered, cli.read]
 
-// A miss is reported only as its pair is stopped.
+// A miss is reported only as its pair ends.
 claim never uses report.missed except [Bench.advance]
 
 // A report is forgotten only once it's written.

@@ -123,7 +123,7 @@ test "one trial of each pair is delayed, and then the button is asked which" {
 test "a pair with a late confirmation is repeated, and can't be answered" {
   with_server(() => {
     var ann = Devices.join("ann")
-    expect ann.miss(1, confirm_after: 5ms) == [0ms, 5ms]
+    expect ann.play(1, confirm_after: 5ms) == [0ms, 5ms]
     expect ann.play(2, confirm_after: 4ms) == [0ms, 5ms] and ann.button.next() == "ask 2\n"
     expect ann.button.ask("answer 1 2") == ""
   })
@@ -134,7 +134,7 @@ test "a trial may be as late as --tolerance, and no later" {
   settings = "--listen 127.0.0.1:8090 --seed 7 --min-delay 50ms --tolerance {tolerance}"
   scenarios.run(main, settings: settings.words().list(), () => {
     var ann = Devices.join("ann")
-    expect ann.miss(1, confirm_after: tolerance + 1ms) == [0ms, 50ms]
+    expect ann.play(1, confirm_after: tolerance + 1ms) == [0ms, 50ms]
     expect ann.play(2, confirm_after: tolerance) == [0ms, 50ms] and ann.button.next() == "ask 2\n"
   })
 }
@@ -169,6 +169,10 @@ test "a stranger, or a device in another role or session, can't touch, confirm o
     stranger.tell("got 0")
     bob.feedback.tell("got 0")
     ann.sensor.tell("got 0")
+    expect ann.button.next() == "rest 1 1\n" and ann.button.next() == "trial 1 2\n"
+    expect ann.tap() == 5ms and ann.button.ask("join ann button") == "joined\n"
+    expect ann.feedback.ask("join ann feedback") == "joined\n"
+    expect ann.button.next() == "trial 1 2\n" and ann.button.next() == "rest 1 2\n"
 
     expect ann.play(2) == [0ms, 5ms] and ann.button.next() == "ask 2\n"
     stranger.tell("answer 2 1")
@@ -182,8 +186,7 @@ test "the operator is told of the seed, each miss and each answer" {
   with_server(() => {
     since = checkpoint()
     var ann = Devices.join("ann")
-    expect ann.button.next() == "ready 1\n" and ann.button.next() == "trial 1 1\n"
-    _ = ann.tap(confirm_after: 6ms)
+    _ = ann.play(1, confirm_after: 6ms)
     _ = ann.play(2)
     expect ann.button.next() == "ask 2\n" and not since.output().contains(`"delayed"`)
     expect ann.button.ask("answer 2 1") == "ready 3\n"
@@ -602,7 +605,7 @@ fn Deed.perform(self, edit ann: Devices, pair: Int) {
       for role in ["sensor", "feedback", "button"] { device.tell("join bob {role}") }
     }
     :miss_a_pair => {
-      _ = ann.miss(pair, confirm_after: 5ms)
+      _ = ann.play(pair, confirm_after: 5ms)
       ann.expect_cue("ready {pair + 1}\n")
     }
     :answer_a_pair => {
@@ -843,17 +846,11 @@ test "a touch is on target just if it's confirmed in the feedback link's window"
   trial = each(1, 2)
   with_wireless((edit ann) => {
     ann.feedback_trip = ping_trip
-    touched_at = ann.play_until("trial 1 {trial}") + 100ms
+    _ = ann.play_until("trial 1 {trial}")
     ann.feedback_trip = touch_trip
     _ = ann.play_until("touch {trial}")
     ann.feedback_trip = ping_trip
-    if errors.is_empty() {
-      expect ann.play_until("ask 1") == 6412ms
-    } else {
-      window_end = max(ping_trip + 2ms, 4ms)
-      expect ann.play_until("ready 2") == touched_at + 400ms + window_end + 1ms
-    }
-
+    expect ann.play_until(if errors.is_empty() { "ask 1" } else { "ready 2" }) == 6412ms
     expect ann.reported("missed", "error_ms") == errors
     expect ann.reported("missed", "trial") == errors.map(_ => "{trial}")
     expect ann.reported("missed", "reason").all(reason => reason == "off_target")
@@ -895,7 +892,7 @@ test "three misses in a row lead to a new check, and leave the delays as they we
     ann.feedback_trip = 30ms
     for pair in 14..=83 { delays.push(ann.answer(pair)) }
     _ = ann.play_until("done")
-    expect delays == expected and ann.cue_after("trial 13 1") == "check"
+    expect delays == expected and ann.cue_after("rest 13 2") == "check"
     expect ann.reported("missed", "pair") == ["11", "12", "13"]
     expect ann.reported("checked", "median_ms") == ["6.000", "12.000", "6.000", "30.000"]
     expect ann.reported("answered", "link_ms")
@@ -1106,44 +1103,15 @@ test "a new device stops a pair that's only ready, and the check begins at once"
 }
 
 // With seed 2 the first pair adds 400 ms to its first trial, and with seed 3 to its second.
-test "a spoiled pair takes no more touches, and is stopped once any delay would be over" {
+test "a spoiled pair takes no more touches, and still delivers those that it took" {
   (seed, lag) = each((2, 400ms), (3, 0ms))
   scenarios.run(main, settings: ["--listen", "127.0.0.1:8090", "--seed", "{seed}"], () => {
     expect timeline.of_a_pair([(100ms, "touch 1"), (200ms, "touch 3"), (300ms, "touch 4")], []) == [
       (0ms, "ready 1\n"),
       (704ms, "trial 1 1\n"),
       (804ms + lag, "touch 1"),
-      (1208ms, "ready 2\n"),
+      (2608ms, "ready 2\n"),
     ]
-  })
-}
-
-// The stop is due a microsecond after the window's end, and a simulated timer rounds that up.
-test "a late or lost confirmation stops its pair at the same time, whichever trial is delayed" {
-  (seed, trip, reason): (Seed, Duration?, Str) = each(
-    (2, none, "unconfirmed"),
-    (3, none, "unconfirmed"),
-    (2, 6ms, "unconfirmed"),
-    (3, 6ms, "off_target"),
-  )
-  scenarios.run(main, settings: ["--listen", "127.0.0.1:8090", "--seed", "{seed}"], () => {
-    var ann = Wireless.join("ann")
-    ann.feedback_trip = trip
-    _ = ann.play_until("ready 2")
-    expect ann.cues == [(0ms, "ready 1"), (704ms, "trial 1 1"), (1209ms, "ready 2")]
-    expect ann.reported("missed", "reason").join(" ") == reason
-  })
-}
-
-test "a link that fails while the volunteer taps on changes neither the touches nor the stop" {
-  scenarios.run(main, settings: ["--listen", "127.0.0.1:8090", "--seed", "{each(2, 3)}"], () => {
-    var ann = Wireless.join("ann")
-    (ann.feedback_trip, ann.touch_after) = (0ms, none)
-    for i in 0..5 { ann.touch_at(800ms + 250ms * i, i + 1) }
-    ann.play_to(1100ms)
-    ann.feedback_trip = none
-    _ = ann.play_until("touch 5")
-    expect ann.play_until("ready 2") == 2205ms and ann.cue_after("trial 1 1") == "ready 2"
   })
 }
 
@@ -1219,5 +1187,51 @@ test "a spoiled trial that has taken a touch is stopped in place of its rest" {
     _ = ann.play_until("ready 2")
     expect ann.cues == [(0ms, "ready 1"), (704ms, "trial 1 1"), (2608ms, "ready 2")]
     expect ann.delays.size == 1 and ann.misses() == [missed_line(1, 1, "out_of_sequence")]
+  })
+}
+
+test "a spoiled trial that has taken no touch is stopped at once" {
+  with_seed(each(2, 1), (edit ann) => {
+    ann.touch_at(800ms, 1)
+    ann.touch_at(3000ms, 3)
+    expect ann.play_until("ready 2") == 3000ms and ann.delays.size == 1
+    expect ann.misses() == [missed_line(1, 2, "out_of_sequence")]
+  })
+}
+
+test "a new device doesn't cut short a trial that has taken a touch" {
+  with_wireless((edit ann) => {
+    ann.play_to(ann.play_until("trial 1 1") + each(150ms, 900ms))
+    ann.replace(each(Role.sensor, Role.feedback))
+    expect ann.play_until("check") == 3908ms and ann.cue_after("trial 1 1") == "check"
+    expect ann.misses() == [missed_line(1, 1, "unchecked")]
+  })
+}
+
+// The first touch is passed on at 1200 ms with seed 2, and at 800 ms with seed 1.
+test "a confirmation has until its trial's rest ends, whichever trial is delayed" {
+  (seed, sent_at) = each((2, 1200ms), (1, 800ms))
+  (confirmed_at, reason): (Duration?, Str) =
+    each((2907ms, "off_target"), (2908ms, "unconfirmed"), (none, "unconfirmed"))
+  with_seed(seed, (edit ann) => {
+    ann.feedback_trip = confirmed_at.map(time => time - sent_at)
+    ann.touch_at(800ms, 1)
+    _ = ann.play_until("touch 1")
+    ann.feedback_trip = 0ms
+    ann.touch_at(3000ms, 2)
+    _ = ann.play_until("ready 2")
+    expect ann.cues == whole_missed_pair and ann.reported("missed", "trial") == ["1"]
+    expect ann.reported("missed", "reason").join(" ") == reason
+  })
+}
+
+test "a link that fails while the volunteer taps on changes neither the touches nor the cues" {
+  with_seed(each(2, 3), (edit ann) => {
+    for i in 0..5 { ann.touch_at(800ms + 250ms * i, i + 1) }
+    ann.touch_at(3000ms, 6)
+    ann.play_to(1100ms)
+    ann.feedback_trip = none
+    _ = ann.play_until("ready 2")
+    expect ann.delays.size == 6 and ann.cues == whole_missed_pair
   })
 }

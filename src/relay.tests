@@ -55,15 +55,14 @@ fn Rig.wait_until(edit self, end: MonotonicTime) {
 // the report of any miss.
 fn Rig.play(edit self, touch_stall: Duration, got_stall: Duration) -> Report? {
   for trial in 1..=2 {
-    if @has_sent("ready 2\n") { break }
     @wait_for("trial 1 {trial}\n")
     @tell(:sensor, "touch {trial}", touch_stall)
     @wait_for("touch {trial}")
     @tell(:feedback, "got {trial}", got_stall)
-    @wait_until(@now + 500ms)
   }
 
-  if not @has_sent("ready 2\n") { @wait_for("ask 1\n") }
+  @wait_for("rest 1 2\n")
+  @wait_until(@now + 300ms)
   @output.reports.filter(report => report is :missed(_)).first()
 }
 
@@ -97,6 +96,9 @@ test "a confirmation that came before its touch was sent doesn't hide that the t
     rig.tell(:sensor, "touch 1", stall: 400ms)
     rig.relay.receive(too_soon, edit rig.output)
     rig.tell(:feedback, "got 1")
+    rig.wait_for("trial 1 2\n")
+    for role in Role.all { rig.tell(role, "join ann {role}") }
+    rig.tell(:sensor, "touch 2")
     rig.wait_for("ready 2\n")
     expect rig.output.reports.last() is some(miss)
       and json.encode(miss).contains(`"trial":1,"reason":"off_target","error_ms":400.000`)
@@ -229,14 +231,14 @@ test "a device is checked again if it left for another session, but not if it wa
   })
 }
 
-test "one touch too many stops its pair, once the others have been sent" {
+test "one touch too many stops its pair, in place of its trial's rest" {
   with_rig((edit rig) => {
     rig.wait_for("trial 1 1\n")
     for number in 1..=10_000 { rig.tell(:sensor, "touch {number}") }
     rig.now += 100ms
     rig.tell(:sensor, "touch 10001")
     rig.wait_for("ready 2\n")
-    expect rig.now == at(1104ms) and rig.has_sent("touch 10000") and not rig.has_sent("touch 10001")
+    expect rig.now == at(2604ms) and rig.has_sent("touch 10000") and not rig.has_sent("touch 10001")
     expect rig.last_line().contains(`"trial":1,"reason":"too_many_touches"`)
   })
 }
@@ -359,15 +361,15 @@ test "whenever the link is down, nothing differs by the delay until the second r
   })
 }
 
-test "a pair is stopped just after the window of the longest delay, and not at its end" {
-  (pause, deed, ending): (PauseMicros, Deed, List<Text>) = each(
-    (100_000, :window_end, ["rest 1 2 at 6.1s", "ask 1 at 6.396s"]),
-    (100_000, :too_late, ["touch 2 too_late", "ready 2 at 3.338001s"]),
-    (699_999, :too_late, ["rest 1 1 at 3.9s", "ready 2 at 3.938s"]),
+test "a touch that's confirmed just after its window makes its pair miss, but stops nothing" {
+  (pause, deed, ending): (PauseMicros, Deed, Text) = each(
+    (100_000, :window_end, "ask 1 at 6.396s"),
+    (100_000, :too_late, "ready 2 at 6.396s"),
+    (699_999, :too_late, "ready 2 at 6.396s"),
   )
   good: (PauseMicros, Deed) = (800_000, :window_start)
   scenarios.run(() => 0, autostart: false, () => {
     seen = watch_with_any_delay([good, (pause, deed), good, good])
-    expect seen.filter(text => text.cut(' ').0 is not "joined" | "trial").last_items(2) == ending
+    expect seen.last_items(2) == ["rest 1 2 at 6.1s", ending]
   })
 }

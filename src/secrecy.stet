@@ -48,10 +48,10 @@ pub proof fn new_benches_look_alike(
     .looks_like(Bench.new(name, Session.new(plan, other_seed, now), now))
 }
 
-pub proof fn both_are_judged_at_once(one: Bench, other: Bench) {
+pub proof fn both_are_stopped_at_once(one: Bench, other: Bench) {
   require one.looks_like(other)
 
-  claim one.session.next_judgment() == other.session.next_judgment()
+  claim one.session.stop_time() == other.session.stop_time()
 }
 
 pub fn secrets_change_nothing_but_the_touches(
@@ -81,6 +81,7 @@ pub fn secrets_change_nothing_but_the_touches(
   spec others_touches = if event is :advance { other.touches_due(now).size } else { 0 }
   var is_same_reply = true
   match event {
+    :join(role, device) => is_same_reply = both_join(edit one, edit other, role, device, now)
     :act(action, datagram) =>
       both_act(edit one, edit other, edit ones, edit others, action, datagram)
     :advance => both_advance(edit one, edit other, edit ones, edit others, now)
@@ -96,7 +97,21 @@ pub fn secrets_change_nothing_but_the_touches(
   )
 }
 
-// The two longest cases are proved on their own.
+// The three longest cases are proved on their own. This one returns whether the replies agree.
+fn both_join(
+  edit one: Bench,
+  edit other: Bench,
+  role: Role,
+  device: net.Peer,
+  now: MonotonicTime,
+) -> Bool {
+  proved require one.looks_like(other)
+
+  claim result and one.looks_like(other)
+
+  one.join(role, device, now) == other.join(role, device, now)
+}
+
 fn both_act(
   edit one: Bench,
   edit other: Bench,
@@ -170,7 +185,7 @@ fn both_advance(
 // Nothing but a touch is due. Of two benches that look alike, both are idle or neither is.
 spec fn Bench.is_idle(self, now: MonotonicTime, output: Output) -> Bool {
   not @session.schedule.is_due(now)
-    and not @session.is_judgment_due(now)
+    and not @session.is_stop_due(now)
     and not (@session.schedule.phase is :waiting and @seats.is_everyone_present(now))
     and not (@session.next_ping() is some(time) and now >= time)
     and @cue_after(@sent_cue, output).size == 0

@@ -8,13 +8,6 @@ import ./schedule { Schedule }
 import ./totals { Totals }
 import ./trial { Miss, Touch, Trial }
 
-// The deadlines of the touches that a trial has taken since it was last judged. Both allow for the
-// longest delay, since the trial's own would show in the time of a stop.
-pub data Unjudged {
-  sent_by: MonotonicTime,
-  overdue_at: MonotonicTime,  // from when any confirmation is too late
-}
-
 pub type Session {
   pub readonly experiment: Experiment,
   pub readonly schedule: Schedule,
@@ -22,7 +15,6 @@ pub type Session {
   first: Trial = Trial.new(0s),
   second: Trial = Trial.new(0s),
   pub readonly last_touch: u32? = none,
-  pub readonly unjudged: Unjudged? = none,
   totals: Totals = Totals.new(),
 }
   claim @schedule.plan == @experiment.plan and @schedule.answer_count == @experiment.answer_count()
@@ -53,17 +45,17 @@ pub type Session {
     every touch in @trial_at(position).unsent() { @schedule.is_in_time(touch.arrived_at) }
   }
 
-  // The latest trial's touches have all been found on target, or else they'll be judged by the end
-  // of its rest, and not before each has had its time.
+  // A trial is followed by its rest only if it took a touch, and no touch is judged before it has
+  // had its time.
   claim match @schedule.phase {
-    :trial(position) | :rest(position) => @accounts_for(@trial_at(position))
-    else => @unjudged is none
+    :trial(position) | :rest(position) => @gives_time_to(position)
+    else => true
   }
 
-  // A trial starts afresh, and the second is played only if the first hit its target.
+  // A trial starts afresh, and the second isn't played if the first was spoiled.
   claim if @schedule.phase is :ready { @first.is_fresh() }
   claim if @schedule.phase is :ready | :trial(:first) | :rest(:first) { @second.is_fresh() }
-  claim if @schedule.phase is :trial(:second) | :rest(:second) { @has_hit(:first) }
+  claim if @schedule.phase is :trial(:second) | :rest(:second) { not @first.is_spoiled() }
 
   // The volunteer is only asked about trials that hit their targets.
   claim if @schedule.phase is :asking { @both_hit() }
@@ -141,23 +133,19 @@ pub type Session {
     }
   }
 
-spec fn Session.accounts_for(self, latest: Trial) -> Bool {
+// `latest` is the trial that's under way or resting. Its touches will have had the longest delay by
+// its rest, and any earlier trial's have had that rest too.
+spec fn Session.gives_time_to(self, latest: Position) -> Bool {
   opaque
 
-  plan = @schedule.plan
+  (plan, since) = (@schedule.plan, @schedule.since)
   is_resting = @schedule.phase is :rest(_)
-  if latest.touch_count() == 0 { return @unjudged is none and not is_resting }
-  is_settled = latest.is_spoiled() or latest.hit_target(plan.tolerance, @allowance())
-  unjudged = @unjudged else return is_settled and latest.unsent().size == 0
-  trial_end = if is_resting {
-    @schedule.since
-  } else {
-    @schedule.since + plan.trial_time + plan.delivery_time()
-  }
-
-  latest.is_awaited_until(unjudged.sent_by, plan.delivery_time())
-    and unjudged.sent_by <= trial_end
-    and unjudged.overdue_at == unjudged.sent_by + @allowance() + 1us
+  trial_end = if is_resting { since } else { since + plan.trial_time + plan.delivery_time() }
+  @trial_at(latest).is_awaited_until(trial_end, plan.delivery_time())
+    and (not is_resting or @trial_at(latest).touch_count() > 0)
+    and (latest == :first
+      or (@first.touch_count() > 0
+        and @first.is_awaited_until(since, plan.delivery_time() + plan.gap)))
 }
 
 pub spec fn Session.both_hit(self) -> Bool { @has_hit(:first) and @has_hit(:second) }
@@ -166,11 +154,6 @@ pub spec fn Session.is_fit_to_ask(self) -> Bool { @both_hit() and not @schedule.
 
 spec fn Session.has_hit(self, position: Position) -> Bool {
   @trial_at(position).hit_target(@experiment.plan.tolerance, @allowance())
-}
-
-// Whether the latest trial has hit its target so far.
-pub spec fn Session.is_on_target(self) -> Bool {
-  @schedule.phase is :trial(position) | :rest(position) and @has_hit(position)
 }
 
 // Where the feedback link's window starts, which is at zero if the links aren't checked.
@@ -202,7 +185,6 @@ pub spec fn Session.has_touches_like(self, other: Session) -> Bool {
   @last_touch == other.last_touch
     and @touch_counts() == other.touch_counts()
     and @spoiled_trials() == other.spoiled_trials()
-    and @unjudged == other.unjudged
 }
 
 pub fn Session.new(plan: Plan, seed: Seed, now: MonotonicTime) -> Session {
@@ -239,8 +221,8 @@ spec fn Session.takes(self, touch: Touch, position: Position) -> Bool {
     and not @trial_at(position).is_full()
 }
 
-// A new touch spoils the latest trial if it's out of sequence, or if it should be carried and can't
-// be. After the highest number comes 0.
+// A new touch spoils the latest trial if it's out of sequence, or one too many. After the highest
+// number comes 0.
 spec fn Session.is_spoiled_by(self, touch: Touch, position: Position) -> Bool {
   is_resting = @schedule.phase == :rest(position)
   if touch.number == @last_touch or not (is_resting or @schedule.phase == :trial(position)) {
@@ -249,7 +231,7 @@ spec fn Session.is_spoiled_by(self, touch: Touch, position: Position) -> Bool {
 
   if @last_touch is some(last) and touch.number != (last + 1) % (1 << 32) { return true }
   is_wanted = @schedule.is_in_time(touch.arrived_at) and not @is_spoiled()
-  is_wanted and (is_resting or @trial_at(position).is_full())
+  is_wanted and not is_resting and @trial_at(position).is_full()
 }
 
 // Those two rules decide all that the devices can see of a touch, apart from the touch itself.
@@ -263,12 +245,10 @@ pub spec fn Session.is_after_touch(self, earlier: Session, touch: Touch) -> Bool
     and @first.is_spoiled() == (earlier.first.is_spoiled() or earlier.is_spoiled_by(touch, :first))
     and @second.is_spoiled()
       == (earlier.second.is_spoiled() or earlier.is_spoiled_by(touch, :second))
-    and @unjudged
-      == if in_first or in_second { earlier.unjudged_with(touch) } else { earlier.unjudged }
 }
 
 // Takes a touch from the sensor. One that's outside both trials' time for touches is dropped, and
-// so is one that would only put off the stop of a spoiled pair.
+// so is any in a spoiled pair.
 pub fn Session.touch(edit self, take touch: Touch) {
   claim @schedule == old @schedule
 
@@ -282,7 +262,8 @@ pub fn Session.touch(edit self, take touch: Touch) {
   claim if touch.number != old @last_touch
       and @schedule.phase is :trial(position) | :rest(position)
       and @schedule.is_in_time(touch.arrived_at) {
-    @is_spoiled() or @trial_at(position).last_held() == touch
+    latest = @trial_at(position)
+    @is_spoiled() or latest.has_dropped_a_touch or latest.last_held() == touch
   }
 
   // A trial holds the touch if it takes it, and otherwise keeps just those that it had.
@@ -302,19 +283,8 @@ pub fn Session.touch(edit self, take touch: Touch) {
   if @is_spoiled() or not @schedule.is_in_time(touch.arrived_at) { return }
 
   // A touch that waited in the socket until its trial was over can no longer be delivered.
-  if @schedule.phase is :rest(_) { return @trial(position).spoil(:unconfirmed) }
-  unjudged = @unjudged_with(touch)
-  edit latest = @trial(position)
-  latest.hold(touch)
-  if not latest.is_spoiled() { @unjudged = unjudged }
-}
-
-fn Session.unjudged_with(self, touch: Touch) -> Unjudged {
-  latest_release = touch.arrived_at + @schedule.plan.delivery_time()
-  sent_by = max(@unjudged?.sent_by else latest_release, latest_release)
-
-  // A confirmation at the very end of the window still counts.
-  Unjudged { sent_by, overdue_at: sent_by + @allowance() + 1us }
+  if @schedule.phase is :rest(_) { return @trial(position).drop_touch() }
+  @trial(position).hold(touch)
 }
 
 // A new sensor has numbers of its own, which can't show whether the old one's last touches were
@@ -343,8 +313,7 @@ pub spec fn Session.due(self, now: MonotonicTime) -> [List<u8>] {
 // Returns the next touch to send to the feedback device, if one is due.
 pub fn Session.release(edit self, now: MonotonicTime) -> List<u8>? {
   claim @schedule == old @schedule and @both_hit() == (old self).both_hit()
-  claim @is_on_target() == (old self).is_on_target()
-  claim @last_touch == old @last_touch and @unjudged == old @unjudged
+  claim @last_touch == old @last_touch
   claim match result {
     some(bytes) => (old self).due(now) == [bytes] + @due(now)
     none => (old self).due(now).size == 0 and @due(now).size == 0
@@ -353,11 +322,12 @@ pub fn Session.release(edit self, now: MonotonicTime) -> List<u8>? {
   @first.release(now) else @second.release(now)
 }
 
-// Takes the feedback device's word that it got a touch.
+// Takes the feedback device's word that it got a touch, if that came before the trial's rest ended.
 pub fn Session.confirm(edit self, number: u32, arrived_at: MonotonicTime) {
   claim @schedule == old @schedule
 
   (:trial(position) | :rest(position)) = @schedule.phase else return
+  if @schedule.phase is :rest(_) and @schedule.is_due(arrived_at) { return }
   @trial(position).confirm(number, arrived_at)
 }
 
@@ -389,34 +359,31 @@ pub fn Session.pong(edit self, link: Link, number: u32, arrived_at: MonotonicTim
 
 // When `release`, `ping` or `advance` next has something to do.
 pub fn Session.next_event(self) -> MonotonicTime? {
-  [
-    @first.next_release(),
-    @second.next_release(),
-    @next_ping(),
-    @next_judgment(),
-    @schedule.deadline(),
-  ]
+  [@first.next_release(), @second.next_release(), @next_ping(), @stop_time(), @schedule.deadline()]
     .filter_map(t => t)
     .min()
 }
 
-// When the pair is next judged, and stopped if it has missed. The devices see a stop, so this must
-// never depend on a trial's delay, or on when a confirmation came.
-pub fn Session.next_judgment(self) -> MonotonicTime? {
-  if @is_spoiled() { return @unjudged?.sent_by else @schedule.since }
-  if @schedule.phase is :trial(position) and @trial(position).touch_count() == 0 {
-    return @schedule.since + @schedule.plan.trial_time
+// When the pair is to be stopped, as things stand. The devices see a stop, so this must never
+// depend on a trial's delay or on a confirmation. Nor may it follow a touch by a fixed time, which
+// would tell the feedback device when that touch was made.
+pub fn Session.stop_time(self) -> MonotonicTime? {
+  :trial(position) = @schedule.phase else return if @is_spoiled() { @schedule.since } else { none }
+  is_touched = @trial(position).touch_count() > 0
+  if @is_spoiled() {
+    return if is_touched { @schedule.deadline() } else { @schedule.since }
   }
 
-  @unjudged?.overdue_at
+  if is_touched { none } else { @schedule.since + @schedule.plan.trial_time }
 }
 
-pub fn Session.is_judgment_due(self, now: MonotonicTime) -> Bool {
-  @next_judgment() is some(time) and now >= time
+pub fn Session.is_stop_due(self, now: MonotonicTime) -> Bool {
+  @stop_time() is some(time) and now >= time
 }
 
 pub data MissedTrial { pair_number: u32, position: Position, miss: Miss }
 
+// A pair that's stopped is reported for what stopped it, and any other for its first touch to miss.
 fn Session.missed_trial(self) -> MissedTrial? {
   pair_number = @schedule.pair_number
 
@@ -425,15 +392,19 @@ fn Session.missed_trial(self) -> MissedTrial? {
     return MissedTrial { pair_number, position: :first, miss: :unchecked }
   }
 
-  (:trial(position) | :rest(position)) = @schedule.phase else return none
-  miss = try @trial(position).miss(@schedule.plan.tolerance, @allowance())
-  MissedTrial { pair_number, position, miss }
+  (:trial(latest) | :rest(latest)) = @schedule.phase else return none
+  (tolerance, allowance) = (@schedule.plan.tolerance, @allowance())
+  if @stop_time() is none and @first.miss(tolerance, allowance) is some(miss) {
+    return MissedTrial { pair_number, position: :first, miss }
+  }
+
+  MissedTrial { pair_number, position: latest, miss: try @trial(latest).miss(tolerance, allowance) }
 }
 
-// Whether the check that's under way is failing, or the pair is to be stopped now.
+// Whether the check that's under way is failing, or the pair is to end now with no question.
 pub spec fn Session.has_missed(self, now: MonotonicTime) -> Bool {
   if @schedule.phase is :checking { return @check.passed(@schedule.plan) is none }
-  @is_judgment_due(now) and (@schedule.needs_check or not @is_on_target())
+  @is_stop_due(now) or (@schedule.is_pair_over(now) and not @is_fit_to_ask())
 }
 
 // Whether the pair might yet be asked about, if all goes well from `now` on.
@@ -449,8 +420,8 @@ spec fn Session.can_count(self, now: MonotonicTime) -> Bool {
 // The end of a check, or of a pair that has to be repeated.
 pub type Outcome = checked | missed(MissedTrial)
 
-// Stops a pair that's bound to miss, or else ends the phase if its time is up. Returns anything
-// that the operator should be told.
+// Stops the pair if that's due, or else ends the phase if its time is up. Returns anything that the
+// operator should be told.
 pub fn Session.advance(edit self, now: MonotonicTime) -> Outcome? {
   // The touches that are due have been released.
   proved require @due(now).size == 0
@@ -465,22 +436,23 @@ pub fn Session.advance(edit self, now: MonotonicTime) -> Outcome? {
     @schedule == (old @schedule).advanced(now, has_missed: false)
   }
 
-  // A miss is returned just when a pair is stopped, and has that pair's number.
+  // A trial that has taken a touch keeps its cue for the full time, whatever has gone wrong.
+  claim if (old @schedule).phase is :trial(position)
+      and (old self).trial_at(position).touch_count() > 0
+      and not (old @schedule).is_due(now) {
+    @schedule == old @schedule
+  }
+
+  // A miss is returned just when a pair ends with no question, and has that pair's number.
   claim (result is some(:missed(_))) == ((old @schedule).is_playing() and not @schedule.has_pair())
   claim if result is some(:missed(trial)) { trial.pair_number == @schedule.pair_number }
 
-  // No judgment is left overdue, which would keep the relay from sleeping.
-  claim if (old self).is_judgment_due(now) and now < MonotonicTime.distant_future() {
-    not @is_judgment_due(now)
-  }
+  // No stop is left overdue, which would keep the relay from sleeping.
+  claim if (old self).is_stop_due(now) { @stop_time() is none }
 
-  if @is_judgment_due(now) {
-    missed = @missed_trial()
-    @unjudged = none
-    if missed is some(trial) {
-      @schedule = @schedule.next_phase(now, has_missed: true)
-      return :missed(trial)
-    }
+  if (@is_stop_due(now) or @schedule.is_pair_over(now)) and @missed_trial() is some(trial) {
+    @schedule = @schedule.next_phase(now, has_missed: true)
+    return :missed(trial)
   }
 
   if not @schedule.is_due(now) { return none }

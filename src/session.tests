@@ -153,7 +153,7 @@ test "a touch outside a trial is dropped" {
   }
 }
 
-test "a touch that's read after its trial is over isn't carried, and the trial misses" {
+test "a touch that's read after its trial is over isn't carried, and its pair plays on and misses" {
   var rig = Rig.new(7)
   rig.session.begin_pair(rig.now)
   _ = rig.end_phase()
@@ -162,8 +162,21 @@ test "a touch that's read after its trial is over isn't carried, and the trial m
   _ = rig.end_phase()
   rig.session.touch(stuck)
   expect rig.session.release(rig.now + 1h) is none
-  expect rig.session.missed_trial()
-    == MissedTrial { pair_number: 1, position: :first, miss: :unconfirmed }
+  expect rig.end_phase() is none and rig.tap(:clean) == 5ms
+  expect rig.end_trial() == MissedTrial { pair_number: 1, position: :first, miss: :unconfirmed }
+}
+
+test "a confirmation is in time if it arrived before the rest's end, however late it's read" {
+  (time, miss): (Duration, Miss) =
+    each((2_199_999us, :off_target(2_199_999us)), (2200ms, :unconfirmed))
+  var rig = Rig.new(7)
+  rig.session.begin_pair(rig.now)
+  _ = rig.end_phase()
+  _ = rig.tap(:unconfirmed)
+  arrived_at = rig.now + time
+  _ = rig.end_phase()
+  rig.session.confirm(rig.touch_number, arrived_at)
+  expect rig.session.missed_trial()?.miss == miss
 }
 
 test "a trial takes touches for just its trial time, however late they're read" {

@@ -39,7 +39,9 @@ type Script {
   pair: Int = 0,
   touch_number: Int = 0,
   is_spoiled: Bool = false,
-  carried_at: Duration = 0s,  // when the latest touch that was carried arrived
+  has_missed: Bool = false,
+  is_touched: Bool = false,  // whether the latest trial has carried a touch
+  trial_end: Duration = 0s,  // of the latest trial's cue
   stop_at: Duration? = none,
   expected: Transcript = Transcript {},
 }
@@ -76,14 +78,13 @@ fn Script.touch(edit self, is_in_time: Bool) {
   if @is_spoiled or not is_in_time { return }
   if fate == :after_a_gap {
     @is_spoiled = true
-    @stop_at = max(@elapsed(), @carried_at + delivery_time)
+    @stop_at = if @is_touched { @trial_end } else { @elapsed() }
   } else {
     @expected.touches.push(touch)
-    @carried_at = @elapsed()
-
-    // That's just after the window's end, by a simulated timer.
-    if is_unlucky or @stop_at is not none { @stop_at = @carried_at + delivery_time + 1ms }
+    @is_touched = true
   }
+
+  if is_unlucky { @has_missed = true }
 }
 
 fn Script.is_stopped(self) -> Bool { @stop_at is some(time) and @elapsed() >= time }
@@ -131,13 +132,14 @@ fn Script.play_pair(edit self) -> Bool {
   @pair += 1
   @begin("ready {@pair}", delivery_time + gap)
   for position in 1..=2 {
+    (@is_touched, @trial_end) = (false, @elapsed() + trial_time + delivery_time)
     @next_phase("trial {@pair} {position}", trial_time, takes_touches: true)
     @spend("trial {@pair} {position}", delivery_time)
     @next_phase("rest {@pair} {position}", gap)
   }
 
-  if @is_stopped() {
-    (@is_spoiled, @stop_at) = (false, none)
+  if @has_missed {
+    (@has_missed, @is_spoiled, @stop_at) = (false, false, none)
     return false
   }
 

@@ -28,6 +28,7 @@ pub type Trial {
   held: Deque<Touch> = Deque(),
   sent: List<Delivery> = [],
   fault: Miss? = none,
+  pub readonly has_dropped_a_touch: Bool = false,
 }
   claim @held.size + @sent.size <= 10_000
 
@@ -75,6 +76,9 @@ pub fn Trial.hold(edit self, take touch: Touch) {
 }
 
 pub fn Trial.spoil(edit self, reason: Miss) { @fault = @fault else reason }
+
+// A touch came in time, but was read too late to be sent. So it will never be confirmed.
+pub fn Trial.drop_touch(edit self) { @has_dropped_a_touch = true }
 
 pub fn Trial.next_release(self) -> MonotonicTime? { (try @held.first()).arrived_at + @target }
 
@@ -139,7 +143,8 @@ pub fn Trial.confirm(edit self, number: u32, arrived_at: MonotonicTime) {
 // the link's allowance is taken off. Whatever the feedback device says, the relay held none for
 // longer than it should.
 pub spec fn Trial.hit_target(self, tolerance: Duration, allowance: Duration) -> Bool {
-  @fault is none and @held.size == 0 and @sent.size > 0 and every delivery in @sent {
+  is_whole = @fault is none and not @has_dropped_a_touch
+  is_whole and @held.size == 0 and @sent.size > 0 and every delivery in @sent {
     delivery.measured is some(delay)
       and @target + allowance <= delay <= @target + allowance + tolerance
       and delivery.held_for <= @target + tolerance
@@ -154,7 +159,7 @@ pub spec fn Trial.can_hit(
   allowance: Duration,
   now: MonotonicTime,
 ) -> Bool {
-  @fault is none and every delivery in @sent {
+  @fault is none and not @has_dropped_a_touch and every delivery in @sent {
     delivery.held_for <= @target + tolerance and match delivery.measured {
       some(delay) => @target + allowance <= delay <= @target + allowance + tolerance
       none => now - delivery.arrived_at <= @target + allowance + tolerance
@@ -167,7 +172,7 @@ pub fn Trial.miss(self, tolerance: Duration, allowance: Duration = 0s) -> Miss? 
   claim every now: MonotonicTime { result is not none or @can_hit(tolerance, allowance, now) }
 
   if @fault is some(reason) { return reason }
-  if @held.size > 0 { return :unconfirmed }
+  if @held.size > 0 or @has_dropped_a_touch { return :unconfirmed }
   if @sent.is_empty() { return :no_touch }
 
   earliest = @target + allowance

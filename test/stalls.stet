@@ -15,7 +15,12 @@ fn check_a_stall_is_measured() {
     check(Exec.signal(relay, :cont, false) is :done, "the relay is thawed")
     ann.feedback.wait_for("touch 1")
     ann.feedback.tell("got 1")
-    check(ann.button.next() == "ready 2\n", "the pair ends with no question")
+    ann.button.wait_for("trial 1 2\n")
+    ann.sensor.tell("touch 2")
+    ann.feedback.wait_for("touch 2")
+    ann.feedback.tell("got 2")
+    ann.button.wait_for("rest 1 2\n")
+    check(ann.button.next() == "wait\n", "the pair ends with no question")
   }))
 
   miss = reports.first_where(r => is_report(r, "missed", "ann")) else panic("nothing missed")
@@ -76,7 +81,7 @@ fn check_a_confirmation_outlasts_its_trial() {
   }))
 }
 
-fn check_a_cue_waits_for_the_backlog() {
+fn check_a_rest_waits_for_the_backlog() {
   _ = with_relay("", relay => {
     (sensor, panel) = (Device.new(), Device.new())
     sensor.tell("join ann sensor")
@@ -88,7 +93,7 @@ fn check_a_cue_waits_for_the_backlog() {
     })
 
     check(panel.next() == "touch 1", "a touch that waits past its trial's end is sent")
-    check(panel.next() == "ready 2\n", "the cue that stops its pair comes after it")
+    check(panel.next() == "rest 1 1\n", "its rest comes after it")
   })
 }
 
@@ -110,6 +115,6 @@ fn main() {
   check_a_stall_is_measured()
   check_a_confirmation_is_timed_by_its_arrival()
   check_a_confirmation_outlasts_its_trial()
-  check_a_cue_waits_for_the_backlog()
+  check_a_rest_waits_for_the_backlog()
   check_waiting_joins_keep_their_seat()
 }

@@ -744,6 +744,59 @@ test "a shutdown gives a slow reader five seconds for each line" with Reader = S
   })
 }
 
+const results_command = "--listen 127.0.0.1:8090 --pairs 20 --results results.jsonl"
+const old_line = `{"event":"abandoned","session":"bob","answers":12}`
+
+// Returns the relay once it's listening. Its file of results begins with this text.
+fn start_with_results(text: Str) -> scenarios.HostProcess {
+  scenarios.write_file("results.jsonl", text)
+  relay = scenarios.start_command(results_command)
+  wait(1s)
+  expect relay.exit_code() is none
+  relay
+}
+
+fn saved_results() -> Text { scenarios.read_file("results.jsonl") else "" }
+
+// Replaces the file by a copy of itself, as many tools do to save one.
+fn replace_results() {
+  text = saved_results()
+  scenarios.remove_file("results.jsonl")
+  scenarios.write_file("results.jsonl", text)
+}
+
+// Expects just the lines of one whole session, in order.
+fn expect_a_whole_session(lines: [Str]) {
+  reports = lines.map(line => json.parse(line))
+  expect reports.map(report => copy report.at("event").text())
+    == ["started"] + List<Text>.filled(40, "answered") + ["finished"]
+  expect reports[1..41].map(report => report.at("pair").int()) == List.filled_by(40, i => i + 1)
+}
+
+test "--results keeps every line, though the file is replaced and the command is run again" {
+  scenarios.run(main, autostart: false, () => {
+    relay = start_with_results("{old_line}\n")
+    var ann = Devices.join("ann")
+    answer_pairs(edit ann, 1, 8)
+    wait_for_reports()
+    replace_results()
+    expect run_command(results_command).exit_code == 1
+    answer_pairs(edit ann, 9, 40)
+    ann.expect_cue("done\n")
+    text = saved_results()
+    expect text.starts_with("{old_line}\n") and text.ends_with("\n") and relay.stdout() == ""
+    expect_a_whole_session(text.lines()[1..])
+  })
+}
+
+test "a file of results that can't be written at the start is a bad option" {
+  scenarios.run(main, autostart: false, files: [("kept/notes.txt", "")], () => {
+    path = each("gone/results.jsonl", "kept", "kept/notes.txt/results.jsonl")
+    result = run_command("--listen 127.0.0.1:8090 --results {path}")
+    expect result.exit_code == 2 and result.stderr.contains(path)
+  })
+}
+
 fn with_wireless(scenario: fn(edit Wireless), options: Str = "--max-link 50ms") {
   scenarios.run(main, settings: "--listen 127.0.0.1:8090 --seed 7 {options}".words().list(), () => {
     var ann = Wireless.join("ann")

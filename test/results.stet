@@ -1,5 +1,7 @@
-// Gives the built relay a standard output that's full, closed or slow.
+// Gives the built relay a standard output that's full, closed or slow, and a file of results that's
+// replaced or removed.
 import exec
+import io
 import json
 import net
 import tasks
@@ -114,10 +116,46 @@ fn check_a_slow_reader(unread_pairs: Int) {
     () => read_to_end(reader),
   )
 
+  check_every_line_is_in(text)
+}
+
+fn check_every_line_is_in(text: Str) {
   reports = text.trim().lines().map(line => json.parse(line))
   for (event, count) in [("started", 1), ("answered", 40), ("finished", 1)] {
-    check(reports.count(r => is_report(r, event, "ann")) == count, "the reader gets every line")
+    check(reports.count(r => is_report(r, event, "ann")) == count, "each line is there once")
   }
+}
+
+fn check_a_file_that_is_replaced() {
+  old_line = `{"event":"abandoned","session":"bob","answers":12}`
+  io.save("results.jsonl", "{old_line}\n")
+  relay = start_relay("{quick_session} --results results.jsonl", :file("printed.txt", :truncate))
+  var ann = Volunteer { device: Device.new() }
+  ann.play(8)
+  ann.answer()
+  ann.play(1)
+  io.save("results.jsonl", io.read("results.jsonl"))
+  ann.answer()
+  ann.play(31)
+  ann.answer()
+  ann.device.wait_for("done\n")
+
+  text = io.read_text("results.jsonl")
+  check(text.starts_with("{old_line}\n"), "the file keeps its old line")
+  check_every_line_is_in(text)
+  check(exec.stop(relay, :term, 10s) is :exited(0), "the relay stops cleanly")
+  check(io.read("printed.txt").is_empty(), "nothing goes to standard output")
+}
+
+fn check_a_folder_that_is_removed() {
+  io.make_folders("gone")
+  relay = start_relay("{quick_session} --results gone/results.jsonl", :file("/dev/null", :append))
+  var ann = Volunteer { device: Device.new() }
+  ann.play(40)
+  io.remove_tree("gone")
+  ann.answer()
+  check_it_gives_up(relay)
+  check(not is_sent(ann.device, "done"), "the button isn't told that it's done")
 }
 
 fn main() {
@@ -125,4 +163,6 @@ fn main() {
   check_a_reader_that_leaves()
   check_a_slow_reader(unread_pairs: 3)
   check_a_slow_reader(unread_pairs: 40)
+  check_a_file_that_is_replaced()
+  check_a_folder_that_is_removed()
 }

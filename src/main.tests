@@ -789,6 +789,45 @@ test "--results keeps every line, though the file is replaced and the command is
   })
 }
 
+// What an operator may do to the file between two answers.
+type Meddling = replace | move_away | add_a_line | drop_the_last_newline | run_again
+
+test "whatever is done to the file, each line goes to the end of the one that has its name" (
+  meddlings: [(AnswerCount, Meddling); 8],
+) {
+  scenarios.run(main, autostart: false, () => {
+    relay = start_with_results("")
+    var ann = Devices.join("ann"), moved = ""
+    for answers in 0..40 {
+      _ = ann.play(answers + 1)
+      ann.expect_cue("ask {answers + 1}\n")
+      for (_, meddling) in meddlings.filter(((time, _)) => time == answers) {
+        text = saved_results()
+        lines = text.lines().map(line => "{line}\n").join("")
+        match meddling {
+          :replace => replace_results()
+          :move_away => {
+            moved.add(lines)
+            scenarios.remove_file("results.jsonl")
+          }
+          :add_a_line => scenarios.write_file("results.jsonl", "{lines}{old_line}\n")
+          :drop_the_last_newline => scenarios.write_file("results.jsonl", text.trim_suffix("\n"))
+          :run_again =>
+            expect run_command(results_command).exit_code == 1 and saved_results().starts_with(text)
+        }
+      }
+
+      before = saved_results()
+      ann.button.tell("answer {answers + 1} 1")
+      if answers == 39 { ann.expect_cue("done\n") } else { wait_for_reports() }
+      expect saved_results().starts_with(before) and saved_results().size > before.size
+    }
+
+    expect relay.stdout() == ""
+    expect_a_whole_session((moved + saved_results()).lines().filter(line => line != old_line))
+  })
+}
+
 test "a file of results that can't be written at the start is a bad option" {
   scenarios.run(main, autostart: false, files: [("kept/notes.txt", "")], () => {
     path = each("gone/results.jsonl", "kept", "kept/notes.txt/results.jsonl")

@@ -20,6 +20,7 @@ None.
 14. A stopped pair is reported as missed exactly once, and is never asked about.
 15. A pair that would have counted is never stopped, and its cues keep their times.
 16. Until a pair's second rest ends, no cue or its time depends on that pair's delay, its order or its confirmations. This outranks any time that a stop would save.
+17. With `--results`, no line that's already in the file is erased or overwritten, and `done` still waits for the session's lines.
 
 ## Other rules that a user would notice
 - A miss repeats its whole pair, with the same delays in the same order, and nothing is asked about the pair that missed.
@@ -40,6 +41,9 @@ None.
 - A session whose devices are all silent is kept for 10 minutes if it's partway through its answers, and otherwise for 5 seconds. After that its name starts a new session, even if it had finished. A restart of the relay forgets every session.
 - While a finished session's results wait to be written, its cue stays the last `ask`, and further answers are ignored.
 - A reader that never reads doesn't end the relay. Sessions go on, their lines wait in memory without a limit, and nobody is sent `done`.
+- If the `--results` file ends partway through a line, the next one starts on a line of its own.
+- If that file is replaced or removed just as a line is written, the line is written again, unless the new file ends with it.
+- The relay takes that file's `flock` for each line, so several relays can share one. A lock that another program holds is like a slow reader, and at the start it's a bad option after five seconds.
 - Once a line is lost, nothing more is written, so the sessions that it stops get no `abandoned` report.
 - A check that starts again goes on from the last ping's number, which wraps at 2^32. Its cue hasn't changed, so `check` isn't sent again. A new device doesn't cut `poor` short.
 - A check runs to its end even if a device leaves, unless another takes the sensor's or the feedback seat. Checks are repeated for as long as they fail.

@@ -1,9 +1,12 @@
 // A UDP relay that finds the smallest delay between a touch and its feedback that a volunteer can
-// notice. This file has all of its contact with the network, the clock and standard output.
+// notice. This file has all of its contact with the network, the clock and standard output, and
+// results.stet has that with the disk.
 must not panic
 
 import cli
 import clock { Timer }
+import cores
+import io
 import json
 import net
 import serving
@@ -16,6 +19,7 @@ import ./output { Outgoing, Output }
 import ./plan { Delay, PairCount, Plan }
 import ./relay { Relay }
 import ./report { Report }
+import ./results
 
 // Every datagram comes from one of these two, whose claims say all that they send.
 claim never uses Output.send except [Relay.receive, Bench.advance]
@@ -24,12 +28,20 @@ claim never uses network except [net.listen_udp, Datagrams.set_option, Datagrams
 // Other ways to print can lose a line without saying so.
 claim never uses Console.print except [Stdout.write_unbuffered, cli.read]
 
+// A file is only ever added to, so no line in it is erased or overwritten.
+claim never uses files except [io.append_lines, io.read]
+
 // A miss is reported only as its pair ends.
 claim never uses report.missed except [Bench.advance]
 
 // A report is forgotten only once it's written.
 claim never uses Output.mark_written except [write_report]
 claim before Output.new() { Output.new never called }
+
+// Each line goes where the operator chose.
+claim before write_line(_, file) {
+  any cli.read<Options>(_, _, _, _, _) returned options { file == options.results }
+}
 
 // The relay is given just what the operator chose.
 claim before Relay.new(plan, seed) {
@@ -55,6 +67,7 @@ const shutdown_patience = 5s
 // Finds the smallest delay between a touch and its feedback that a volunteer can notice.
 data Options is cli.Cli {
   listen: net.Address,         // where the devices dial in
+  results: cli.File?,          // add the results to this file, and not to standard output
   seed: Seed?,                 // for every session; without it, each gets a fresh one
   min_delay: Delay = 5ms,      // the shortest delay to add
   max_delay: Delay = 400ms,    // the longest delay to add
@@ -155,30 +168,47 @@ fn send_all(socket: net.Socket, datagrams: [Outgoing]) {
 
 fn line_of(report: Report) -> Text { "{json.encode(report)}\n" }
 
+// Writes to the file if there is one, and otherwise to standard output. Either way, the result
+// means what standard output's does.
+fn write_line(line: Str, file: cli.File?) -> Stdout.write_unbuffered {
+  claim match file {
+    none => results.add never called
+      and any Stdout.write_unbuffered(bytes, _) returned written {
+        bytes == line.bytes and written == result
+      }
+    some(name) => Stdout.write_unbuffered never called
+      and (result is :failed(_) | :malformed
+        or (result is :done and results.add(name.path(), line) returned _))
+  }
+
+  name = file else return Stdout.write_unbuffered(line, shutdown_patience.ms())
+  results.add(name.path(), line) catch e {
+    return match e {
+      io.Error(error) => :failed(error.reason)
+      cores.Interrupted(_) => :malformed
+    }
+  }
+
+  :done
+}
+
 // Writes the oldest report, and runs `meanwhile` for as long as that takes. Returns false, with
 // nothing written, if `meanwhile` ends first or the task is canceled.
-fn write_report(edit output: Output, meanwhile: fn(edit Output)) -> Bool {
+fn write_report(edit output: Output, file: cli.File?, meanwhile: fn(edit Output)) -> Bool {
   // It forgets one report at most, and only once all of the oldest one's line has been written.
   claim Output.mark_written.calls.size <= 1 except [meanwhile]
   claim before Output.mark_written(_) {
     (old output).reports.first() is some(oldest)
-      and any Stdout.write_unbuffered(bytes, _) returned written {
-        bytes == line_of(oldest).bytes and written is :done
-      }
+      and any write_line(text, _) returned written { text == line_of(oldest) and written is :done }
   } except [meanwhile]
 
   // If any of the line was lost, it fails.
   claim if succeeds {
-    every Stdout.write_unbuffered(_, _) returned written {
-      written is :done | :canceled | :timed_out
-    }
+    every write_line(_, _) returned written { written is :done | :canceled | :timed_out }
   } except [meanwhile]
 
   line = line_of(output.reports.first() else return true)
-  (_, written) = tasks.race(
-    () => meanwhile(edit output),
-    () => Stdout.write_unbuffered(line, shutdown_patience.ms()),
-  )
+  (_, written) = tasks.race(() => meanwhile(edit output), () => write_line(line, file))
   match written {
     :done => output.mark_written()
     :canceled | :timed_out => return false
@@ -198,7 +228,7 @@ fn run_sessions(socket: net.Socket, edit relay: Relay, edit output: Output) {
 }
 
 // Runs the sessions and writes their reports. Returns when it's canceled, or if the socket fails.
-fn serve(socket: net.Socket, edit relay: Relay, edit output: Output) {
+fn serve(socket: net.Socket, file: cli.File?, edit relay: Relay, edit output: Output) {
   claim before Relay.receive(_, datagram, _) {
     last arrival_time(header) returned arrived_at
       and datagram.arrived_at == arrived_at
@@ -218,7 +248,7 @@ fn serve(socket: net.Socket, edit relay: Relay, edit output: Output) {
       wait_for_event(socket, edit relay, edit output) catch _ { return }
     } else {
       // The sessions go on while the reader is slow.
-      is_written = write_report(edit output, (edit pending) => {
+      is_written = write_report(edit output, file, (edit pending) => {
         run_sessions(socket, edit relay, edit pending) catch _ {}
       })
 
@@ -231,13 +261,13 @@ fn serve(socket: net.Socket, edit relay: Relay, edit output: Output) {
 
 // Serves until it's told to stop, and then reports the sessions that it cut short. It fails as soon
 // as a line is lost.
-fn run(socket: net.Socket, edit relay: Relay) {
+fn run(socket: net.Socket, file: cli.File?, edit relay: Relay) {
   claim if succeeds { write_report never failed }
 
   var output = Output.new()
   was_told_to_stop = tasks.cancel_when(
     () => {
-      serve(socket, edit relay, edit output)
+      serve(socket, file, edit relay, edit output)
       tasks.is_canceled()
     },
     () => { _ = Signal.wait_for_term() },
@@ -246,7 +276,7 @@ fn run(socket: net.Socket, edit relay: Relay) {
   relay.close(edit output)
   send_all(socket, output.take_datagrams())
   while not output.reports.is_empty() {
-    is_written = write_report(edit output, (edit _) => { _ = tasks.sleep(shutdown_patience) })
+    is_written = write_report(edit output, file, (edit _) => { _ = tasks.sleep(shutdown_patience) })
     if not is_written { fail ResultsLost.unfinished }
   }
 
@@ -261,12 +291,11 @@ SocketFailed is Shown {
 
 type ResultsLost = refused(FsError) | unfinished
 
-ResultsLost is Shown {
-  fn text(self) -> LogLine {
-    match self {
-      :refused(reason) => "results were lost, since standard output failed: {reason}"
-      :unfinished => "results were lost, since standard output didn't take them in time"
-    }
+fn ResultsLost.explain(self, file: cli.File?) -> LogLine {
+  place: LogLine = if file is some(name) { "{name}" } else { "standard output" }
+  match self {
+    :refused(reason) => "results were lost, since {place} failed: {reason}"
+    :unfinished => "results were lost, since {place} didn't take them in time"
   }
 }
 
@@ -274,6 +303,10 @@ ResultsLost is Shown {
 fn main() -> u8 {
   options = cli.read<Options>("delay-relay")
   _serving = serving.begin()
+  if options.results is some(file) {
+    results.prepare(file.path()) catch e { return io.report(2, "--results can't be written: {e}") }
+  }
+
   socket = net.listen_udp(options.listen.host, options.listen.port)
   if Datagrams.set_option(socket, :timestamps, :on) is not :done {
     Log.line("this system doesn't timestamp datagrams, so time spent in the socket isn't measured")
@@ -281,8 +314,8 @@ fn main() -> u8 {
 
   Log.line("listening on {options.listen}")
   var relay = Relay.new(options.plan(), options.seed)
-  run(socket, edit relay) catch ResultsLost(e) {
-    Log.line("{e}")
+  run(socket, options.results, edit relay) catch ResultsLost(e) {
+    Log.line(e.explain(options.results))
     return 101
   }
 

@@ -828,6 +828,61 @@ test "whatever is done to the file, each line goes to the end of the one that ha
   })
 }
 
+test "a line is there once if the file is replaced as it's written, by a copy with or without it" {
+  scenarios.run(main, autostart: false, () => {
+    relay = start_with_results("{old_line}\n")
+    scenarios.set_disk_fault(:slow(1s))
+    device = Device.new()
+    for role in Role.all { device.tell("join ann {role}") }
+    wait_for_reports()
+    expect saved_results().lines().size == 2
+    replacement: Text? = each(saved_results(), "{old_line}\n", none)
+    scenarios.remove_file("results.jsonl")
+    if replacement is some(text) { scenarios.write_file("results.jsonl", text) }
+    scenarios.set_disk_fault(:ok)
+    wait(2s)
+    expect saved_results().count("started") == 1 and relay.exit_code() is none
+    expect saved_results().count(old_line) == Int(replacement is not none)
+  })
+}
+
+test "a disk that hangs holds up no session, and done waits for it" {
+  scenarios.run(main, autostart: false, () => {
+    _ = start_with_results("")
+    scenarios.set_disk_fault(:stalled("results.jsonl"))
+    var ann = Devices.join("ann")
+    answer_pairs(edit ann, 1, 40)
+    expect ann.button.next() == "" and cue_of(ann) == "ask 40\n"
+    scenarios.set_disk_fault(:ok)
+    ann.expect_cue("done\n")
+    expect_a_whole_session(saved_results().lines())
+  })
+}
+
+test "a shutdown waits five seconds for a line that the disk is still taking" {
+  (pause, exit_code, line_count): (Duration, Int, Int) = each((4s, 0, 2), (6s, 101, 0))
+  scenarios.run(main, autostart: false, () => {
+    relay = start_with_results("")
+    scenarios.set_disk_fault(:stalled("results.jsonl"))
+    _ = Devices.join("ann")
+    relay.signal(:term)
+    wait(pause)
+    scenarios.set_disk_fault(:ok)
+    expect relay.wait_for_exit(1s) == exit_code and saved_results().lines().size == line_count
+    expect relay.stderr().contains("results were lost") == (exit_code == 101)
+  })
+}
+
+test "a disk that fails loses the new line, ends the relay and keeps the old lines" {
+  scenarios.run(main, autostart: false, () => {
+    relay = start_with_results("{old_line}\n")
+    scenarios.set_disk_fault(each(:full, :error))
+    _ = Devices.join("ann")
+    expect relay.wait_for_exit(1s) == 101 and saved_results() == "{old_line}\n"
+    expect relay.stderr().contains("results were lost") and relay.stderr().contains("results.jsonl")
+  })
+}
+
 test "a file of results that can't be written at the start is a bad option" {
   scenarios.run(main, autostart: false, files: [("kept/notes.txt", "")], () => {
     path = each("gone/results.jsonl", "kept", "kept/notes.txt/results.jsonl")

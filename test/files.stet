@@ -1,0 +1,42 @@
+// Gives the built relay a file of results that's replaced or removed.
+import exec
+import io
+import ./harness { Device, check, start_relay }
+import ./record { Volunteer, check_every_line_is_in, check_it_gives_up, is_sent, quick_session }
+
+fn check_a_file_that_is_replaced() {
+  old_line = `{"event":"abandoned","session":"bob","answers":12}`
+  io.save("results.jsonl", "{old_line}\n")
+  relay = start_relay("{quick_session} --results results.jsonl", :file("printed.txt", :truncate))
+  var ann = Volunteer { device: Device.new() }
+  ann.play(8)
+  ann.answer()
+  ann.play(1)
+  io.save("results.jsonl", io.read("results.jsonl"))
+  ann.answer()
+  ann.play(31)
+  ann.answer()
+  ann.device.wait_for("done\n")
+
+  text = io.read_text("results.jsonl")
+  check(text.starts_with("{old_line}\n"), "the file keeps its old line")
+  check_every_line_is_in(text)
+  check(exec.stop(relay, :term, 10s) is :exited(0), "the relay stops cleanly")
+  check(io.read("printed.txt").is_empty(), "nothing goes to standard output")
+}
+
+fn check_a_folder_that_is_removed() {
+  io.make_folders("gone")
+  relay = start_relay("{quick_session} --results gone/results.jsonl", :file("/dev/null", :append))
+  var ann = Volunteer { device: Device.new() }
+  ann.play(40)
+  io.remove_tree("gone")
+  ann.answer()
+  check_it_gives_up(relay)
+  check(not is_sent(ann.device, "done"), "the button isn't told that it's done")
+}
+
+fn main() {
+  check_a_file_that_is_replaced()
+  check_a_folder_that_is_removed()
+}

@@ -1025,6 +1025,42 @@ test "a session with one check has a total of its threshold plus its links' lag"
   })
 }
 
+// The sensor's link takes 2 ms each way until `ready 1`, and then `lag`.
+fn with_slowing_sensor(lag: Duration, scenario: fn(edit Wireless)) {
+  options = "--pairs 20 --max-delay 100ms --trial-time 150ms --gap 50ms --max-link 50ms"
+  with_wireless(options: options, scenario: (edit ann) => {
+    (ann.sensor_trip, ann.feedback_trip) = (4ms, 0ms)
+    _ = ann.play_until("ready 1")
+    ann.sensor_trip = lag * 2
+    scenario(edit ann)
+  })
+}
+
+test "the links are checked after every tenth answer but the last, and the total follows them" {
+  with_slowing_sensor(20ms, (edit ann) => {
+    for pair in 1..=40 { ann.answer_by(pair, 30ms) }
+    _ = ann.play_until("done")
+    expect ann.cues.count(((_, cue)) => cue == "check") == 4
+    expect [10, 20, 30].all(pair => ann.cue_after("ask {pair}") == "check")
+    expect ann.reported("answered", "link_ms")
+      == List<Text>.filled(10, "2.000") + List<Text>.filled(30, "20.000")
+    expect ann.lines().last()
+      == `{"event":"finished","session":"ann","finding":"threshold","threshold_ms":34.073,"total_ms":54.073}`
+  })
+}
+
+test "a sensor's link that has become too slow fails the next check, and the answers are kept" {
+  with_slowing_sensor(80ms, (edit ann) => {
+    for pair in 1..=10 { ann.answer_by(pair, 30ms) }
+    _ = ann.play_until("poor")
+    expect ann.cue_after("ask 10") == "check" and ann.cues[ann.cues.size - 2].1 == "check"
+    ann.sensor_trip = 4ms
+    for pair in 11..=40 { ann.answer_by(pair, 30ms) }
+    _ = ann.play_until("done")
+    expect ann.reported("finished", "threshold_ms") == ["34.073"]
+  })
+}
+
 test "three misses in a row lead to a new check, and leave the delays as they were" {
   scenarios.run(main, autostart: false, () => {
     scenarios.start(["--listen", "127.0.0.1:8090", "--seed", "7"])

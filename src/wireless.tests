@@ -144,6 +144,14 @@ pub fn Wireless.answer(edit self, pair: Int) -> List<Duration> {
   delays
 }
 
+// Plays until this pair's question, and is right just if its delay is over `threshold`.
+pub fn Wireless.answer_by(edit self, pair: Int, threshold: Duration) {
+  _ = @play_until("ask {pair}")
+  [first, second] = @delays.last_items(2) else panic("a touch is missing")
+  is_right = max(first, second) > threshold
+  @devices.button.tell("answer {pair} {if (first > second) == is_right { 1 } else { 2 }}")
+}
+
 pub fn Wireless.cue_after(self, cue: Str) -> Text? {
   (try @cues.get(try @cues.find_where(((_, text)) => text == cue) + 1)).1
 }

@@ -55,16 +55,11 @@ pub type Bench {
   }
 
   // A check that's under way, or that lets pairs count, is of the devices that have the seats now.
-  claim if @relies_on_check() {
+  claim if @session.schedule.relies_on_check() {
     every role: Role {
       role == :button or @holder(role) is none or @holder(role) == @pinged.holder(role)
     }
   }
-
-spec fn Bench.relies_on_check(self) -> Bool {
-  schedule = @session.schedule
-  schedule.phase is :checking or (schedule.plan.checks_links() and not schedule.needs_check)
-}
 
 pub spec fn Bench.plan(self) -> Plan { @session.experiment.plan }
 pub spec fn Bench.seed(self) -> Seed { @session.experiment.seed }

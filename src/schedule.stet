@@ -34,6 +34,11 @@ pub fn Schedule.new(plan: Plan, now: MonotonicTime) -> Schedule {
 
 pub spec fn Schedule.has_pair(self) -> Bool { @phase is :ready | :trial(_) | :rest(_) | :asking }
 
+// A check is under way, or the latest one lets pairs count.
+pub spec fn Schedule.relies_on_check(self) -> Bool {
+  @phase is :checking or (@plan.checks_links() and not @needs_check)
+}
+
 // A pair has begun, and has been neither stopped nor asked about.
 pub fn Schedule.is_playing(self) -> Bool { @phase is :ready | :trial(_) | :rest(_) }
 

@@ -16,6 +16,7 @@ pub type Session {
   second: Trial = Trial.new(0s),
   pub readonly last_touch: u32? = none,
   totals: Totals = Totals.new(),
+  checked_after: ProofOnly<Int> = proof_only(0),  // how many answers came before the latest check
 }
   claim @schedule.plan == @experiment.plan and @schedule.answer_count == @experiment.answer_count()
   claim (@schedule.phase is :done) == @experiment.is_finished()
@@ -85,6 +86,12 @@ pub type Session {
 
   // A pair is judged and answered under the check that it began with.
   claim every method except [trial] { not (old @schedule).has_pair() or @check == old @check }
+
+  // No pair relies on a check from before the latest tenth answer. So no change in a link goes
+  // unseen for more than ten answers.
+  claim if @schedule.relies_on_check() and @schedule.phase is not :done {
+    @schedule.answer_count - @checked_after <= @schedule.answer_count % 10
+  }
 
   // A check that's due stays due until one passes. Meanwhile no pair begins, and none is asked
   // about.
@@ -335,6 +342,7 @@ pub fn Session.confirm(edit self, number: u32, arrived_at: MonotonicTime) {
 pub fn Session.begin_check(edit self, now: MonotonicTime) -> Bool {
   if @schedule.phase is not :waiting or not @schedule.needs_check { return false }
   @check = @check.next(now)
+  @checked_after = proof_only(@schedule.answer_count)
   @schedule = @schedule.next_check(now)
   true
 }

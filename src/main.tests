@@ -1072,12 +1072,14 @@ test "three misses in a row lead to a new check, and leave the delays as they we
     scenarios.start(["--listen", "127.0.0.1:8090", "--seed", "7", "--max-link", "50ms"])
     var ann = Wireless.join("ann"), delays = List<List<Duration>>()
     for pair in 1..=10 { delays.push(ann.answer(pair)) }
+    _ = ann.play_until("ready 11")
     ann.feedback_trip = 30ms
     for pair in 14..=83 { delays.push(ann.answer(pair)) }
     _ = ann.play_until("done")
     expect delays == expected and ann.cue_after("rest 13 2") == "check"
     expect ann.reported("missed", "pair") == ["11", "12", "13"]
-    expect ann.reported("checked", "median_ms") == ["6.000", "12.000", "6.000", "30.000"]
+    expect ann.reported("checked", "median_ms").join(" ")
+      == "6.000 12.000 6.000 12.000" + " 6.000 30.000".repeat(7)
     expect ann.reported("answered", "link_ms")
       == List<Text>.filled(10, "9.000") + List<Text>.filled(70, "18.000")
     expect ann.reported("finished", "threshold_ms") == ["51.077"]
@@ -1088,6 +1090,7 @@ test "three misses in a row lead to a new check, and leave the delays as they we
 test "two misses in a row lead to no check, however often that happens" {
   with_wireless((edit ann) => {
     for pair in 1..=10 { _ = ann.answer(pair) }
+    _ = ann.play_until("ready 11")
     for pair in [13, 16] {
       ann.feedback_trip = 20ms
       _ = ann.play_until("ready {pair}")
@@ -1095,7 +1098,7 @@ test "two misses in a row lead to no check, however often that happens" {
       _ = ann.answer(pair)
     }
 
-    expect ann.reported("missed", "pair") == ["11", "12", "14", "15"] and ann.pings.size == 40
+    expect ann.reported("missed", "pair") == ["11", "12", "14", "15"] and ann.pings.size == 80
   })
 }
 

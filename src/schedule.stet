@@ -7,6 +7,7 @@ import ./plan { Plan }
 const ping_time = 1s  // A check then lasts a further rest, for the last replies.
 const poor_time = 5s
 const misses_before_check = 3
+const answers_between_checks = 10  // A sensor's link can slow down without causing any miss.
 
 pub type Phase =
   | waiting          // for a device that's missing
@@ -147,6 +148,16 @@ pub fn Schedule.answered(self, now: MonotonicTime) -> Schedule {
   require @answer_count < @plan.total_pairs()
 
   answer_count = @answer_count + 1
-  phase: Phase = if answer_count >= @plan.total_pairs() { :done } else { :waiting }
-  Schedule { ..self, phase, since: now, answer_count }
+  if answer_count >= @plan.total_pairs() {
+    return Schedule { ..self, phase: :done, since: now, answer_count }
+  }
+
+  is_check_due = @plan.checks_links() and answer_count % answers_between_checks == 0
+  Schedule {
+    ..self,
+    phase: :waiting,
+    since: now,
+    answer_count,
+    needs_check: @needs_check or is_check_due,
+  }
 }

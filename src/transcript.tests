@@ -149,8 +149,8 @@ fn Script.play_pair(edit self) -> Bool {
 }
 
 fn Script.play(edit self) {
-  @play_any_check()
-  for _ in 0..answer_count {
+  for answers in 0..answer_count {
+    if answers % 10 == 0 { @play_any_check() }
     var misses = 0
     while not @play_pair() {
       misses += 1

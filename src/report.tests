@@ -56,3 +56,30 @@ test "a session that's too hard has no total" {
   expect json.encode(finished("ann", experiment, total: 409ms))
     == `{"event":"finished","session":"ann","finding":"too_hard"}`
 }
+
+// The `finished` line of a volunteer who is right just if the delay is over `threshold`.
+fn finished_line(threshold: Duration, total: Duration? = none) -> Text {
+  var experiment = Experiment.new(usual_plan, 7)
+  while not experiment.is_finished() {
+    pair = experiment.pair()
+    wrong: Position = if pair.delayed == :first { :second } else { :first }
+    experiment = experiment.after(if pair.delay > threshold { pair.delayed } else { wrong })
+  }
+
+  json.encode(finished("ann", experiment, total))
+}
+
+test "a threshold near a limit ends its line with a warning, and no other finding does" {
+  (threshold, ending): (Duration, Str) = each(
+    (250ms, `"threshold_ms":300.515,"near_limit":"max"}`),
+    (7ms, `"threshold_ms":7.650,"near_limit":"min"}`),
+    (60ms, `"threshold_ms":60.972}`),
+    (400ms, `"finding":"too_hard"}`),
+    (4ms, `"finding":"too_easy"}`),
+  )
+  expect finished_line(threshold).ends_with(ending)
+}
+
+test "the warning comes after the total, and doesn't go by it" {
+  expect finished_line(7ms, total: 250ms).ends_with(`7.650,"total_ms":250.000,"near_limit":"min"}`)
+}

@@ -1,9 +1,11 @@
+import json
 import random
 import ./experiment { Position, Seed }
 import ./helpers { usual_plan }
+import ./report
 
 // Runs an experiment on a volunteer who is right with the given probability at each delay.
-fn finding(plan: Plan, seed: Seed, chance_right: fn(Duration) -> F64) -> Finding {
+fn play(plan: Plan, seed: Seed, chance_right: fn(Duration) -> F64) -> Experiment {
   var experiment = Experiment.new(plan, seed), luck = random.new(-1 - seed)
   while not experiment.is_finished() {
     pair = experiment.pair()
@@ -12,7 +14,11 @@ fn finding(plan: Plan, seed: Seed, chance_right: fn(Duration) -> F64) -> Finding
     experiment = experiment.after(if is_right { pair.delayed } else { wrong })
   }
 
-  of(experiment)
+  experiment
+}
+
+fn finding(plan: Plan, seed: Seed, chance_right: fn(Duration) -> F64) -> Finding {
+  of(play(plan, seed, chance_right))
 }
 
 // A Weibull curve from guessing to 99%, which is at 75% near `threshold`.
@@ -40,6 +46,14 @@ test "typical volunteers' thresholds are found without bias, and mostly within 4
   expect found.size >= 180
   expect (found[found.size / 2] - truth).abs() <= truth / 10
   expect found.count(delay => (delay - truth).abs() <= truth * 4 / 10) * 100 >= found.size * 85
+}
+
+test "anywhere between the limits, thresholds are unbiased or else most have a warning" {
+  truth = each(1ms, 4ms, 20ms) * each(5..=20)
+  played = List.filled_by(200, seed => play(usual_plan, seed, delay => typical(delay, truth)))
+  found = thresholds(played.map(of))
+  warnings = played.count(one => json.encode(report.finished("ann", one)).contains("near_limit"))
+  expect (found[found.size / 2] - truth).abs() <= truth / 10 or warnings * 2 > found.size
 }
 
 test "a volunteer who notices every delay has no threshold" (seed: Seed) {

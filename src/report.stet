@@ -6,7 +6,7 @@ import ./experiment { Experiment, Pair, Position }
 import ./link { Link, Quality, Verdict }
 import ./session { MissedTrial }
 import ./staircase { Direction }
-import ./threshold
+import ./threshold { Limit }
 
 type Milliseconds = Decimal(3)
 
@@ -130,6 +130,7 @@ pub data Finished {
   finding: Text,
   threshold_ms: Milliseconds? = none,
   total_ms: Milliseconds? = none,
+  near_limit: Limit? = none,
 }
 
 pub fn finished(session: Str, experiment: Experiment, total: Duration? = none) -> Report {
@@ -145,12 +146,22 @@ pub fn finished(session: Str, experiment: Experiment, total: Duration? = none) -
   claim result is :finished(report)
     and report.total_ms == if report.threshold_ms is none { none } else { total.map(in_ms) }
 
+  // Only a threshold has a warning: if it's over half of the longest delay, or else under twice the
+  // shortest.
+  spec plan = experiment.plan
+  claim result is :finished(report) and match threshold.of(experiment) {
+    :threshold(delay) if delay > plan.max_delay / 2 => report.near_limit == :max
+    :threshold(delay) if delay < plan.min_delay * 2 => report.near_limit == :min
+    else => report.near_limit is none
+  }
+
   :finished(match threshold.of(experiment) {
     :threshold(delay) => Finished {
       session,
       finding: "threshold",
       threshold_ms: in_ms(delay),
       total_ms: total.map(in_ms),
+      near_limit: threshold.near_limit(delay, experiment.plan),
     }
     :too_hard => Finished { session, finding: "too_hard" }
     :too_easy => Finished { session, finding: "too_easy" }

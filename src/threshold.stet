@@ -43,6 +43,13 @@ pub fn of(experiment: Experiment) -> Finding {
   judge(experiment.plan, descending, ascending)
 }
 
+pub type Limit = min | max
+
+// A limit cuts off the staircases' swings toward it, so a threshold near one reads too far from it.
+pub fn near_limit(delay: Delay, plan: Plan) -> Limit? {
+  if delay * 2 > plan.max_delay { :max } else if delay < plan.min_delay * 2 { :min } else { none }
+}
+
 // The claims spell out their own numbers, so that a slip in a constant above can't change both.
 fn judge(plan: Plan, descending: [Response], ascending: [Response]) -> Finding {
   spec all = descending + ascending

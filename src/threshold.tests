@@ -120,3 +120,13 @@ test "the threshold is the median of both staircases' delays, in whatever order 
     == :threshold(50ms)
   expect judge(usual_plan, descending, ascending) == :threshold(60ms)
 }
+
+test "a threshold is near a limit if it's over half the longest delay, or under twice the shortest" {
+  (delay, limit): (Delay, Limit?) =
+    each((9999us, :min), (10ms, none), (200ms, none), (200_001us, :max))
+  expect near_limit(delay, usual_plan) == limit
+}
+
+test "a threshold that's near both limits is said to be near the longest delay" {
+  expect near_limit(8ms, Plan { ..usual_plan, max_delay: 15ms }) == :max
+}

@@ -495,6 +495,36 @@ test "a finished session takes no more answers, and is forgotten once its device
   })
 }
 
+test "a finished session is kept through ten minutes of silence, and isn't played again" {
+  (silence, cue): (Duration, Text) = each((5500ms, "done\n"), (590s, "done\n"), (610s, "ready 1\n"))
+  with_server(() => {
+    var ann = Devices.join("ann")
+    _ = ann.play_session(80, 50ms)
+    since = checkpoint()
+    wait(silence)
+    expect ann.sensor.ask("join ann sensor") == "joined\n"
+    expect ann.feedback.ask("join ann feedback") == "joined\n"
+    expect cue_of(ann) == cue and cue_of(ann) == cue
+    wait_for_reports()
+    expect (since.output() == "") == (cue == "done\n")
+  })
+}
+
+test "finished sessions don't count toward the 64" {
+  scenarios.run(main, settings: ["--listen", "127.0.0.1:8090", "--pairs", "20"], () => {
+    finished = tasks.map_index(64, i => {
+      var devices = Devices.join("f{i}")
+      _ = devices.play_session(40, 50ms)
+      devices
+    })
+
+    others = List.filled_by(64, i => Devices.join("s{i}"))
+    late = Device.new()
+    expect late.ask("join ann sensor") == "refused full\n"
+    expect finished.all(devices => cue_of(devices) == "done\n") and others.size == 64
+  })
+}
+
 test "limits that contradict each other are refused" {
   scenarios.run(main, autostart: false, () => {
     bad = each("--min-delay 400ms", "--tolerance 5ms", "--pairs 19", "--seed -1", "--gap 0s")

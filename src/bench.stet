@@ -63,6 +63,8 @@ pub type Bench {
 
 pub spec fn Bench.plan(self) -> Plan { @session.experiment.plan }
 pub spec fn Bench.seed(self) -> Seed { @session.experiment.seed }
+pub spec fn Bench.answer_count(self) -> Int { @session.experiment.answer_count() }
+pub spec fn Bench.last_heard(self) -> MonotonicTime { @heard_at }
 pub spec fn Bench.holder(self, role: Role) -> net.Peer? { @seats.holder(role) }
 
 pub fn Bench.new(name: Str, take session: Session, now: MonotonicTime) -> Bench {

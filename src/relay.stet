@@ -125,6 +125,14 @@ fn Relay.join(edit self, name: Str, role: Role, device: net.Peer, now: Monotonic
 // Does whatever is due. Call it after `receive`, after a report is written and at `next_event`,
 // once it has been given every datagram that arrived before `now`.
 pub fn Relay.advance(edit self, now: MonotonicTime, edit output: Output) {
+  // A session with answers, finished or not, keeps them until it has been silent for ten minutes.
+  // So its name can't start a second one.
+  claim every name, was in old @benches {
+    if was.answer_count() > 0 and now < was.last_heard() + 10m {
+      @benches.get(name) is some(kept) and kept.answer_count() == was.answer_count()
+    }
+  }
+
   for _, edit bench in @benches {
     if now < bench.expiry() { bench.advance(now, edit output) } else { bench.close(edit output) }
   }

@@ -38,7 +38,7 @@ None.
 - A sensor at a new address may start from any number, and spoils a pair whose trials have begun. One that starts again at its old address seems to be out of sequence, which costs one repeat.
 - A device that's silent for 5 seconds has left, and confirmations don't count, since their times would show the delay. Another may take its seat, and no new pair begins until it or another is back.
 - One address may play several roles, but each role in only one session, which is the last that it joined.
-- A session whose devices are all silent is kept for 10 minutes if it's partway through its answers, and otherwise for 5 seconds. After that its name starts a new session, even if it had finished. A restart of the relay forgets every session.
+- A session whose devices are all silent is kept for 10 minutes if it has any answers, and otherwise for 5 seconds. After that its name starts a new session, even if it had finished. A restart of the relay forgets every session.
 - While a finished session's results wait to be written, its cue stays the last `ask`, and further answers are ignored.
 - A reader that never reads doesn't end the relay. Sessions go on, their lines wait in memory without a limit, and nobody is sent `done`.
 - If the `--results` file ends partway through a line, the next one starts on a line of its own.
@@ -54,6 +54,6 @@ None.
 - If more goes wrong while a stop waits, `unchecked` is reported first, and then the sensor's first fault.
 - A device that joins another session and comes back is new. One that was only silent, and whose seat nobody took, isn't.
 - The `error_ms` of a touch that's in the window, but was held too long, is how long past its target it was held.
-- There are at most 64 sessions at once.
+- There are at most 64 unfinished sessions at once, and any number of finished ones. A session is finished from its last answer, even while its lines wait to be written.
 - A pair's delay isn't reported until it's answered, so that the operator can't give it away.
 - Each time among the options is from 1ms to 60s. A bad option exits with 2.

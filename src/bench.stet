@@ -13,8 +13,8 @@ import ./seats { Seats }
 import ./session { Session }
 import ./trial { Touch, Trial }
 
-// How long a volunteer's answers are kept when all of the devices go silent, as in a change of
-// batteries.
+// How long a session with answers is kept when all of the devices go silent, as in a change of
+// batteries. One that's finished is kept too, or its devices would come back and start it again.
 const longest_break = 10m
 
 // `arrived_at` is when it reached this machine, which may be well before the relay read it.
@@ -66,6 +66,8 @@ pub spec fn Bench.seed(self) -> Seed { @session.experiment.seed }
 pub spec fn Bench.answer_count(self) -> Int { @session.experiment.answer_count() }
 pub spec fn Bench.last_heard(self) -> MonotonicTime { @heard_at }
 pub spec fn Bench.holder(self, role: Role) -> net.Peer? { @seats.holder(role) }
+
+pub fn Bench.is_finished(self) -> Bool { @session.experiment.is_finished() }
 
 pub fn Bench.new(name: Str, take session: Session, now: MonotonicTime) -> Bench {
   proved require session.schedule.phase is :waiting
@@ -359,9 +361,8 @@ spec fn Bench.cue_after(self, sent_cue: Text?, output: Output) -> [Outgoing] {
 
 // When the session is forgotten, unless one of its devices is heard from first.
 pub fn Bench.expiry(self) -> MonotonicTime {
-  experiment = @session.experiment
-  has_answers_to_lose = experiment.answer_count() > 0 and not experiment.is_finished()
-  @heard_at + if has_answers_to_lose { longest_break } else { seats.silence_limit }
+  has_answers = @session.experiment.answer_count() > 0
+  @heard_at + if has_answers { longest_break } else { seats.silence_limit }
 }
 
 pub fn Bench.next_event(self) -> MonotonicTime {
@@ -372,7 +373,7 @@ pub fn Bench.next_event(self) -> MonotonicTime {
 
 // Call this before the session is forgotten.
 pub fn Bench.close(self, edit output: Output) {
-  if @has_started and not @session.experiment.is_finished() {
+  if @has_started and not @is_finished() {
     output.report(report.abandoned(@name, @session.experiment))
   }
 }

@@ -482,14 +482,14 @@ test "a session that began is reported as abandoned even if it has no answers" {
   })
 }
 
-test "a finished session takes no more answers, and is forgotten once its devices leave" {
+test "a finished session takes no more answers, and is forgotten with no further line" {
   with_server(() => {
     var ann = Devices.join("ann")
     _ = ann.play_session(80, 50ms)
     since = checkpoint()
     expect ann.button.ask("answer 80 1") == ""
     expect ann.button.ask("join ann button") == "joined\n" and ann.button.next() == "done\n"
-    wait(6s)
+    wait(601s)
     expect since.output() == ""
     expect Devices.join("ann").button.next() == "ready 1\n"
   })
@@ -745,7 +745,7 @@ test "an earlier session's lines don't do for a new one of its name" with Reader
   with_slow_reader(() => {
     var earlier = Devices.join("ann")
     answer_pairs(edit earlier, 1, 40)
-    wait(6s)
+    wait(601s)
     var ann = Devices.join("ann")
     answer_pairs(edit ann, 1, 40)
     Reader.allow(83)

@@ -10,7 +10,7 @@ import ./seats { Seats }
 import ./session { Session }
 import ./trial { Trial }
 
-const max_sessions = 64
+const max_sessions = 64  // not counting those that have finished
 
 pub type Relay { plan: Plan, seed: Seed?, benches: Map<Text, Bench> = Map() }
   // Every session follows the operator's plan, with its limits and its tolerance, and any seed.
@@ -75,7 +75,7 @@ pub fn Relay.receive(edit self, datagram: Incoming, edit output: Output) {
   }
 }
 
-// This depends on just the seats and the number of sessions.
+// This depends on just the seats and the number of unfinished sessions.
 spec fn Relay.reply_to_join(
   self,
   name: Str,
@@ -85,9 +85,11 @@ spec fn Relay.reply_to_join(
 ) -> JoinReply {
   match @benches.get(name) {
     some(bench) => if bench.has_room_for(role, device, now) { :joined } else { :seat_taken }
-    none => if @benches.size < 64 { :joined } else { :too_many_sessions }
+    none => if @unfinished_count() < 64 { :joined } else { :too_many_sessions }
   }
 }
+
+fn Relay.unfinished_count(self) -> Int { @benches.count((_, bench) => not bench.is_finished()) }
 
 fn Relay.join(edit self, name: Str, role: Role, device: net.Peer, now: MonotonicTime) -> JoinReply {
   claim result == (old self).reply_to_join(name, role, device, now)
@@ -98,7 +100,7 @@ fn Relay.join(edit self, name: Str, role: Role, device: net.Peer, now: Monotonic
       and (identical(kept, was) or was.holder(role) == device or kept.holder(role) == device)
   }
 
-  if not @benches.has(name) and @benches.size >= max_sessions { return :too_many_sessions }
+  if not @benches.has(name) and @unfinished_count() >= max_sessions { return :too_many_sessions }
   edit bench = @benches.get_or_insert_by(name, () => {
     Bench.new(name, Session.new(@plan, @seed else Random.below(seed_count), now), now)
   })

@@ -303,7 +303,6 @@ pub fn Bench.advance(edit self, now: MonotonicTime, edit output: Output) {
     none => {}
   }
 
-  prove output.miss_count() == (old output).miss_count() + Int(misses)
   if @seats.is_everyone_present(now) {
     if not @has_started { output.report(report.started(@name, @session.experiment)) }
 

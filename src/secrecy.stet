@@ -127,34 +127,8 @@ fn both_act(
 
   one.act(action, datagram, edit ones)
   other.act(action, datagram, edit others)
-  prove one.session.check == other.session.check by { cases action }
-  prove one.session.has_touches_like(other.session) by {
-    if action is :touch(number) and (old one).holder(:sensor) == datagram.device {
-      touch = datagram.as_touch(number)
-      a_touch_does_the_same_to_both(
-        (old one).session,
-        (old other).session,
-        one.session,
-        other.session,
-        touch,
-      )
-    }
-  }
-}
-
-proof fn a_touch_does_the_same_to_both(
-  one: Session,
-  other: Session,
-  one_after: Session,
-  other_after: Session,
-  touch: Touch,
-) {
-  require one.schedule == other.schedule
-    and one.check == other.check
-    and one.has_touches_like(other)
-  require one_after.is_after_touch(one, touch) and other_after.is_after_touch(other, touch)
-
-  claim one_after.has_touches_like(other_after)
+  prove one.session.check == other.session.check
+  prove one.session.has_touches_like(other.session)
 }
 
 fn both_advance(

@@ -123,6 +123,13 @@ pub type Session {
     @spoiled_trials() == (old self).spoiled_trials()
   }
 
+  // Only a touch can count as dropped.
+  claim every method except [trial, touch, begin_pair] {
+    every position: Position {
+      @trial_at(position).has_dropped_a_touch == (old self).trial_at(position).has_dropped_a_touch
+    }
+  }
+
   // A pair is played from its `ready`, which has a new number, and only `advance` ends that. So one
   // that was stopped never goes on, and is never asked about.
   claim every method except [trial] {
@@ -271,6 +278,12 @@ pub fn Session.touch(edit self, take touch: Touch) {
       and @schedule.is_in_time(touch.arrived_at) {
     latest = @trial_at(position)
     @is_spoiled() or latest.has_dropped_a_touch or latest.last_held() == touch
+  }
+
+  // It drops only one that came in time, and was read in its trial's rest.
+  claim every position: Position {
+    @trial_at(position).has_dropped_a_touch == (old self).trial_at(position).has_dropped_a_touch
+      or (@schedule.phase == :rest(position) and @schedule.is_in_time(touch.arrived_at))
   }
 
   // A trial holds the touch if it takes it, and otherwise keeps just those that it had.

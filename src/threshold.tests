@@ -41,7 +41,7 @@ fn thresholds(all: [Finding]) -> List<Duration> {
 }
 
 test "typical volunteers' thresholds are found without bias, and mostly within 40%" {
-  truth = each(20ms, 60ms, 150ms)
+  truth = each(15ms, 20ms, 60ms, 150ms)
   found = thresholds(findings(usual_plan, delay => typical(delay, truth)))
   expect found.size >= 180
   expect (found[found.size / 2] - truth).abs() <= truth / 10

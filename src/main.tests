@@ -2,33 +2,28 @@
 import json
 import tasks
 import server/scenarios { checkpoint, run_command, send_sigterm, udp_connect_to, wait, write_bytes }
-import ./devices { Device, Devices, new_peers }
-import ./helpers { at }
+import ./helpers { at, long_first, long_second, short_second }
 import ./protocol { Role }
-import ./reader { Reader, ReadersPipe, SlowReader }
-import ./timeline
-import ./transcript
-import ./wireless { Wireless }
+import ./scenes/helpers/devices { Device, Devices, new_peers, relay_port }
+import ./scenes/helpers/launch { exit_code_of, spawn_relay, start_relay, with_relay, without_relay }
+import ./scenes/helpers/reader { Reader, ReadersPipe, SlowReader }
+import ./scenes/helpers/timeline
+import ./scenes/helpers/transcript
+import ./scenes/helpers/wireless { Wireless }
 
 with scenarios
-
-// With this seed, the first pair adds 5 ms to its second trial, and the next adds 400 ms to its
-// second. A trial takes touches for 1.5 s and goes on for 404 ms more, and a rest lasts 300 ms.
-fn with_server(scenario: fn()) {
-  scenarios.run(main, settings: ["--listen", "127.0.0.1:8090", "--seed", "7"], scenario)
-}
 
 // The relay doesn't wait for its reports to be written, and here each one takes 2 ms.
 fn wait_for_reports() { _ = tasks.sleep(200ms) }
 
 // Sends a datagram from the named device, unless it's empty, and returns the next that it gets.
 fn send(device: Str, text: Str, limit: Duration = 10ms) -> Text {
-  udp_connect_to(device, 8090)
+  udp_connect_to(device, relay_port)
   write_bytes(device, text, limit).bytes().utf8_lossy()
 }
 
 test "a seat stays with its device until that has been silent for five seconds" {
-  with_server(() => {
+  with_relay(() => {
     expect send("first", "join ann sensor") == "joined\n"
     wait(4s)
     expect send("first", "join ann sensor") == "joined\n"
@@ -42,7 +37,7 @@ test "a seat stays with its device until that has been silent for five seconds" 
 }
 
 test "a device that joins another session gives up its old seat" {
-  with_server(() => {
+  with_relay(() => {
     expect send("first", "join ann sensor") == "joined\n"
     expect send("first", "join bob sensor") == "joined\n"
     expect send("second", "join ann sensor") == "joined\n"
@@ -51,14 +46,14 @@ test "a device that joins another session gives up its old seat" {
 }
 
 test "of the devices that want one seat at once, just one gets it" {
-  with_server(() => {
+  with_relay(() => {
     replies = simulate(only: [], () => tasks.map_index(3, i => send("d{i}", "join ann sensor", 1s)))
     expect replies.sorted() == ["joined\n", "refused taken\n", "refused taken\n"]
   })
 }
 
 test "there is room for 64 sessions, and one that's deserted makes way" {
-  with_server(() => {
+  with_relay(() => {
     for i in 0..64 { expect send("d{i}", "join s{i} sensor") == "joined\n" }
     expect send("late", "join ann sensor") == "refused full\n"
     expect send("late", "join s0 feedback") == "joined\n"
@@ -68,14 +63,14 @@ test "there is room for 64 sessions, and one that's deserted makes way" {
 }
 
 test "a datagram may have 512 bytes, and no more" {
-  with_server(() => {
+  with_relay(() => {
     expect send("sensor", "join ann sensor".pad_end(513)) == ""
     expect send("sensor", "join ann sensor".pad_end(512)) == "joined\n"
   })
 }
 
 test "a datagram that isn't a message gets no reply" {
-  with_server(() => {
+  with_relay(() => {
     expect send("stranger", each("joined\n", "refused full\n", "join", "\0\0")) == ""
   })
 }
@@ -83,18 +78,16 @@ test "a datagram that isn't a message gets no reply" {
 // Some systems report a datagram that couldn't be delivered as an error from the next receive.
 test "a device that has gone doesn't stop the relay" {
   Datagrams.receive.answer_next(:failed(each(:refused, :unreachable, :reset)))
-  with_server(() => { expect send("sensor", "join ann sensor") == "joined\n" })
+  with_relay(() => { expect send("sensor", "join ann sensor") == "joined\n" })
 }
 
 test "a socket that fails ends the relay" {
   Datagrams.receive.answer_next(:failed(:closed))
-  scenarios.run(main, autostart: false, () => {
-    expect run_command("--listen 127.0.0.1:8090").exit_code == 1
-  })
+  without_relay(() => { expect exit_code_of("") == 1 })
 }
 
 test "a shutdown is prompt" {
-  with_server(() => {
+  with_relay(() => {
     expect send("sensor", "join ann sensor") == "joined\n"
     since = checkpoint()
     send_sigterm()
@@ -103,7 +96,7 @@ test "a shutdown is prompt" {
 }
 
 test "the button is told to wait until all three devices are there" {
-  with_server(() => {
+  with_relay(() => {
     (button, sensor, feedback) = (Device.new(), Device.new(), Device.new())
     expect button.ask("join ann button") == "joined\n" and button.next() == "wait\n"
     expect sensor.ask("join ann sensor") == "joined\n" and button.next() == ""
@@ -112,7 +105,7 @@ test "the button is told to wait until all three devices are there" {
 }
 
 test "one trial of each pair is delayed, and then the button is asked which" {
-  with_server(() => {
+  with_relay(() => {
     var ann = Devices.join("ann")
     expect ann.play(1) == [0ms, 5ms] and ann.button.next() == "ask 1\n"
     ann.button.tell("answer 1 2")
@@ -121,7 +114,7 @@ test "one trial of each pair is delayed, and then the button is asked which" {
 }
 
 test "a pair with a late confirmation is repeated, and can't be answered" {
-  with_server(() => {
+  with_relay(() => {
     var ann = Devices.join("ann")
     expect ann.play(1, confirm_after: 5ms) == [0ms, 5ms]
     expect ann.play(2, confirm_after: 4ms) == [0ms, 5ms] and ann.button.next() == "ask 2\n"
@@ -131,8 +124,7 @@ test "a pair with a late confirmation is repeated, and can't be answered" {
 
 test "a trial may be as late as --tolerance, and no later" {
   tolerance = each(1ms, 10ms, 49ms)
-  settings = "--listen 127.0.0.1:8090 --seed 7 --min-delay 50ms --tolerance {tolerance}"
-  scenarios.run(main, settings: settings.words().list(), () => {
+  with_relay(options: "--min-delay 50ms --tolerance {tolerance}", () => {
     var ann = Devices.join("ann")
     expect ann.play(1, confirm_after: tolerance + 1ms) == [0ms, 50ms]
     expect ann.play(2, confirm_after: tolerance) == [0ms, 50ms] and ann.button.next() == "ask 2\n"
@@ -141,8 +133,7 @@ test "a trial may be as late as --tolerance, and no later" {
 
 test "the staircases start at the limits that the operator chose, and the phases last as asked" {
   limits = "--min-delay 30ms --max-delay 70ms --tolerance 10ms"
-  settings = "--listen 127.0.0.1:8090 --seed 7 {limits} --trial-time 300ms --gap 20ms"
-  scenarios.run(main, settings: settings.words().list(), () => {
+  with_relay(options: "{limits} --trial-time 300ms --gap 20ms", () => {
     var ann = Devices.join("ann")
     expect ann.play(1) == [0ms, 30ms]
     ann.expect_cue("ask 1\n")
@@ -154,7 +145,7 @@ test "the staircases start at the limits that the operator chose, and the phases
 }
 
 test "a stranger, or a device in another role or session, can't touch, confirm or answer" {
-  with_server(() => {
+  with_relay(() => {
     var ann = Devices.join("ann")
     (stranger, bob) = (Device.new(), Devices.join("bob"))
     expect ann.button.next() == "ready 1\n" and ann.button.next() == "trial 1 1\n"
@@ -183,7 +174,7 @@ test "a stranger, or a device in another role or session, can't touch, confirm o
 }
 
 test "the operator is told of the seed, each miss and each answer" {
-  with_server(() => {
+  with_relay(() => {
     since = checkpoint()
     var ann = Devices.join("ann")
     _ = ann.play(1, confirm_after: 6ms)
@@ -207,7 +198,7 @@ fn report_of(output: Str, event: Str, session: Str) -> json.Doc {
 }
 
 test "volunteers who take part at once each get their own result" {
-  with_server(() => {
+  with_relay(() => {
     since = checkpoint()
     _ = tasks.map(
       [("ann", 30ms), ("bob", 120ms), ("cat", 1ms), ("dan", 1s)],
@@ -226,7 +217,7 @@ test "volunteers who take part at once each get their own result" {
 }
 
 test "a session gets a fresh seed unless one is given, and its reported seed replays it" {
-  scenarios.run(main, settings: ["--listen", "127.0.0.1:8090", "--pairs", "20"], () => {
+  with_relay(seed: none, options: "--pairs 20", () => {
     since = checkpoint()
     var ann = Devices.join("ann")
     _ = Devices.join("bob")
@@ -235,7 +226,7 @@ test "a session gets a fresh seed unless one is given, and its reported seed rep
     expect seed != report_of(since.output(), "started", "bob").at("seed").int()
 
     send_sigterm()
-    scenarios.start(["--listen", "127.0.0.1:8090", "--pairs", "20", "--seed", "{seed}"])
+    start_relay(Seed(seed), "--pairs 20")
     var again = Devices.join("again")
     expect again.play_session(40, 50ms) == delays
   })
@@ -243,7 +234,7 @@ test "a session gets a fresh seed unless one is given, and its reported seed rep
 
 // A device that could try every seed would know each pair's delayed trial after the first few.
 test "fresh seeds are drawn from the whole range" {
-  scenarios.run(main, settings: ["--listen", "127.0.0.1:8090"], () => {
+  with_relay(seed: none, () => {
     since = checkpoint()
     for i in 0..64 { _ = Devices.join("s{i}") }
     wait_for_reports()
@@ -257,7 +248,7 @@ test "fresh seeds are drawn from the whole range" {
 
 // `play_session` expects each byte that the feedback device gets, so only the cues are compared.
 test "sessions with different delays and answers get the same cues at the same times" {
-  scenarios.run(main, settings: ["--listen", "127.0.0.1:8090", "--pairs", "20"], () => {
+  with_relay(seed: none, options: "--pairs 20", () => {
     [keen, dull] = tasks.map([("keen", 10ms), ("dull", 300ms)], ((name, threshold)) => {
       // Otherwise one's `done` would wait for the other's reports too.
       if name == "dull" { wait_for_reports() }
@@ -273,7 +264,7 @@ test "sessions with different delays and answers get the same cues at the same t
 // Plays a pair, and then asks for the feedback device's seat until it falls free. Returns how long
 // that took, and each trial's delay.
 fn pry_at_the_feedback_seat(seed: Seed) -> (Duration, List<Duration>) {
-  scenarios.start(["--listen", "127.0.0.1:8090", "--min-delay", "200ms", "--seed", "{seed}"])
+  start_relay(seed, "--min-delay 200ms")
   var ann = Devices.join("ann"), delays = List<Duration>()
   ann.expect_cue("ready 1\n")
   for position in 1..=2 {
@@ -290,8 +281,8 @@ fn pry_at_the_feedback_seat(seed: Seed) -> (Duration, List<Duration>) {
 }
 
 test "the moment at which a seat falls free doesn't show which trial was delayed" {
-  scenarios.run(main, autostart: false, () => {
-    (one, other) = (pry_at_the_feedback_seat(7), pry_at_the_feedback_seat(2))
+  without_relay(() => {
+    (one, other) = (pry_at_the_feedback_seat(short_second), pry_at_the_feedback_seat(long_first))
     expect one.1[0] == 0ms and other.1[1] == 0ms
     expect one.0 == other.0
   })
@@ -301,26 +292,21 @@ test "whatever the seed and the answers, each device is sent just what the proto
   seed: Seed,
   script_seed: Int,
 ) {
-  settings = "--listen 127.0.0.1:8090 --seed {seed} {transcript.options}"
-  scenarios.run(main, settings: settings.words().list(), () => {
-    transcript.expect_just_the_protocol(script_seed)
-  })
+  with_relay(seed, transcript.options, () => { transcript.expect_just_the_protocol(script_seed) })
 }
 
 test "whatever the seed and the answers, the checks come just when the protocol says" (
   seed: Seed,
   script_seed: Int,
 ) {
-  settings = "--listen 127.0.0.1:8090 --seed {seed} {transcript.options} --max-link 50ms"
-  scenarios.run(main, settings: settings.words().list(), () => {
+  with_relay(seed, "{transcript.options} --max-link 50ms", () => {
     transcript.expect_just_the_protocol(script_seed, checks_links: true)
   })
 }
 
-// With seed 2 the first pair adds 400 ms to its first trial, and with seed 3 to its second.
 test "a touch from the end of a trial comes before its rest, even in the delayed trial" {
-  (seed, first_lag, second_lag) = each((2, 400ms, 0ms), (3, 0ms, 400ms))
-  scenarios.run(main, settings: ["--listen", "127.0.0.1:8090", "--seed", "{seed}"], () => {
+  (seed, first_lag, second_lag) = each((long_first, 400ms, 0ms), (long_second, 0ms, 400ms))
+  with_relay(seed, () => {
     expect timeline.of_a_pair([(1490ms, "touch 1")], [(1490ms, "touch 2")]) == [
       (0ms, "ready 1\n"),
       (704ms, "trial 1 1\n"),
@@ -335,7 +321,7 @@ test "a touch from the end of a trial comes before its rest, even in the delayed
 }
 
 test "a touch in a trial's last moments is dropped, though the cue is still the trial's" {
-  with_server(() => {
+  with_relay(() => {
     heard = timeline.of_a_pair(
       [(100ms, "touch 1"), (1600ms, "touch 2"), (1700ms, "join ann button")],
       [(100ms, "touch 3"), (1600ms, "touch 4"), (1700ms, "join ann button")],
@@ -354,7 +340,7 @@ test "a touch in a trial's last moments doesn't count, but its number is checked
     ([(1600ms, "touch 7")], "no_touch"),
     ([(100ms, "touch 5"), (1600ms, "touch 7")], "out_of_sequence"),
   )
-  with_server(() => {
+  with_relay(() => {
     since = checkpoint()
     heard = timeline.texts(timeline.of_a_pair(first, [(100ms, "touch 8")]))
     expect not heard.has("touch 7") and heard.last() == "ready 2\n"
@@ -391,15 +377,14 @@ test "the order of the touches and cues depends on just when the sensor was touc
 
   counts = times.all(trial => trial.any(time => time < 1500))
   expected.push(if counts { "ask 1\n" } else { "ready 2\n" })
-  settings = "--listen 127.0.0.1:8090 --seed {seed} --min-delay {min_delay}ms"
-  scenarios.run(main, settings: settings.words().list(), () => {
+  with_relay(seed, "--min-delay {min_delay}ms", () => {
     heard = timeline.texts(timeline.of_a_pair(touches[0], touches[1]))
     expect heard.first_items(expected.size) == expected
   })
 }
 
 test "a thousand touches at the very end of a trial all come before its rest" {
-  scenarios.run(main, settings: ["--listen", "127.0.0.1:8090", "--seed", "{each(2, 3)}"], () => {
+  with_relay(each(long_first, long_second), () => {
     burst = List.filled_by(1000, i => (1490ms + 1ms * (i / 100), "touch {i}"))
     heard = timeline.texts(timeline.of_a_pair(burst, [(0ms, "touch 1000")]))
     expect heard.find("rest 1 1\n") == 1002 and heard.last() == "ask 1\n"
@@ -407,7 +392,7 @@ test "a thousand touches at the very end of a trial all come before its rest" {
 }
 
 test "a touch from before a trial isn't carried in it by a relay that was stalled" {
-  with_server(() => {
+  with_relay(() => {
     var ann = Devices.join("ann")
     ann.expect_cue("ready 1\n")
     scenarios.main_host().pause(1s)
@@ -429,7 +414,7 @@ fn with_one_answer(session: Str) -> Devices {
 }
 
 test "a session waits through a break, and goes on with new devices where it left off" {
-  with_server(() => {
+  with_relay(() => {
     _ = with_one_answer("ann")
     wait(9m)
     _ = Devices.join("bob")
@@ -441,7 +426,7 @@ test "a session waits through a break, and goes on with new devices where it lef
 // The old sensor's last touch was number 2.
 test "a new sensor may start from any number" {
   first_number = each(0, 1, 2, 3, 1000)
-  with_server(() => {
+  with_relay(() => {
     _ = with_one_answer("ann")
     wait(1m)
     var ann = Devices { ..Devices.join("ann"), touch_number: first_number - 1 }
@@ -450,7 +435,7 @@ test "a new sensor may start from any number" {
 }
 
 test "a session that's deserted for ten minutes is abandoned, and its name starts afresh" {
-  with_server(() => {
+  with_relay(() => {
     since = checkpoint()
     _ = with_one_answer("ann")
     wait(10m)
@@ -462,7 +447,7 @@ test "a session that's deserted for ten minutes is abandoned, and its name start
 }
 
 test "a shutdown reports the sessions that it cuts short, with no threshold" {
-  with_server(() => {
+  with_relay(() => {
     _ = with_one_answer("ann")
     expect Device.new().ask("join bob sensor") == "joined\n"
     wait_for_reports()
@@ -473,7 +458,7 @@ test "a shutdown reports the sessions that it cuts short, with no threshold" {
 }
 
 test "a session that began is reported as abandoned even if it has no answers" {
-  with_server(() => {
+  with_relay(() => {
     _ = Devices.join("ann")
     wait_for_reports()
     since = checkpoint()
@@ -483,7 +468,7 @@ test "a session that began is reported as abandoned even if it has no answers" {
 }
 
 test "a finished session takes no more answers, and is forgotten with no further line" {
-  with_server(() => {
+  with_relay(() => {
     var ann = Devices.join("ann")
     _ = ann.play_session(80, 50ms)
     since = checkpoint()
@@ -497,7 +482,7 @@ test "a finished session takes no more answers, and is forgotten with no further
 
 test "a finished session is kept through ten minutes of silence, and isn't played again" {
   (silence, cue): (Duration, Text) = each((5500ms, "done\n"), (590s, "done\n"), (610s, "ready 1\n"))
-  with_server(() => {
+  with_relay(() => {
     var ann = Devices.join("ann")
     _ = ann.play_session(80, 50ms)
     since = checkpoint()
@@ -511,7 +496,7 @@ test "a finished session is kept through ten minutes of silence, and isn't playe
 }
 
 test "finished sessions don't count toward the 64" {
-  scenarios.run(main, settings: ["--listen", "127.0.0.1:8090", "--pairs", "20"], () => {
+  with_relay(seed: none, options: "--pairs 20", () => {
     finished = tasks.map_index(64, i => {
       var devices = Devices.join("f{i}")
       _ = devices.play_session(40, 50ms)
@@ -526,28 +511,28 @@ test "finished sessions don't count toward the 64" {
 }
 
 test "limits that contradict each other are refused" {
-  scenarios.run(main, autostart: false, () => {
+  without_relay(() => {
     bad = each("--min-delay 400ms", "--tolerance 5ms", "--pairs 19", "--seed -1", "--gap 0s")
-    expect run_command("--listen 127.0.0.1:8090 {bad}").exit_code == 2
+    expect exit_code_of("{bad}") == 2
   })
 }
 
 test "an option past the end of its range is refused" {
-  scenarios.run(main, autostart: false, () => {
+  without_relay(() => {
     bad = each("--pairs 1001", "--seed {1 << 53}", "--max-delay 60001ms", "--tolerance 999us")
-    expect run_command("--listen 127.0.0.1:8090 {bad}").exit_code == 2
+    expect exit_code_of("{bad}") == 2
   })
 }
 
 test "an option at the end of its range is accepted" {
   limits = "--pairs 1000 --seed {(1 << 53) - 1} --max-delay 60s --tolerance 1ms"
-  scenarios.run(main, settings: "--listen 127.0.0.1:8090 {limits}".words().list(), () => {
+  with_relay(seed: none, options: limits, () => {
     expect send("sensor", "join ann sensor") == "joined\n"
   })
 }
 
 test "by default a trial's cue lasts 1904 ms, and a rest 300 ms" {
-  with_server(() => {
+  with_relay(() => {
     expect timeline.of_a_pair([(100ms, "touch 1")], [(100ms, "touch 2")]) == [
       (0ms, "ready 1\n"),
       (704ms, "trial 1 1\n"),
@@ -562,7 +547,7 @@ test "by default a trial's cue lasts 1904 ms, and a rest 300 ms" {
 }
 
 test "a datagram arrived when the kernel stamped it, but not in the future" {
-  scenarios.run(main, autostart: false, () => {
+  without_relay(() => {
     peer = new_peers(1)[0]
     header = sockets.Received { size: 0, sender: peer, sent_to: peer }
     now = Clock.monotonic()
@@ -594,7 +579,7 @@ fn arrival_error(stalls: [Duration]) -> Duration {
 }
 
 test "a stall between the readings of the two clocks doesn't hide a touch's wait" {
-  scenarios.run(main, autostart: false, () => { expect arrival_error([0s, 300ms]) == 0s })
+  without_relay(() => { expect arrival_error([0s, 300ms]) == 0s })
 }
 
 test "no two stalls, wherever they fall, change when a datagram seems to have arrived" (
@@ -604,13 +589,12 @@ test "no two stalls, wherever they fall, change when a datagram seems to have ar
   var stalls = List.filled(8, 0s)
   stalls[each(0..8)] += 1us * first_micros
   stalls[each(0..8)] += 1us * second_micros
-  scenarios.run(main, autostart: false, () => { expect arrival_error(stalls) == 0s })
+  without_relay(() => { expect arrival_error(stalls) == 0s })
 }
 
 test "if the reader leaves during the last question, the relay ends without saying done" {
-  scenarios.run(main, autostart: false, () => {
-    process = scenarios.start_command("--listen 127.0.0.1:8090 --pairs 20")
-    wait(1s)
+  without_relay(() => {
+    process = spawn_relay("--pairs 20")
     var ann = Devices.join("ann")
     for pair in 1..=40 {
       _ = ann.play(pair)
@@ -658,9 +642,8 @@ test "whichever line is lost, the relay says so and ends within a second" (
   answers: AnswerCount,
   deed: Deed,
 ) {
-  scenarios.run(main, autostart: false, () => {
-    process = scenarios.start_command("--listen 127.0.0.1:8090 --pairs 20")
-    wait(1s)
+  without_relay(() => {
+    process = spawn_relay("--pairs 20")
     var ann = Devices.join("ann")
     for pair in 1..=answers { Deed.answer_a_pair.perform(edit ann, pair) }
     wait_for_reports()
@@ -676,9 +659,8 @@ test "whichever line is lost, the relay says so and ends within a second" (
 
 test "however a write fails, the relay ends, and writes nothing more" {
   Stdout.write_unbuffered.answer_next(each(:failed(:full), :failed(:other), :torn(9), :malformed))
-  scenarios.run(main, autostart: false, () => {
-    process = scenarios.start_command("--listen 127.0.0.1:8090")
-    wait(1s)
+  without_relay(() => {
+    process = spawn_relay()
     ann = Devices.join("ann")
     expect process.wait_for_exit(1s) == 101 and process.stderr().contains("results were lost")
     expect ann.button.next() == "ready 1\n" and ann.button.next(10s) == ""
@@ -691,8 +673,8 @@ fn main_with_slow_reader() -> u8 {
 }
 
 fn with_slow_reader(scenario: fn()) {
-  settings: List<Text> = ["--listen", "127.0.0.1:8090", "--pairs", "20"]
-  scenarios.run(main_with_slow_reader, settings: settings, scenario)
+  settings = launch.command_line("--pairs 20")
+  scenarios.run(main_with_slow_reader, settings: settings.words().list(), scenario)
 }
 
 fn answer_pairs(edit devices: Devices, first: Int, last: Int) {
@@ -774,16 +756,13 @@ test "a shutdown gives a slow reader five seconds for each line" with Reader = S
   })
 }
 
-const results_command = "--listen 127.0.0.1:8090 --pairs 20 --results results.jsonl"
+const results_options = "--pairs 20 --results results.jsonl"
 const old_line = `{"event":"abandoned","session":"bob","answers":12}`
 
 // Returns the relay once it's listening. Its file of results begins with this text.
 fn start_with_results(text: Str) -> scenarios.HostProcess {
   scenarios.write_file("results.jsonl", text)
-  relay = scenarios.start_command(results_command)
-  wait(1s)
-  expect relay.exit_code() is none
-  relay
+  spawn_relay(results_options)
 }
 
 fn saved_results() -> Text { scenarios.read_file("results.jsonl") else "" }
@@ -804,13 +783,13 @@ fn expect_a_whole_session(lines: [Str]) {
 }
 
 test "--results keeps every line, though the file is replaced and the command is run again" {
-  scenarios.run(main, autostart: false, () => {
+  without_relay(() => {
     relay = start_with_results("{old_line}\n")
     var ann = Devices.join("ann")
     answer_pairs(edit ann, 1, 8)
     wait_for_reports()
     replace_results()
-    expect run_command(results_command).exit_code == 1
+    expect exit_code_of(results_options) == 1
     answer_pairs(edit ann, 9, 40)
     ann.expect_cue("done\n")
     text = saved_results()
@@ -825,7 +804,7 @@ type Meddling = replace | move_away | add_a_line | drop_the_last_newline | run_a
 test "whatever is done to the file, each line goes to the end of the one that has its name" (
   meddlings: [(AnswerCount, Meddling); 8],
 ) {
-  scenarios.run(main, autostart: false, () => {
+  without_relay(() => {
     relay = start_with_results("")
     var ann = Devices.join("ann"), moved = ""
     for answers in 0..40 {
@@ -843,7 +822,7 @@ test "whatever is done to the file, each line goes to the end of the one that ha
           :add_a_line => scenarios.write_file("results.jsonl", "{lines}{old_line}\n")
           :drop_the_last_newline => scenarios.write_file("results.jsonl", text.trim_suffix("\n"))
           :run_again =>
-            expect run_command(results_command).exit_code == 1 and saved_results().starts_with(text)
+            expect exit_code_of(results_options) == 1 and saved_results().starts_with(text)
         }
       }
 
@@ -859,7 +838,7 @@ test "whatever is done to the file, each line goes to the end of the one that ha
 }
 
 test "a line is there once if the file is replaced as it's written, by a copy with or without it" {
-  scenarios.run(main, autostart: false, () => {
+  without_relay(() => {
     relay = start_with_results("{old_line}\n")
     scenarios.set_disk_fault(:slow(1s))
     device = Device.new()
@@ -877,7 +856,7 @@ test "a line is there once if the file is replaced as it's written, by a copy wi
 }
 
 test "a disk that hangs holds up no session, and done waits for it" {
-  scenarios.run(main, autostart: false, () => {
+  without_relay(() => {
     _ = start_with_results("")
     scenarios.set_disk_fault(:stalled("results.jsonl"))
     var ann = Devices.join("ann")
@@ -891,7 +870,7 @@ test "a disk that hangs holds up no session, and done waits for it" {
 
 test "a shutdown waits five seconds for a line that the disk is still taking" {
   (pause, exit_code, line_count): (Duration, Int, Int) = each((4s, 0, 2), (6s, 101, 0))
-  scenarios.run(main, autostart: false, () => {
+  without_relay(() => {
     relay = start_with_results("")
     scenarios.set_disk_fault(:stalled("results.jsonl"))
     _ = Devices.join("ann")
@@ -904,7 +883,7 @@ test "a shutdown waits five seconds for a line that the disk is still taking" {
 }
 
 test "a disk that fails loses the new line, ends the relay and keeps the old lines" {
-  scenarios.run(main, autostart: false, () => {
+  without_relay(() => {
     relay = start_with_results("{old_line}\n")
     scenarios.set_disk_fault(each(:full, :error))
     _ = Devices.join("ann")
@@ -916,13 +895,13 @@ test "a disk that fails loses the new line, ends the relay and keeps the old lin
 test "a file of results that can't be written at the start is a bad option" {
   scenarios.run(main, autostart: false, files: [("kept/notes.txt", "")], () => {
     path = each("gone/results.jsonl", "kept", "kept/notes.txt/results.jsonl")
-    result = run_command("--listen 127.0.0.1:8090 --results {path}")
+    result = run_command(launch.command_line("--results {path}"))
     expect result.exit_code == 2 and result.stderr.contains(path)
   })
 }
 
 fn with_wireless(scenario: fn(edit Wireless), options: Str = "--max-link 50ms") {
-  scenarios.run(main, settings: "--listen 127.0.0.1:8090 --seed 7 {options}".words().list(), () => {
+  with_relay(options: options, () => {
     var ann = Wireless.join("ann")
     scenario(edit ann)
   })
@@ -987,13 +966,13 @@ test "a stranger's pongs, an earlier check's and copies don't count" {
 }
 
 test "--max-link may be from 1ms to --gap" {
-  scenarios.run(main, autostart: false, () => {
+  without_relay(() => {
     for bad in ["301ms", "999us", "21ms --gap 20ms"] {
-      expect run_command("--listen 127.0.0.1:8090 --max-link {bad}").exit_code == 2
+      expect exit_code_of("--max-link {bad}") == 2
     }
 
     good = each("1ms", "300ms", "60s --gap 60s")
-    scenarios.start("--listen 127.0.0.1:8090 --max-link {good}".words().map(word => copy word))
+    start_relay(seed: none, options: "--max-link {good}")
     expect send("sensor", "join ann sensor") == "joined\n"
   })
 }
@@ -1034,10 +1013,8 @@ test "a touch is on target just if it's confirmed in the feedback link's window"
   })
 }
 
-// With seed 2 the first pair adds 400 ms to its first trial, and with seed 3 to its second.
 test "on the slowest link, the last touch of the longest delay is still confirmed in time" {
-  settings = "--listen 127.0.0.1:8090 --seed {each(2, 3)} --max-link 300ms"
-  scenarios.run(main, settings: settings.words().list(), () => {
+  with_relay(each(long_first, long_second), "--max-link 300ms", () => {
     var ann = Wireless.join("ann")
     (ann.feedback_trip, ann.touch_after) = (300ms, 1499ms)
     _ = ann.play_until("ready 1")
@@ -1092,14 +1069,14 @@ test "a sensor's link that has become too slow fails the next check, and the ans
 }
 
 test "three misses in a row lead to a new check, and leave the delays as they were" {
-  scenarios.run(main, autostart: false, () => {
-    scenarios.start(["--listen", "127.0.0.1:8090", "--seed", "7"])
+  without_relay(() => {
+    start_relay()
     var wired = Wireless.join("bob"), expected = List<List<Duration>>()
     wired.feedback_trip = 0ms
     for pair in 1..=80 { expected.push(wired.answer(pair)) }
     send_sigterm()
 
-    scenarios.start(["--listen", "127.0.0.1:8090", "--seed", "7", "--max-link", "50ms"])
+    start_relay(options: "--max-link 50ms")
     var ann = Wireless.join("ann"), delays = List<List<Duration>>()
     for pair in 1..=10 { delays.push(ann.answer(pair)) }
     _ = ann.play_until("ready 11")
@@ -1221,7 +1198,7 @@ test "without --max-link, a new feedback device spoils nothing" {
 }
 
 test "benches that are checked at once each get their own window and lag" {
-  scenarios.run(main, settings: ["--listen", "127.0.0.1:8090", "--max-link", "50ms"], () => {
+  with_relay(seed: none, options: "--max-link 50ms", () => {
     lags = tasks.map([("ann", 0ms), ("bob", 12ms), ("cat", 49ms)], ((name, trip)) => {
       var bench = Wireless.join(name)
       bench.feedback_trip = trip
@@ -1318,10 +1295,9 @@ test "a new device stops a pair that's only ready, and the check begins at once"
   })
 }
 
-// With seed 2 the first pair adds 400 ms to its first trial, and with seed 3 to its second.
 test "a spoiled pair takes no more touches, and still delivers those that it took" {
-  (seed, lag) = each((2, 400ms), (3, 0ms))
-  scenarios.run(main, settings: ["--listen", "127.0.0.1:8090", "--seed", "{seed}"], () => {
+  (seed, lag) = each((long_first, 400ms), (long_second, 0ms))
+  with_relay(seed, () => {
     expect timeline.of_a_pair([(100ms, "touch 1"), (200ms, "touch 3"), (300ms, "touch 4")], []) == [
       (0ms, "ready 1\n"),
       (704ms, "trial 1 1\n"),
@@ -1331,9 +1307,9 @@ test "a spoiled pair takes no more touches, and still delivers those that it too
   })
 }
 
-// As `with_wired`, with this seed. Seed 2 adds 400 ms to the first trial, and seed 1 to the second.
+// As `with_wired`, with this seed.
 fn with_seed(seed: Seed, scenario: fn(edit Wireless)) {
-  scenarios.run(main, settings: ["--listen", "127.0.0.1:8090", "--seed", "{seed}"], () => {
+  with_relay(seed, () => {
     var ann = Wireless.join("ann")
     (ann.feedback_trip, ann.touch_after) = (0ms, none)
     scenario(edit ann)
@@ -1351,7 +1327,7 @@ const whole_missed_pair: timeline.Timeline = [
 ]
 
 test "a link that loses only the delayed touch cuts neither trial short" {
-  (seed, delayed) = each((2, 1), (1, 2))
+  (seed, delayed) = each((long_first, 1), (long_second, 2))
   with_seed(seed, (edit ann) => {
     for i, time in [800ms, 3000ms] {
       ann.touch_at(time, i + 1)
@@ -1370,7 +1346,7 @@ test "a link that loses only the delayed touch cuts neither trial short" {
 }
 
 test "a pair with late confirmations carries both touches, and misses as off target" {
-  with_seed(each(2, 1), (edit ann) => {
+  with_seed(each(long_first, long_second), (edit ann) => {
     ann.feedback_trip = 6ms
     for i, time in [800ms, 3000ms] {
       ann.touch_at(time, i + 1)
@@ -1386,7 +1362,7 @@ test "a pair with late confirmations carries both touches, and misses as off tar
 }
 
 test "a pair that's off target and is then stopped is reported once, for what stopped it" {
-  with_seed(each(2, 1), (edit ann) => {
+  with_seed(each(long_first, long_second), (edit ann) => {
     ann.feedback_trip = 6ms
     ann.touch_at(800ms, 1)
     expect ann.play_until("ready 2") == 4408ms
@@ -1396,7 +1372,7 @@ test "a pair that's off target and is then stopped is reported once, for what st
 }
 
 test "a spoiled trial that has taken a touch is stopped in place of its rest" {
-  (seed, time) = (each(2, 1), each(800ms, 1400ms))
+  (seed, time) = (each(long_first, long_second), each(800ms, 1400ms))
   with_seed(seed, (edit ann) => {
     ann.touch_at(time, 1)
     ann.touch_at(time + 100ms, 3)
@@ -1407,7 +1383,7 @@ test "a spoiled trial that has taken a touch is stopped in place of its rest" {
 }
 
 test "a spoiled trial that has taken no touch is stopped at once" {
-  with_seed(each(2, 1), (edit ann) => {
+  with_seed(each(long_first, long_second), (edit ann) => {
     ann.touch_at(800ms, 1)
     ann.touch_at(3000ms, 3)
     expect ann.play_until("ready 2") == 3000ms and ann.delays.size == 1
@@ -1424,9 +1400,8 @@ test "a new device doesn't cut short a trial that has taken a touch" {
   })
 }
 
-// The first touch is passed on at 1200 ms with seed 2, and at 800 ms with seed 1.
 test "a confirmation has until its trial's rest ends, whichever trial is delayed" {
-  (seed, sent_at) = each((2, 1200ms), (1, 800ms))
+  (seed, sent_at) = each((long_first, 1200ms), (long_second, 800ms))
   (confirmed_at, reason): (Duration?, Str) =
     each((2907ms, "off_target"), (2908ms, "unconfirmed"), (none, "unconfirmed"))
   with_seed(seed, (edit ann) => {
@@ -1442,7 +1417,7 @@ test "a confirmation has until its trial's rest ends, whichever trial is delayed
 }
 
 test "a link that fails while the volunteer taps on changes neither the touches nor the cues" {
-  with_seed(each(2, 3), (edit ann) => {
+  with_seed(each(long_first, long_second), (edit ann) => {
     for i in 0..5 { ann.touch_at(800ms + 250ms * i, i + 1) }
     ann.touch_at(3000ms, 6)
     ann.play_to(1100ms)

@@ -3,13 +3,13 @@
 import json
 import net
 import server/scenarios
-import ./devices
-import ./helpers { at, usual_plan }
+import ./helpers { at, long_first, long_second, short_second, usual_plan }
 import ./report { Report }
+import ./scenes/helpers/devices
 
 with scenarios
 
-// One session on a relay with seed 7, whose first pair adds 5 ms to its second trial.
+// One session on a relay, with a clock.
 type Rig {
   relay: Relay,
   peers: List<net.Peer>,  // one for each role
@@ -19,7 +19,7 @@ type Rig {
 
 fn with_rig(test_body: fn(edit Rig), plan: Plan = usual_plan) {
   scenarios.run(() => 0, autostart: false, () => {
-    var rig = Rig { relay: Relay.new(plan, 7), peers: devices.new_peers(3) }
+    var rig = Rig { relay: Relay.new(plan, short_second), peers: devices.new_peers(3) }
     for role in Role.all { rig.tell(role, "join ann {role}") }
     test_body(edit rig)
   })
@@ -323,10 +323,9 @@ fn Rig.watch(edit self, deeds: [(PauseMicros, Deed)], outages: [Outage]) -> List
   seen
 }
 
-// These seeds add 400 ms to the first trial, 400 ms to the second, and 5 ms to the second.
 fn watch_each_delay(deeds: [(PauseMicros, Deed)], outages: [Outage] = []) -> List<List<Text>> {
   peers = devices.new_peers(3)
-  [2, 3, 7].map(seed => {
+  [long_first, long_second, short_second].map(seed => {
     var rig = Rig { relay: Relay.new(Plan { ..usual_plan, max_link: 50ms }, seed), peers }
     for role in Role.all { rig.tell(role, "join ann {role}") }
     rig.watch(deeds, outages)

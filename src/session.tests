@@ -1,4 +1,4 @@
-import ./helpers { at, usual_plan }
+import ./helpers { at, short_second, usual_plan }
 
 // How the network treats the one touch of a trial.
 type Luck = clean | duplicated | untouched | lost_before | unconfirmed | late
@@ -70,7 +70,7 @@ fn Rig.answer(edit self, choice: Position) -> Bool {
 }
 
 test "one trial of a pair is delayed, and naming it shortens the delay" {
-  var rig = Rig.new(7)
+  var rig = Rig.new(short_second)
   expect rig.present() == Presented { first: 0s, second: 5ms, missed: none }
   expect rig.answer(:second)
   expect rig.present() == Presented { first: 0s, second: 400ms, missed: none }
@@ -85,24 +85,24 @@ test "a miss says which trial it was in, and why" {
     (:unconfirmed, :unconfirmed),
     (:late, :off_target(5ms)),
   )
-  var rig = Rig.new(7)
+  var rig = Rig.new(short_second)
   expect rig.present(luck, :clean).missed == MissedTrial { pair_number: 1, position: :first, miss }
   expect rig.present(:clean, luck).missed == MissedTrial { pair_number: 2, position: :second, miss }
 }
 
 test "a touch's number wraps to 0, before either trial" {
-  var rig = Rig.new(7, touch_number: u32.max_value() - each(u32(1), u32(2)))
+  var rig = Rig.new(short_second, touch_number: u32.max_value() - each(u32(1), u32(2)))
   expect rig.present() == Presented { first: 0s, second: 5ms, missed: none }
   expect rig.feedback.has(copy "touch 0".bytes)
 }
 
 test "a touch that's lost as the number wraps is still noticed" {
-  var rig = Rig.new(7, touch_number: u32.max_value() - each(u32(1), u32(2)))
+  var rig = Rig.new(short_second, touch_number: u32.max_value() - each(u32(1), u32(2)))
   expect rig.present(:lost_before).missed?.miss == :out_of_sequence
 }
 
 test "a touch that's older than the latest spoils its trial, even in the rest after it" {
-  var rig = Rig.new(7)
+  var rig = Rig.new(short_second)
   rig.session.begin_pair(rig.now)
   _ = rig.end_phase()
   older = rig.new_touch()
@@ -117,7 +117,7 @@ test "a touch that's older than the latest spoils its trial, even in the rest af
 }
 
 test "a change of sensor spoils a pair once its first trial has begun" {
-  var rig = Rig.new(7), missed: MissedTrial? = none
+  var rig = Rig.new(short_second), missed: MissedTrial? = none
   changed_in = each(0..5)
   rig.session.begin_pair(rig.now)
   for phase in 0..5 {
@@ -130,7 +130,7 @@ test "a change of sensor spoils a pair once its first trial has begun" {
 }
 
 test "only the first answer to the question that's being asked counts" {
-  var rig = Rig.new(7)
+  var rig = Rig.new(short_second)
   _ = rig.present()
   expect rig.session.answer(each(u32(0), u32(2)), :first, rig.now) is none
   expect rig.answer(:first) and not rig.answer(:second)
@@ -140,7 +140,7 @@ test "only the first answer to the question that's being asked counts" {
 }
 
 test "a touch outside a trial is dropped" {
-  var rig = Rig.new(7)
+  var rig = Rig.new(short_second)
   rig.session.begin_pair(rig.now)
   for _ in 0..3 {
     rig.session.touch(rig.new_touch())
@@ -154,7 +154,7 @@ test "a touch outside a trial is dropped" {
 }
 
 test "a touch that's read after its trial is over isn't carried, and its pair plays on and misses" {
-  var rig = Rig.new(7)
+  var rig = Rig.new(short_second)
   rig.session.begin_pair(rig.now)
   _ = rig.end_phase()
   _ = rig.tap(:clean)
@@ -169,7 +169,7 @@ test "a touch that's read after its trial is over isn't carried, and its pair pl
 test "a confirmation is in time if it arrived before the rest's end, however late it's read" {
   (time, miss): (Duration, Miss) =
     each((2_199_999us, :off_target(2_199_999us)), (2200ms, :unconfirmed))
-  var rig = Rig.new(7)
+  var rig = Rig.new(short_second)
   rig.session.begin_pair(rig.now)
   _ = rig.end_phase()
   _ = rig.tap(:unconfirmed)
@@ -181,7 +181,7 @@ test "a confirmation is in time if it arrived before the rest's end, however lat
 
 test "a trial takes touches for just its trial time, however late they're read" {
   (time, is_taken) = each((1_499_999us, true), (1500ms, false))
-  var rig = Rig.new(7)
+  var rig = Rig.new(short_second)
   rig.session.begin_pair(rig.now)
   _ = rig.end_phase()
   _ = rig.tap(:clean)

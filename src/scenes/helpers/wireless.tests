@@ -3,8 +3,8 @@
 // link's lag is on the way back, which the relay can't tell from any other split.
 import tasks
 import server/scenarios { Checkpoint, checkpoint }
+import /src/protocol { Role }
 import ./devices { Device, Devices }
-import ./protocol { Role }
 import ./timeline { Timeline }
 
 data Pending { due: Duration, role: Role, text: Text }

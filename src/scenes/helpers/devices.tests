@@ -3,10 +3,13 @@
 import net
 import tasks
 
+pub const relay_host = "127.0.0.1"
+pub const relay_port = 8090
+
 pub type Device { socket: net.Socket }
 
 pub fn Device.new() -> Device {
-  :ok(socket) = Udp.connect("127.0.0.1", 8090) else panic("there's no socket")
+  :ok(socket) = Udp.connect(relay_host, relay_port) else panic("there's no socket")
   Device { socket }
 }
 
@@ -100,7 +103,7 @@ pub fn Devices.play_session(
 // Returns the addresses of new devices, for a test that calls the relay's functions itself. Only a
 // socket can make one, so this needs a scene in which the relay isn't running.
 pub fn new_peers(count: Size) -> List<net.Peer> {
-  socket = net.listen_udp("127.0.0.1", 8090)
+  socket = net.listen_udp(relay_host, relay_port)
   devices = List.filled_by(count, _ => Device.new())
   devices.map(device => {
     var bytes = List<u8>()

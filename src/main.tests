@@ -1,5 +1,4 @@
 // These tests run the real main on a simulated network and clock.
-import json
 import tasks
 import server/scenarios { checkpoint, run_command, send_sigterm, udp_connect_to, wait, write_bytes }
 import ./helpers { at, long_first, long_second, short_second }
@@ -7,14 +6,12 @@ import ./protocol { Role }
 import ./scenes/helpers/devices { Device, Devices, new_peers, relay_port }
 import ./scenes/helpers/launch { exit_code_of, spawn_relay, start_relay, with_relay, without_relay }
 import ./scenes/helpers/reader { Reader, ReadersPipe, SlowReader }
+import ./scenes/helpers/reports { Reports, missed_line, wait_for_reports }
 import ./scenes/helpers/timeline
 import ./scenes/helpers/transcript
 import ./scenes/helpers/wireless { Wireless }
 
 with scenarios
-
-// The relay doesn't wait for its reports to be written, and here each one takes 2 ms.
-fn wait_for_reports() { _ = tasks.sleep(200ms) }
 
 // Sends a datagram from the named device, unless it's empty, and returns the next that it gets.
 fn send(device: Str, text: Str, limit: Duration = 10ms) -> Text {
@@ -190,13 +187,6 @@ test "the operator is told of the seed, each miss and each answer" {
   })
 }
 
-// Returns the one report of this kind for the session.
-fn report_of(output: Str, event: Str, session: Str) -> json.Doc {
-  start = `{"event":` + "\"{event}\",\"session\":\"{session}\""
-  [line] = output.lines().filter(line => line.starts_with(start))[..] else panic("not one report")
-  json.parse(line)
-}
-
 test "volunteers who take part at once each get their own result" {
   with_relay(() => {
     since = checkpoint()
@@ -208,11 +198,11 @@ test "volunteers who take part at once each get their own result" {
       },
     )
 
-    output = since.output()
-    expect 24.0 <= report_of(output, "finished", "ann").at("threshold_ms").float() <= 36.0
-    expect 96.0 <= report_of(output, "finished", "bob").at("threshold_ms").float() <= 144.0
-    expect report_of(output, "finished", "cat").at("finding").text() == "too_easy"
-    expect report_of(output, "finished", "dan").at("finding").text() == "too_hard"
+    printed = Reports(since.output())
+    expect 24.0 <= printed.of("ann").only("finished").at("threshold_ms").float() <= 36.0
+    expect 96.0 <= printed.of("bob").only("finished").at("threshold_ms").float() <= 144.0
+    expect printed.of("cat").only("finished").at("finding").text() == "too_easy"
+    expect printed.of("dan").only("finished").at("finding").text() == "too_hard"
   })
 }
 
@@ -222,8 +212,9 @@ test "a session gets a fresh seed unless one is given, and its reported seed rep
     var ann = Devices.join("ann")
     _ = Devices.join("bob")
     delays = ann.play_session(40, 50ms)
-    seed = report_of(since.output(), "started", "ann").at("seed").int()
-    expect seed != report_of(since.output(), "started", "bob").at("seed").int()
+    printed = Reports(since.output())
+    seed = printed.of("ann").only("started").at("seed").int()
+    expect seed != printed.of("bob").only("started").at("seed").int()
 
     send_sigterm()
     start_relay(Seed(seed), "--pairs 20")
@@ -238,8 +229,8 @@ test "fresh seeds are drawn from the whole range" {
     since = checkpoint()
     for i in 0..64 { _ = Devices.join("s{i}") }
     wait_for_reports()
-    output = since.output()
-    seeds = List.filled_by(64, i => report_of(output, "started", "s{i}").at("seed").int())
+    printed = Reports(since.output())
+    seeds = List.filled_by(64, i => printed.of("s{i}").only("started").at("seed").int())
     for bit in 0..53 {
       expect 0 < seeds.count(seed => ((seed >> bit) & 1) == 1) < 64
     }
@@ -345,7 +336,7 @@ test "a touch in a trial's last moments doesn't count, but its number is checked
     heard = timeline.texts(timeline.of_a_pair(first, [(100ms, "touch 8")]))
     expect not heard.has("touch 7") and heard.last() == "ready 2\n"
     wait_for_reports()
-    miss = report_of(since.output(), "missed", "ann")
+    miss = Reports(since.output()).of("ann").only("missed")
     expect miss.at("trial").int() == 1 and miss.at("reason").text() == reason
   })
 }
@@ -440,7 +431,7 @@ test "a session that's deserted for ten minutes is abandoned, and its name start
     _ = with_one_answer("ann")
     wait(10m)
     wait(1s)
-    expect report_of(since.output(), "abandoned", "ann").at("answers").int() == 1
+    expect Reports(since.output()).of("ann").only("abandoned").at("answers").int() == 1
     var ann = Devices.join("ann")
     expect ann.play(1) == [0ms, 5ms]
   })
@@ -696,7 +687,7 @@ test "a reader that pauses for three pairs gets every line" with Reader = SlowRe
     answer_pairs(edit ann, 4, 40)
     ann.expect_cue("done\n")
     send_sigterm()
-    expect reader.events() == ["started"] + List<Text>.filled(40, "answered") + ["finished"]
+    Reports(Reader.text()).expect_a_whole_session()
     expect since.exit_codes() == [0]
   })
 }
@@ -709,7 +700,7 @@ test "the last question stays until the last line is written" with Reader = Slow
     for _ in 0..10 { expect ann.button.next() == "" and cue_of(ann) == "ask 40\n" }
     expect ann.button.ask("answer 40 2") == ""
     Reader.allow(42)
-    expect ann.button.next() == "done\n" and reader.events().last() == "finished"
+    expect ann.button.next() == "done\n" and Reports(Reader.text()).events().last() == "finished"
   })
 }
 
@@ -731,7 +722,9 @@ test "an earlier session's lines don't do for a new one of its name" with Reader
     var ann = Devices.join("ann")
     answer_pairs(edit ann, 1, 40)
     Reader.allow(83)
-    expect ann.button.next() == "" and cue_of(ann) == "ask 40\n" and Reader.lines().size == 83
+    expect ann.button.next() == ""
+      and cue_of(ann) == "ask 40\n"
+      and Reader.text().lines().size == 83
     Reader.allow(84)
     expect ann.button.next() == "done\n"
   })
@@ -751,7 +744,7 @@ test "a shutdown gives a slow reader five seconds for each line" with Reader = S
       },
     )
 
-    expect since.exit_codes() == [exit_code] and reader.events() == events
+    expect since.exit_codes() == [exit_code] and Reports(Reader.text()).events() == events
     expect since.was_logged("results were lost") == (exit_code == 101)
   })
 }
@@ -774,14 +767,6 @@ fn replace_results() {
   scenarios.write_file("results.jsonl", text)
 }
 
-// Expects just the lines of one whole session, in order.
-fn expect_a_whole_session(lines: [Str]) {
-  reports = lines.map(line => json.parse(line))
-  expect reports.map(report => copy report.at("event").text())
-    == ["started"] + List<Text>.filled(40, "answered") + ["finished"]
-  expect reports[1..41].map(report => report.at("pair").int()) == List.filled_by(40, i => i + 1)
-}
-
 test "--results keeps every line, though the file is replaced and the command is run again" {
   without_relay(() => {
     relay = start_with_results("{old_line}\n")
@@ -794,7 +779,7 @@ test "--results keeps every line, though the file is replaced and the command is
     ann.expect_cue("done\n")
     text = saved_results()
     expect text.starts_with("{old_line}\n") and text.ends_with("\n") and relay.stdout() == ""
-    expect_a_whole_session(text.lines()[1..])
+    Reports(text.trim_prefix("{old_line}\n")).expect_a_whole_session()
   })
 }
 
@@ -833,7 +818,8 @@ test "whatever is done to the file, each line goes to the end of the one that ha
     }
 
     expect relay.stdout() == ""
-    expect_a_whole_session((moved + saved_results()).lines().filter(line => line != old_line))
+    lines = (moved + saved_results()).lines().filter(line => line != old_line).join("\n")
+    Reports(lines).expect_a_whole_session()
   })
 }
 
@@ -864,7 +850,7 @@ test "a disk that hangs holds up no session, and done waits for it" {
     expect ann.button.next() == "" and cue_of(ann) == "ask 40\n"
     scenarios.set_disk_fault(:ok)
     ann.expect_cue("done\n")
-    expect_a_whole_session(saved_results().lines())
+    Reports(saved_results()).expect_a_whole_session()
   })
 }
 
@@ -916,7 +902,7 @@ test "with --max-link, both links are checked before the first pair" {
         == List.filled_by(20, i => (50ms * i, "ping {role} {i + 1}\n"))
     }
 
-    expect ann.lines() == [
+    expect ann.reports().lines == [
       `{"event":"started","session":"ann","seed":7,"min_delay_ms":5.000,"max_delay_ms":400.000,"pairs":40}`,
       `{"event":"checked","session":"ann","role":"sensor","verdict":"ok","replies":20,"min_ms":6.000,"median_ms":6.000,"max_ms":6.000}`,
       `{"event":"checked","session":"ann","role":"feedback","verdict":"ok","replies":20,"min_ms":12.000,"median_ms":12.000,"max_ms":12.000}`,
@@ -924,7 +910,7 @@ test "with --max-link, both links are checked before the first pair" {
 
     _ = ann.answer(1)
     expect ann.cues.last() == (6412ms, "ask 1")
-    expect ann.lines()[3..] == [
+    expect ann.reports().lines[3..] == [
       `{"event":"answered","session":"ann","pair":1,"staircase":"ascending","delay_ms":5.000,"delayed":2,"choice":1,"link_ms":9.000}`,
     ]
   })
@@ -938,7 +924,7 @@ test "a check fails on either link, and is repeated until it passes" {
     _ = ann.play_until("poor")
     (ann.sensor_trip, ann.feedback_trip) = (50ms, 50ms)
     expect ann.play_until("ready 1") == 7600ms
-    expect ann.reported("checked", "verdict") == verdicts + ["ok", "ok"]
+    expect ann.reports().members("checked", "verdict") == verdicts + ["ok", "ok"]
   })
 }
 
@@ -958,10 +944,11 @@ test "a stranger's pongs, an earlier check's and copies don't count" {
     expect ann.play_until("ping feedback 40") == 7250ms
     _ = ann.play_until("poor")
     expect ann.cues == [(0ms, "check"), (1300ms, "poor"), (6300ms, "check"), (7600ms, "poor")]
-    expect ann.lines()[2]
+    expect ann.reports().lines[2]
       == `{"event":"checked","session":"ann","role":"feedback","verdict":"lossy","replies":0}`
-    expect ann.reported("checked", "verdict") == ["ok", "lossy", "ok", "lossy"]
-    expect ann.reported("checked", "replies") == ["20", "0", "20", "1"] and stranger.next() == ""
+    expect ann.reports().members("checked", "verdict") == ["ok", "lossy", "ok", "lossy"]
+    expect ann.reports().members("checked", "replies") == ["20", "0", "20", "1"]
+      and stranger.next() == ""
   })
 }
 
@@ -983,7 +970,7 @@ test "without --max-link, nothing is checked and a pong is ignored" {
     expect ann.devices.sensor.ask("pong sensor 1") == ""
     _ = ann.answer(1)
     expect ann.cues[0].1 == "ready 1" and ann.cues.has((5112ms, "ask 1")) and ann.pings.is_empty()
-    expect ann.lines()[1..] == [
+    expect ann.reports().lines[1..] == [
       `{"event":"answered","session":"ann","pair":1,"staircase":"ascending","delay_ms":5.000,"delayed":2,"choice":1}`,
     ]
   })
@@ -1007,9 +994,9 @@ test "a touch is on target just if it's confirmed in the feedback link's window"
     _ = ann.play_until("touch {trial}")
     ann.feedback_trip = ping_trip
     expect ann.play_until(if errors.is_empty() { "ask 1" } else { "ready 2" }) == 6412ms
-    expect ann.reported("missed", "error_ms") == errors
-    expect ann.reported("missed", "trial") == errors.map(_ => "{trial}")
-    expect ann.reported("missed", "reason").all(reason => reason == "off_target")
+    expect ann.reports().members("missed", "error_ms") == errors
+    expect ann.reports().members("missed", "trial") == errors.map(_ => "{trial}")
+    expect ann.reports().members("missed", "reason").all(reason => reason == "off_target")
   })
 }
 
@@ -1027,7 +1014,7 @@ test "a session with one check has a total of its threshold plus its links' lag"
   with_wireless((edit ann) => {
     for pair in 1..=80 { _ = ann.answer(pair) }
     _ = ann.play_until("done")
-    expect ann.lines().last()
+    expect ann.reports().lines.last()
       == `{"event":"finished","session":"ann","finding":"threshold","threshold_ms":51.077,"total_ms":60.077}`
   })
 }
@@ -1049,9 +1036,9 @@ test "the links are checked after every tenth answer but the last, and the total
     _ = ann.play_until("done")
     expect ann.cues.count(((_, cue)) => cue == "check") == 4
     expect [10, 20, 30].all(pair => ann.cue_after("ask {pair}") == "check")
-    expect ann.reported("answered", "link_ms")
+    expect ann.reports().members("answered", "link_ms")
       == List<Text>.filled(10, "2.000") + List<Text>.filled(30, "20.000")
-    expect ann.lines().last()
+    expect ann.reports().lines.last()
       == `{"event":"finished","session":"ann","finding":"threshold","threshold_ms":34.073,"total_ms":54.073}`
   })
 }
@@ -1064,7 +1051,7 @@ test "a sensor's link that has become too slow fails the next check, and the ans
     ann.sensor_trip = 4ms
     for pair in 11..=40 { ann.answer_by(pair, 30ms) }
     _ = ann.play_until("done")
-    expect ann.reported("finished", "threshold_ms") == ["34.073"]
+    expect ann.reports().members("finished", "threshold_ms") == ["34.073"]
   })
 }
 
@@ -1084,13 +1071,13 @@ test "three misses in a row lead to a new check, and leave the delays as they we
     for pair in 14..=83 { delays.push(ann.answer(pair)) }
     _ = ann.play_until("done")
     expect delays == expected and ann.cue_after("rest 13 2") == "check"
-    expect ann.reported("missed", "pair") == ["11", "12", "13"]
-    expect ann.reported("checked", "median_ms").join(" ")
+    expect ann.reports().members("missed", "pair") == ["11", "12", "13"]
+    expect ann.reports().members("checked", "median_ms").join(" ")
       == "6.000 12.000 6.000 12.000" + " 6.000 30.000".repeat(7)
-    expect ann.reported("answered", "link_ms")
+    expect ann.reports().members("answered", "link_ms")
       == List<Text>.filled(10, "9.000") + List<Text>.filled(70, "18.000")
-    expect ann.reported("finished", "threshold_ms") == ["51.077"]
-    expect ann.reported("finished", "total_ms") == ["69.077"]
+    expect ann.reports().members("finished", "threshold_ms") == ["51.077"]
+    expect ann.reports().members("finished", "total_ms") == ["69.077"]
   })
 }
 
@@ -1105,7 +1092,8 @@ test "two misses in a row lead to no check, however often that happens" {
       _ = ann.answer(pair)
     }
 
-    expect ann.reported("missed", "pair") == ["11", "12", "14", "15"] and ann.pings.size == 80
+    expect ann.reports().members("missed", "pair") == ["11", "12", "14", "15"]
+      and ann.pings.size == 80
   })
 }
 
@@ -1123,7 +1111,8 @@ test "misses of any kind lead to a check, and are counted afresh after it" {
       ann.touch_after = 100ms
     }
 
-    expect ann.reported("missed", "reason")[3..] == ["unconfirmed", "off_target", "no_touch"]
+    expect ann.reports().members("missed", "reason")[3..]
+      == ["unconfirmed", "off_target", "no_touch"]
   })
 }
 
@@ -1137,9 +1126,9 @@ test "a new sensor or feedback device makes its pair miss as unchecked, and is t
     ann.play_to(cued_at + each(0ms, 150ms))  // That's before any touch, or after its confirmation.
     ann.replace(role)
     expect ann.answer(4) == [0ms, 14ms]  // A simulated timer rounds up to a millisecond.
-    expect ann.reported("answered", "delay_ms") == ["5.000", "400.000", "13.720"]
+    expect ann.reports().members("answered", "delay_ms") == ["5.000", "400.000", "13.720"]
     expect ann.cue_after(cue) == "check" and ann.pings.size == 80
-    expect ann.misses()
+    expect ann.reports().misses()
       == [`{"event":"missed","session":"ann","pair":3,"trial":1,"reason":"unchecked"}`]
   })
 }
@@ -1150,11 +1139,11 @@ test "a question stays open when a link changes, and its answer has the old lag"
     _ = ann.play_until("ask 3")
     ann.replace(each(Role.sensor, Role.feedback))
     ann.feedback_trip = 30ms
-    expect ann.reported("answered", "pair") == ["1", "2"]
+    expect ann.reports().members("answered", "pair") == ["1", "2"]
     ann.devices.button.tell("answer 3 1")
     _ = ann.answer(4)
     expect ann.cue_after("ask 3") == "check"
-    expect ann.reported("answered", "link_ms") == ["9.000", "9.000", "9.000", "18.000"]
+    expect ann.reports().members("answered", "link_ms") == ["9.000", "9.000", "9.000", "18.000"]
   })
 }
 
@@ -1175,7 +1164,7 @@ test "a link that changes during a check drops it unreported, and it starts agai
     ann.replace(each(Role.sensor, Role.feedback))
     expect ann.play_until("ready 1") == 1500ms
     expect ann.pings.has((200ms, "ping sensor 6\n")) and ann.pings.has((1150ms, "ping sensor 25\n"))
-    expect ann.pings.size == 50 and ann.reported("checked", "replies") == ["20", "20"]
+    expect ann.pings.size == 50 and ann.reports().members("checked", "replies") == ["20", "20"]
   })
 }
 
@@ -1203,7 +1192,7 @@ test "benches that are checked at once each get their own window and lag" {
       var bench = Wireless.join(name)
       bench.feedback_trip = trip
       _ = bench.answer(1)
-      bench.reported("answered", "link_ms").join(" ")
+      bench.reports().members("answered", "link_ms").join(" ")
     })
 
     expect lags == ["3.000", "9.000", "27.500"]
@@ -1218,17 +1207,12 @@ fn with_wired(scenario: fn(edit Wireless)) {
   })
 }
 
-fn missed_line(pair: Int, trial: Int, reason: Str) -> Text {
-  `{"event":"missed","session":"ann",`
-    + "\"pair\":{pair},\"trial\":{trial},\"reason\":\"{reason}\"}"
-}
-
 test "a trial with no touch stops its pair when its trial time is up" {
   with_wired((edit ann) => {
     _ = ann.play_until("trial 2 1")
     expect ann.cues
       == [(0ms, "ready 1"), (704ms, "trial 1 1"), (2204ms, "ready 2"), (2908ms, "trial 2 1")]
-    expect ann.misses() == [missed_line(1, 1, "no_touch")]
+    expect ann.reports().misses() == [missed_line(1, 1, "no_touch")]
   })
 }
 
@@ -1239,7 +1223,7 @@ test "a pair that's stopped in its second trial is repeated with the same delays
     expect ann.cues.last_items(2) == [(2908ms, "trial 1 2"), (4408ms, "ready 2")]
     ann.touch_after = 100ms
     expect ann.answer(2) == [0ms, 5ms] and ann.cues.last() == (9520ms, "ask 2")
-    expect ann.misses() == [missed_line(1, 2, "no_touch")]
+    expect ann.reports().misses() == [missed_line(1, 2, "no_touch")]
   })
 }
 
@@ -1250,7 +1234,7 @@ test "a touch at the last moment of each trial keeps its pair from being stopped
     _ = ann.play_until("ask 1")
     expect ann.cues[2..]
       == [(2608ms, "rest 1 1"), (2908ms, "trial 1 2"), (4812ms, "rest 1 2"), (5112ms, "ask 1")]
-    expect ann.misses().is_empty()
+    expect ann.reports().misses().is_empty()
   })
 }
 
@@ -1260,7 +1244,7 @@ test "a stopped pair is followed by wait if a device has left" {
     _ = ann.play_until("wait")
     expect ann.cues.filter(((_, cue)) => not cue.starts_with("trial"))
       == [(0ms, "ready 1"), (2204ms, "ready 2"), (4408ms, "ready 3"), (6612ms, "wait")]
-    expect ann.misses() == [1, 2, 3].map(pair => missed_line(pair, 1, "no_touch"))
+    expect ann.reports().misses() == [1, 2, 3].map(pair => missed_line(pair, 1, "no_touch"))
   })
 }
 
@@ -1279,7 +1263,8 @@ test "a touch that's out of sequence in a rest stops its pair at once" {
     ann.touch_at(800ms, 1)
     ann.touch_at(2700ms, number)
     expect ann.play_until(cue) == time and ann.cue_after("rest 1 1") == cue
-    expect ann.misses() == if number == 3 { [missed_line(1, 1, "out_of_sequence")] } else { [] }
+    expect ann.reports().misses()
+      == if number == 3 { [missed_line(1, 1, "out_of_sequence")] } else { [] }
   })
 }
 
@@ -1291,7 +1276,7 @@ test "a new device stops a pair that's only ready, and the check begins at once"
     expect ann.cues == [(0ms, "check"), (1300ms, "ready 1"), (1500ms, "check"), (2800ms, "ready 2")]
     expect ann.pings[40..].filter(((_, ping)) => ping.contains("feedback"))
       == List.filled_by(20, i => (1500ms + 50ms * i, "ping feedback {i + 21}\n"))
-    expect ann.misses() == [missed_line(1, 1, "unchecked")]
+    expect ann.reports().misses() == [missed_line(1, 1, "unchecked")]
   })
 }
 
@@ -1338,10 +1323,10 @@ test "a link that loses only the delayed touch cuts neither trial short" {
     }
 
     ann.play_to(5080ms)
-    expect ann.misses().is_empty()
+    expect ann.reports().misses().is_empty()
     _ = ann.play_until("ready 2")
     expect ann.cues == whole_missed_pair
-    expect ann.misses() == [missed_line(1, delayed, "unconfirmed")]
+    expect ann.reports().misses() == [missed_line(1, delayed, "unconfirmed")]
   })
 }
 
@@ -1355,7 +1340,7 @@ test "a pair with late confirmations carries both touches, and misses as off tar
 
     _ = ann.play_until("ready 2")
     expect ann.cues == whole_missed_pair
-    expect ann.misses() == [
+    expect ann.reports().misses() == [
       `{"event":"missed","session":"ann","pair":1,"trial":1,"reason":"off_target","error_ms":6.000}`,
     ]
   })
@@ -1367,7 +1352,7 @@ test "a pair that's off target and is then stopped is reported once, for what st
     ann.touch_at(800ms, 1)
     expect ann.play_until("ready 2") == 4408ms
     ann.play_to(5200ms)
-    expect ann.misses() == [missed_line(1, 2, "no_touch")]
+    expect ann.reports().misses() == [missed_line(1, 2, "no_touch")]
   })
 }
 
@@ -1378,7 +1363,7 @@ test "a spoiled trial that has taken a touch is stopped in place of its rest" {
     ann.touch_at(time + 100ms, 3)
     _ = ann.play_until("ready 2")
     expect ann.cues == [(0ms, "ready 1"), (704ms, "trial 1 1"), (2608ms, "ready 2")]
-    expect ann.delays.size == 1 and ann.misses() == [missed_line(1, 1, "out_of_sequence")]
+    expect ann.delays.size == 1 and ann.reports().misses() == [missed_line(1, 1, "out_of_sequence")]
   })
 }
 
@@ -1387,7 +1372,7 @@ test "a spoiled trial that has taken no touch is stopped at once" {
     ann.touch_at(800ms, 1)
     ann.touch_at(3000ms, 3)
     expect ann.play_until("ready 2") == 3000ms and ann.delays.size == 1
-    expect ann.misses() == [missed_line(1, 2, "out_of_sequence")]
+    expect ann.reports().misses() == [missed_line(1, 2, "out_of_sequence")]
   })
 }
 
@@ -1396,7 +1381,7 @@ test "a new device doesn't cut short a trial that has taken a touch" {
     ann.play_to(ann.play_until("trial 1 1") + each(150ms, 900ms))
     ann.replace(each(Role.sensor, Role.feedback))
     expect ann.play_until("check") == 3908ms and ann.cue_after("trial 1 1") == "check"
-    expect ann.misses() == [missed_line(1, 1, "unchecked")]
+    expect ann.reports().misses() == [missed_line(1, 1, "unchecked")]
   })
 }
 
@@ -1411,8 +1396,8 @@ test "a confirmation has until its trial's rest ends, whichever trial is delayed
     ann.feedback_trip = 0ms
     ann.touch_at(3000ms, 2)
     _ = ann.play_until("ready 2")
-    expect ann.cues == whole_missed_pair and ann.reported("missed", "trial") == ["1"]
-    expect ann.reported("missed", "reason").join(" ") == reason
+    expect ann.cues == whole_missed_pair and ann.reports().members("missed", "trial") == ["1"]
+    expect ann.reports().members("missed", "reason").join(" ") == reason
   })
 }
 

@@ -1,18 +1,17 @@
 // A standard output with no buffer, whose reader takes only as many lines as a test allows.
-import json
 import tasks
 
 pub port Reader {
   allow(line_count: Int)
   offer(line: Text) -> Bool
-  lines() -> List<Text>
+  text() -> Text
 }
 
 pub shared type SlowReader { pub allowance: Int = 0, pub taken: List<Text> = [] }
 
 pub SlowReader is Reader {
   fn allow(edit self, line_count: Int) { @allowance = line_count }
-  fn lines(self) -> List<Text> { @taken }
+  fn text(self) -> Text { @taken.join("") }
 
   fn offer(edit self, line: Text) -> Bool {
     if @taken.size >= @allowance { return false }
@@ -33,9 +32,4 @@ pub ReadersPipe is Stdout {
 
     :done
   }
-}
-
-// The kind of each report that the reader has taken.
-pub fn events() -> List<Text> {
-  Reader.lines().map(line => copy json.parse(line).at("event").text())
 }

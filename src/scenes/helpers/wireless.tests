@@ -5,6 +5,7 @@ import tasks
 import server/scenarios { Checkpoint, checkpoint }
 import /src/protocol { Role }
 import ./devices { Device, Devices }
+import ./reports { Reports }
 import ./timeline { Timeline }
 
 data Pending { due: Duration, role: Role, text: Text }
@@ -157,17 +158,7 @@ pub fn Wireless.cue_after(self, cue: Str) -> Text? {
 }
 
 // Plays on while the relay writes, and then returns the session's lines of results.
-pub fn Wireless.lines(edit self) -> List<Text> {
+pub fn Wireless.reports(edit self) -> Reports {
   @play_to(@now() + 20ms)
-  output = @since.output()
-  output.lines().filter(line => line.contains("\"{@devices.session}\"")).map(line => copy line)
-}
-
-pub fn Wireless.misses(edit self) -> List<Text> { @lines().filter(line => line.contains("missed")) }
-
-// Returns one member, as it's written, of each such line that has it.
-pub fn Wireless.reported(edit self, event: Str, member: Str) -> List<Text> {
-  @lines().filter(line => line.contains("\"event\":\"{event}\"")).filter_map(line => {
-    copy (try line.cut_text("\"{member}\":").1).cut(',').0.trim_suffix("}").trim_chars("\"")
-  })
+  Reports(@since.output()).of(@devices.session)
 }

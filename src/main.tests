@@ -3,13 +3,13 @@ import tasks
 import server/scenarios { checkpoint, run_command, send_sigterm, udp_connect_to, wait, write_bytes }
 import ./helpers { at, long_first, long_second, short_second }
 import ./protocol { Role }
+import ./scenes/helpers/auto_bench { AutoBench, with_wired, with_wireless }
 import ./scenes/helpers/devices { Device, Devices, new_peers, relay_port }
 import ./scenes/helpers/launch { exit_code_of, spawn_relay, start_relay, with_relay, without_relay }
 import ./scenes/helpers/reader { Reader, ReadersPipe, SlowReader }
 import ./scenes/helpers/reports { Reports, missed_line, wait_for_reports }
 import ./scenes/helpers/timeline
 import ./scenes/helpers/transcript
-import ./scenes/helpers/wireless { Wireless }
 
 with scenarios
 
@@ -663,9 +663,9 @@ fn main_with_slow_reader() -> u8 {
   with Stdout = ReadersPipe {} { main() }
 }
 
-fn with_slow_reader(scenario: fn()) {
+fn with_slow_reader(scene: fn()) {
   settings = launch.command_line("--pairs 20")
-  scenarios.run(main_with_slow_reader, settings: settings.words().list(), scenario)
+  scenarios.run(main_with_slow_reader, settings: settings.words().list(), scene)
 }
 
 fn answer_pairs(edit devices: Devices, first: Int, last: Int) {
@@ -886,13 +886,6 @@ test "a file of results that can't be written at the start is a bad option" {
   })
 }
 
-fn with_wireless(scenario: fn(edit Wireless), options: Str = "--max-link 50ms") {
-  with_relay(options: options, () => {
-    var ann = Wireless.join("ann")
-    scenario(edit ann)
-  })
-}
-
 test "with --max-link, both links are checked before the first pair" {
   with_wireless((edit ann) => {
     _ = ann.play_until("ready 1")
@@ -908,7 +901,7 @@ test "with --max-link, both links are checked before the first pair" {
       `{"event":"checked","session":"ann","role":"feedback","verdict":"ok","replies":20,"min_ms":12.000,"median_ms":12.000,"max_ms":12.000}`,
     ]
 
-    _ = ann.answer(1)
+    _ = ann.answer_or_guess(1)
     expect ann.cues.last() == (6412ms, "ask 1")
     expect ann.reports().lines[3..] == [
       `{"event":"answered","session":"ann","pair":1,"staircase":"ascending","delay_ms":5.000,"delayed":2,"choice":1,"link_ms":9.000}`,
@@ -965,10 +958,10 @@ test "--max-link may be from 1ms to --gap" {
 }
 
 test "without --max-link, nothing is checked and a pong is ignored" {
-  with_wireless(options: "", scenario: (edit ann) => {
-    ann.feedback_trip = 0ms
+  with_wired((edit ann) => {
+    ann.touch_after = 100ms
     expect ann.devices.sensor.ask("pong sensor 1") == ""
-    _ = ann.answer(1)
+    _ = ann.answer_or_guess(1)
     expect ann.cues[0].1 == "ready 1" and ann.cues.has((5112ms, "ask 1")) and ann.pings.is_empty()
     expect ann.reports().lines[1..] == [
       `{"event":"answered","session":"ann","pair":1,"staircase":"ascending","delay_ms":5.000,"delayed":2,"choice":1}`,
@@ -1001,8 +994,7 @@ test "a touch is on target just if it's confirmed in the feedback link's window"
 }
 
 test "on the slowest link, the last touch of the longest delay is still confirmed in time" {
-  with_relay(each(long_first, long_second), "--max-link 300ms", () => {
-    var ann = Wireless.join("ann")
+  with_wireless(each(long_first, long_second), "--max-link 300ms", (edit ann) => {
     (ann.feedback_trip, ann.touch_after) = (300ms, 1499ms)
     _ = ann.play_until("ready 1")
     ann.feedback_trip = 302ms
@@ -1012,7 +1004,7 @@ test "on the slowest link, the last touch of the longest delay is still confirme
 
 test "a session with one check has a total of its threshold plus its links' lag" {
   with_wireless((edit ann) => {
-    for pair in 1..=80 { _ = ann.answer(pair) }
+    for pair in 1..=80 { _ = ann.answer_or_guess(pair) }
     _ = ann.play_until("done")
     expect ann.reports().lines.last()
       == `{"event":"finished","session":"ann","finding":"threshold","threshold_ms":51.077,"total_ms":60.077}`
@@ -1020,19 +1012,19 @@ test "a session with one check has a total of its threshold plus its links' lag"
 }
 
 // The sensor's link takes 2 ms each way until `ready 1`, and then `lag`.
-fn with_slowing_sensor(lag: Duration, scenario: fn(edit Wireless)) {
+fn with_slowing_sensor(lag: Duration, scene: fn(edit AutoBench)) {
   options = "--pairs 20 --max-delay 100ms --trial-time 150ms --gap 50ms --max-link 50ms"
-  with_wireless(options: options, scenario: (edit ann) => {
+  with_wireless(options: options, (edit ann) => {
     (ann.sensor_trip, ann.feedback_trip) = (4ms, 0ms)
     _ = ann.play_until("ready 1")
     ann.sensor_trip = lag * 2
-    scenario(edit ann)
+    scene(edit ann)
   })
 }
 
 test "the links are checked after every tenth answer but the last, and the total follows them" {
   with_slowing_sensor(20ms, (edit ann) => {
-    for pair in 1..=40 { ann.answer_by(pair, 30ms) }
+    for pair in 1..=40 { ann.answer_right_only_over(30ms, pair) }
     _ = ann.play_until("done")
     expect ann.cues.count(((_, cue)) => cue == "check") == 4
     expect [10, 20, 30].all(pair => ann.cue_after("ask {pair}") == "check")
@@ -1045,11 +1037,11 @@ test "the links are checked after every tenth answer but the last, and the total
 
 test "a sensor's link that has become too slow fails the next check, and the answers are kept" {
   with_slowing_sensor(80ms, (edit ann) => {
-    for pair in 1..=10 { ann.answer_by(pair, 30ms) }
+    for pair in 1..=10 { ann.answer_right_only_over(30ms, pair) }
     _ = ann.play_until("poor")
     expect ann.cue_after("ask 10") == "check" and ann.cues[ann.cues.size - 2].1 == "check"
     ann.sensor_trip = 4ms
-    for pair in 11..=40 { ann.answer_by(pair, 30ms) }
+    for pair in 11..=40 { ann.answer_right_only_over(30ms, pair) }
     _ = ann.play_until("done")
     expect ann.reports().members("finished", "threshold_ms") == ["34.073"]
   })
@@ -1058,17 +1050,16 @@ test "a sensor's link that has become too slow fails the next check, and the ans
 test "three misses in a row lead to a new check, and leave the delays as they were" {
   without_relay(() => {
     start_relay()
-    var wired = Wireless.join("bob"), expected = List<List<Duration>>()
-    wired.feedback_trip = 0ms
-    for pair in 1..=80 { expected.push(wired.answer(pair)) }
+    var wired = AutoBench.wired("bob"), expected = List<List<Duration>>()
+    for pair in 1..=80 { expected.push(wired.answer_or_guess(pair)) }
     send_sigterm()
 
     start_relay(options: "--max-link 50ms")
-    var ann = Wireless.join("ann"), delays = List<List<Duration>>()
-    for pair in 1..=10 { delays.push(ann.answer(pair)) }
+    var ann = AutoBench.wireless("ann"), delays = List<List<Duration>>()
+    for pair in 1..=10 { delays.push(ann.answer_or_guess(pair)) }
     _ = ann.play_until("ready 11")
     ann.feedback_trip = 30ms
-    for pair in 14..=83 { delays.push(ann.answer(pair)) }
+    for pair in 14..=83 { delays.push(ann.answer_or_guess(pair)) }
     _ = ann.play_until("done")
     expect delays == expected and ann.cue_after("rest 13 2") == "check"
     expect ann.reports().members("missed", "pair") == ["11", "12", "13"]
@@ -1083,13 +1074,13 @@ test "three misses in a row lead to a new check, and leave the delays as they we
 
 test "two misses in a row lead to no check, however often that happens" {
   with_wireless((edit ann) => {
-    for pair in 1..=10 { _ = ann.answer(pair) }
+    for pair in 1..=10 { _ = ann.answer_or_guess(pair) }
     _ = ann.play_until("ready 11")
     for pair in [13, 16] {
       ann.feedback_trip = 20ms
       _ = ann.play_until("ready {pair}")
       ann.feedback_trip = 12ms
-      _ = ann.answer(pair)
+      _ = ann.answer_or_guess(pair)
     }
 
     expect ann.reports().members("missed", "pair") == ["11", "12", "14", "15"]
@@ -1120,12 +1111,12 @@ test "a new sensor or feedback device makes its pair miss as unchecked, and is t
   role = each(Role.sensor, Role.feedback)
   cue = each("ready 3", "trial 3 1", "rest 3 1", "trial 3 2", "rest 3 2")
   with_wireless((edit ann) => {
-    for pair in 1..=2 { _ = ann.answer(pair) }
+    for pair in 1..=2 { _ = ann.answer_or_guess(pair) }
     cued_at = ann.play_until(cue)
     ann.feedback_trip = each(12ms, 30ms)
     ann.play_to(cued_at + each(0ms, 150ms))  // That's before any touch, or after its confirmation.
     ann.replace(role)
-    expect ann.answer(4) == [0ms, 14ms]  // A simulated timer rounds up to a millisecond.
+    expect ann.answer_or_guess(4) == [0ms, 14ms]  // A simulated timer rounds up to a millisecond.
     expect ann.reports().members("answered", "delay_ms") == ["5.000", "400.000", "13.720"]
     expect ann.cue_after(cue) == "check" and ann.pings.size == 80
     expect ann.reports().misses()
@@ -1135,13 +1126,13 @@ test "a new sensor or feedback device makes its pair miss as unchecked, and is t
 
 test "a question stays open when a link changes, and its answer has the old lag" {
   with_wireless((edit ann) => {
-    for pair in 1..=2 { _ = ann.answer(pair) }
+    for pair in 1..=2 { _ = ann.answer_or_guess(pair) }
     _ = ann.play_until("ask 3")
     ann.replace(each(Role.sensor, Role.feedback))
     ann.feedback_trip = 30ms
     expect ann.reports().members("answered", "pair") == ["1", "2"]
     ann.devices.button.tell("answer 3 1")
-    _ = ann.answer(4)
+    _ = ann.answer_or_guess(4)
     expect ann.cue_after("ask 3") == "check"
     expect ann.reports().members("answered", "link_ms") == ["9.000", "9.000", "9.000", "18.000"]
   })
@@ -1153,7 +1144,7 @@ test "a new button causes no check" {
     ann.replace(:button)
     expect ann.play_until("ask 1") == 6412ms
     ann.devices.button.tell("answer 1 1")
-    _ = ann.answer(2)
+    _ = ann.answer_or_guess(2)
     expect ann.pings.size == 40
   })
 }
@@ -1178,8 +1169,8 @@ test "a new device doesn't cut the poor cue short" {
 }
 
 test "without --max-link, a new feedback device spoils nothing" {
-  with_wireless(options: "", scenario: (edit ann) => {
-    ann.feedback_trip = 0ms
+  with_wired((edit ann) => {
+    ann.touch_after = 100ms
     _ = ann.play_until("rest 1 1")
     ann.replace(:feedback)
     expect ann.play_until("ask 1") == 5112ms
@@ -1189,21 +1180,13 @@ test "without --max-link, a new feedback device spoils nothing" {
 test "benches that are checked at once each get their own window and lag" {
   with_relay(seed: none, options: "--max-link 50ms", () => {
     lags = tasks.map([("ann", 0ms), ("bob", 12ms), ("cat", 49ms)], ((name, trip)) => {
-      var bench = Wireless.join(name)
+      var bench = AutoBench.wireless(name)
       bench.feedback_trip = trip
-      _ = bench.answer(1)
+      _ = bench.answer_or_guess(1)
       bench.reports().members("answered", "link_ms").join(" ")
     })
 
     expect lags == ["3.000", "9.000", "27.500"]
-  })
-}
-
-// A bench with no lag and no checks, whose sensor is touched only when a test says so.
-fn with_wired(scenario: fn(edit Wireless)) {
-  with_wireless(options: "", scenario: (edit ann) => {
-    (ann.feedback_trip, ann.touch_after) = (0ms, none)
-    scenario(edit ann)
   })
 }
 
@@ -1222,7 +1205,7 @@ test "a pair that's stopped in its second trial is repeated with the same delays
     _ = ann.play_until("ready 2")
     expect ann.cues.last_items(2) == [(2908ms, "trial 1 2"), (4408ms, "ready 2")]
     ann.touch_after = 100ms
-    expect ann.answer(2) == [0ms, 5ms] and ann.cues.last() == (9520ms, "ask 2")
+    expect ann.answer_or_guess(2) == [0ms, 5ms] and ann.cues.last() == (9520ms, "ask 2")
     expect ann.reports().misses() == [missed_line(1, 2, "no_touch")]
   })
 }
@@ -1292,15 +1275,6 @@ test "a spoiled pair takes no more touches, and still delivers those that it too
   })
 }
 
-// As `with_wired`, with this seed.
-fn with_seed(seed: Seed, scenario: fn(edit Wireless)) {
-  with_relay(seed, () => {
-    var ann = Wireless.join("ann")
-    (ann.feedback_trip, ann.touch_after) = (0ms, none)
-    scenario(edit ann)
-  })
-}
-
 // The cues of a pair that misses when its second rest ends.
 const whole_missed_pair: timeline.Timeline = [
   (0ms, "ready 1"),
@@ -1313,7 +1287,7 @@ const whole_missed_pair: timeline.Timeline = [
 
 test "a link that loses only the delayed touch cuts neither trial short" {
   (seed, delayed) = each((long_first, 1), (long_second, 2))
-  with_seed(seed, (edit ann) => {
+  with_wired(seed, (edit ann) => {
     for i, time in [800ms, 3000ms] {
       ann.touch_at(time, i + 1)
       ann.play_to(time + 200ms)
@@ -1331,7 +1305,7 @@ test "a link that loses only the delayed touch cuts neither trial short" {
 }
 
 test "a pair with late confirmations carries both touches, and misses as off target" {
-  with_seed(each(long_first, long_second), (edit ann) => {
+  with_wired(each(long_first, long_second), (edit ann) => {
     ann.feedback_trip = 6ms
     for i, time in [800ms, 3000ms] {
       ann.touch_at(time, i + 1)
@@ -1347,7 +1321,7 @@ test "a pair with late confirmations carries both touches, and misses as off tar
 }
 
 test "a pair that's off target and is then stopped is reported once, for what stopped it" {
-  with_seed(each(long_first, long_second), (edit ann) => {
+  with_wired(each(long_first, long_second), (edit ann) => {
     ann.feedback_trip = 6ms
     ann.touch_at(800ms, 1)
     expect ann.play_until("ready 2") == 4408ms
@@ -1358,7 +1332,7 @@ test "a pair that's off target and is then stopped is reported once, for what st
 
 test "a spoiled trial that has taken a touch is stopped in place of its rest" {
   (seed, time) = (each(long_first, long_second), each(800ms, 1400ms))
-  with_seed(seed, (edit ann) => {
+  with_wired(seed, (edit ann) => {
     ann.touch_at(time, 1)
     ann.touch_at(time + 100ms, 3)
     _ = ann.play_until("ready 2")
@@ -1368,7 +1342,7 @@ test "a spoiled trial that has taken a touch is stopped in place of its rest" {
 }
 
 test "a spoiled trial that has taken no touch is stopped at once" {
-  with_seed(each(long_first, long_second), (edit ann) => {
+  with_wired(each(long_first, long_second), (edit ann) => {
     ann.touch_at(800ms, 1)
     ann.touch_at(3000ms, 3)
     expect ann.play_until("ready 2") == 3000ms and ann.delays.size == 1
@@ -1389,7 +1363,7 @@ test "a confirmation has until its trial's rest ends, whichever trial is delayed
   (seed, sent_at) = each((long_first, 1200ms), (long_second, 800ms))
   (confirmed_at, reason): (Duration?, Str) =
     each((2907ms, "off_target"), (2908ms, "unconfirmed"), (none, "unconfirmed"))
-  with_seed(seed, (edit ann) => {
+  with_wired(seed, (edit ann) => {
     ann.feedback_trip = confirmed_at.map(time => time - sent_at)
     ann.touch_at(800ms, 1)
     _ = ann.play_until("touch 1")
@@ -1402,7 +1376,7 @@ test "a confirmation has until its trial's rest ends, whichever trial is delayed
 }
 
 test "a link that fails while the volunteer taps on changes neither the touches nor the cues" {
-  with_seed(each(long_first, long_second), (edit ann) => {
+  with_wired(each(long_first, long_second), (edit ann) => {
     for i in 0..5 { ann.touch_at(800ms + 250ms * i, i + 1) }
     ann.touch_at(3000ms, 6)
     ann.play_to(1100ms)

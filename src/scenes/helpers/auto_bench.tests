@@ -1,20 +1,23 @@
-// A bench whose links lag, for the tests in main.tests. Its devices repeat their joins, answer
+// A bench that runs by itself while a test plays it forward. Its devices repeat their joins, answer
 // pings and confirm touches, and its volunteer touches the sensor once in each trial. All of a
 // link's lag is on the way back, which the relay can't tell from any other split.
 import tasks
 import server/scenarios { Checkpoint, checkpoint }
+import /src/experiment { Seed }
+import /src/helpers { short_second }
 import /src/protocol { Role }
 import ./devices { Device, Devices }
+import ./launch { with_relay }
 import ./reports { Reports }
 import ./timeline { Timeline }
 
 data Pending { due: Duration, role: Role, text: Text }
 
 // Its times are from the first joins.
-pub type Wireless {
+pub type AutoBench {
   pub devices: Devices,
-  pub sensor_trip: Duration? = 6ms,  // With none, the device doesn't reply.
-  pub feedback_trip: Duration? = 12ms,
+  pub sensor_trip: Duration? = 0ms,  // With none, the device doesn't reply.
+  pub feedback_trip: Duration? = 0ms,
   pub touch_after: Duration? = 100ms,  // from a trial's cue, if the volunteer follows those
   pub silent: Role? = none,            // a device that doesn't repeat its join
   pub readonly cues: Timeline = [],    // each change of cue
@@ -30,14 +33,40 @@ pub type Wireless {
   answer_count: Int = 0,
 }
 
-pub fn Wireless.join(session: Str) -> Wireless {
+// Its links have no lag.
+pub fn AutoBench.wired(session: Str) -> AutoBench {
   since = checkpoint()
-  Wireless { devices: Devices.join(session), since, start: Clock.monotonic() }
+  AutoBench { devices: Devices.join(session), since, start: Clock.monotonic() }
 }
 
-fn Wireless.now(self) -> Duration { Clock.monotonic() - @start }
+pub fn AutoBench.wireless(session: Str) -> AutoBench {
+  AutoBench { ..AutoBench.wired(session), sensor_trip: 6ms, feedback_trip: 12ms }
+}
 
-fn Wireless.device(self, role: Role) -> edit Device {
+// Gives the scene a wired bench, with no checks, whose sensor is touched only when the test says
+// so.
+pub fn with_wired(seed: Seed = short_second, scene: fn(edit AutoBench)) {
+  with_relay(seed, () => {
+    var ann = AutoBench { ..AutoBench.wired("ann"), touch_after: none }
+    scene(edit ann)
+  })
+}
+
+// Gives the scene a wireless bench, on a relay that checks its links.
+pub fn with_wireless(
+  seed: Seed = short_second,
+  options: Str = "--max-link 50ms",
+  scene: fn(edit AutoBench),
+) {
+  with_relay(seed, options, () => {
+    var ann = AutoBench.wireless("ann")
+    scene(edit ann)
+  })
+}
+
+fn AutoBench.now(self) -> Duration { Clock.monotonic() - @start }
+
+fn AutoBench.device(self, role: Role) -> edit Device {
   match role {
     :sensor => @devices.sensor
     :feedback => @devices.feedback
@@ -45,24 +74,24 @@ fn Wireless.device(self, role: Role) -> edit Device {
   }
 }
 
-fn Wireless.send_after(edit self, wait: Duration?, role: Role, text: Str) {
+fn AutoBench.send_after(edit self, wait: Duration?, role: Role, text: Str) {
   if wait is some(time) { @pending.push(Pending { due: @now() + time, role, text }) }
 }
 
-pub fn Wireless.touch_at(edit self, time: Duration, number: Int) {
+pub fn AutoBench.touch_at(edit self, time: Duration, number: Int) {
   (@touched_at, @touch_number) = (time, number)
   @send_after(time - @now(), :sensor, "touch {number}")
 }
 
 // The role's device leaves for another session, and a new one takes its seat.
-pub fn Wireless.replace(edit self, role: Role) {
+pub fn AutoBench.replace(edit self, role: Role) {
   @device(role).tell("join other {role}")
   @former.push(replace(edit @device(role), Device.new()))
   @device(role).tell("join {@devices.session} {role}")
 }
 
 // Acts on a datagram. Returns false if it has no news.
-fn Wireless.hear(edit self, role: Role, text: Str) -> Bool {
+fn AutoBench.hear(edit self, role: Role, text: Str) -> Bool {
   trip = if role == :sensor { @sensor_trip } else { @feedback_trip }
   match text.words().list() {
     [] | ["joined"] => return false
@@ -89,7 +118,7 @@ fn Wireless.hear(edit self, role: Role, text: Str) -> Bool {
 }
 
 // Sends what's due, and waits until `end` at most. Returns the news that came meanwhile.
-fn Wireless.step(edit self, end: Duration) -> List<Text> {
+fn AutoBench.step(edit self, end: Duration) -> List<Text> {
   now = @now()
   if now >= @next_join {
     for role in Role.all {
@@ -120,12 +149,12 @@ fn Wireless.step(edit self, end: Duration) -> List<Text> {
   news
 }
 
-pub fn Wireless.play_to(edit self, end: Duration) {
+pub fn AutoBench.play_to(edit self, end: Duration) {
   while @now() < end { _ = @step(end) }
 }
 
 // Plays until a device is sent this, and returns when that was.
-pub fn Wireless.play_until(edit self, text: Str) -> Duration {
+pub fn AutoBench.play_until(edit self, text: Str) -> Duration {
   end = @now() + 1m
   while not @step(end).has(text) {
     if @now() >= end { panic("never got {text}, and the cues were {@cues}") }
@@ -134,9 +163,9 @@ pub fn Wireless.play_until(edit self, text: Str) -> Duration {
   @now()
 }
 
-// Plays until this pair's question, and answers as a volunteer who notices 50 ms and otherwise
-// names each trial in turn. Returns the delay of each trial.
-pub fn Wireless.answer(edit self, pair: Int) -> List<Duration> {
+// Plays until this pair's question, and answers as a volunteer who notices 50 ms, and otherwise
+// guesses each trial in turn. Returns the delay of each trial.
+pub fn AutoBench.answer_or_guess(edit self, pair: Int) -> List<Duration> {
   _ = @play_until("ask {pair}")
   delays = copy @delays.last_items(2)
   choice = delays.find_where(delay => delay >= 50ms) else (@answer_count % 2)
@@ -145,20 +174,20 @@ pub fn Wireless.answer(edit self, pair: Int) -> List<Duration> {
   delays
 }
 
-// Plays until this pair's question, and is right just if its delay is over `threshold`.
-pub fn Wireless.answer_by(edit self, pair: Int, threshold: Duration) {
+// Plays until this pair's question, and answers as a volunteer who never has a lucky guess.
+pub fn AutoBench.answer_right_only_over(edit self, threshold: Duration, pair: Int) {
   _ = @play_until("ask {pair}")
   [first, second] = @delays.last_items(2) else panic("a touch is missing")
   is_right = max(first, second) > threshold
   @devices.button.tell("answer {pair} {if (first > second) == is_right { 1 } else { 2 }}")
 }
 
-pub fn Wireless.cue_after(self, cue: Str) -> Text? {
+pub fn AutoBench.cue_after(self, cue: Str) -> Text? {
   (try @cues.get(try @cues.find_where(((_, text)) => text == cue) + 1)).1
 }
 
 // Plays on while the relay writes, and then returns the session's lines of results.
-pub fn Wireless.reports(edit self) -> Reports {
+pub fn AutoBench.reports(edit self) -> Reports {
   @play_to(@now() + 20ms)
   Reports(@since.output()).of(@devices.session)
 }

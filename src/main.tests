@@ -1,10 +1,10 @@
 // These tests run the real main on a simulated network and clock.
 import tasks
-import server/scenarios { checkpoint, run_command, send_sigterm, udp_connect_to, wait, write_bytes }
+import server/scenarios { checkpoint, run_command, send_sigterm, wait }
 import ./helpers { at, long_first, long_second, short_second }
 import ./protocol { Role }
 import ./scenes/helpers/auto_bench { AutoBench, with_wired, with_wireless }
-import ./scenes/helpers/devices { Device, Devices, new_peers, relay_port }
+import ./scenes/helpers/devices { AnswerCount, Device, Devices, new_peers, send }
 import ./scenes/helpers/launch { exit_code_of, spawn_relay, start_relay, with_relay, without_relay }
 import ./scenes/helpers/reader { Reader, ReadersPipe, SlowReader }
 import ./scenes/helpers/reports { Reports, missed_line, wait_for_reports }
@@ -12,12 +12,6 @@ import ./scenes/helpers/timeline
 import ./scenes/helpers/transcript
 
 with scenarios
-
-// Sends a datagram from the named device, unless it's empty, and returns the next that it gets.
-fn send(device: Str, text: Str, limit: Duration = 10ms) -> Text {
-  udp_connect_to(device, relay_port)
-  write_bytes(device, text, limit).bytes().utf8_lossy()
-}
 
 test "a seat stays with its device until that has been silent for five seconds" {
   with_relay(() => {
@@ -394,19 +388,9 @@ test "a touch from before a trial isn't carried in it by a relay that was stalle
   })
 }
 
-// Returns the devices once they've answered one pair, and the next is about to begin. If they then
-// go silent, pairs 2 and 3 miss.
-fn with_one_answer(session: Str) -> Devices {
-  var devices = Devices.join(session)
-  _ = devices.play(1)
-  expect devices.button.next() == "ask 1\n"
-  expect devices.button.ask("answer 1 2") == "ready 2\n"
-  devices
-}
-
 test "a session waits through a break, and goes on with new devices where it left off" {
   with_relay(() => {
-    _ = with_one_answer("ann")
+    _ = Devices.after_one_answer("ann")
     wait(9m)
     _ = Devices.join("bob")
     var ann = Devices.join("ann")
@@ -418,7 +402,7 @@ test "a session waits through a break, and goes on with new devices where it lef
 test "a new sensor may start from any number" {
   first_number = each(0, 1, 2, 3, 1000)
   with_relay(() => {
-    _ = with_one_answer("ann")
+    _ = Devices.after_one_answer("ann")
     wait(1m)
     var ann = Devices { ..Devices.join("ann"), touch_number: first_number - 1 }
     expect ann.play(4) == [0ms, 400ms] and ann.button.next() == "ask 4\n"
@@ -428,7 +412,7 @@ test "a new sensor may start from any number" {
 test "a session that's deserted for ten minutes is abandoned, and its name starts afresh" {
   with_relay(() => {
     since = checkpoint()
-    _ = with_one_answer("ann")
+    _ = Devices.after_one_answer("ann")
     wait(10m)
     wait(1s)
     expect Reports(since.output()).of("ann").only("abandoned").at("answers").int() == 1
@@ -439,7 +423,7 @@ test "a session that's deserted for ten minutes is abandoned, and its name start
 
 test "a shutdown reports the sessions that it cuts short, with no threshold" {
   with_relay(() => {
-    _ = with_one_answer("ann")
+    _ = Devices.after_one_answer("ann")
     expect Device.new().ask("join bob sensor") == "joined\n"
     wait_for_reports()
     since = checkpoint()
@@ -480,7 +464,7 @@ test "a finished session is kept through ten minutes of silence, and isn't playe
     wait(silence)
     expect ann.sensor.ask("join ann sensor") == "joined\n"
     expect ann.feedback.ask("join ann feedback") == "joined\n"
-    expect cue_of(ann) == cue and cue_of(ann) == cue
+    expect ann.current_cue() == cue and ann.current_cue() == cue
     wait_for_reports()
     expect (since.output() == "") == (cue == "done\n")
   })
@@ -497,7 +481,7 @@ test "finished sessions don't count toward the 64" {
     others = List.filled_by(64, i => Devices.join("s{i}"))
     late = Device.new()
     expect late.ask("join ann sensor") == "refused full\n"
-    expect finished.all(devices => cue_of(devices) == "done\n") and others.size == 64
+    expect finished.all(devices => devices.current_cue() == "done\n") and others.size == 64
   })
 }
 
@@ -600,10 +584,10 @@ test "if the reader leaves during the last question, the relay ends without sayi
 }
 
 // What the devices do next, each of which makes a line of results.
-type Deed = start_a_session | miss_a_pair | answer_a_pair | leave
+type LineCause = start_a_session | miss_a_pair | answer_a_pair | leave
 
 // Returns once the relay has had cause to write the line.
-fn Deed.perform(self, edit ann: Devices, pair: Int) {
+fn LineCause.perform(self, edit ann: Devices, pair: Int) {
   match self {
     :start_a_session => {
       device = Device.new()
@@ -613,11 +597,7 @@ fn Deed.perform(self, edit ann: Devices, pair: Int) {
       _ = ann.play(pair, confirm_after: 5ms)
       ann.expect_cue("ready {pair + 1}\n")
     }
-    :answer_a_pair => {
-      _ = ann.play(pair)
-      ann.expect_cue("ask {pair}\n")
-      ann.button.tell("answer {pair} 1")
-    }
+    :answer_a_pair => ann.answer_pairs(pair, pair)
     :leave => {
       _ = ann.play(pair)
       ann.expect_cue("ask {pair}\n")
@@ -627,21 +607,19 @@ fn Deed.perform(self, edit ann: Devices, pair: Int) {
   }
 }
 
-type AnswerCount = Int where 0 <= it < 40
-
 test "whichever line is lost, the relay says so and ends within a second" (
   answers: AnswerCount,
-  deed: Deed,
+  cause: LineCause,
 ) {
   without_relay(() => {
     process = spawn_relay("--pairs 20")
     var ann = Devices.join("ann")
-    for pair in 1..=answers { Deed.answer_a_pair.perform(edit ann, pair) }
+    ann.answer_pairs(1, answers)
     wait_for_reports()
     expect process.exit_code() is none and process.stdout().lines().size == 1 + answers
 
     process.close_output()
-    deed.perform(edit ann, pair: answers + 1)
+    cause.perform(edit ann, pair: answers + 1)
     _ = tasks.sleep(1s)
     expect process.exit_code() == 101 and process.stderr().contains("results were lost")
     expect ann.button.next() != "done\n"
@@ -668,23 +646,13 @@ fn with_slow_reader(scene: fn()) {
   scenarios.run(main_with_slow_reader, settings: settings.words().list(), scene)
 }
 
-fn answer_pairs(edit devices: Devices, first: Int, last: Int) {
-  for pair in first..=last { Deed.answer_a_pair.perform(edit devices, pair) }
-}
-
-// Repeats the button's join, and returns the cue that follows.
-fn cue_of(devices: Devices) -> Text {
-  expect devices.button.ask("join {devices.session} button") == "joined\n"
-  devices.button.next()
-}
-
 test "a reader that pauses for three pairs gets every line" with Reader = SlowReader {} {
   with_slow_reader(() => {
     since = checkpoint()
     var ann = Devices.join("ann")
-    answer_pairs(edit ann, 1, 3)
+    ann.answer_pairs(1, 3)
     Reader.allow(100)
-    answer_pairs(edit ann, 4, 40)
+    ann.answer_pairs(4, 40)
     ann.expect_cue("done\n")
     send_sigterm()
     Reports(Reader.text()).expect_a_whole_session()
@@ -696,8 +664,11 @@ test "the last question stays until the last line is written" with Reader = Slow
   Reader.allow(each(0, 1, 40, 41))
   with_slow_reader(() => {
     var ann = Devices.join("ann")
-    answer_pairs(edit ann, 1, 40)
-    for _ in 0..10 { expect ann.button.next() == "" and cue_of(ann) == "ask 40\n" }
+    ann.answer_pairs(1, 40)
+    for _ in 0..10 {
+      expect ann.button.next() == "" and ann.current_cue() == "ask 40\n"
+    }
+
     expect ann.button.ask("answer 40 2") == ""
     Reader.allow(42)
     expect ann.button.next() == "done\n" and Reports(Reader.text()).events().last() == "finished"
@@ -707,7 +678,7 @@ test "the last question stays until the last line is written" with Reader = Slow
 test "a button waits for its own session's lines, and no later ones" with Reader = SlowReader {} {
   with_slow_reader(() => {
     var ann = Devices.join("ann")
-    answer_pairs(edit ann, 1, 40)
+    ann.answer_pairs(1, 40)
     _ = Devices.join("bob")
     Reader.allow(42)
     expect ann.button.next() == "done\n"
@@ -717,13 +688,13 @@ test "a button waits for its own session's lines, and no later ones" with Reader
 test "an earlier session's lines don't do for a new one of its name" with Reader = SlowReader {} {
   with_slow_reader(() => {
     var earlier = Devices.join("ann")
-    answer_pairs(edit earlier, 1, 40)
+    earlier.answer_pairs(1, 40)
     wait(601s)
     var ann = Devices.join("ann")
-    answer_pairs(edit ann, 1, 40)
+    ann.answer_pairs(1, 40)
     Reader.allow(83)
     expect ann.button.next() == ""
-      and cue_of(ann) == "ask 40\n"
+      and ann.current_cue() == "ask 40\n"
       and Reader.text().lines().size == 83
     Reader.allow(84)
     expect ann.button.next() == "done\n"
@@ -735,7 +706,7 @@ test "a shutdown gives a slow reader five seconds for each line" with Reader = S
     each((4s, 0, ["started", "answered", "abandoned"]), (6s, 101, []))
   with_slow_reader(() => {
     since = checkpoint()
-    _ = with_one_answer("ann")
+    _ = Devices.after_one_answer("ann")
     _ = tasks.all(
       send_sigterm,
       () => for line_count in 1..=3 {
@@ -771,11 +742,11 @@ test "--results keeps every line, though the file is replaced and the command is
   without_relay(() => {
     relay = start_with_results("{old_line}\n")
     var ann = Devices.join("ann")
-    answer_pairs(edit ann, 1, 8)
+    ann.answer_pairs(1, 8)
     wait_for_reports()
     replace_results()
     expect exit_code_of(results_options) == 1
-    answer_pairs(edit ann, 9, 40)
+    ann.answer_pairs(9, 40)
     ann.expect_cue("done\n")
     text = saved_results()
     expect text.starts_with("{old_line}\n") and text.ends_with("\n") and relay.stdout() == ""
@@ -846,8 +817,8 @@ test "a disk that hangs holds up no session, and done waits for it" {
     _ = start_with_results("")
     scenarios.set_disk_fault(:stalled("results.jsonl"))
     var ann = Devices.join("ann")
-    answer_pairs(edit ann, 1, 40)
-    expect ann.button.next() == "" and cue_of(ann) == "ask 40\n"
+    ann.answer_pairs(1, 40)
+    expect ann.button.next() == "" and ann.current_cue() == "ask 40\n"
     scenarios.set_disk_fault(:ok)
     ann.expect_cue("done\n")
     Reports(saved_results()).expect_a_whole_session()

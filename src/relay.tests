@@ -10,23 +10,23 @@ import ./scenes/helpers/devices
 with scenarios
 
 // One session on a relay, with a clock.
-type Rig {
+type RelayRig {
   relay: Relay,
   peers: List<net.Peer>,  // one for each role
   now: MonotonicTime = at(0s),
   output: Output = Output.new(),
 }
 
-fn with_rig(test_body: fn(edit Rig), plan: Plan = usual_plan) {
+fn with_rig(test_body: fn(edit RelayRig), plan: Plan = usual_plan) {
   scenarios.run(() => 0, autostart: false, () => {
-    var rig = Rig { relay: Relay.new(plan, short_second), peers: devices.new_peers(3) }
+    var rig = RelayRig { relay: Relay.new(plan, short_second), peers: devices.new_peers(3) }
     for role in Role.all { rig.tell(role, "join ann {role}") }
     test_body(edit rig)
   })
 }
 
 // The datagram arrives now, and the relay reads it after `stall`.
-fn Rig.tell(edit self, role: Role, text: Str, stall: Duration = 0s) {
+fn RelayRig.tell(edit self, role: Role, text: Str, stall: Duration = 0s) {
   datagram = Incoming { device: @peers[Int(role)], bytes: text.bytes, arrived_at: @now }
   @now += stall
   @relay.receive(datagram, edit @output)
@@ -34,7 +34,7 @@ fn Rig.tell(edit self, role: Role, text: Str, stall: Duration = 0s) {
 }
 
 // Lets time pass until the relay sends this.
-fn Rig.wait_for(edit self, text: Str) {
+fn RelayRig.wait_for(edit self, text: Str) {
   while @output.datagrams.last()?.bytes != copy text.bytes {
     @now = @relay.next_event() else panic("never sent {text}")
     @relay.advance(@now, edit @output)
@@ -42,7 +42,7 @@ fn Rig.wait_for(edit self, text: Str) {
 }
 
 // Lets time pass, and has the relay do all that falls due before then.
-fn Rig.wait_until(edit self, end: MonotonicTime) {
+fn RelayRig.wait_until(edit self, end: MonotonicTime) {
   while @relay.next_event() is some(time) and time < end {
     @now = max(@now, time)
     @relay.advance(@now, edit @output)
@@ -53,7 +53,7 @@ fn Rig.wait_until(edit self, end: MonotonicTime) {
 
 // Plays the first pair, in which each touch and each confirmation is read after a stall. Returns
 // the report of any miss.
-fn Rig.play(edit self, touch_stall: Duration, got_stall: Duration) -> Report? {
+fn RelayRig.play(edit self, touch_stall: Duration, got_stall: Duration) -> Report? {
   for trial in 1..=2 {
     @wait_for("trial 1 {trial}\n")
     @tell(:sensor, "touch {trial}", touch_stall)
@@ -106,7 +106,7 @@ test "a confirmation that came before its touch was sent doesn't hide that the t
 }
 
 // The devices other than `away` repeat their joins, for the given number of seconds.
-fn Rig.stay(edit self, away: Role, seconds: Int) {
+fn RelayRig.stay(edit self, away: Role, seconds: Int) {
   for _ in 0..seconds {
     @wait_until(@now + 1s)
     for role in Role.all {
@@ -115,7 +115,9 @@ fn Rig.stay(edit self, away: Role, seconds: Int) {
   }
 }
 
-fn Rig.has_sent(self, text: Str) -> Bool { @output.datagrams.any(sent => sent.bytes == text.bytes) }
+fn RelayRig.has_sent(self, text: Str) -> Bool {
+  @output.datagrams.any(sent => sent.bytes == text.bytes)
+}
 
 // Nobody touches the sensor, so three pairs begin before a silent device is taken to have left.
 test "no pair begins while any one device is away" {
@@ -167,19 +169,19 @@ test "a session with answers is kept for just ten minutes of silence" {
 }
 
 // Its first check has just begun, and lasts 1296 ms.
-fn with_checking_rig(test_body: fn(edit Rig)) {
+fn with_checking_rig(test_body: fn(edit RelayRig)) {
   with_rig(test_body, Plan { ..usual_plan, max_link: 50ms })
 }
 
 // Both devices answer each of these pings at once.
-fn Rig.answer_pings(edit self, first: Int, last: Int) {
+fn RelayRig.answer_pings(edit self, first: Int, last: Int) {
   for number in first..=last {
     @wait_for("ping feedback {number}\n")
     for role in [Role.sensor, Role.feedback] { @tell(role, "pong {role} {number}") }
   }
 }
 
-fn Rig.last_line(self) -> Text {
+fn RelayRig.last_line(self) -> Text {
   json.encode(@output.reports.last() else panic("there's no report"))
 }
 
@@ -244,7 +246,7 @@ test "one touch too many stops its pair, in place of its trial's rest" {
 }
 
 // What happens next in a pair. The first four are touches, named for when they're confirmed.
-type Deed = window_start | window_end | too_late | unconfirmed | skip_a_number | change_seat
+type Step = window_start | window_end | too_late | unconfirmed | skip_a_number | change_seat
 
 type PauseMicros = Int where 0 <= it < 900_000
 
@@ -256,7 +258,7 @@ type PairMicros = Int where 0 <= it < 4_400_000
 // Plays the first pair on links of 40 ms, so the window is from 38 to 42 ms. Returns each new cue
 // with its time, and the touches in their places among them. Replies to joins are left out, since
 // they'd serve as a clock.
-fn Rig.watch(edit self, deeds: [(PauseMicros, Deed)], outages: [Outage]) -> List<Text> {
+fn RelayRig.watch(edit self, steps: [(PauseMicros, Step)], outages: [Outage]) -> List<Text> {
   for number in 1..=20 {
     @wait_for("ping feedback {number}\n")
     @now += 40ms
@@ -270,16 +272,16 @@ fn Rig.watch(edit self, deeds: [(PauseMicros, Deed)], outages: [Outage]) -> List
     for role in Role.all { plot.push((time + 1s * second, role, "join ann {role}")) }
   }
 
-  for (pause, deed) in deeds {
+  for (pause, step) in steps {
     time += 1us * pause
-    match deed {
+    match step {
       :skip_a_number => number += 1
       :change_seat => for name in ["bob", "ann"] {
         plot.push((time, :sensor, "join {name} sensor"))
       }
       else => {
         number += 1
-        plot.push((time, :sensor, "touch {number} {deed}"))
+        plot.push((time, :sensor, "touch {number} {step}"))
       }
     }
   }
@@ -323,36 +325,36 @@ fn Rig.watch(edit self, deeds: [(PauseMicros, Deed)], outages: [Outage]) -> List
   seen
 }
 
-fn watch_each_delay(deeds: [(PauseMicros, Deed)], outages: [Outage] = []) -> List<List<Text>> {
+fn watch_each_delay(steps: [(PauseMicros, Step)], outages: [Outage] = []) -> List<List<Text>> {
   peers = devices.new_peers(3)
   [long_first, long_second, short_second].map(seed => {
-    var rig = Rig { relay: Relay.new(Plan { ..usual_plan, max_link: 50ms }, seed), peers }
+    var rig = RelayRig { relay: Relay.new(Plan { ..usual_plan, max_link: 50ms }, seed), peers }
     for role in Role.all { rig.tell(role, "join ann {role}") }
-    rig.watch(deeds, outages)
+    rig.watch(steps, outages)
   })
 }
 
-fn watch_with_any_delay(deeds: [(PauseMicros, Deed)]) -> List<Text> {
-  seen = watch_each_delay(deeds)
+fn watch_with_any_delay(steps: [(PauseMicros, Step)]) -> List<Text> {
+  seen = watch_each_delay(steps)
   expect seen[0] == seen[1] and seen[1] == seen[2]
   seen[0]
 }
 
 test "whatever goes wrong and when, the cues and the touches' order are the same for any delay" (
   good: [PauseMicros; 8],
-  mixed: [(PauseMicros, Deed); 4],
+  mixed: [(PauseMicros, Step); 4],
 ) {
-  deeds = good[..each(0, 2, 8)].map(pause => (pause, Deed.window_end)) + mixed[..]
-  scenarios.run(() => 0, autostart: false, () => { _ = watch_with_any_delay(deeds) })
+  steps = good[..each(0, 2, 8)].map(pause => (pause, Step.window_end)) + mixed[..]
+  scenarios.run(() => 0, autostart: false, () => { _ = watch_with_any_delay(steps) })
 }
 
 test "whenever the link is down, nothing differs by the delay until the second rest ends" (
   pauses: [PauseMicros; 8],
   outages: [Outage; 2],
 ) {
-  deeds = pauses.map(pause => (PauseMicros(300_000 + pause / 2), Deed.window_end))
+  steps = pauses.map(pause => (PauseMicros(300_000 + pause / 2), Step.window_end))
   scenarios.run(() => 0, autostart: false, () => {
-    seen = watch_each_delay(deeds, outages).map(texts => {
+    seen = watch_each_delay(steps, outages).map(texts => {
       texts.map(text => text.replace("ready 2 at 6.396s", "ask 1 at 6.396s"))
     })
 
@@ -361,14 +363,14 @@ test "whenever the link is down, nothing differs by the delay until the second r
 }
 
 test "a touch that's confirmed just after its window makes its pair miss, but stops nothing" {
-  (pause, deed, ending): (PauseMicros, Deed, Text) = each(
+  (pause, step, ending): (PauseMicros, Step, Text) = each(
     (100_000, :window_end, "ask 1 at 6.396s"),
     (100_000, :too_late, "ready 2 at 6.396s"),
     (699_999, :too_late, "ready 2 at 6.396s"),
   )
-  good: (PauseMicros, Deed) = (800_000, :window_start)
+  good: (PauseMicros, Step) = (800_000, :window_start)
   scenarios.run(() => 0, autostart: false, () => {
-    seen = watch_with_any_delay([good, (pause, deed), good, good])
+    seen = watch_with_any_delay([good, (pause, step), good, good])
     expect seen.last_items(2) == ["rest 1 2 at 6.1s", ending]
   })
 }

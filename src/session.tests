@@ -6,7 +6,7 @@ type Luck = clean | duplicated | untouched | lost_before | unconfirmed | late
 fn Luck.is_miss(self) -> Bool { self is not :clean | :duplicated }
 
 // A session and its devices, with a clock. It notes what the devices are sent.
-type Rig {
+type SessionRig {
   session: Session,
   now: MonotonicTime = at(0s),
   touch_number: u32 = 0,
@@ -15,18 +15,18 @@ type Rig {
 }
 
 // The sensor has sent one touch already, which has the number after `touch_number`.
-fn Rig.new(seed: Seed, touch_number: u32 = 0) -> Rig {
-  var rig = Rig { session: Session.new(usual_plan, seed, at(0s)), touch_number }
+fn SessionRig.new(seed: Seed, touch_number: u32 = 0) -> SessionRig {
+  var rig = SessionRig { session: Session.new(usual_plan, seed, at(0s)), touch_number }
   rig.session.touch(rig.new_touch())
   rig
 }
 
-fn Rig.new_touch(edit self) -> Touch {
+fn SessionRig.new_touch(edit self) -> Touch {
   @touch_number +%= 1
   Touch { number: @touch_number, arrived_at: @now, bytes: copy "touch {@touch_number}".bytes }
 }
 
-fn Rig.end_phase(edit self) -> MissedTrial? {
+fn SessionRig.end_phase(edit self) -> MissedTrial? {
   @now = @session.schedule.deadline() else panic("this phase has no end")
   outcome = @session.advance(@now)
   @cues.push((@now, @session.schedule.cue()))
@@ -34,7 +34,7 @@ fn Rig.end_phase(edit self) -> MissedTrial? {
 }
 
 // Touches the sensor once, and returns how long the touch was held.
-fn Rig.tap(edit self, luck: Luck) -> Duration? {
+fn SessionRig.tap(edit self, luck: Luck) -> Duration? {
   if luck == :untouched { return none }
   if luck == :lost_before { @touch_number +%= 1 }
   touch = @new_touch()
@@ -53,7 +53,11 @@ fn Rig.tap(edit self, luck: Luck) -> Duration? {
 
 data Presented { first: Duration?, second: Duration?, missed: MissedTrial? }
 
-fn Rig.present(edit self, first_luck: Luck = :clean, second_luck: Luck = :clean) -> Presented {
+fn SessionRig.present(
+  edit self,
+  first_luck: Luck = :clean,
+  second_luck: Luck = :clean,
+) -> Presented {
   @session.begin_pair(@now)
   expect @end_phase() is none
   first = @tap(first_luck)
@@ -63,14 +67,14 @@ fn Rig.present(edit self, first_luck: Luck = :clean, second_luck: Luck = :clean)
 }
 
 // Ends a trial and then its rest, unless the pair is stopped first.
-fn Rig.end_trial(edit self) -> MissedTrial? { @end_phase() else @end_phase() }
+fn SessionRig.end_trial(edit self) -> MissedTrial? { @end_phase() else @end_phase() }
 
-fn Rig.answer(edit self, choice: Position) -> Bool {
+fn SessionRig.answer(edit self, choice: Position) -> Bool {
   @session.answer(@session.schedule.pair_number, choice, @now) is not none
 }
 
 test "one trial of a pair is delayed, and naming it shortens the delay" {
-  var rig = Rig.new(short_second)
+  var rig = SessionRig.new(short_second)
   expect rig.present() == Presented { first: 0s, second: 5ms, missed: none }
   expect rig.answer(:second)
   expect rig.present() == Presented { first: 0s, second: 400ms, missed: none }
@@ -85,24 +89,24 @@ test "a miss says which trial it was in, and why" {
     (:unconfirmed, :unconfirmed),
     (:late, :off_target(5ms)),
   )
-  var rig = Rig.new(short_second)
+  var rig = SessionRig.new(short_second)
   expect rig.present(luck, :clean).missed == MissedTrial { pair_number: 1, position: :first, miss }
   expect rig.present(:clean, luck).missed == MissedTrial { pair_number: 2, position: :second, miss }
 }
 
 test "a touch's number wraps to 0, before either trial" {
-  var rig = Rig.new(short_second, touch_number: u32.max_value() - each(u32(1), u32(2)))
+  var rig = SessionRig.new(short_second, touch_number: u32.max_value() - each(u32(1), u32(2)))
   expect rig.present() == Presented { first: 0s, second: 5ms, missed: none }
   expect rig.feedback.has(copy "touch 0".bytes)
 }
 
 test "a touch that's lost as the number wraps is still noticed" {
-  var rig = Rig.new(short_second, touch_number: u32.max_value() - each(u32(1), u32(2)))
+  var rig = SessionRig.new(short_second, touch_number: u32.max_value() - each(u32(1), u32(2)))
   expect rig.present(:lost_before).missed?.miss == :out_of_sequence
 }
 
 test "a touch that's older than the latest spoils its trial, even in the rest after it" {
-  var rig = Rig.new(short_second)
+  var rig = SessionRig.new(short_second)
   rig.session.begin_pair(rig.now)
   _ = rig.end_phase()
   older = rig.new_touch()
@@ -117,7 +121,7 @@ test "a touch that's older than the latest spoils its trial, even in the rest af
 }
 
 test "a change of sensor spoils a pair once its first trial has begun" {
-  var rig = Rig.new(short_second), missed: MissedTrial? = none
+  var rig = SessionRig.new(short_second), missed: MissedTrial? = none
   changed_in = each(0..5)
   rig.session.begin_pair(rig.now)
   for phase in 0..5 {
@@ -130,7 +134,7 @@ test "a change of sensor spoils a pair once its first trial has begun" {
 }
 
 test "only the first answer to the question that's being asked counts" {
-  var rig = Rig.new(short_second)
+  var rig = SessionRig.new(short_second)
   _ = rig.present()
   expect rig.session.answer(each(u32(0), u32(2)), :first, rig.now) is none
   expect rig.answer(:first) and not rig.answer(:second)
@@ -140,7 +144,7 @@ test "only the first answer to the question that's being asked counts" {
 }
 
 test "a touch outside a trial is dropped" {
-  var rig = Rig.new(short_second)
+  var rig = SessionRig.new(short_second)
   rig.session.begin_pair(rig.now)
   for _ in 0..3 {
     rig.session.touch(rig.new_touch())
@@ -154,7 +158,7 @@ test "a touch outside a trial is dropped" {
 }
 
 test "a touch that's read after its trial is over isn't carried, and its pair plays on and misses" {
-  var rig = Rig.new(short_second)
+  var rig = SessionRig.new(short_second)
   rig.session.begin_pair(rig.now)
   _ = rig.end_phase()
   _ = rig.tap(:clean)
@@ -169,7 +173,7 @@ test "a touch that's read after its trial is over isn't carried, and its pair pl
 test "a confirmation is in time if it arrived before the rest's end, however late it's read" {
   (time, miss): (Duration, Miss) =
     each((2_199_999us, :off_target(2_199_999us)), (2200ms, :unconfirmed))
-  var rig = Rig.new(short_second)
+  var rig = SessionRig.new(short_second)
   rig.session.begin_pair(rig.now)
   _ = rig.end_phase()
   _ = rig.tap(:unconfirmed)
@@ -181,7 +185,7 @@ test "a confirmation is in time if it arrived before the rest's end, however lat
 
 test "a trial takes touches for just its trial time, however late they're read" {
   (time, is_taken) = each((1_499_999us, true), (1500ms, false))
-  var rig = Rig.new(short_second)
+  var rig = SessionRig.new(short_second)
   rig.session.begin_pair(rig.now)
   _ = rig.end_phase()
   _ = rig.tap(:clean)
@@ -200,7 +204,7 @@ test "misses are repeated, and leave the sequence of delays as it was" (
   seed: Seed,
   rounds: List<Round>,
 ) {
-  var rough = Rig.new(seed), smooth = Rig.new(seed)
+  var rough = SessionRig.new(seed), smooth = SessionRig.new(seed)
   for round in rounds.first_items(80) {
     expected = smooth.present()
     var shown = rough.present(round.first, round.second)
@@ -222,7 +226,7 @@ test "whatever the seed, the devices get the same bytes, and the cues come at th
   other_seed: Seed,
   rounds: [Round; 80],
 ) {
-  var one = Rig.new(seed), other = Rig.new(other_seed)
+  var one = SessionRig.new(seed), other = SessionRig.new(other_seed)
   for round in rounds {
     if one.present(round.first, round.second).missed is not none { _ = one.present() }
     if other.present(round.first, round.second).missed is not none { _ = other.present() }

@@ -1,10 +1,18 @@
-// Devices for the tests in main.tests. They use plain sockets, because the scene's own steps take
-// tens of milliseconds, and these tests time single ones.
+// Devices that a test drives step by step. They use plain sockets, because the scene's own steps
+// take tens of milliseconds, and these tests time single ones.
 import net
 import tasks
+import server/scenarios { udp_connect_to, write_bytes }
 
 pub const relay_host = "127.0.0.1"
 pub const relay_port = 8090
+
+// Sends a datagram from the named device, unless it's empty, and returns the next that it gets.
+// This is one of the scene's own steps, for a test that times nothing so short.
+pub fn send(device: Str, text: Str, limit: Duration = 10ms) -> Text {
+  udp_connect_to(device, relay_port)
+  write_bytes(device, text, limit).bytes().utf8_lossy()
+}
 
 pub type Device { socket: net.Socket }
 
@@ -78,6 +86,34 @@ pub fn Devices.play(edit self, pair: Int, confirm_after: Duration = 0s) -> List<
   }
 
   delays
+}
+
+// How many answers an unfinished session of 40 pairs may have.
+pub type AnswerCount = Int where 0 <= it < 40
+
+// Plays these pairs, and names the first trial of each.
+pub fn Devices.answer_pairs(edit self, first: Int, last: Int) {
+  for pair in first..=last {
+    _ = @play(pair)
+    @expect_cue("ask {pair}\n")
+    @button.tell("answer {pair} 1")
+  }
+}
+
+// Returns the devices once they've answered one pair, and the next is about to begin. If they then
+// go silent, pairs 2 and 3 miss.
+pub fn Devices.after_one_answer(session: Str) -> Devices {
+  var devices = Devices.join(session)
+  _ = devices.play(1)
+  expect devices.button.next() == "ask 1\n"
+  expect devices.button.ask("answer 1 2") == "ready 2\n"
+  devices
+}
+
+// Repeats the button's join, and returns the cue that follows.
+pub fn Devices.current_cue(self) -> Text {
+  expect @button.ask("join {@session} button") == "joined\n"
+  @button.next()
 }
 
 // Plays a whole session as a volunteer who notices any delay of at least `threshold`, and otherwise

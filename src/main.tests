@@ -1,4 +1,4 @@
-// These tests run the real main on a simulated network and clock.
+// How the relay copes with its socket and its clocks. The tests in scenes/ have the other subjects.
 import tasks
 import server/scenarios { checkpoint, run_command, send_sigterm, wait }
 import ./helpers { at, long_first, long_second, short_second }
@@ -12,59 +12,6 @@ import ./scenes/helpers/timeline
 import ./scenes/helpers/transcript
 
 with scenarios
-
-test "a seat stays with its device until that has been silent for five seconds" {
-  with_relay(() => {
-    expect send("first", "join ann sensor") == "joined\n"
-    wait(4s)
-    expect send("first", "join ann sensor") == "joined\n"
-    wait(4s)
-    expect send("second", "join ann sensor") == "refused taken\n"
-    expect send("second", "join ann feedback") == "joined\n"
-    wait(1s)
-    expect send("second", "join ann sensor") == "joined\n"
-    expect send("first", "join ann sensor") == "refused taken\n"
-  })
-}
-
-test "a device that joins another session gives up its old seat" {
-  with_relay(() => {
-    expect send("first", "join ann sensor") == "joined\n"
-    expect send("first", "join bob sensor") == "joined\n"
-    expect send("second", "join ann sensor") == "joined\n"
-    expect send("second", "join bob sensor") == "refused taken\n"
-  })
-}
-
-test "of the devices that want one seat at once, just one gets it" {
-  with_relay(() => {
-    replies = simulate(only: [], () => tasks.map_index(3, i => send("d{i}", "join ann sensor", 1s)))
-    expect replies.sorted() == ["joined\n", "refused taken\n", "refused taken\n"]
-  })
-}
-
-test "there is room for 64 sessions, and one that's deserted makes way" {
-  with_relay(() => {
-    for i in 0..64 { expect send("d{i}", "join s{i} sensor") == "joined\n" }
-    expect send("late", "join ann sensor") == "refused full\n"
-    expect send("late", "join s0 feedback") == "joined\n"
-    wait(5s)
-    expect send("late", "join ann sensor") == "joined\n"
-  })
-}
-
-test "a datagram may have 512 bytes, and no more" {
-  with_relay(() => {
-    expect send("sensor", "join ann sensor".pad_end(513)) == ""
-    expect send("sensor", "join ann sensor".pad_end(512)) == "joined\n"
-  })
-}
-
-test "a datagram that isn't a message gets no reply" {
-  with_relay(() => {
-    expect send("stranger", each("joined\n", "refused full\n", "join", "\0\0")) == ""
-  })
-}
 
 // Some systems report a datagram that couldn't be delivered as an error from the next receive.
 test "a device that has gone doesn't stop the relay" {
@@ -86,81 +33,12 @@ test "a shutdown is prompt" {
   })
 }
 
-test "the button is told to wait until all three devices are there" {
-  with_relay(() => {
-    (button, sensor, feedback) = (Device.new(), Device.new(), Device.new())
-    expect button.ask("join ann button") == "joined\n" and button.next() == "wait\n"
-    expect sensor.ask("join ann sensor") == "joined\n" and button.next() == ""
-    expect feedback.ask("join ann feedback") == "joined\n" and button.next() == "ready 1\n"
-  })
-}
-
-test "one trial of each pair is delayed, and then the button is asked which" {
-  with_relay(() => {
-    var ann = Devices.join("ann")
-    expect ann.play(1) == [0ms, 5ms] and ann.button.next() == "ask 1\n"
-    ann.button.tell("answer 1 2")
-    expect ann.play(2) == [0ms, 400ms] and ann.button.next() == "ask 2\n"
-  })
-}
-
 test "a pair with a late confirmation is repeated, and can't be answered" {
   with_relay(() => {
     var ann = Devices.join("ann")
     expect ann.play(1, confirm_after: 5ms) == [0ms, 5ms]
     expect ann.play(2, confirm_after: 4ms) == [0ms, 5ms] and ann.button.next() == "ask 2\n"
     expect ann.button.ask("answer 1 2") == ""
-  })
-}
-
-test "a trial may be as late as --tolerance, and no later" {
-  tolerance = each(1ms, 10ms, 49ms)
-  with_relay(options: "--min-delay 50ms --tolerance {tolerance}", () => {
-    var ann = Devices.join("ann")
-    expect ann.play(1, confirm_after: tolerance + 1ms) == [0ms, 50ms]
-    expect ann.play(2, confirm_after: tolerance) == [0ms, 50ms] and ann.button.next() == "ask 2\n"
-  })
-}
-
-test "the staircases start at the limits that the operator chose, and the phases last as asked" {
-  limits = "--min-delay 30ms --max-delay 70ms --tolerance 10ms"
-  with_relay(options: "{limits} --trial-time 300ms --gap 20ms", () => {
-    var ann = Devices.join("ann")
-    expect ann.play(1) == [0ms, 30ms]
-    ann.expect_cue("ask 1\n")
-    [_, _, (rest, _), .., (ask, _)] = ann.cues[..] else panic("cues are missing")
-    expect rest - ann.cues[0].0 == 480ms and ask - rest == 420ms
-    ann.button.tell("answer 1 2")
-    expect ann.play(2) == [0ms, 70ms]
-  })
-}
-
-test "a stranger, or a device in another role or session, can't touch, confirm or answer" {
-  with_relay(() => {
-    var ann = Devices.join("ann")
-    (stranger, bob) = (Device.new(), Devices.join("bob"))
-    expect ann.button.next() == "ready 1\n" and ann.button.next() == "trial 1 1\n"
-    stranger.tell("touch 1")
-    bob.sensor.tell("touch 1")
-    ann.button.tell("touch 1")
-    expect ann.feedback.next(500ms) == ""
-
-    // If any of these confirmations counted, the pair wouldn't be repeated.
-    ann.sensor.tell("touch 0")
-    expect ann.feedback.next() == "touch 0"
-    stranger.tell("got 0")
-    bob.feedback.tell("got 0")
-    ann.sensor.tell("got 0")
-    expect ann.button.next() == "rest 1 1\n" and ann.button.next() == "trial 1 2\n"
-    expect ann.tap() == 5ms and ann.button.ask("join ann button") == "joined\n"
-    expect ann.feedback.ask("join ann feedback") == "joined\n"
-    expect ann.button.next() == "trial 1 2\n" and ann.button.next() == "rest 1 2\n"
-
-    expect ann.play(2) == [0ms, 5ms] and ann.button.next() == "ask 2\n"
-    stranger.tell("answer 2 1")
-    bob.button.tell("answer 2 1")
-    ann.sensor.tell("answer 2 1")
-    expect ann.button.next() == "" and stranger.next() == ""
   })
 }
 
@@ -289,105 +167,6 @@ test "whatever the seed and the answers, the checks come just when the protocol 
   })
 }
 
-test "a touch from the end of a trial comes before its rest, even in the delayed trial" {
-  (seed, first_lag, second_lag) = each((long_first, 400ms, 0ms), (long_second, 0ms, 400ms))
-  with_relay(seed, () => {
-    expect timeline.of_a_pair([(1490ms, "touch 1")], [(1490ms, "touch 2")]) == [
-      (0ms, "ready 1\n"),
-      (704ms, "trial 1 1\n"),
-      (704ms + 1490ms + first_lag, "touch 1"),
-      (2608ms, "rest 1 1\n"),
-      (2908ms, "trial 1 2\n"),
-      (2908ms + 1490ms + second_lag, "touch 2"),
-      (4812ms, "rest 1 2\n"),
-      (5112ms, "ask 1\n"),
-    ]
-  })
-}
-
-test "a touch in a trial's last moments is dropped, though the cue is still the trial's" {
-  with_relay(() => {
-    heard = timeline.of_a_pair(
-      [(100ms, "touch 1"), (1600ms, "touch 2"), (1700ms, "join ann button")],
-      [(100ms, "touch 3"), (1600ms, "touch 4"), (1700ms, "join ann button")],
-    )
-    expect timeline.texts(heard) == [
-      "ready 1\n",
-      "trial 1 1\n", "touch 1", "joined\n", "trial 1 1\n", "rest 1 1\n",
-      "trial 1 2\n", "touch 3", "joined\n", "trial 1 2\n", "rest 1 2\n",
-      "ask 1\n",
-    ]
-  })
-}
-
-test "a touch in a trial's last moments doesn't count, but its number is checked" {
-  (first, reason): (timeline.Timeline, Str) = each(
-    ([(1600ms, "touch 7")], "no_touch"),
-    ([(100ms, "touch 5"), (1600ms, "touch 7")], "out_of_sequence"),
-  )
-  with_relay(() => {
-    since = checkpoint()
-    heard = timeline.texts(timeline.of_a_pair(first, [(100ms, "touch 8")]))
-    expect not heard.has("touch 7") and heard.last() == "ready 2\n"
-    wait_for_reports()
-    miss = Reports(since.output()).of("ann").only("missed")
-    expect miss.at("trial").int() == 1 and miss.at("reason").text() == reason
-  })
-}
-
-// A time in a trial or the rest after it, and a delay that --min-delay may be.
-type TouchMillis = Int where 0 <= it < 2204
-type DelayMillis = Int where 5 <= it < 400
-
-// They may all come at one instant. At about 250, the simulation sends them late or loses some.
-type TouchTimes = List<TouchMillis> where it.size <= 100
-
-test "the order of the touches and cues depends on just when the sensor was touched" (
-  seed: Seed,
-  min_delay: DelayMillis,
-  times: [TouchTimes; 2],
-) {
-  var touches: [timeline.Timeline; 2] = [[], []], expected: List<Text> = ["ready 1\n"], number = 0
-  for i in 0..2 {
-    expected.push("trial 1 {i + 1}\n")
-    for time in times[i].sorted() {
-      number += 1
-      touches[i].push((1ms * time, "touch {number}"))
-      if time < 1500 { expected.push("touch {number}") }
-    }
-
-    if times[i].all(time => time >= 1500) { break }
-    expected.push("rest 1 {i + 1}\n")
-  }
-
-  counts = times.all(trial => trial.any(time => time < 1500))
-  expected.push(if counts { "ask 1\n" } else { "ready 2\n" })
-  with_relay(seed, "--min-delay {min_delay}ms", () => {
-    heard = timeline.texts(timeline.of_a_pair(touches[0], touches[1]))
-    expect heard.first_items(expected.size) == expected
-  })
-}
-
-test "a thousand touches at the very end of a trial all come before its rest" {
-  with_relay(each(long_first, long_second), () => {
-    burst = List.filled_by(1000, i => (1490ms + 1ms * (i / 100), "touch {i}"))
-    heard = timeline.texts(timeline.of_a_pair(burst, [(0ms, "touch 1000")]))
-    expect heard.find("rest 1 1\n") == 1002 and heard.last() == "ask 1\n"
-  })
-}
-
-test "a touch from before a trial isn't carried in it by a relay that was stalled" {
-  with_relay(() => {
-    var ann = Devices.join("ann")
-    ann.expect_cue("ready 1\n")
-    scenarios.main_host().pause(1s)
-    ann.sensor.tell("join ann sensor")
-    ann.sensor.tell("touch 1")
-    ann.expect_cue("trial 1 1\n")
-    expect ann.feedback.next() == ""
-  })
-}
-
 test "a session waits through a break, and goes on with new devices where it left off" {
   with_relay(() => {
     _ = Devices.after_one_answer("ann")
@@ -482,42 +261,6 @@ test "finished sessions don't count toward the 64" {
     late = Device.new()
     expect late.ask("join ann sensor") == "refused full\n"
     expect finished.all(devices => devices.current_cue() == "done\n") and others.size == 64
-  })
-}
-
-test "limits that contradict each other are refused" {
-  without_relay(() => {
-    bad = each("--min-delay 400ms", "--tolerance 5ms", "--pairs 19", "--seed -1", "--gap 0s")
-    expect exit_code_of("{bad}") == 2
-  })
-}
-
-test "an option past the end of its range is refused" {
-  without_relay(() => {
-    bad = each("--pairs 1001", "--seed {1 << 53}", "--max-delay 60001ms", "--tolerance 999us")
-    expect exit_code_of("{bad}") == 2
-  })
-}
-
-test "an option at the end of its range is accepted" {
-  limits = "--pairs 1000 --seed {(1 << 53) - 1} --max-delay 60s --tolerance 1ms"
-  with_relay(seed: none, options: limits, () => {
-    expect send("sensor", "join ann sensor") == "joined\n"
-  })
-}
-
-test "by default a trial's cue lasts 1904 ms, and a rest 300 ms" {
-  with_relay(() => {
-    expect timeline.of_a_pair([(100ms, "touch 1")], [(100ms, "touch 2")]) == [
-      (0ms, "ready 1\n"),
-      (704ms, "trial 1 1\n"),
-      (804ms, "touch 1"),
-      (2608ms, "rest 1 1\n"),
-      (2908ms, "trial 1 2\n"),
-      (3013ms, "touch 2"),
-      (4812ms, "rest 1 2\n"),
-      (5112ms, "ask 1\n"),
-    ]
   })
 }
 
@@ -913,18 +656,6 @@ test "a stranger's pongs, an earlier check's and copies don't count" {
     expect ann.reports().members("checked", "verdict") == ["ok", "lossy", "ok", "lossy"]
     expect ann.reports().members("checked", "replies") == ["20", "0", "20", "1"]
       and stranger.next() == ""
-  })
-}
-
-test "--max-link may be from 1ms to --gap" {
-  without_relay(() => {
-    for bad in ["301ms", "999us", "21ms --gap 20ms"] {
-      expect exit_code_of("--max-link {bad}") == 2
-    }
-
-    good = each("1ms", "300ms", "60s --gap 60s")
-    start_relay(seed: none, options: "--max-link {good}")
-    expect send("sensor", "join ann sensor") == "joined\n"
   })
 }
 

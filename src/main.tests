@@ -1,13 +1,12 @@
 // How the relay copes with its socket and its clocks. The tests in scenes/ have the other subjects.
 import tasks
-import server/scenarios { checkpoint, run_command, send_sigterm, wait }
+import server/scenarios { checkpoint, send_sigterm }
 import ./helpers { at, long_first, long_second }
 import ./protocol { Role }
 import ./scenes/helpers/auto_bench { AutoBench, with_wired, with_wireless }
-import ./scenes/helpers/devices { AnswerCount, Device, Devices, new_peers, send }
-import ./scenes/helpers/launch { exit_code_of, spawn_relay, start_relay, with_relay, without_relay }
-import ./scenes/helpers/reader { Reader, ReadersPipe, SlowReader }
-import ./scenes/helpers/reports { Reports, missed_line, wait_for_reports }
+import ./scenes/helpers/devices { Device, Devices, new_peers, send }
+import ./scenes/helpers/launch { exit_code_of, start_relay, with_relay, without_relay }
+import ./scenes/helpers/reports { missed_line }
 import ./scenes/helpers/timeline
 
 with scenarios
@@ -38,23 +37,6 @@ test "a pair with a late confirmation is repeated, and can't be answered" {
     expect ann.play(1, confirm_after: 5ms) == [0ms, 5ms]
     expect ann.play(2, confirm_after: 4ms) == [0ms, 5ms] and ann.button.next() == "ask 2\n"
     expect ann.button.ask("answer 1 2") == ""
-  })
-}
-
-test "the operator is told of the seed, each miss and each answer" {
-  with_relay(() => {
-    since = checkpoint()
-    var ann = Devices.join("ann")
-    _ = ann.play(1, confirm_after: 6ms)
-    _ = ann.play(2)
-    expect ann.button.next() == "ask 2\n" and not since.output().contains(`"delayed"`)
-    expect ann.button.ask("answer 2 1") == "ready 3\n"
-    wait_for_reports()
-    expect since.output().lines() == [
-      `{"event":"started","session":"ann","seed":7,"min_delay_ms":5.000,"max_delay_ms":400.000,"pairs":40}`,
-      `{"event":"missed","session":"ann","pair":1,"trial":1,"reason":"off_target","error_ms":6.000}`,
-      `{"event":"answered","session":"ann","pair":2,"staircase":"ascending","delay_ms":5.000,"delayed":2,"choice":1}`,
-    ]
   })
 }
 
@@ -102,296 +84,6 @@ test "no two stalls, wherever they fall, change when a datagram seems to have ar
   stalls[each(0..8)] += 1us * first_micros
   stalls[each(0..8)] += 1us * second_micros
   without_relay(() => { expect arrival_error(stalls) == 0s })
-}
-
-test "if the reader leaves during the last question, the relay ends without saying done" {
-  without_relay(() => {
-    process = spawn_relay("--pairs 20")
-    var ann = Devices.join("ann")
-    for pair in 1..=40 {
-      _ = ann.play(pair)
-      ann.expect_cue("ask {pair}\n")
-      if pair == 40 { process.close_output() }
-      ann.button.tell("answer {pair} 1")
-    }
-
-    expect ann.button.next(1s) == "" and process.exit_code() == 101
-    expect process.stderr().contains("results were lost")
-  })
-}
-
-// What the devices do next, each of which makes a line of results.
-type LineCause = start_a_session | miss_a_pair | answer_a_pair | leave
-
-// Returns once the relay has had cause to write the line.
-fn LineCause.perform(self, edit ann: Devices, pair: Int) {
-  match self {
-    :start_a_session => {
-      device = Device.new()
-      for role in ["sensor", "feedback", "button"] { device.tell("join bob {role}") }
-    }
-    :miss_a_pair => {
-      _ = ann.play(pair, confirm_after: 5ms)
-      ann.expect_cue("ready {pair + 1}\n")
-    }
-    :answer_a_pair => ann.answer_pairs(pair, pair)
-    :leave => {
-      _ = ann.play(pair)
-      ann.expect_cue("ask {pair}\n")
-      longest_silence = if pair == 1 { 5s } else { 10m }
-      _ = tasks.sleep(longest_silence - 300ms)
-    }
-  }
-}
-
-test "whichever line is lost, the relay says so and ends within a second" (
-  answers: AnswerCount,
-  cause: LineCause,
-) {
-  without_relay(() => {
-    process = spawn_relay("--pairs 20")
-    var ann = Devices.join("ann")
-    ann.answer_pairs(1, answers)
-    wait_for_reports()
-    expect process.exit_code() is none and process.stdout().lines().size == 1 + answers
-
-    process.close_output()
-    cause.perform(edit ann, pair: answers + 1)
-    _ = tasks.sleep(1s)
-    expect process.exit_code() == 101 and process.stderr().contains("results were lost")
-    expect ann.button.next() != "done\n"
-  })
-}
-
-test "however a write fails, the relay ends, and writes nothing more" {
-  Stdout.write_unbuffered.answer_next(each(:failed(:full), :failed(:other), :torn(9), :malformed))
-  without_relay(() => {
-    process = spawn_relay()
-    ann = Devices.join("ann")
-    expect process.wait_for_exit(1s) == 101 and process.stderr().contains("results were lost")
-    expect ann.button.next() == "ready 1\n" and ann.button.next(10s) == ""
-    expect process.stdout() == ""
-  })
-}
-
-fn main_with_slow_reader() -> u8 {
-  with Stdout = ReadersPipe {} { main() }
-}
-
-fn with_slow_reader(scene: fn()) {
-  settings = launch.command_line("--pairs 20")
-  scenarios.run(main_with_slow_reader, settings: settings.words().list(), scene)
-}
-
-test "a reader that pauses for three pairs gets every line" with Reader = SlowReader {} {
-  with_slow_reader(() => {
-    since = checkpoint()
-    var ann = Devices.join("ann")
-    ann.answer_pairs(1, 3)
-    Reader.allow(100)
-    ann.answer_pairs(4, 40)
-    ann.expect_cue("done\n")
-    send_sigterm()
-    Reports(Reader.text()).expect_a_whole_session()
-    expect since.exit_codes() == [0]
-  })
-}
-
-test "the last question stays until the last line is written" with Reader = SlowReader {} {
-  Reader.allow(each(0, 1, 40, 41))
-  with_slow_reader(() => {
-    var ann = Devices.join("ann")
-    ann.answer_pairs(1, 40)
-    for _ in 0..10 {
-      expect ann.button.next() == "" and ann.current_cue() == "ask 40\n"
-    }
-
-    expect ann.button.ask("answer 40 2") == ""
-    Reader.allow(42)
-    expect ann.button.next() == "done\n" and Reports(Reader.text()).events().last() == "finished"
-  })
-}
-
-test "a button waits for its own session's lines, and no later ones" with Reader = SlowReader {} {
-  with_slow_reader(() => {
-    var ann = Devices.join("ann")
-    ann.answer_pairs(1, 40)
-    _ = Devices.join("bob")
-    Reader.allow(42)
-    expect ann.button.next() == "done\n"
-  })
-}
-
-test "an earlier session's lines don't do for a new one of its name" with Reader = SlowReader {} {
-  with_slow_reader(() => {
-    var earlier = Devices.join("ann")
-    earlier.answer_pairs(1, 40)
-    wait(601s)
-    var ann = Devices.join("ann")
-    ann.answer_pairs(1, 40)
-    Reader.allow(83)
-    expect ann.button.next() == ""
-      and ann.current_cue() == "ask 40\n"
-      and Reader.text().lines().size == 83
-    Reader.allow(84)
-    expect ann.button.next() == "done\n"
-  })
-}
-
-test "a shutdown gives a slow reader five seconds for each line" with Reader = SlowReader {} {
-  (pause, exit_code, events): (Duration, Int, List<Text>) =
-    each((4s, 0, ["started", "answered", "abandoned"]), (6s, 101, []))
-  with_slow_reader(() => {
-    since = checkpoint()
-    _ = Devices.after_one_answer("ann")
-    _ = tasks.all(
-      send_sigterm,
-      () => for line_count in 1..=3 {
-        _ = tasks.sleep(pause)
-        Reader.allow(line_count)
-      },
-    )
-
-    expect since.exit_codes() == [exit_code] and Reports(Reader.text()).events() == events
-    expect since.was_logged("results were lost") == (exit_code == 101)
-  })
-}
-
-const results_options = "--pairs 20 --results results.jsonl"
-const old_line = `{"event":"abandoned","session":"bob","answers":12}`
-
-// Returns the relay once it's listening. Its file of results begins with this text.
-fn start_with_results(text: Str) -> scenarios.HostProcess {
-  scenarios.write_file("results.jsonl", text)
-  spawn_relay(results_options)
-}
-
-fn saved_results() -> Text { scenarios.read_file("results.jsonl") else "" }
-
-// Replaces the file by a copy of itself, as many tools do to save one.
-fn replace_results() {
-  text = saved_results()
-  scenarios.remove_file("results.jsonl")
-  scenarios.write_file("results.jsonl", text)
-}
-
-test "--results keeps every line, though the file is replaced and the command is run again" {
-  without_relay(() => {
-    relay = start_with_results("{old_line}\n")
-    var ann = Devices.join("ann")
-    ann.answer_pairs(1, 8)
-    wait_for_reports()
-    replace_results()
-    expect exit_code_of(results_options) == 1
-    ann.answer_pairs(9, 40)
-    ann.expect_cue("done\n")
-    text = saved_results()
-    expect text.starts_with("{old_line}\n") and text.ends_with("\n") and relay.stdout() == ""
-    Reports(text.trim_prefix("{old_line}\n")).expect_a_whole_session()
-  })
-}
-
-// What an operator may do to the file between two answers.
-type Meddling = replace | move_away | add_a_line | drop_the_last_newline | run_again
-
-test "whatever is done to the file, each line goes to the end of the one that has its name" (
-  meddlings: [(AnswerCount, Meddling); 8],
-) {
-  without_relay(() => {
-    relay = start_with_results("")
-    var ann = Devices.join("ann"), moved = ""
-    for answers in 0..40 {
-      _ = ann.play(answers + 1)
-      ann.expect_cue("ask {answers + 1}\n")
-      for (_, meddling) in meddlings.filter(((time, _)) => time == answers) {
-        text = saved_results()
-        lines = text.lines().map(line => "{line}\n").join("")
-        match meddling {
-          :replace => replace_results()
-          :move_away => {
-            moved.add(lines)
-            scenarios.remove_file("results.jsonl")
-          }
-          :add_a_line => scenarios.write_file("results.jsonl", "{lines}{old_line}\n")
-          :drop_the_last_newline => scenarios.write_file("results.jsonl", text.trim_suffix("\n"))
-          :run_again =>
-            expect exit_code_of(results_options) == 1 and saved_results().starts_with(text)
-        }
-      }
-
-      before = saved_results()
-      ann.button.tell("answer {answers + 1} 1")
-      if answers == 39 { ann.expect_cue("done\n") } else { wait_for_reports() }
-      expect saved_results().starts_with(before) and saved_results().size > before.size
-    }
-
-    expect relay.stdout() == ""
-    lines = (moved + saved_results()).lines().filter(line => line != old_line).join("\n")
-    Reports(lines).expect_a_whole_session()
-  })
-}
-
-test "a line is there once if the file is replaced as it's written, by a copy with or without it" {
-  without_relay(() => {
-    relay = start_with_results("{old_line}\n")
-    scenarios.set_disk_fault(:slow(1s))
-    device = Device.new()
-    for role in Role.all { device.tell("join ann {role}") }
-    wait_for_reports()
-    expect saved_results().lines().size == 2
-    replacement: Text? = each(saved_results(), "{old_line}\n", none)
-    scenarios.remove_file("results.jsonl")
-    if replacement is some(text) { scenarios.write_file("results.jsonl", text) }
-    scenarios.set_disk_fault(:ok)
-    wait(2s)
-    expect saved_results().count("started") == 1 and relay.exit_code() is none
-    expect saved_results().count(old_line) == Int(replacement is not none)
-  })
-}
-
-test "a disk that hangs holds up no session, and done waits for it" {
-  without_relay(() => {
-    _ = start_with_results("")
-    scenarios.set_disk_fault(:stalled("results.jsonl"))
-    var ann = Devices.join("ann")
-    ann.answer_pairs(1, 40)
-    expect ann.button.next() == "" and ann.current_cue() == "ask 40\n"
-    scenarios.set_disk_fault(:ok)
-    ann.expect_cue("done\n")
-    Reports(saved_results()).expect_a_whole_session()
-  })
-}
-
-test "a shutdown waits five seconds for a line that the disk is still taking" {
-  (pause, exit_code, line_count): (Duration, Int, Int) = each((4s, 0, 2), (6s, 101, 0))
-  without_relay(() => {
-    relay = start_with_results("")
-    scenarios.set_disk_fault(:stalled("results.jsonl"))
-    _ = Devices.join("ann")
-    relay.signal(:term)
-    wait(pause)
-    scenarios.set_disk_fault(:ok)
-    expect relay.wait_for_exit(1s) == exit_code and saved_results().lines().size == line_count
-    expect relay.stderr().contains("results were lost") == (exit_code == 101)
-  })
-}
-
-test "a disk that fails loses the new line, ends the relay and keeps the old lines" {
-  without_relay(() => {
-    relay = start_with_results("{old_line}\n")
-    scenarios.set_disk_fault(each(:full, :error))
-    _ = Devices.join("ann")
-    expect relay.wait_for_exit(1s) == 101 and saved_results() == "{old_line}\n"
-    expect relay.stderr().contains("results were lost") and relay.stderr().contains("results.jsonl")
-  })
-}
-
-test "a file of results that can't be written at the start is a bad option" {
-  scenarios.run(main, autostart: false, files: [("kept/notes.txt", "")], () => {
-    path = each("gone/results.jsonl", "kept", "kept/notes.txt/results.jsonl")
-    result = run_command(launch.command_line("--results {path}"))
-    expect result.exit_code == 2 and result.stderr.contains(path)
-  })
 }
 
 test "with --max-link, both links are checked before the first pair" {

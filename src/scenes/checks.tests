@@ -229,3 +229,17 @@ test "benches that are checked at once each get their own window and lag" {
     expect lags == ["3.000", "9.000", "27.500"]
   })
 }
+
+test "a check runs to its end though the sensor leaves" {
+  with_wireless((edit ann) => {
+    (ann.sensor_trip, ann.feedback_trip) = (0ms, 0ms)
+    ann.play_to(220ms)
+    ann.leave(:sensor)
+    _ = ann.play_until("wait")
+    expect ann.cues == [(0ms, "check"), (1300ms, "poor"), (6300ms, "wait")]
+    reports = ann.reports()
+    expect reports.members("checked", "role") == ["sensor", "feedback"]
+    expect reports.members("checked", "verdict") == ["lossy", "ok"]
+    expect reports.members("checked", "replies") == ["5", "20"]
+  })
+}

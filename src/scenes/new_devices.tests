@@ -1,7 +1,9 @@
 // What becomes of a pair or a check when a new device takes a seat.
 import server/scenarios
+import /src/helpers { long_first }
 import /src/protocol { Role }
 import ./helpers/auto_bench { with_wired, with_wireless }
+import ./helpers/devices { Device }
 import ./helpers/reports { missed_line }
 
 with scenarios
@@ -94,5 +96,36 @@ test "a new device doesn't cut short a trial that has taken a touch" {
     ann.replace(each(Role.sensor, Role.feedback))
     expect ann.play_until("check") == 3908ms and ann.cue_after("trial 1 1") == "check"
     expect ann.reports().misses() == [missed_line(1, 1, "unchecked")]
+  })
+}
+
+test "a spoiled pair is reported as unchecked if a new device comes while its stop waits" {
+  (is_replaced, miss, cue): (Bool, Text, Text) = each(
+    (false, missed_line(1, 2, "out_of_sequence"), "ready 2"),
+    (true, missed_line(1, 1, "unchecked"), "check"),
+  )
+  with_wireless((edit ann) => {
+    (ann.sensor_trip, ann.feedback_trip, ann.touch_after) = (0ms, 0ms, none)
+    for (time, number) in [(2100ms, 1), (4300ms, 2), (4400ms, 4)] { ann.touch_at(time, number) }
+    ann.play_to(4800ms)
+    if is_replaced { ann.replace(:feedback) }
+    ann.play_to(6080ms)
+    expect ann.reports().misses().is_empty()
+    expect ann.play_until(cue) == 6112ms and ann.cue_after("trial 1 2") == cue
+    expect ann.reports().misses() == [miss]
+  })
+}
+
+test "a stranger who takes a silent button's seat can answer, and the results don't show it" {
+  with_wired(long_first, (edit ann) => {
+    ann.silent = :button
+    for (time, number) in [(800ms, 1), (3000ms, 2)] { ann.touch_at(time, number) }
+    ann.play_to(5300ms)
+    stranger = Device.new()
+    for text in ["join ann button", "answer 1 2"] { stranger.tell(text) }
+    expect ann.reports().lines == [
+      `{"event":"started","session":"ann","seed":2,"min_delay_ms":5.000,"max_delay_ms":400.000,"pairs":40}`,
+      `{"event":"answered","session":"ann","pair":1,"staircase":"descending","delay_ms":400.000,"delayed":1,"choice":2}`,
+    ]
   })
 }

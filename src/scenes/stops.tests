@@ -100,3 +100,51 @@ test "a spoiled trial that has taken no touch is stopped at once" {
     expect ann.reports().misses() == [missed_line(1, 2, "out_of_sequence")]
   })
 }
+
+test "one swap of two touches stops two pairs" {
+  with_wired((edit ann) => {
+    for (time, number) in [(800ms, 1), (900ms, 3), (910ms, 2), (3400ms, 4)] {
+      ann.touch_at(time, number)
+    }
+
+    _ = ann.play_until("touch 1")
+    _ = ann.play_until("ready 3")
+    expect ann.cues == [
+      (0ms, "ready 1"),
+      (704ms, "trial 1 1"),
+      (2608ms, "ready 2"),
+      (3312ms, "trial 2 1"),
+      (3400ms, "ready 3"),
+    ]
+    expect ann.reports().misses() == [1, 2].map(pair => missed_line(pair, 1, "out_of_sequence"))
+    expect ann.delays.size == 1
+  })
+}
+
+test "a pair counts though its last touch was too long, and it's the next that's stopped" {
+  with_wired(long_first, (edit ann) => {
+    for (time, number) in [(800ms, 1), (3000ms, 2), (6000ms, 4)] { ann.touch_at(time, number) }
+    ann.play_to(3300ms)
+    ann.devices.sensor.tell("touch 3 ".pad_end(600, 'x'))
+    expect ann.play_until("ask 1") == 5112ms
+    ann.play_to(5200ms)
+    ann.devices.button.tell("answer 1 2")
+    expect ann.play_until("ready 3") == 6000ms
+    expect ann.reports().lines[1..] == [
+      `{"event":"answered","session":"ann","pair":1,"staircase":"descending","delay_ms":400.000,"delayed":1,"choice":2}`,
+      missed_line(2, 1, "out_of_sequence"),
+    ]
+    expect ann.delays.size == 2
+  })
+}
+
+test "a pair whose sensor has left plays on until a trial has no touch" {
+  with_wired((edit ann) => {
+    ann.touch_at(800ms, 1)
+    ann.play_to(1300ms)
+    ann.leave(:sensor)
+    _ = ann.play_until("wait")
+    expect ann.cues[2..] == [(2608ms, "rest 1 1"), (2908ms, "trial 1 2"), (4408ms, "wait")]
+    expect ann.reports().misses() == [missed_line(1, 2, "no_touch")]
+  })
+}

@@ -83,6 +83,12 @@ pub fn AutoBench.touch_at(edit self, time: Duration, number: Int) {
   @send_after(time - @now(), :sensor, "touch {number}")
 }
 
+// The role's device joins another session, and doesn't come back.
+pub fn AutoBench.leave(edit self, role: Role) {
+  @device(role).tell("join other {role}")
+  @silent = role
+}
+
 // The role's device leaves for another session, and a new one takes its seat.
 pub fn AutoBench.replace(edit self, role: Role) {
   @device(role).tell("join other {role}")

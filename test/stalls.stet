@@ -2,7 +2,7 @@
 // network stamps a datagram when that's read, and the kernel does when it arrives.
 import clock { Timer }
 import exec
-import ./harness { Device, Devices, check, is_report, with_devices, with_relay }
+import ./helpers/harness { Device, Devices, check, is_report, with_devices, with_relay }
 
 // The relay is frozen while a touch arrives. Once it has read the touch, it passes it on at once.
 fn check_a_stall_is_measured() {

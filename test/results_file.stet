@@ -1,8 +1,10 @@
 // Gives the built relay a file of results that's replaced or removed.
 import exec
 import io
-import ./harness { Device, check, start_relay }
-import ./record { Volunteer, check_every_line_is_in, check_it_gives_up, is_sent, quick_session }
+import ./helpers/harness { Device, check, start_relay }
+import ./helpers/result_checks {
+  Volunteer, check_every_line_is_in, check_it_gives_up, is_sent, quick_session,
+}
 
 fn check_a_file_that_is_replaced() {
   old_line = `{"event":"abandoned","session":"bob","answers":12}`

@@ -1,7 +1,7 @@
 // Checks the built relay for what a simulation can't show: real timers and sockets, and the largest
 // loads.
 import tasks
-import ./harness { Devices, check, is_report, with_devices, with_relay }
+import ./helpers/harness { Devices, check, is_report, with_devices, with_relay }
 
 // The largest datagram that the relay accepts.
 fn full_touch(number: Int) -> Text { "touch {number} ".pad_end(512, 'x') }

@@ -1,8 +1,10 @@
 // Gives the built relay a standard output that's full, closed or slow.
 import exec
 import tasks
-import ./harness { Device, Devices, check, start_relay }
-import ./record { Volunteer, check_every_line_is_in, check_it_gives_up, is_sent, quick_session }
+import ./helpers/harness { Device, Devices, check, start_relay }
+import ./helpers/result_checks {
+  Volunteer, check_every_line_is_in, check_it_gives_up, is_sent, quick_session,
+}
 
 fn check_a_full_disk() {
   relay = start_relay("", :file("/dev/full", :append))
@@ -44,7 +46,7 @@ fn check_a_slow_reader(unread_pairs: Int) {
       ann.device.wait_for("done\n")
       check(exec.stop(relay, :term, 10s) is :exited(0), "the relay stops cleanly")
     },
-    () => record.read_to_end(reader),
+    () => result_checks.read_to_end(reader),
   )
 
   check_every_line_is_in(text)

@@ -2,7 +2,7 @@
 import clock { Timer }
 import json
 import tasks
-import ./harness { Device, Devices, check, is_report, with_relay }
+import ./helpers/harness { Device, Devices, check, is_report, with_relay }
 
 // The tolerance is wide, since the machine may be busy. The feedback link is slower still, so no
 // pair can count without its allowance.

@@ -2,6 +2,7 @@
 // loads.
 import tasks
 import ./helpers/harness { Devices, check, is_report, with_devices, with_relay }
+import ./helpers/volunteer { Volunteer }
 
 // The largest datagram that the relay accepts.
 fn full_touch(number: Int) -> Text { "touch {number} ".pad_end(512, 'x') }
@@ -10,7 +11,7 @@ fn full_touch(number: Int) -> Text { "touch {number} ".pad_end(512, 'x') }
 data Timing { at_least: Duration, at_most: Duration }
 
 // Returns none if the touch isn't carried, as when this script is too slow for the trial.
-fn tap(devices: Devices, number: Int, confirms: Bool) -> Timing? {
+fn time_a_touch(devices: Devices, number: Int, confirms: Bool) -> Timing? {
   touch = full_touch(number)
   before = Clock.monotonic()
   devices.sensor.tell(touch)
@@ -24,33 +25,16 @@ fn tap(devices: Devices, number: Int, confirms: Bool) -> Timing? {
 // Plays a whole session, and returns the timing of each pair's trials. The answers are the same
 // for every caller. A lossy feedback device doesn't confirm every ninth touch.
 fn play(devices: Devices, is_lossy: Bool) -> Map<(Int, Int), Timing> {
-  var timings = Map<(Int, Int), Timing>(), last_cue = "", touches = 0, answers = 0
-  loop {
-    cue = devices.button.next() else panic("the cues stopped")
-    if cue == last_cue or cue == "joined\n" { continue }
-    last_cue = cue
-    match cue.words().list() {
-      ["trial", pair, trial] => {
-        touches += 1
-        timing = tap(devices, touches, confirms: not is_lossy or touches % 9 != 0) else continue
-        timings[(number_in(pair), number_in(trial))] = timing
-      }
-      ["ask", pair] => {
-        answers += 1
-        devices.button.tell("answer {pair} {if answers % 3 == 0 { 1 } else { 2 }}")
-      }
-      ["wait"] => {
-        devices.sensor.tell("join {devices.session} sensor")
-        devices.feedback.tell("join {devices.session} feedback")
-        devices.button.tell("join {devices.session} button")
-      }
-      ["done"] => return timings
-      else => {}
+  var timings = Map<(Int, Int), Timing>(), player = Volunteer.new(devices)
+  player.play_session((_, tap) => {
+    confirms = not is_lossy or tap.number % 9 != 0
+    if time_a_touch(devices, tap.number, confirms) is some(timing) {
+      timings[(tap.pair, tap.trial)] = timing
     }
-  }
-}
+  })
 
-fn number_in(word: Str) -> Int { word.to_int() else panic("{word} isn't a number") }
+  timings
+}
 
 // The tolerance is wide, since the machine may be busy. Pairs that miss anyway are just repeated.
 fn check_a_full_house() {

@@ -3,6 +3,7 @@ import clock { Timer }
 import json
 import tasks
 import ./helpers/harness { Device, Devices, check, is_report, with_relay }
+import ./helpers/volunteer { Volunteer, touch_plainly }
 
 // The tolerance is wide, since the machine may be busy. The feedback link is slower still, so no
 // pair can count without its allowance.
@@ -23,34 +24,10 @@ fn echo(device: Device, lag: Duration) {
   }
 }
 
-// Follows the cues until the session is done.
-fn take_part(devices: Devices) {
-  var last_cue = "", touches = 0, joined_at = Clock.monotonic()
-  while last_cue != "done\n" {
-    if Clock.monotonic() - joined_at >= 1s {
-      devices.sensor.tell("join {devices.session} sensor")
-      devices.feedback.tell("join {devices.session} feedback")
-      devices.button.tell("join {devices.session} button")
-      joined_at = Clock.monotonic()
-    }
-
-    cue = devices.button.next(1s) else continue
-    if cue == last_cue or cue == "joined\n" { continue }
-    last_cue = cue
-    match cue.words().list() {
-      ["trial", ..] => {
-        touches += 1
-        devices.sensor.tell("touch {touches}")
-      }
-      ["ask", pair] => devices.button.tell("answer {pair} 1")
-      else => {}
-    }
-  }
-}
-
 fn play(devices: Devices) {
+  var player = Volunteer.new(devices)
   _ = tasks.race(
-    () => take_part(devices),
+    () => player.play_session(touch_plainly),
     () => echo(devices.sensor, sensor_lag),
     () => echo(devices.feedback, feedback_lag),
   )

@@ -2,15 +2,15 @@
 import exec
 import io
 import ./helpers/harness { Device, check, start_relay }
-import ./helpers/result_checks {
-  Volunteer, check_every_line_is_in, check_it_gives_up, is_sent, quick_session,
-}
+import ./helpers/result_checks { check_every_line_is_in, check_it_gives_up, is_sent, quick_session }
+import ./helpers/volunteer { Volunteer }
 
 fn check_a_file_that_is_replaced() {
   old_line = `{"event":"abandoned","session":"bob","answers":12}`
   io.save("results.jsonl", "{old_line}\n")
   relay = start_relay("{quick_session} --results results.jsonl", :file("printed.txt", :truncate))
-  var ann = Volunteer { device: Device.new() }
+  device = Device.new()
+  var ann = Volunteer.with_one_device(device)
   ann.play(8)
   ann.answer()
   ann.play(1)
@@ -18,7 +18,7 @@ fn check_a_file_that_is_replaced() {
   ann.answer()
   ann.play(31)
   ann.answer()
-  ann.device.wait_for("done\n")
+  device.wait_for("done\n")
 
   text = io.read_text("results.jsonl")
   check(text.starts_with("{old_line}\n"), "the file keeps its old line")
@@ -30,12 +30,13 @@ fn check_a_file_that_is_replaced() {
 fn check_a_folder_that_is_removed() {
   io.make_folders("gone")
   relay = start_relay("{quick_session} --results gone/results.jsonl", :file("/dev/null", :append))
-  var ann = Volunteer { device: Device.new() }
+  device = Device.new()
+  var ann = Volunteer.with_one_device(device)
   ann.play(40)
   io.remove_tree("gone")
   ann.answer()
   check_it_gives_up(relay)
-  check(not is_sent(ann.device, "done"), "the button isn't told that it's done")
+  check(not is_sent(device, "done"), "the button isn't told that it's done")
 }
 
 fn main() {

@@ -2,9 +2,8 @@
 import exec
 import tasks
 import ./helpers/harness { Device, Devices, check, start_relay }
-import ./helpers/result_checks {
-  Volunteer, check_every_line_is_in, check_it_gives_up, is_sent, quick_session,
-}
+import ./helpers/result_checks { check_every_line_is_in, check_it_gives_up, is_sent, quick_session }
+import ./helpers/volunteer { Volunteer }
 
 fn check_a_full_disk() {
   relay = start_relay("", :file("/dev/full", :append))
@@ -17,12 +16,13 @@ fn check_a_reader_that_leaves() {
   :ok(reader, writer) = Exec.pipe() else panic("there's no pipe")
   relay = start_relay(quick_session, :conn(writer.id()))
   Net.close(writer)
-  var ann = Volunteer { device: Device.new() }
+  device = Device.new()
+  var ann = Volunteer.with_one_device(device)
   ann.play(40)
   Net.close(reader)
   ann.answer()
   check_it_gives_up(relay)
-  check(not is_sent(ann.device, "done"), "the button isn't told that it's done")
+  check(not is_sent(device, "done"), "the button isn't told that it's done")
 }
 
 // The pipe is full from the start, so the relay can write nothing until the reader goes on.
@@ -32,18 +32,19 @@ fn check_a_slow_reader(unread_pairs: Int) {
   while tasks.limit_waits(100ms, () => Net.write(writer, padding)) is :sent {}
   relay = start_relay(quick_session, :conn(writer.id()))
   Net.close(writer)
-  var ann = Volunteer { device: Device.new() }
+  device = Device.new()
+  var ann = Volunteer.with_one_device(device)
   ann.play(unread_pairs)
   ann.answer()
   if unread_pairs == 40 {
-    check(not is_sent(ann.device, "done"), "the button waits for the reader")
+    check(not is_sent(device, "done"), "the button waits for the reader")
   }
 
   (_, text) = tasks.all(
     () => {
       ann.play(40 - unread_pairs)
       ann.answer()
-      ann.device.wait_for("done\n")
+      device.wait_for("done\n")
       check(exec.stop(relay, :term, 10s) is :exited(0), "the relay stops cleanly")
     },
     () => result_checks.read_to_end(reader),

@@ -1,4 +1,4 @@
-// What the scripts on the relay's results share: a quick volunteer, and checks of the record.
+// What the two scripts on the relay's results share.
 import exec
 import json
 import net
@@ -8,47 +8,6 @@ import ./harness { Device, check, is_report }
 // A pair takes a quarter of a second. One that misses on a busy machine is just repeated.
 pub const quick_session =
   "--pairs 20 --min-delay 21ms --max-delay 22ms --tolerance 20ms --trial-time 60ms --gap 1ms"
-
-// One address that plays all three roles.
-pub data Volunteer { device: Device, touch_number: Int = 0, question: Text = "" }
-
-fn Volunteer.join(self) {
-  for role in ["sensor", "feedback", "button"] { @device.tell("join ann {role}") }
-}
-
-pub fn Volunteer.answer(self) { @device.tell("answer {@question} 1") }
-
-// Plays until it has been asked this many more questions, and leaves the last one open.
-pub fn Volunteer.play(edit self, questions: Int) {
-  for i in 0..questions {
-    if i > 0 { @answer() }
-    @join()
-    @play_pair()
-  }
-}
-
-fn Volunteer.play_pair(edit self) {
-  loop {
-    text = @device.next() else panic("the cues stopped")
-    match text.words().list() {
-      ["trial", ..] => {
-        @touch_number += 1
-        @device.tell("touch {@touch_number}")
-      }
-      ["touch", number] => @device.tell("got {number}")
-      ["rest", _, "1"] => @device.tell("join ann feedback")
-      ["wait"] => {
-        _ = tasks.sleep(10ms)
-        @join()
-      }
-      ["ask", pair] if pair != @question => {
-        @question = pair
-        return
-      }
-      else => {}
-    }
-  }
-}
 
 pub fn is_sent(device: Device, word: Str) -> Bool {
   while device.next(500ms) is some(text) {

@@ -4,15 +4,33 @@ import clock { Timer }
 import exec
 import ./helpers/harness { Device, Devices, check, is_report, with_devices, with_relay }
 
+fn while_frozen<E>(relay: exec.Child, work: fn() fails E) {
+  check(Exec.signal(relay, :stop, false) is :done, "the relay is frozen")
+  _ = Timer.sleep(50ms)
+  work()
+  check(Exec.signal(relay, :cont, false) is :done, "the relay is thawed")
+}
+
+// Freezes the relay while `work` runs. What that sends waits behind a stranger's datagrams, most of
+// which are too long to be messages.
+fn with_backlog(relay: exec.Child, work: fn()) {
+  while_frozen(relay, () => {
+    stranger = Device.new()
+    stranger.tell("hello")
+    for _ in 0..100 { stranger.tell("x".repeat(513)) }
+    work()
+  })
+}
+
 // The relay is frozen while a touch arrives. Once it has read the touch, it passes it on at once.
 fn check_a_stall_is_measured() {
   reports = with_relay("--min-delay 150ms --tolerance 100ms", relay => with_devices(ann => {
     ann.button.wait_for("trial 1 1\n")
-    check(Exec.signal(relay, :stop, false) is :done, "the relay is frozen")
-    _ = Timer.sleep(100ms)
-    ann.sensor.tell("touch 1")
-    _ = Timer.sleep(300ms)
-    check(Exec.signal(relay, :cont, false) is :done, "the relay is thawed")
+    while_frozen(relay, () => {
+      ann.sensor.tell("touch 1")
+      _ = Timer.sleep(300ms)
+    })
+
     ann.feedback.wait_for("touch 1")
     ann.feedback.tell("got 1")
     ann.button.wait_for("trial 1 2\n")
@@ -35,11 +53,11 @@ fn check_a_confirmation_is_timed_by_its_arrival() {
     ann.button.wait_for("trial 1 1\n")
     ann.sensor.tell("touch 1")
     ann.feedback.wait_for("touch 1")
-    check(Exec.signal(relay, :stop, false) is :done, "the relay is frozen")
-    _ = Timer.sleep(50ms)
-    ann.feedback.tell("got 1")
-    _ = Timer.sleep(700ms)
-    check(Exec.signal(relay, :cont, false) is :done, "the relay is thawed")
+    while_frozen(relay, () => {
+      ann.feedback.tell("got 1")
+      _ = Timer.sleep(700ms)
+    })
+
     ann.button.wait_for("trial 1 2\n")
     ann.sensor.tell("touch 2")
     ann.feedback.wait_for("touch 2")
@@ -47,18 +65,6 @@ fn check_a_confirmation_is_timed_by_its_arrival() {
     ann.button.wait_for("rest 1 2\n")
     check(ann.button.next() == "ask 1\n", "the pair counts")
   }))
-}
-
-// Freezes the relay while `work` runs. What that sends waits behind a stranger's datagrams, most of
-// which are too long to be messages.
-fn with_backlog(relay: exec.Child, work: fn()) {
-  check(Exec.signal(relay, :stop, false) is :done, "the relay is frozen")
-  _ = Timer.sleep(50ms)
-  stranger = Device.new()
-  stranger.tell("hello")
-  for _ in 0..100 { stranger.tell("x".repeat(513)) }
-  work()
-  check(Exec.signal(relay, :cont, false) is :done, "the relay is thawed")
 }
 
 fn check_a_confirmation_outlasts_its_trial() {

@@ -13,13 +13,19 @@ pub fn check(holds: Bool, what: Str) {
   if not holds { panic("expected that {what}") }
 }
 
-// Returns once the relay is listening.
-pub fn start_relay(options: Str, output: exec.Stdio) -> exec.Child {
+// Returns at once. Its standard error is a pipe.
+pub fn spawn_relay(options: Str, output: exec.Stdio) -> exec.Child {
   program = Env.get("PROGRAM") else panic("PROGRAM isn't set")
   arguments = "--listen 127.0.0.1:{relay_port()} --seed 7 {options}"
   command = exec.any_program(program, arguments.words().map(word => copy word))
   start = exec.Start { output, error: :pipe }
   :started(relay) = exec.start(command, start) else panic("the relay didn't start")
+  relay
+}
+
+// Returns once the relay is listening.
+pub fn start_relay(options: Str, output: exec.Stdio) -> exec.Child {
+  relay = spawn_relay(options, output)
   first_line = Exec.stream(relay, :error)?.next() else []
   check(first_line.contains("listening"), "the relay listens")
   relay

@@ -2,7 +2,7 @@
 // delayed. It takes any two benches that look alike from outside, whatever their seeds, delays and
 // past answers, and does the same thing to both. They send the same datagrams and still look alike,
 // so that holds for a whole session too. Their touches leave and are confirmed at different times,
-// so the second proof shows that those steps can't be seen at all. Nothing calls this code.
+// so the last two proofs show that those steps can't be seen at all. Nothing calls this code.
 part of bench
 
 // All that the relay can do to a bench. Add a case for each new method that edits one, or sends.
@@ -12,19 +12,6 @@ pub type Event =
   | act(action: Action, datagram: Incoming)
   | advance
   | close
-
-// Returns false if it's a join that's refused.
-fn Bench.undergo(edit self, event: Event, now: MonotonicTime, edit output: Output) -> Bool {
-  match event {
-    :join(role, device) => return @join(role, device, now)
-    :vacate(role, device) => @vacate(role, device)
-    :act(action, datagram) => @act(action, datagram, edit output)
-    :advance => @advance(now, edit output)
-    :close => @close(edit output)
-  }
-
-  true
-}
 
 // This leaves out the experiment, and all of the trials but how many touches they've taken and
 // whether the sensor spoiled them. Those hold all of the secrets.
@@ -54,6 +41,7 @@ pub proof fn both_are_stopped_at_once(one: Bench, other: Bench) {
   claim one.session.stop_time() == other.session.stop_time()
 }
 
+// Both benches undergo any one event. The match has no `else`, so it covers every case of Event.
 pub fn secrets_change_nothing_but_the_touches(
   edit one: Bench,
   edit other: Bench,
@@ -82,11 +70,17 @@ pub fn secrets_change_nothing_but_the_touches(
   var is_same_reply = true
   match event {
     :join(role, device) => is_same_reply = both_join(edit one, edit other, role, device, now)
+    :vacate(role, device) => {
+      one.vacate(role, device)
+      other.vacate(role, device)
+    }
     :act(action, datagram) =>
       both_act(edit one, edit other, edit ones, edit others, action, datagram)
     :advance => both_advance(edit one, edit other, edit ones, edit others, now)
-    else =>
-      is_same_reply = one.undergo(event, now, edit ones) == other.undergo(event, now, edit others)
+    :close => {
+      one.close(edit ones)
+      other.close(edit others)
+    }
   }
 
   proof_only(
@@ -165,19 +159,31 @@ spec fn Bench.is_idle(self, now: MonotonicTime, output: Output) -> Bool {
     and @cue_after(@sent_cue, output).size == 0
 }
 
-// A delay decides when the relay wakes to pass a touch on, and when the confirmation comes back.
-pub fn carrying_a_touch_leaves_no_trace(
+// A delay decides when the relay wakes to pass a touch on.
+pub fn passing_a_touch_on_leaves_no_trace(
   edit bench: Bench,
   edit output: Output,
-  event: Event,
   now: MonotonicTime,
-) -> ProofOnly<Bool> fails nothing {
-  proved require event is :act(:got(_), _) or (event is :advance and bench.is_idle(now, output))
+) fails nothing {
+  proved require bench.is_idle(now, output) and output.datagrams.size == 0
+
+  claim output.datagrams.size == (old bench).touches_due(now).size
+  claim bench.looks_like(old bench) and bench.expiry() == (old bench).expiry()
+
+  bench.advance(now, edit output)
+}
+
+// It also decides when the confirmation comes back.
+pub fn a_confirmation_leaves_no_trace(
+  edit bench: Bench,
+  edit output: Output,
+  number: u32,
+  datagram: Incoming,
+) fails nothing {
   proved require output.datagrams.size == 0
 
-  claim result and bench.looks_like(old bench) and bench.expiry() == (old bench).expiry()
+  claim output.datagrams.size == 0
+  claim bench.looks_like(old bench) and bench.expiry() == (old bench).expiry()
 
-  spec touches = if event is :advance { bench.touches_due(now).size } else { 0 }
-  _ = bench.undergo(event, now, edit output)
-  proof_only(output.datagrams.size == touches)
+  bench.act(:got(number), datagram, edit output)
 }

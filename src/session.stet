@@ -118,16 +118,9 @@ pub type Session {
     @touch_counts() == (old self).touch_counts()
   }
 
-  // Only the sensor spoils one, and never a touch's release or its confirmation.
+  // Only the sensor gives one a fault, and never a touch's release or its confirmation.
   claim every method except [trial, touch, change_sensor, begin_pair] {
-    @spoiled_trials() == (old self).spoiled_trials()
-  }
-
-  // Only a touch can count as dropped.
-  claim every method except [trial, touch, begin_pair] {
-    every position: Position {
-      @trial_at(position).has_dropped_a_touch == (old self).trial_at(position).has_dropped_a_touch
-    }
+    @first.fault == old @first.fault and @second.fault == old @second.fault
   }
 
   // A pair is played from its `ready`, which has a new number, and only `advance` ends that. So one
@@ -277,12 +270,13 @@ pub fn Session.touch(edit self, take touch: Touch) {
       and @schedule.phase is :trial(position) | :rest(position)
       and @schedule.is_in_time(touch.arrived_at) {
     latest = @trial_at(position)
-    @is_spoiled() or latest.has_dropped_a_touch or latest.last_held() == touch
+    @is_spoiled() or latest.fault == :read_too_late or latest.last_held() == touch
   }
 
-  // It drops only one that came in time, and was read in its trial's rest.
+  // A touch was read too late only if it came in time, and was read in its trial's rest.
   claim every position: Position {
-    @trial_at(position).has_dropped_a_touch == (old self).trial_at(position).has_dropped_a_touch
+    @trial_at(position).fault != :read_too_late
+      or (old self).trial_at(position).fault == :read_too_late
       or (@schedule.phase == :rest(position) and @schedule.is_in_time(touch.arrived_at))
   }
 
@@ -298,12 +292,12 @@ pub fn Session.touch(edit self, take touch: Touch) {
   @last_touch = touch.number
 
   (:trial(position) | :rest(position)) = @schedule.phase else return
-  if not is_in_sequence { @trial(position).spoil(:out_of_sequence) }
+  if not is_in_sequence { @trial(position).note(:out_of_sequence) }
 
   if @is_spoiled() or not @schedule.is_in_time(touch.arrived_at) { return }
 
   // A touch that waited in the socket until its trial was over can no longer be delivered.
-  if @schedule.phase is :rest(_) { return @trial(position).drop_touch() }
+  if @schedule.phase is :rest(_) { return @trial(position).note(:read_too_late) }
   @trial(position).hold(touch)
 }
 
@@ -312,10 +306,14 @@ pub fn Session.touch(edit self, take touch: Touch) {
 pub fn Session.change_sensor(edit self) {
   claim @schedule == old @schedule and @experiment == old @experiment
   claim if @schedule.phase is :trial(_) | :rest(_) { not @both_hit() }
+  claim every position: Position {
+    fault = @trial_at(position).fault
+    fault == (old self).trial_at(position).fault or fault == :out_of_sequence
+  }
 
   @last_touch = none
   (:trial(position) | :rest(position)) = @schedule.phase else return
-  @trial(position).spoil(:out_of_sequence)
+  @trial(position).note(:out_of_sequence)
 }
 
 // A new device has the sensor's or the feedback seat, so the latest check says nothing of its link.

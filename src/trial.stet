@@ -12,6 +12,18 @@ pub type Miss =
   | unconfirmed           // the feedback device never said that it got a touch
   | off_target(Duration)  // how far the first touch to miss was from its window's start
 
+// What keeps a trial from counting, whatever its confirmations say. The sensor's faults spoil the
+// pair, which then takes no more touches and is stopped.
+//
+// A touch that came in time, but was read too late to be sent, mustn't spoil it. That lateness is
+// the relay's own, and when the relay wakes depends on the delay. The devices can see a stop, so
+// like any late touch it shows only when the pair's second rest ends.
+pub table Fault    | spoils: Bool | miss: Miss {
+  out_of_sequence  | true         | :out_of_sequence
+  too_many_touches | true         | :too_many_touches
+  read_too_late    | false        | :unconfirmed
+}
+
 pub data Touch { number: u32, arrived_at: MonotonicTime, bytes: List<u8> }
 
 // `measured` runs from a touch's arrival to its confirmation's, so it covers any lateness in the
@@ -27,15 +39,15 @@ pub type Trial {
   pub readonly target: Duration,
   held: Deque<Touch> = Deque(),
   sent: List<Delivery> = [],
-  fault: Miss? = none,
-  pub readonly has_dropped_a_touch: Bool = false,
+  pub readonly fault: Fault? = none,
 }
   claim @held.size + @sent.size <= 10_000
 
-  // A trial that's spoiled stays spoiled, and none changes its target.
-  claim every method {
-    @target == old @target and (old @fault is none or @fault == old @fault)
-  }
+  claim every method { @target == old @target }
+
+  // A fault is never cleared, and the first to spoil the trial is kept.
+  claim every method { old @fault is none or @fault is not none }
+  claim every method { not (old self).is_spoiled() or @fault == old @fault }
 
   // Once it can't hit its target, nothing mends that. `confirm` claims the same for itself.
   claim every method except [confirm] {
@@ -52,7 +64,7 @@ spec fn Trial.is_no_better(self, earlier: Trial, now: MonotonicTime) -> Bool {
 
 pub fn Trial.new(target: Duration) -> Trial { Trial { target } }
 
-pub fn Trial.is_spoiled(self) -> Bool { @fault is not none }
+pub fn Trial.is_spoiled(self) -> Bool { @fault is some(fault) and fault.spoils }
 pub spec fn Trial.is_full(self) -> Bool { @held.size + @sent.size >= 10_000 }
 pub spec fn Trial.last_held(self) -> Touch? { @held.items().last() }
 pub spec fn Trial.unsent(self) -> [Touch] { @held.items() }
@@ -67,18 +79,17 @@ pub spec fn Trial.is_awaited_until(self, time: MonotonicTime, wait: Duration) ->
 }
 
 pub fn Trial.hold(edit self, take touch: Touch) {
-  // A touch is held just as it came, or else the trial can't hit its target.
-  claim @fault is not none or @held.items() == (old @held).items() + [touch]
+  // A touch is held just as it came, or else the trial is spoiled.
+  claim @is_spoiled() or @held.items() == (old @held).items() + [touch]
   claim @sent == old @sent
 
-  if @held.size + @sent.size >= max_touches { return @spoil(:too_many_touches) }
+  if @held.size + @sent.size >= max_touches { return @note(:too_many_touches) }
   @held.push_back(touch)
 }
 
-pub fn Trial.spoil(edit self, reason: Miss) { @fault = @fault else reason }
-
-// A touch came in time, but was read too late to be sent. So it will never be confirmed.
-pub fn Trial.drop_touch(edit self) { @has_dropped_a_touch = true }
+pub fn Trial.note(edit self, fault: Fault) {
+  if not @is_spoiled() { @fault = fault }
+}
 
 pub fn Trial.next_release(self) -> MonotonicTime? { (try @held.first()).arrived_at + @target }
 
@@ -143,8 +154,7 @@ pub fn Trial.confirm(edit self, number: u32, arrived_at: MonotonicTime) {
 // the link's allowance is taken off. Whatever the feedback device says, the relay held none for
 // longer than it should.
 pub spec fn Trial.hit_target(self, tolerance: Duration, allowance: Duration) -> Bool {
-  is_whole = @fault is none and not @has_dropped_a_touch
-  is_whole and @held.size == 0 and @sent.size > 0 and every delivery in @sent {
+  @fault is none and @held.size == 0 and @sent.size > 0 and every delivery in @sent {
     delivery.measured is some(delay)
       and @target + allowance <= delay <= @target + allowance + tolerance
       and delivery.held_for <= @target + tolerance
@@ -159,7 +169,7 @@ pub spec fn Trial.can_hit(
   allowance: Duration,
   now: MonotonicTime,
 ) -> Bool {
-  @fault is none and not @has_dropped_a_touch and every delivery in @sent {
+  @fault is none and every delivery in @sent {
     delivery.held_for <= @target + tolerance and match delivery.measured {
       some(delay) => @target + allowance <= delay <= @target + allowance + tolerance
       none => now - delivery.arrived_at <= @target + allowance + tolerance
@@ -171,8 +181,8 @@ pub fn Trial.miss(self, tolerance: Duration, allowance: Duration = 0s) -> Miss? 
   claim (result is none) == @hit_target(tolerance, allowance)
   claim every now: MonotonicTime { result is not none or @can_hit(tolerance, allowance, now) }
 
-  if @fault is some(reason) { return reason }
-  if @held.size > 0 or @has_dropped_a_touch { return :unconfirmed }
+  if @fault is some(fault) { return fault.miss }
+  if @held.size > 0 { return :unconfirmed }
   if @sent.is_empty() { return :no_touch }
 
   earliest = @target + allowance

@@ -86,3 +86,12 @@ test "a trial holds 10,000 touches, and misses if there are more" {
   trial.hold(touch(10_000, 0s))
   expect trial.release(at(0s)) is none and trial.miss(tolerance) == :too_many_touches
 }
+
+test "a touch that's read too late spoils nothing, and the sensor's first fault outranks it" {
+  var trial = Trial.new(0s)
+  trial.note(:read_too_late)
+  expect not trial.is_spoiled() and trial.miss(tolerance) == :unconfirmed
+  trial.note(:out_of_sequence)
+  trial.note(each(Fault.all))
+  expect trial.is_spoiled() and trial.miss(tolerance) == :out_of_sequence
+}

@@ -178,6 +178,18 @@ pub proof fn the_window_ends_within_the_rest(session: Session) {
   claim plan.max_delay + session.allowance() + plan.tolerance <= plan.delivery_time() + plan.gap
 }
 
+// So no pair misses for want of a confirmation that could still have been on target, unless the
+// clock has run out.
+pub proof fn each_window_is_over_when_a_pair_is_judged(session: Session, now: MonotonicTime) {
+  require session.schedule.is_pair_over(now), now < MonotonicTime.distant_future()
+
+  claim every position: Position {
+    played = session.trial_at(position)
+    window_end = played.target + session.allowance() + session.schedule.plan.tolerance
+    played.is_awaited_until(now, window_end + 1us)
+  }
+}
+
 // How many touches each trial has taken, whether or not it has sent them yet.
 pub spec fn Session.touch_counts(self) -> (Int, Int) {
   (@first.touch_count(), @second.touch_count())
@@ -426,14 +438,14 @@ pub spec fn Session.has_missed(self, now: MonotonicTime) -> Bool {
   @is_stop_due(now) or (@schedule.is_pair_over(now) and not @is_fit_to_ask())
 }
 
-// Whether the pair might yet be asked about, if all goes well from `now` on.
-spec fn Session.can_count(self, now: MonotonicTime) -> Bool {
-  plan = @schedule.plan
+// The only reasons to cut a pair short: a check is due, the sensor spoiled a trial, or a trial's
+// time is up with no touch. This doesn't use `stop_time`, so that a slip there can't change both.
+spec fn Session.has_cause_to_stop(self, now: MonotonicTime) -> Bool {
   is_untouched = @schedule.phase is :trial(position) and @trial_at(position).touch_count() == 0
-  not @schedule.needs_check
-    and not (is_untouched and now >= @schedule.since + plan.trial_time)
-    and @first.can_hit(plan.tolerance, @allowance(), now)
-    and @second.can_hit(plan.tolerance, @allowance(), now)
+  @schedule.needs_check
+    or @first.is_spoiled()
+    or @second.is_spoiled()
+    or (is_untouched and now >= @schedule.since + @schedule.plan.trial_time)
 }
 
 // The end of a check, or of a pair that has to be repeated.
@@ -448,10 +460,10 @@ pub fn Session.advance(edit self, now: MonotonicTime) -> Outcome? {
   // All that the schedule learns of a pair or a check is whether it missed.
   claim @schedule == (old @schedule).advanced(now, (old self).has_missed(now))
 
-  // A pair that can still count goes on just as its times say, unless the clock has run out.
+  // With no cause to stop, a pair goes on just as its times say, and is asked about if it hit.
   claim if (old @schedule).is_playing()
-      and (old self).can_count(now)
-      and now < MonotonicTime.distant_future() {
+      and not (old self).has_cause_to_stop(now)
+      and (not (old @schedule).is_pair_over(now) or (old self).both_hit()) {
     @schedule == (old @schedule).advanced(now, has_missed: false)
   }
 

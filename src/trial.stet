@@ -49,18 +49,8 @@ pub type Trial {
   claim every method { old @fault is none or @fault is not none }
   claim every method { not (old self).is_spoiled() or @fault == old @fault }
 
-  // Once it can't hit its target, nothing mends that. `confirm` claims the same for itself.
-  claim every method except [confirm] {
-    every now: MonotonicTime { @is_no_better(old self, now) }
-  }
-
-spec fn Trial.is_no_better(self, earlier: Trial, now: MonotonicTime) -> Bool {
-  every tolerance: Duration {
-    every allowance: Duration {
-      earlier.can_hit(tolerance, allowance, now) or not @can_hit(tolerance, allowance, now)
-    }
-  }
-}
+  // Nothing mends a touch that missed. `confirm` only measures one that has yet to be measured.
+  claim every method except [confirm] { (old @sent).is_prefix_of(@sent) }
 
 pub fn Trial.new(target: Duration) -> Trial { Trial { target } }
 
@@ -140,8 +130,6 @@ pub fn Trial.confirm(edit self, number: u32, arrived_at: MonotonicTime) {
       or (is_awaited and @sent[i] == Delivery { ..was, measured: arrived_at - was.arrived_at })
   }
 
-  claim every now: MonotonicTime { arrived_at < now or @is_no_better(old self, now) }
-
   // The numbers are consecutive, or else the trial is already spoiled.
   first = @sent.first()?.number else return
   edit delivery = @sent.get(Int(number -% first)) else return
@@ -161,25 +149,8 @@ pub spec fn Trial.hit_target(self, tolerance: Duration, allowance: Duration) -> 
   }
 }
 
-// Nothing so far keeps the trial from hitting its target, if it has been given every confirmation
-// that arrived before `now`.
-pub spec fn Trial.can_hit(
-  self,
-  tolerance: Duration,
-  allowance: Duration,
-  now: MonotonicTime,
-) -> Bool {
-  @fault is none and every delivery in @sent {
-    delivery.held_for <= @target + tolerance and match delivery.measured {
-      some(delay) => @target + allowance <= delay <= @target + allowance + tolerance
-      none => now - delivery.arrived_at <= @target + allowance + tolerance
-    }
-  }
-}
-
 pub fn Trial.miss(self, tolerance: Duration, allowance: Duration = 0s) -> Miss? {
   claim (result is none) == @hit_target(tolerance, allowance)
-  claim every now: MonotonicTime { result is not none or @can_hit(tolerance, allowance, now) }
 
   if @fault is some(fault) { return fault.miss }
   if @held.size > 0 { return :unconfirmed }

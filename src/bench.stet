@@ -258,7 +258,7 @@ pub fn Bench.advance(edit self, now: MonotonicTime, edit output: Output) {
   }
 
   // A check or a pair begins just when nothing else is under way and all three devices are present.
-  spec ended = (old @session).schedule.advanced(now, (old @session).has_missed(now))
+  spec ended = (old @session).schedule_at(now)
   spec begins = ended.phase is :waiting and (old @seats).is_everyone_present(now)
   claim @session.schedule
     == if not begins {

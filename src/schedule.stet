@@ -87,14 +87,11 @@ pub fn Schedule.is_in_time(self, arrived_at: MonotonicTime) -> Bool {
   }
 }
 
-// Moves on from a phase. `has_missed` is about the pair or the check that's under way, if any. A
-// pair that missed gets none of its remaining cues.
-pub fn Schedule.next_phase(self, now: MonotonicTime, has_missed: Bool) -> Schedule {
+// Moves on from a phase whose time is up, if no pair has missed and no check has failed.
+pub fn Schedule.next_phase(self, now: MonotonicTime) -> Schedule {
   phase: Phase = match @phase {
-    :checking if has_missed => :poor
     :checking => return @after_good_check(now)
     :poor => :waiting
-    :ready | :trial(_) | :rest(_) if has_missed => return @after_miss(now)
     :ready => :trial(:first)
     :trial(position) => :rest(position)
     :rest(:first) => :trial(:second)
@@ -105,10 +102,23 @@ pub fn Schedule.next_phase(self, now: MonotonicTime, has_missed: Bool) -> Schedu
   Schedule { ..self, phase, since: now }
 }
 
-pub spec fn Schedule.advanced(self, now: MonotonicTime, has_missed: Bool) -> Schedule {
+// What the schedule should be at `now`. It's told nothing more of the pair or the check that's
+// under way, if there is one.
+pub spec fn Schedule.advanced(
+  self,
+  now: MonotonicTime,
+  pair_missed: Bool,
+  check_failed: Bool,
+) -> Schedule {
   opaque
 
-  if @is_due(now) or (has_missed and @is_playing()) { @next_phase(now, has_missed) } else { self }
+  if pair_missed and @is_playing() { return @after_miss(now) }
+  if not @is_due(now) { return self }
+  if check_failed and @phase is :checking { @after_failed_check(now) } else { @next_phase(now) }
+}
+
+pub fn Schedule.after_failed_check(self, now: MonotonicTime) -> Schedule {
+  Schedule { ..self, phase: :poor, since: now }
 }
 
 fn Schedule.after_good_check(self, now: MonotonicTime) -> Schedule {
@@ -119,7 +129,8 @@ fn Schedule.after_hit(self, now: MonotonicTime) -> Schedule {
   Schedule { ..self, phase: :asking, since: now, misses_in_a_row: 0 }
 }
 
-fn Schedule.after_miss(self, now: MonotonicTime) -> Schedule {
+// A pair that missed gets none of its remaining cues.
+pub fn Schedule.after_miss(self, now: MonotonicTime) -> Schedule {
   waiting = Schedule { ..self, phase: :waiting, since: now }
   misses_in_a_row = @misses_in_a_row + 1
   if misses_in_a_row < misses_before_check { return Schedule { ..waiting, misses_in_a_row } }

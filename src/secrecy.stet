@@ -133,7 +133,7 @@ fn both_advance(
   now: MonotonicTime,
 ) {
   proved require one.looks_like(other)
-  proved require one.session.has_missed(now) == other.session.has_missed(now)
+  proved require one.session.has_pair_missed(now) == other.session.has_pair_missed(now)
   proved require ones.datagrams.size == 0 and others.datagrams.size == 0
   proved require if one.session.schedule.phase is :done {
     ones.has_reports_of(one.name) == others.has_reports_of(other.name)

@@ -432,10 +432,15 @@ fn Session.missed_trial(self) -> MissedTrial? {
   MissedTrial { pair_number, position: latest, miss: try @trial(latest).miss(tolerance, allowance) }
 }
 
-// Whether the check that's under way is failing, or the pair is to end now with no question.
-pub spec fn Session.has_missed(self, now: MonotonicTime) -> Bool {
-  if @schedule.phase is :checking { return @check.passed(@schedule.plan) is none }
+// Whether the pair is to end now with no question.
+pub spec fn Session.has_pair_missed(self, now: MonotonicTime) -> Bool {
   @is_stop_due(now) or (@schedule.is_pair_over(now) and not @is_fit_to_ask())
+}
+
+// All that the schedule learns is whether a pair has missed, and whether a check has failed.
+pub spec fn Session.schedule_at(self, now: MonotonicTime) -> Schedule {
+  check_failed = @check.passed(@schedule.plan) is none
+  @schedule.advanced(now, @has_pair_missed(now), check_failed)
 }
 
 // The only reasons to cut a pair short: a check is due, the sensor spoiled a trial, or a trial's
@@ -457,14 +462,13 @@ pub fn Session.advance(edit self, now: MonotonicTime) -> Outcome? {
   // The touches that are due have been released.
   proved require @due(now).size == 0
 
-  // All that the schedule learns of a pair or a check is whether it missed.
-  claim @schedule == (old @schedule).advanced(now, (old self).has_missed(now))
+  claim @schedule == (old self).schedule_at(now)
 
   // With no cause to stop, a pair goes on just as its times say, and is asked about if it hit.
   claim if (old @schedule).is_playing()
       and not (old self).has_cause_to_stop(now)
       and (not (old @schedule).is_pair_over(now) or (old self).both_hit()) {
-    @schedule == (old @schedule).advanced(now, has_missed: false)
+    @schedule == (old @schedule).advanced(now, pair_missed: false, check_failed: false)
   }
 
   // A trial that has taken a touch keeps its cue for the full time, whatever has gone wrong.
@@ -482,17 +486,23 @@ pub fn Session.advance(edit self, now: MonotonicTime) -> Outcome? {
   claim if (old self).is_stop_due(now) { @stop_time() is none }
 
   if (@is_stop_due(now) or @schedule.is_pair_over(now)) and @missed_trial() is some(trial) {
-    @schedule = @schedule.next_phase(now, has_missed: true)
+    @schedule = @schedule.after_miss(now)
     return :missed(trial)
   }
 
   if not @schedule.is_due(now) { return none }
   if @schedule.phase is :checking {
-    @schedule = @schedule.next_phase(now, has_missed: @check.passed(@schedule.plan) is none)
+    has_failed = @check.passed(@schedule.plan) is none
+    @schedule = if has_failed {
+      @schedule.after_failed_check(now)
+    } else {
+      @schedule.next_phase(now)
+    }
+
     return :checked
   }
 
-  @schedule = @schedule.next_phase(now, has_missed: false)
+  @schedule = @schedule.next_phase(now)
   none
 }
 

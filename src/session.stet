@@ -1,5 +1,7 @@
 // One volunteer's session. It presents the experiment's pairs on the schedule, and lets an answer
 // through to the experiment only if both trials hit their targets.
+part session/checks, session/total
+
 import ./check { Check }
 import ./experiment { Experiment, Pair, Position, Seed }
 import ./link { Link }
@@ -70,47 +72,13 @@ pub type Session {
         and any choice: Position { @experiment == (old @experiment).after(choice) })
   }
 
-  // Without --max-link there's never a check. With it, every pair follows one that passed.
-  claim @schedule.plan.checks_links() or (not @schedule.needs_check and @link_lag() is none)
-  claim if @schedule.phase is :checking | :poor { @schedule.needs_check }
-  claim if @schedule.plan.checks_links() and (@schedule.has_pair() or not @schedule.needs_check) {
-    @check.passed(@schedule.plan) is not none
-  }
-
-  // The question is about touches that were all in that check's window.
-  claim if @schedule.phase is :asking and @check.passed(@schedule.plan) is some(medians) {
-    tolerance = @schedule.plan.tolerance
-    start = max(medians.feedback - tolerance / 2, 0s)
-    @first.hit_target(tolerance, start) and @second.hit_target(tolerance, start)
-  }
-
-  // A pair is judged and answered under the check that it began with.
-  claim every method except [trial] { not (old @schedule).has_pair() or @check == old @check }
-
-  // No pair relies on a check from before the latest tenth answer. So no change in a link goes
-  // unseen for more than ten answers.
-  claim if @schedule.relies_on_check() and @schedule.phase is not :done {
-    @schedule.answer_count - @checked_after <= @schedule.answer_count % 10
-  }
-
-  // A check that's due stays due until one passes. Meanwhile no pair begins, and none is asked
-  // about.
-  claim every method except [trial] {
-    if (old @schedule).needs_check {
-      (@schedule.needs_check or (old @schedule).phase is :checking)
-        and (@schedule.phase is not :ready | :asking or @schedule.phase == (old @schedule).phase)
-    }
-  }
-
-  // A check learns nothing from the touches or the answers.
+  // The checks, whose rules are in session/checks.stet. They learn nothing from touches or answers.
+  claim @keeps_check_rules()
+  claim every method except [trial] { @skips_no_check(old self) }
   claim every method except [trial, begin_check, ping, pong] { @check == old @check }
 
-  // If the links are checked, each answer has its total.
-  claim if @schedule.plan.checks_links() {
-    @totals.descending.size == @experiment.descending.responses.size
-      and @totals.ascending.size == @experiment.ascending.responses.size
-  }
-
+  // The total, in session/total.stet.
+  claim @has_a_total_for_each_answer()
   claim every method except [trial, answer] { @totals == old @totals }
 
   // A trial gains touches only from the sensor, and loses none.
@@ -161,33 +129,6 @@ pub spec fn Session.is_fit_to_ask(self) -> Bool { @both_hit() and not @schedule.
 
 spec fn Session.has_hit(self, position: Position) -> Bool {
   @trial_at(position).hit_target(@experiment.plan.tolerance, @allowance())
-}
-
-// Where the feedback link's window starts, which is at zero if the links aren't checked.
-fn Session.allowance(self) -> Duration {
-  claim 0s <= result < @schedule.plan.gap
-
-  medians = @check.passed(@schedule.plan) else return 0s
-  link.allowance(medians.feedback, @schedule.plan.tolerance)
-}
-
-// Whatever its delay, a touch that's in the window is confirmed before its trial's rest is over.
-// Otherwise a slow link would make just the delayed trial miss.
-pub proof fn the_window_ends_within_the_rest(session: Session) {
-  spec plan = session.schedule.plan
-  claim plan.max_delay + session.allowance() + plan.tolerance <= plan.delivery_time() + plan.gap
-}
-
-// So no pair misses for want of a confirmation that could still have been on target, unless the
-// clock has run out.
-pub proof fn each_window_is_over_when_a_pair_is_judged(session: Session, now: MonotonicTime) {
-  require session.schedule.is_pair_over(now), now < MonotonicTime.distant_future()
-
-  claim every position: Position {
-    played = session.trial_at(position)
-    window_end = played.target + session.allowance() + session.schedule.plan.tolerance
-    played.is_awaited_until(now, window_end + 1us)
-  }
 }
 
 // How many touches each trial has taken, whether or not it has sent them yet.
@@ -328,14 +269,6 @@ pub fn Session.change_sensor(edit self) {
   @trial(position).note(:out_of_sequence)
 }
 
-// A new device has the sensor's or the feedback seat, so the latest check says nothing of its link.
-pub fn Session.change_link(edit self) { @schedule = @schedule.with_new_link() }
-
-// It differs from `earlier` by just that.
-pub spec fn Session.is_relinked(self, earlier: Session) -> Bool {
-  identical(self, Session { ..earlier, schedule: earlier.schedule.with_new_link() })
-}
-
 pub spec fn Session.due(self, now: MonotonicTime) -> [List<u8>] {
   @first.due(now) + @second.due(now)
 }
@@ -359,33 +292,6 @@ pub fn Session.confirm(edit self, number: u32, arrived_at: MonotonicTime) {
   (:trial(position) | :rest(position)) = @schedule.phase else return
   if @schedule.phase is :rest(_) and @schedule.is_due(arrived_at) { return }
   @trial(position).confirm(number, arrived_at)
-}
-
-// Begins a check, if one is due and nothing else is under way. Returns whether it did.
-pub fn Session.begin_check(edit self, now: MonotonicTime) -> Bool {
-  if @schedule.phase is not :waiting or not @schedule.needs_check { return false }
-  @check = @check.next(now)
-  @checked_after = proof_only(@schedule.answer_count)
-  @schedule = @schedule.next_check(now)
-  true
-}
-
-pub fn Session.next_ping(self) -> MonotonicTime? {
-  if @schedule.phase is :checking { @check.next_ping() } else { none }
-}
-
-// Returns the number of the next ping to send to both devices, if one is due.
-pub fn Session.ping(edit self, now: MonotonicTime) -> u32? {
-  if @schedule.phase is :checking { @check.ping(now) } else { none }
-}
-
-// Takes a device's reply to a ping, if it arrived before the check's time was up.
-pub fn Session.pong(edit self, link: Link, number: u32, arrived_at: MonotonicTime) {
-  claim identical(self, old self) or arrived_at < @schedule.since + 1s + @schedule.plan.gap
-
-  if @schedule.phase is :checking and not @schedule.is_due(arrived_at) {
-    @check.pong(link, number, arrived_at)
-  }
 }
 
 // When `release`, `ping` or `advance` next has something to do.
@@ -549,14 +455,4 @@ pub fn Session.answer(edit self, pair_number: u32, choice: Position, now: Monoto
   @experiment = @experiment.after(choice)
   @schedule = @schedule.answered(now)
   pair
-}
-
-// The links' lag, if they passed the latest check.
-pub fn Session.link_lag(self) -> Duration? { (try @check.passed(@schedule.plan)).lag() }
-
-// The threshold with the links' lag included, if they're checked.
-pub fn Session.total(self) -> Duration? {
-  require @experiment.is_finished()
-
-  if @schedule.plan.checks_links() { @totals.at_threshold(@schedule.plan) } else { none }
 }

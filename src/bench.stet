@@ -303,6 +303,8 @@ pub fn Bench.advance(edit self, now: MonotonicTime, edit output: Output) {
     none => {}
   }
 
+  // This step and the next two only make the proof quicker.
+  prove @session.schedule == ended and @session.check == (old @session).check
   if @seats.is_everyone_present(now) {
     if not @has_started { output.report(report.started(@name, @session.experiment)) }
 
@@ -311,6 +313,8 @@ pub fn Bench.advance(edit self, now: MonotonicTime, edit output: Output) {
     @session.begin_pair(now)
   }
 
+  prove @session.check == check
+  prove output.datagrams == (old output).datagrams + (old self).touches_due(now)
   cue = @cue(output)
   if cue != @sent_cue and @seats.holder(:button) is some(device) {
     output.send(device, cue.bytes)

@@ -1,10 +1,8 @@
 // A UDP relay that finds the smallest delay between a touch and its feedback that a volunteer can
-// notice. This file has all of its contact with the network, the clock and standard output, and
-// results.stet has that with the disk.
+// notice. This file has its main loop, and the claims about all that it sends and writes.
 must not panic
 
 import cli
-import clock { Timer }
 import cores
 import io
 import json
@@ -13,17 +11,22 @@ import serving
 import sockets { Datagrams }
 import system { FsError }
 import tasks
-import ./bench { Bench, Incoming }
-import ./experiment { Seed }
-import ./output { Outgoing, Output }
-import ./plan { Delay, PairCount, Plan }
+import ./bench { Bench }
+import ./clocks { arrival_time }
+import ./options { Options }
+import ./output { Output }
 import ./relay { Relay }
 import ./report { Report }
 import ./results
+import ./udp { SocketFailed, next_datagram, send_all }
 
 // Every datagram comes from one of these two, whose claims say all that they send.
 claim never uses Output.send except [Relay.receive, Bench.advance]
 claim never uses network except [net.listen_udp, Datagrams.set_option, Datagrams.receive, send_all]
+
+claim before send_all(_, datagrams) {
+  last Output.take_datagrams(_) returned taken and datagrams == taken
+}
 
 // Other ways to print can lose a line without saying so.
 claim never uses Console.print except [Stdout.write_unbuffered, cli.read]
@@ -57,82 +60,8 @@ claim before Relay.new(plan, seed) {
   }
 }
 
-// The relay reads even a datagram that's too long to be a message. A socket that was left to drop a
-// run of them would seem to be empty.
-const max_udp_size = 65_535
-
 // How long a shutdown waits for the reader to take each line of results.
 const shutdown_patience = 5s
-
-// Finds the smallest delay between a touch and its feedback that a volunteer can notice.
-data Options is cli.Cli {
-  listen: net.Address,         // where the devices dial in
-  results: cli.File?,          // add the results to this file, and not to standard output
-  seed: Seed?,                 // for every session; without it, each gets a fresh one
-  min_delay: Delay = 5ms,      // the shortest delay to add
-  max_delay: Delay = 400ms,    // the longest delay to add
-  tolerance: Delay = 4ms,      // how far past its target a measured delay may be
-  pairs: PairCount = 40,       // how many pairs each of the two staircases gets
-  trial_time: Delay = 1500ms,  // how long a trial takes touches
-  gap: Delay = 300ms,          // how long a rest lasts
-  max_link: Delay?,            // check the devices' links, and accept a round trip of up to this
-}
-  where min_delay < max_delay, "--min-delay must be less than --max-delay",
-    tolerance < min_delay, "--tolerance must be less than --min-delay",
-    max_link is not some(limit) or limit <= gap, "--max-link must be at most --gap"
-
-fn Options.plan(self) -> Plan {
-  Plan {
-    min_delay: @min_delay,
-    max_delay: @max_delay,
-    tolerance: @tolerance,
-    pairs: @pairs,
-    trial_time: @trial_time,
-    gap: @gap,
-    max_link: @max_link,
-  }
-}
-
-// This uses Timer, since other waits may be rounded up by a millisecond.
-fn sleep_until(time: MonotonicTime?) {
-  _ = Timer.sleep(if time is some(end) { max(end - Clock.monotonic(), 0s) } else { forever })
-}
-
-// Without the kernel's timestamp, a touch that sat in the socket while the relay was stalled would
-// seem to be on time.
-fn arrival_time(header: sockets.Received) -> MonotonicTime {
-  stamp = header.time else return Clock.monotonic()
-
-  // A stall between its readings of the two clocks makes one try too early.
-  max(to_monotonic(stamp), max(to_monotonic(stamp), to_monotonic(stamp)))
-}
-
-// The stamp is from the wall clock, which may just have been set back.
-fn to_monotonic(stamp: Moment) -> MonotonicTime {
-  now = Clock.monotonic()
-  now - max(Clock.now() - stamp, 0s)
-}
-
-// Returns none if the socket is still empty at `limit`, or the task is canceled.
-fn next_datagram(socket: net.Socket, limit: MonotonicTime?) -> Incoming? {
-  loop {
-    var bytes = List<u8>()
-    (received, _) = tasks.race(
-      () => Datagrams.receive(socket, edit bytes, max_udp_size),
-      () => sleep_until(limit),
-    )
-    match received {
-      :ok(header) => return Incoming {
-        device: header.sender,
-        bytes,
-        arrived_at: arrival_time(header),
-      }
-      :timed_out | :canceled => return none
-      :failed(:refused | :unreachable | :reset) => {}
-      :failed(_) | :malformed => fail SocketFailed {}
-    }
-  }
-}
 
 // Waits for a datagram, which it gives to the relay, or for the relay's next event.
 fn wait_for_event(socket: net.Socket, edit relay: Relay, edit output: Output) {
@@ -155,15 +84,6 @@ fn catch_up(socket: net.Socket, edit relay: Relay, edit output: Output) {
     relay.advance(now, edit output)
     send_all(socket, output.take_datagrams())
   })
-}
-
-fn send_all(socket: net.Socket, datagrams: [Outgoing]) {
-  // It sends just what it's given, once and in order.
-  claim Udp.reply.calls.map(call => (call.args.to, call.args.bytes))
-    == datagrams.map(datagram => (datagram.device, datagram.bytes))
-
-  // A datagram that can't be sent is no different from one that the network loses.
-  for datagram in datagrams { _ = Udp.reply(socket, datagram.device, datagram.bytes) }
 }
 
 fn line_of(report: Report) -> Text { "{json.encode(report)}\n" }
@@ -283,12 +203,6 @@ fn run(socket: net.Socket, file: cli.File?, edit relay: Relay) {
   if not was_told_to_stop { fail SocketFailed {} }
 }
 
-data SocketFailed {}
-
-SocketFailed is Shown {
-  fn text(self) -> LogLine { "the socket failed" }
-}
-
 type ResultsLost = refused(FsError) | unfinished
 
 fn ResultsLost.explain(self, file: cli.File?) -> LogLine {
@@ -307,11 +221,7 @@ fn main() -> u8 {
     results.prepare(file.path()) catch e { return io.report(2, "--results can't be written: {e}") }
   }
 
-  socket = net.listen_udp(options.listen.host, options.listen.port)
-  if Datagrams.set_option(socket, :timestamps, :on) is not :done {
-    Log.line("this system doesn't timestamp datagrams, so time spent in the socket isn't measured")
-  }
-
+  socket = udp.listen(options.listen)
   Log.line("listening on {options.listen}")
   var relay = Relay.new(options.plan(), options.seed)
   run(socket, options.results, edit relay) catch ResultsLost(e) {

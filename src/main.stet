@@ -3,27 +3,25 @@
 must not panic
 
 import cli
-import cores
 import io
-import json
 import net
 import serving
 import sockets { Datagrams }
-import system { FsError }
 import tasks
 import ./bench { Bench }
 import ./clocks { arrival_time }
 import ./options { Options }
 import ./output { Output }
 import ./relay { Relay }
-import ./report { Report }
-import ./results
+import ./report
+import ./results { ResultsLost, shutdown_patience, write_report }
 import ./udp { SocketFailed, next_datagram, send_all }
 
 // Every datagram comes from one of these two, whose claims say all that they send.
 claim never uses Output.send except [Relay.receive, Bench.advance]
 claim never uses network except [net.listen_udp, Datagrams.set_option, Datagrams.receive, send_all]
 
+// Nothing is added on the way to the socket.
 claim before send_all(_, datagrams) {
   last Output.take_datagrams(_) returned taken and datagrams == taken
 }
@@ -42,7 +40,7 @@ claim never uses Output.mark_written except [write_report]
 claim before Output.new() { Output.new never called }
 
 // Each line goes where the operator chose.
-claim before write_line(_, file) {
+claim before results.write_line(_, file) {
   any cli.read<Options>(_, _, _, _, _) returned options { file == options.results }
 }
 
@@ -59,9 +57,6 @@ claim before Relay.new(plan, seed) {
       and plan.max_link == options.max_link
   }
 }
-
-// How long a shutdown waits for the reader to take each line of results.
-const shutdown_patience = 5s
 
 // Waits for a datagram, which it gives to the relay, or for the relay's next event.
 fn wait_for_event(socket: net.Socket, edit relay: Relay, edit output: Output) {
@@ -84,59 +79,6 @@ fn catch_up(socket: net.Socket, edit relay: Relay, edit output: Output) {
     relay.advance(now, edit output)
     send_all(socket, output.take_datagrams())
   })
-}
-
-fn line_of(report: Report) -> Text { "{json.encode(report)}\n" }
-
-// Writes to the file if there is one, and otherwise to standard output. Either way, the result
-// means what standard output's does.
-fn write_line(line: Str, file: cli.File?) -> Stdout.write_unbuffered {
-  claim match file {
-    none => results.add never called
-      and any Stdout.write_unbuffered(bytes, _) returned written {
-        bytes == line.bytes and written == result
-      }
-    some(name) => Stdout.write_unbuffered never called
-      and (result is :failed(_) | :malformed
-        or (result is :done and results.add(name.path(), line) returned _))
-  }
-
-  name = file else return Stdout.write_unbuffered(line, shutdown_patience.ms())
-  results.add(name.path(), line) catch e {
-    return match e {
-      io.Error(error) => :failed(error.reason)
-      cores.Interrupted(_) => :malformed
-    }
-  }
-
-  :done
-}
-
-// Writes the oldest report, and runs `meanwhile` for as long as that takes. Returns false, with
-// nothing written, if `meanwhile` ends first or the task is canceled.
-fn write_report(edit output: Output, file: cli.File?, meanwhile: fn(edit Output)) -> Bool {
-  // It forgets one report at most, and only once all of the oldest one's line has been written.
-  claim Output.mark_written.calls.size <= 1 except [meanwhile]
-  claim before Output.mark_written(_) {
-    (old output).reports.first() is some(oldest)
-      and any write_line(text, _) returned written { text == line_of(oldest) and written is :done }
-  } except [meanwhile]
-
-  // If any of the line was lost, it fails.
-  claim if succeeds {
-    every write_line(_, _) returned written { written is :done | :canceled | :timed_out }
-  } except [meanwhile]
-
-  line = line_of(output.reports.first() else return true)
-  (_, written) = tasks.race(() => meanwhile(edit output), () => write_line(line, file))
-  match written {
-    :done => output.mark_written()
-    :canceled | :timed_out => return false
-    :failed(reason) => fail ResultsLost.refused(reason)
-    :torn(_) | :malformed => fail ResultsLost.unfinished
-  }
-
-  true
 }
 
 // Runs the sessions until it's canceled, and leaves their reports in `output`.
@@ -201,16 +143,6 @@ fn run(socket: net.Socket, file: cli.File?, edit relay: Relay) {
   }
 
   if not was_told_to_stop { fail SocketFailed {} }
-}
-
-type ResultsLost = refused(FsError) | unfinished
-
-fn ResultsLost.explain(self, file: cli.File?) -> LogLine {
-  place: LogLine = if file is some(name) { "{name}" } else { "standard output" }
-  match self {
-    :refused(reason) => "results were lost, since {place} failed: {reason}"
-    :unfinished => "results were lost, since {place} didn't take them in time"
-  }
 }
 
 // The exit code is 2 for a bad option, 101 if reports were lost, and 1 for any other failure.

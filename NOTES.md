@@ -25,7 +25,6 @@ These are the ones that neither SPEC.md nor README.md gives.
 - A restart of the relay forgets every session.
 - One address may play several roles. It plays each in the last session that it joined for that role.
 - A device that joins another session and comes back is new. One that was only silent, and whose seat nobody took, isn't.
-- Each time among the options is from 1ms to 60s. A bad option exits with 2.
 
 ### Staircases
 - A step is a ratio of 1.4 for the first fifth of a staircase, 1.2 until halfway, and 1.1 after that.
@@ -33,8 +32,7 @@ These are the ones that neither SPEC.md nor README.md gives.
 
 ### Touches and stops
 - A touch is in time if it arrives less than `--trial-time` after its cue, however late it's read. One that's read only in the trial's rest isn't sent, and counts as unconfirmed.
-- A copy of the sensor's latest touch is dropped.
-- A sensor at a new address may start from any number, and spoils a pair whose trials have begun. One that starts again at its old address seems to be out of sequence, which costs one repeat.
+- A sensor at a new address may start from any number, and spoils a pair whose trials have begun. One that starts again at its old address, from neither its latest number nor the next, seems to be out of sequence, which costs one repeat.
 - An empty seat doesn't stop a pair by itself, since the reason isn't known until a touch fails or a device takes the seat.
 - If more goes wrong while a stop waits, the sensor's first fault is the one that's reported, unless the pair is `unchecked`.
 

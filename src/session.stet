@@ -25,8 +25,9 @@ pub type Session {
   claim (@schedule.phase is :done) == @experiment.is_finished()
 
   // Nothing but an answer about trials that hit moves a staircase. So timing, losses and repeats
-  // have no effect on the sequence of delays. (`trial` only lends a field, so it has to be left
-  // out.)
+  // have no effect on the sequence of delays.
+  //
+  // Each claim on every method has to leave out `trial`, which only lends one of the two trials.
   claim every method except [trial] {
     @experiment == old @experiment
       or ((old self).both_hit()

@@ -96,8 +96,7 @@ pub fn Volunteer.play(edit self, questions: Int) {
   }
 }
 
-// Plays until the session is done. It names the second trial, and the first at every third
-// question.
+// Plays until the session is done. Every third answer is 1, and the others are 2.
 pub fn Volunteer.play_session(edit self, touch: fn(Device, Tap)) {
   var answers = 0
   while @play_to_a_question(touch) {

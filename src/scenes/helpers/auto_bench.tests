@@ -43,8 +43,7 @@ pub fn AutoBench.wireless(session: Str) -> AutoBench {
   AutoBench { ..AutoBench.wired(session), sensor_trip: 6ms, feedback_trip: 12ms }
 }
 
-// Gives the scene a wired bench, with no checks, whose sensor is touched only when the test says
-// so.
+// Gives the scene a wired bench, with no checks, whose sensor is touched only by the test.
 pub fn with_wired(seed: Seed = short_second, scene: fn(edit AutoBench)) {
   with_relay(seed, () => {
     var ann = AutoBench { ..AutoBench.wired("ann"), touch_after: none }
